@@ -1,0 +1,98 @@
+// What one node of a behavior tree says, and how that's written as a line of text.
+import unicode
+
+// The name of a fact or an action. Parentheses are kept for words such as "(none)".
+pub type Name = Text where is_name(it)
+
+// Free text on one line, such as a branch's label.
+pub type Label = Text where is_label(it)
+
+pub type Turns = Int where it >= 1
+
+// A selector tries its children until one succeeds. A sequence performs them all in order.
+pub type Mode = selector | sequence
+
+pub data Branch { mode: Mode, is_reactive: Bool, label: Label }
+pub data Condition { fact: Name, wants: Bool }
+pub data Action { name: Name, turns: Turns }
+pub type Node = branch(Branch) | condition(Condition) | action(Action)
+
+// A line that can't be read, with what to tell whoever wrote it.
+pub data Malformed { message: Text }
+
+fn is_name(text: Str) -> Bool {
+  not text.is_empty()
+    and text != "not"
+    and text.chars.all(c => not c.is_space() and not c.is_unsafe_to_print() and c != '(')
+    and not text.contains("=>")
+}
+
+fn is_label(text: Str) -> Bool {
+  not text.is_empty()
+    and text == unicode.trim(text)
+    and text.chars.all(c => not c.is_unsafe_to_print())
+}
+
+pub fn parse_name(text: Str) -> Name {
+  Name.of(text) else fail Malformed { message: "'{text}' can't be a name" }
+}
+
+pub fn parse_label(text: Str) -> Label {
+  Label.of(unicode.trim(text)) else fail Malformed { message: "expected a one-line title" }
+}
+
+// Splits off the first word. The rest has no spaces around it.
+pub fn first_word(line: Str) -> (Str, Str) {
+  (word, rest) = line.trim().cut(' ')
+  (word, (rest else "").trim())
+}
+
+pub fn parse(line: Str) -> Node {
+  (keyword, rest) = first_word(line)
+  match keyword {
+    "if" => :condition(parse_condition(rest))
+    "do" => :action(parse_action(rest))
+    "reactive" => :branch(parse_branch(rest, is_reactive: true))
+    "selector" | "sequence" => :branch(parse_branch(line, is_reactive: false))
+    else => fail Malformed { message: "expected selector, sequence, reactive, if or do" }
+  }
+}
+
+fn parse_branch(text: Str, is_reactive: Bool) -> Branch {
+  (keyword, label) = first_word(text)
+  mode = Mode.from_name(keyword) else fail Malformed { message: "expected selector or sequence" }
+  Branch { mode, is_reactive, label: parse_label(label) }
+}
+
+fn parse_condition(text: Str) -> Condition {
+  match text.words().list() {
+    [fact] => Condition { fact: parse_name(fact), wants: true }
+    ["not", fact] => Condition { fact: parse_name(fact), wants: false }
+    else => fail Malformed { message: "expected 'if FACT' or 'if not FACT'" }
+  }
+}
+
+fn parse_action(text: Str) -> Action {
+  match text.words().list() {
+    [name] => Action { name: parse_name(name), turns: 1 }
+    [name, "for", count] => Action { name: parse_name(name), turns: parse_turns(count) }
+    else => fail Malformed { message: "expected 'do ACTION' or 'do ACTION for TURNS'" }
+  }
+}
+
+fn parse_turns(text: Str) -> Turns {
+  if text.to_int() is some(count) and count >= 1 { return count }
+  fail Malformed { message: "expected a number of turns, from 1 up" }
+}
+
+// Returns the line that `parse` reads as this node.
+pub fn Node.line(self) -> Text {
+  match self {
+    :branch(branch) if branch.is_reactive => "reactive {branch.mode.name} {branch.label}"
+    :branch(branch) => "{branch.mode.name} {branch.label}"
+    :condition(condition) if condition.wants => "if {condition.fact}"
+    :condition(condition) => "if not {condition.fact}"
+    :action(action) if action.turns == 1 => "do {action.name}"
+    :action(action) => "do {action.name} for {action.turns}"
+  }
+}
