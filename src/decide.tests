@@ -1,4 +1,4 @@
-import ./fixtures { tree_of }
+import ./fixtures { tree_of, world_of }
 
 const shop = """
   selector shop
@@ -16,13 +16,6 @@ const flee = 3
 const greet = 6
 const sell = 7
 const sweep = 8
-
-fn world_of(facts: Str, blocked: Str = "") -> World {
-  World {
-    facts: Set.of(facts.words().map(word => "{word}")),
-    blocked: Set.of(blocked.words().map(word => "{word}")),
-  }
-}
 
 test "a selector takes the first child that doesn't fail" {
   tree = tree_of(shop)

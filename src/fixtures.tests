@@ -1,5 +1,6 @@
-// Trees for the tests of several modules.
-import ./node
+// Trees and worlds for the tests of several modules.
+import ./decide { World }
+import ./node { Action, Branch, Condition, Mode, Name, Node }
 import ./tree { Tree }
 
 // Builds a tree from its outline, in which each level is indented by two spaces.
@@ -12,4 +13,44 @@ pub fn tree_of(outline: Str) -> Tree {
   }
 
   built
+}
+
+pub fn world_of(facts: Str, blocked: Str = "") -> World {
+  World {
+    facts: Set.of(facts.words().map(word => "{word}")),
+    blocked: Set.of(blocked.words().map(word => "{word}")),
+  }
+}
+
+// Generated trees and worlds use few names, so that they often meet.
+pub type Fact = fire | rain
+pub type Deed = flee | sell | sweep
+pub type Length = Int where 1 <= it <= 3
+
+// A step in drawing a tree. `open` and `close` are like brackets around a branch's children.
+pub type Stroke = open(Mode, Bool) | close | check(Fact, Bool) | act(Deed, Length)
+pub data Sketch { mode: Mode, is_reactive: Bool, strokes: List<Stroke> }
+
+pub fn Sketch.tree(self) -> Tree {
+  var built = Tree.new(Branch { mode: @mode, is_reactive: @is_reactive, label: "root" })
+  var depth: Size = 1
+  for stroke in @strokes {
+    match stroke {
+      :open(mode, is_reactive) => {
+        built.append(depth, :branch(Branch { mode, is_reactive, label: "b{built.rows.size}" }))
+        depth += 1
+      }
+      :close => depth = max(depth - 1, 1)
+      :check(fact, wants) => built.append(depth, :condition(Condition { fact: fact.name, wants }))
+      :act(deed, turns) => built.append(depth, :action(Action { name: deed.name, turns }))
+    }
+  }
+
+  built
+}
+
+pub data Weather { facts: List<Fact>, blocked: Deed? }
+
+pub fn Weather.world(self) -> World {
+  world_of(@facts.map(fact => fact.name).join(" "), blocked: @blocked?.name else "")
 }

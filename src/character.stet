@@ -1,0 +1,96 @@
+// A character that follows a tree from turn to turn. Only this module starts and ends actions.
+import ./decide { Mark, World }
+import ./node { Turns }
+import ./tree { Tree }
+
+pub type Transition = started | finished | failed | canceled
+
+// Something that happened to the action in this row.
+pub data Event { row: Size, transition: Transition }
+
+// What happened on one turn. `bookmark` is where the turn before it left off.
+pub data Step { bookmark: Size?, marks: List<Mark>, action: Size?, events: List<Event> }
+
+data Running { row: Size, turns_left: Turns }
+
+pub type Character {
+  running: Running? = none,
+  bookmark: Size? = none,
+  history: ProofOnly<List<Event>> = proof_only([]),
+}
+  claim is_one_at_a_time(@history)
+  claim (@running is none) == (@history.size % 2 == 0)
+  claim if @running is some(running) { @history[@history.size - 1].row == running.row }
+
+// Starts and endings alternate, and each ending is of the action that has just started. So no two
+// actions overlap, and none is ended twice.
+pub spec fn is_one_at_a_time(events: [Event]) -> Bool {
+  every at, event in events {
+    if at % 2 == 0 {
+      event.transition is :started
+    } else {
+      event.transition is not :started and event.row == events[at - 1].row
+    }
+  }
+}
+
+pub fn Character.new() -> Character { Character {} }
+
+// Every turn of one character has to be on the same tree.
+pub fn Character.take_turn(edit self, tree: Tree, world: World) -> Step {
+  claim @history == old @history + result.events
+
+  // An action is interrupted if it was running, didn't fail and didn't get this turn. It's canceled
+  // once, and no other action is.
+  claim every row: Size {
+    result.events.count_of(Event { row, transition: :canceled })
+      == if (old @running)?.row == row and result.action != row and result.marks[row] != :failed {
+        1
+      } else {
+        0
+      }
+  }
+
+  // Only the action that got this turn can be left running.
+  claim if @running is some(running) { result.action == running.row }
+
+  bookmark = @bookmark
+  decision = decide.decide(tree, world, bookmark)
+  var events = List<Event>(), running = @running
+  if running is some(current) and decision.action != current.row {
+    transition: Transition = if decision.marks[current.row] is :failed {
+      :failed
+    } else {
+      :canceled
+    }
+
+    events.push(Event { row: current.row, transition })
+    running = none
+  }
+
+  var next_bookmark = decision.action
+  if decision.action is some(row) {
+    if running is none { events.push(Event { row, transition: :started }) }
+    turns_left = running?.turns_left else duration_of(tree, row)
+    if turns_left > 1 {
+      running = Running { row, turns_left: turns_left - 1 }
+    } else {
+      events.push(Event { row, transition: :finished })
+      running = none
+      next_bookmark = decide.step_after(tree, row)
+    }
+  }
+
+  self = Character { running, bookmark: next_bookmark, history: proof_only(@history + events) }
+  Step { bookmark, marks: decision.marks, action: decision.action, events }
+}
+
+fn duration_of(tree: Tree, row: Size) -> Turns {
+  :action(action) = tree.rows[row].node else panic("only an action can take a turn")
+  action.turns
+}
+
+// Returns the row of the action that this happened to on this turn, if there's one.
+pub fn Step.row_that(self, transition: Transition) -> Size? {
+  @events.first_where(event => event.transition == transition)?.row
+}
