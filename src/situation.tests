@@ -1,0 +1,21 @@
+test "a turn lists its cues and what's expected" {
+  expect parse_turn("+fire  -customer !hide=>flee")
+    == Turn { cues: [:set("fire"), :clear("customer"), :block("hide")], expected: :action("flee") }
+  expect parse_turn("=> (none)") == Turn { expected: :nothing }
+  expect parse_turn(each("", "=> (any)")) == Turn {}
+}
+
+test "a malformed turn is refused" {
+  line = each("fire", "+", "+fire =>", "=> flee now", "=> (maybe)", "=> a => b")
+  expect parse_turn(line) fails Malformed { .. }
+}
+
+test "a turn's line reads back the same" (turn: Turn) { expect parse_turn(turn.line()) == turn }
+
+test "facts last until they're cleared, and a block lasts one turn" {
+  var world = World {}
+  parse_turn("+fire +rain !flee").apply(edit world)
+  expect world == World { facts: Set.of(["fire", "rain"]), blocked: Set.of(["flee"]) }
+  parse_turn("-rain -snow").apply(edit world)
+  expect world == World { facts: Set.of(["fire"]) }
+}
