@@ -96,3 +96,12 @@ pub fn Node.line(self) -> Text {
     :action(action) => "do {action.name} for {action.turns}"
   }
 }
+
+// How a message refers to this node.
+pub fn Node.title(self) -> Text {
+  if self is :branch(branch) { branch.label } else { @line() }
+}
+
+pub fn Node.is_action_named(self, name: Str) -> Bool {
+  self is :action(action) and action.name == name
+}

@@ -1,0 +1,74 @@
+import ./character { Character }
+import ./fixtures { Sketch, Weather, Deed, tree_of, world_of }
+
+const shop = """
+  selector shop
+    if closed
+    sequence escape
+      if fire
+      do flee
+    sequence customer
+      if customer
+      do greet
+      do serve for 3
+    do sweep
+  """
+
+// Explains why the last of these turns, each given by its facts, didn't go to the wanted action.
+fn why_not(wanted: Str, turns: [Str], outline: Str = shop, blocked: Str = "") -> Text {
+  tree = tree_of(outline)
+  var character = Character.new()
+  steps = turns.map(facts => character.take_turn(tree, world_of(facts, blocked)))
+  find(tree, steps[steps.size - 1], row => row.node.is_action_named(wanted)).explain(tree)
+}
+
+test "each cause names its branch" {
+  expect why_not("sweep", ["fire"]) == "At 'shop': 'escape' has a higher priority."
+  expect why_not("sweep", ["closed"]) == "At 'shop': 'if closed' succeeded first."
+  expect why_not("serve", ["customer"]) == "At 'customer': 'do greet' is an earlier step."
+  expect why_not("flee", [""]) == "At 'escape': 'if fire' failed."
+  expect why_not("flee", ["customer", "fire"])
+    == "At 'shop': it isn't reactive, so it didn't recheck 'escape'."
+  expect why_not("greet", ["customer", ""]) == "At 'customer': it was already past 'do greet'."
+  expect why_not("flee", ["fire"], blocked: "flee") == "At 'escape': 'do flee' was blocked."
+  expect why_not("dance", ["fire"]) == "At 'escape': it chose 'do flee'."
+  expect why_not("dance", ["closed"]) == "At 'shop': it found nothing to do."
+}
+
+test "a condition that stops holding is blamed in a reactive sequence" {
+  outline = shop.replace("sequence customer", "reactive sequence customer")
+  expect why_not("serve", ["customer", ""], outline) == "At 'customer': 'if customer' failed."
+}
+
+test "of two actions with one name, the one that the turn went deeper toward is followed" {
+  outline = shop.replace("if closed", "do walk").replace("do flee", "do walk")
+  expect why_not("walk", [""], outline, blocked: "walk") == "At 'escape': 'if fire' failed."
+}
+
+test "a fork is a visited branch above a wanted action, whose cause is one of its children" (
+  sketch: Sketch,
+  forecast: [Weather; 8],
+  deed: Deed,
+) {
+  tree = sketch.tree()
+  var character = Character.new()
+  for weather in forecast {
+    step = character.take_turn(tree, weather.world())
+    fork = find(tree, step, row => row.node.is_action_named(deed.name))
+    expect tree.rows[fork.branch].node is :branch(_) and step.marks[fork.branch] != :unvisited
+    below = tree.rows[fork.branch..tree.end_of(fork.branch)]
+    expect below.any(row => row.node.is_action_named(deed.name))
+      == tree.rows.any(row => row.node.is_action_named(deed.name))
+
+    (child, mark): (Size, decide.Mark?) = match fork.cause {
+      :outranked_by(row) | :waiting_for(row) | :chose(row) => (row, :acting)
+      :stopped_by(row) | :blocked(row) => (row, :failed)
+      :satisfied_by(row) => (row, :succeeded)
+      :not_rechecked(row) => (row, :unvisited)
+      :already_done(row) => (row, none)
+      :found_nothing => continue
+    }
+
+    expect tree.parent_of(child) == fork.branch and (mark is none or mark == step.marks[child])
+  }
+}
