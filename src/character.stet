@@ -71,7 +71,7 @@ pub fn Character.take_turn(edit self, tree: Tree, world: World) -> Step {
   var next_bookmark = decision.action
   if decision.action is some(row) {
     if running is none { events.push(Event { row, transition: :started }) }
-    turns_left = running?.turns_left else duration_of(tree, row)
+    turns_left = running?.turns_left else tree.action_at(row).turns
     if turns_left > 1 {
       running = Running { row, turns_left: turns_left - 1 }
     } else {
@@ -83,11 +83,6 @@ pub fn Character.take_turn(edit self, tree: Tree, world: World) -> Step {
 
   self = Character { running, bookmark: next_bookmark, history: proof_only(@history + events) }
   Step { bookmark, marks: decision.marks, action: decision.action, events }
-}
-
-fn duration_of(tree: Tree, row: Size) -> Turns {
-  :action(action) = tree.rows[row].node else panic("only an action can take a turn")
-  action.turns
 }
 
 // Returns the row of the action that this happened to on this turn, if there's one.

@@ -1,6 +1,6 @@
 // A behavior tree, kept as an outline: each node is a row, followed by the rows below it. So a
 // subtree is a range of rows, and an earlier row has the higher priority.
-import ./node { Branch, Node }
+import ./node { Action, Branch, Node }
 
 // Follows a node as it's moved or reworded, so that two versions of a tree can be compared.
 pub type Id = distinct Int
@@ -61,4 +61,9 @@ pub fn Tree.next_sibling_of(self, at: Size) -> Size? {
 
   end = @end_of(at)
   if end < @rows.size and @rows[end].depth == @rows[at].depth { end } else { none }
+}
+
+pub fn Tree.action_at(self, at: Size) -> read Action {
+  :action(action) = @rows[at].node else panic("this row isn't an action")
+  action
 }

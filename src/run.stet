@@ -1,0 +1,84 @@
+// Runs situations on a tree, and checks them against what's expected.
+import ./character { Character, Step }
+import ./decide { World }
+import ./document { Document }
+import ./fork { Fork }
+import ./situation { Expected, Situation, Turn }
+import ./tree { Tree }
+
+// `turn` counts from 0.
+pub data Departure { turn: Size, fork: Fork }
+
+// A situation passes if it has no departure.
+pub data Run { steps: List<Step>, departure: Departure? }
+
+// There's a run for each situation. A row is visited if any turn of any of them reached it.
+pub data Report { runs: List<Run>, is_visited: List<Bool> }
+
+pub fn report_on(document: Document) -> Report {
+  runs = document.situations.map(each_situation => run(document.tree, each_situation))
+  var is_visited = List.filled(document.tree.rows.size, false)
+  for each_run in runs {
+    for step in each_run.steps {
+      for row, mark in step.marks {
+        if mark is not :unvisited { is_visited[row] = true }
+      }
+    }
+  }
+
+  Report { runs, is_visited }
+}
+
+pub fn run(tree: Tree, situation: Situation) -> Run {
+  // A situation fails at its first turn that isn't as expected, and passes if there's none.
+  claim result.steps.size == situation.turns.size
+  claim every turn in 0..(result.departure?.turn else situation.turns.size) {
+    is_as_expected(tree, result.steps[turn], situation.turns[turn].expected)
+  }
+
+  claim if result.departure is some(departure) {
+    turn = departure.turn
+    not is_as_expected(tree, result.steps[turn], situation.turns[turn].expected)
+  }
+
+  steps = play(tree, situation.turns)
+  for turn, step in steps {
+    expected = situation.turns[turn].expected
+    if not meets(tree, step, expected) {
+      fork =
+        fork.find(tree, step, row => expected is :action(name) and row.node.is_action_named(name))
+      return Run { steps, departure: Departure { turn, fork } }
+    }
+  }
+
+  Run { steps, departure: none }
+}
+
+spec fn is_as_expected(tree: Tree, step: Step, expected: Expected) -> Bool {
+  match (expected, step.action) {
+    (:anything, _) | (:nothing, none) => true
+    (:action(name), some(row)) =>
+      tree.rows.get(row)?.node is some(:action(done)) and done.name == name
+    else => false
+  }
+}
+
+// Each situation has a character of its own, which starts with nothing to do and no facts.
+fn play(tree: Tree, turns: [Turn]) -> List<Step> {
+  var character = Character.new(), world = World {}, steps = List<Step>()
+  for turn in turns {
+    turn.apply(edit world)
+    steps.push(character.take_turn(tree, world))
+  }
+
+  steps
+}
+
+pub fn meets(tree: Tree, step: Step, expected: Expected) -> Bool {
+  expected is :anything or expected == what_happened(tree, step)
+}
+
+// Returns the exact expectation that this turn meets.
+pub fn what_happened(tree: Tree, step: Step) -> Expected {
+  if step.action is some(row) { :action(tree.action_at(row).name) } else { :nothing }
+}
