@@ -1,0 +1,154 @@
+// The document that's being edited, with its history and the results of running it.
+import ./change { Change }
+import ./document { Document }
+import ./editing { Cursor, Edit, nearest }
+import ./run { Report, report_on }
+
+// Ids mean the same nodes only in versions that come from one `reading` of the file.
+data Version { document: Frozen<Document>, cursor: Cursor, reading: Int }
+
+// The screen copies this for each key, so its large parts are Frozen.
+pub type Bench {
+  pub readonly document: Frozen<Document>,
+  pub readonly report: Frozen<Report>,
+  // If the last edit was of the tree, this has the first decision that it changed in each
+  // situation.
+  pub readonly changes: Frozen<List<Change?>>? = none,
+  pub readonly cursor: Cursor = Cursor {},
+  reading: Int = 0,
+  past: List<Version> = [],
+  future: List<Version> = [],
+}
+  // The results are never those of an earlier version.
+  claim @report.value == report_on(@document.value)
+
+pub fn Bench.new(take document: Document) -> Bench {
+  report = report_on(document)
+  Bench { document: Frozen.of(document), report: Frozen.of(report) }
+}
+
+// An edit that's refused, or that changes nothing, isn't added to the history.
+pub fn Bench.apply(edit self, take action: Edit) {
+  var edited = copy @document.value, cursor = @cursor
+  editing.apply(edit edited, edit cursor, action)
+  if edited == @document.value { return }
+  @advance_to(Version { document: Frozen.of(edited), cursor, reading: @reading })
+}
+
+// Switches to a document that was read again from its file. This can be undone too.
+pub fn Bench.reload(edit self, take document: Document) {
+  @advance_to(Version { document: Frozen.of(document), cursor: Cursor {}, reading: @reading + 1 })
+}
+
+// Returns false if there's nothing to undo.
+pub fn Bench.undo(edit self) -> Bool {
+  version = @past.pop() else return false
+  @future.push(@version())
+  @switch_to(version)
+  true
+}
+
+// Returns false if there's nothing to redo.
+pub fn Bench.redo(edit self) -> Bool {
+  version = @future.pop() else return false
+  @past.push(@version())
+  @switch_to(version)
+  true
+}
+
+fn Bench.version(self) -> Version {
+  Version { document: @document, cursor: @cursor, reading: @reading }
+}
+
+fn Bench.advance_to(edit self, take version: Version) {
+  @past.push(@version())
+  @future.clear()
+  @switch_to(version)
+}
+
+// Reruns every situation, and moves the cursor to the first decision that changed.
+fn Bench.switch_to(edit self, take version: Version) {
+  report = report_on(version.document.value)
+  is_comparable =
+    version.reading == @reading and version.document.situations == @document.situations
+  @changes = if is_comparable {
+    Frozen.of(
+      List.filled_by(
+        report.runs.size,
+        at => change.first(
+          @document.tree,
+          @report.runs[at].steps,
+          version.document.tree,
+          report.runs[at].steps,
+        ),
+      )
+    )
+  } else {
+    none
+  }
+
+  (@document, @cursor, @reading) = (version.document, version.cursor, version.reading)
+  @report = Frozen.of(report)
+  _ = @seek(:change, from: 0)
+}
+
+pub type Finding = departure | change
+
+// Returns the turn at which this situation departed, or at which the last edit changed it.
+pub fn Bench.turn_of(self, finding: Finding, situation: Size) -> Size? {
+  match finding {
+    :departure => @report.runs[situation].departure?.turn
+    :change => @change_in(situation)?.turn
+  }
+}
+
+pub fn Bench.change_in(self, situation: Size) -> Change? { (try @changes).value[situation] }
+
+pub fn Bench.count_of(self, finding: Finding) -> Size {
+  var count: Size = 0
+  for situation in 0..@report.runs.size {
+    if @turn_of(finding, situation) is not none { count += 1 }
+  }
+
+  count
+}
+
+// Selects this situation's finding, or the next one's if that's already selected. Returns false if
+// no situation has one.
+pub fn Bench.select_next(edit self, finding: Finding) -> Bool {
+  if @report.runs.is_empty() { return false }
+  is_selected = @turn_of(finding, @cursor.situation) == @cursor.turn
+  @seek(finding, from: if is_selected { @cursor.situation + 1 } else { @cursor.situation })
+}
+
+fn Bench.seek(edit self, finding: Finding, from: Size) -> Bool {
+  count = @report.runs.size
+  for offset in 0..count {
+    situation = (from + offset) % count
+    if @turn_of(finding, situation) is some(turn) {
+      @cursor = Cursor { ..@cursor, situation, turn }
+      return true
+    }
+  }
+
+  false
+}
+
+// These three stop at the ends of their lists.
+pub fn Bench.select_row(edit self, row: Int) {
+  @cursor.row = nearest(row, @document.tree.rows.size)
+}
+
+// A situation opens at its most interesting turn.
+pub fn Bench.select_situation(edit self, wanted: Int) {
+  situation = nearest(wanted, @report.runs.size)
+  if situation == @cursor.situation { return }
+  turn = @turn_of(:departure, situation) else @turn_of(:change, situation) else 0
+  @cursor = Cursor { ..@cursor, situation, turn }
+}
+
+pub fn Bench.select_turn(edit self, turn: Int) {
+  if @document.situations.get(@cursor.situation) is some(selected) {
+    @cursor.turn = nearest(turn, selected.turns.size)
+  }
+}
