@@ -12,21 +12,26 @@ pub data Departure { turn: Size, fork: Fork }
 // A situation passes if it has no departure.
 pub data Run { steps: List<Step>, departure: Departure? }
 
-// There's a run for each situation. A row is visited if any turn of any of them reached it.
-pub data Report { runs: List<Run>, is_visited: List<Bool> }
+// How a row fared over every turn of every situation.
+pub data Coverage { is_visited: Bool = false, interruptions: Int = 0 }
+
+// There's a run for each situation, and a coverage for each row.
+pub data Report { runs: List<Run>, coverage: List<Coverage> }
 
 pub fn report_on(document: Document) -> Report {
   runs = document.situations.map(each_situation => run(document.tree, each_situation))
-  var is_visited = List.filled(document.tree.rows.size, false)
+  var coverage = List.filled(document.tree.rows.size, Coverage {})
   for each_run in runs {
     for step in each_run.steps {
       for row, mark in step.marks {
-        if mark is not :unvisited { is_visited[row] = true }
+        if mark is not :unvisited { coverage[row].is_visited = true }
       }
+
+      if step.row_that(:canceled) is some(row) { coverage[row].interruptions += 1 }
     }
   }
 
-  Report { runs, is_visited }
+  Report { runs, coverage }
 }
 
 pub fn run(tree: Tree, situation: Situation) -> Run {

@@ -34,9 +34,14 @@ test "one situation's facts and actions don't carry over to the next" {
   expect departures(document.parse(text)) == ["passes", "passes"]
 }
 
-test "a row is unvisited if no situation reaches it" {
+test "coverage shows the rows that no situation reaches, and the actions that are interrupted" {
   example = Document.example()
-  is_visited = report_on(example).is_visited
-  expect is_visited.count(is_reached => not is_reached) == 1
-  expect example.tree.rows[is_visited.find(false) else 0].node.line() == "do shout"
+  var notes = List<Text>()
+  for row, coverage in report_on(example).coverage {
+    line = example.tree.rows[row].node.line()
+    if not coverage.is_visited { notes.push("{line}: unvisited") }
+    if coverage.interruptions > 0 { notes.push("{line}: {coverage.interruptions}") }
+  }
+
+  expect notes == ["do serve for 3: 1", "do shout: unvisited", "do sweep for 2: 2"]
 }
