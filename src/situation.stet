@@ -66,3 +66,9 @@ pub fn Expected.word(self) -> Text {
 pub fn Turn.line(self) -> Text {
   (@cues.map(cue => cue.word()) + ["=> {@expected.word()}"]).join(" ")
 }
+
+pub fn Situation.world_at(self, turn: Size) -> World {
+  var world = World {}
+  for so_far in @turns[..turn + 1] { so_far.apply(edit world) }
+  world
+}

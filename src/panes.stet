@@ -1,0 +1,197 @@
+// Draws the tree, the situations, the turns and the findings. The keys are in view.stet.
+import extra/term_ui as ui
+import extra/tui { Run, Style }
+import ./bench { Bench }
+import ./character { Step }
+import ./decide { Mark }
+import ./node { Node }
+import ./run { Departure }
+
+const plain = Style {}
+const muted = Style { dim: true }
+const good = Style { color: :green }
+const bad = Style { color: :red, bold: true }
+const changed = Style { color: :cyan, bold: true }
+const warning = Style { color: :yellow }
+
+const turn_columns = [
+  ui.TableColumn { title: "", width: :fit },
+  ui.TableColumn { title: "Facts", width: :weighted(5) },
+  ui.TableColumn { title: "Expected", width: :weighted(4) },
+  ui.TableColumn { title: "Did", width: :weighted(7) },
+]
+
+fn styled(take text: Text, style: Style = plain) -> Run { Run { text, style } }
+
+fn line(take runs: List<Run>, width: ui.Length = :auto) {
+  ui.styled_text(runs, wraps: false, width: width)
+}
+
+// The notes keep their room at the right when the rest is too long.
+fn line_with_notes(take runs: List<Run>, take notes: List<Run>) {
+  ui.row(() => {
+    line(runs, width: :fill)
+    line(notes, width: :fit)
+  })
+}
+
+pub fn summary(bench: Bench) {
+  total = bench.report.runs.size
+  failing = bench.count_of(:departure)
+  unvisited = bench.report.coverage.count(coverage => not coverage.is_visited)
+  interruptions = bench.report.coverage.sum(coverage => coverage.interruptions)
+  runs: List<Run> = [
+    styled("{total - failing} of {total} pass", if failing == 0 { good } else { bad }),
+    styled("  ⊘ {interruptions} interrupted", if interruptions == 0 { muted } else { warning }),
+    styled("  {unvisited} unvisited ", if unvisited == 0 { muted } else { warning }),
+  ]
+  line(runs, width: :fit)
+}
+
+fn selected_step(bench: Bench) -> read Step? {
+  (try bench.report.runs.get(bench.cursor.situation)).steps.get(bench.cursor.turn)
+}
+
+pub fn tree_list(edit bench: Bench) {
+  rows = bench.document.tree.rows.size
+  bench.select_row(ui.list("tree", rows, bench.cursor.row, at => tree_row(bench, at)))
+}
+
+fn tree_row(bench: Bench, at: Size) {
+  row = bench.document.tree.rows[at]
+  step = selected_step(bench)
+  mark = step?.marks[at] else :unvisited
+  sign = if step?.row_that(:canceled) == at { styled("⊘", warning) } else { sign_of(mark) }
+  style = Style { bold: mark is :acting, dim: step is not none and mark is :unvisited }
+  var runs: List<Run> = [sign, styled(" {"  ".repeat(row.depth)}{outline_text(row.node)}", style)]
+  if row.node is :branch(branch) and branch.is_reactive {
+    runs.push(styled(" reactive", Style { color: :magenta }))
+  }
+
+  line_with_notes(runs, notes_on_row(bench, at))
+}
+
+fn sign_of(mark: Mark) -> Run {
+  match mark {
+    :unvisited => styled(" ")
+    :succeeded => styled("✓", good)
+    :failed => styled("✗", Style { color: :red })
+    :acting => styled("▶", Style { color: :green, bold: true })
+  }
+}
+
+fn outline_text(node: Node) -> Text {
+  :branch(branch) = node else return node.line()
+  if branch.mode is :selector { "? {branch.label}" } else { "→ {branch.label}" }
+}
+
+fn notes_on_row(bench: Bench, at: Size) -> List<Run> {
+  var notes = List<Run>()
+  if bench.report.runs.get(bench.cursor.situation) is some(selected) {
+    if selected.departure?.fork.branch == at { notes.push(styled(" ◀ departed", bad)) }
+    if bench.change_in(bench.cursor.situation)?.fork.branch == at {
+      notes.push(styled(if notes.is_empty() { " ◀ changed" } else { " Δ" }, changed))
+    }
+  }
+
+  coverage = bench.report.coverage[at]
+  if not coverage.is_visited { notes.push(styled(" unvisited", warning)) }
+  if coverage.interruptions > 0 { notes.push(styled(" ⊘ {coverage.interruptions}", warning)) }
+  notes
+}
+
+pub fn situation_list(edit bench: Bench) {
+  count = bench.document.situations.size
+  if count == 0 { ui.label("None yet. Press a here to add one.", style: muted) }
+  selected = ui.list("situations", count, bench.cursor.situation, at => situation_item(bench, at))
+  bench.select_situation(selected)
+}
+
+fn situation_item(bench: Bench, at: Size) {
+  outcome = bench.report.runs[at]
+  var notes = List<Run>()
+  if bench.change_in(at) is some(change) {
+    notes.push(styled(" Δ turn {change.turn + 1}", changed))
+  }
+
+  interruptions = outcome.steps.count(step => step.row_that(:canceled) is not none)
+  if interruptions > 0 { notes.push(styled(" ⊘ {interruptions}", warning)) }
+  sign = if outcome.departure is none { styled("✓ ", good) } else { styled("✗ ", bad) }
+  line_with_notes([sign, styled(bench.document.situations[at].title)], notes)
+  if outcome.departure is some(departure) {
+    branch = bench.document.tree.rows[departure.fork.branch].node.title()
+    ui.label("  turn {departure.turn + 1}, at '{branch}'", style: Style { color: :red })
+  }
+}
+
+pub fn turn_table(edit bench: Bench) {
+  count = bench.document.situations.get(bench.cursor.situation)?.turns.size else 0
+  selected = ui.table_list("turns", turn_columns, count, bench.cursor.turn, (at, column) => {
+    line(turn_cell(bench, at, column))
+  })
+
+  bench.select_turn(selected)
+}
+
+fn turn_cell(bench: Bench, at: Size, column: Size) -> List<Run> {
+  (tree, situation) = (bench.document.tree, bench.cursor.situation)
+  turn = bench.document.situations[situation].turns[at]
+  step = bench.report.runs[situation].steps[at]
+  match column {
+    0 => [
+      if run.meets(tree, step, turn.expected) { styled(" ") } else { styled("✗", bad) },
+      if bench.turn_of(:change, situation) == at { styled("Δ", changed) } else { styled(" ") },
+      styled("{at + 1}"),
+    ]
+    1 => [styled(turn.cues.map(cue => cue.word()).join(" "))]
+    2 => [styled(turn.expected.word())]
+    else => {
+      canceled = step.row_that(:canceled).map(row => " ⊘ {tree.action_at(row).name}")
+      [styled(run.what_happened(tree, step).word()), styled(canceled else "", warning)]
+    }
+  }
+}
+
+// Says what happened on the selected turn, how its situation failed, and what the last edit
+// changed.
+pub fn findings(bench: Bench) {
+  (tree, at) = (bench.document.tree, bench.cursor.situation)
+  situation = bench.document.situations.get(at) else return
+  if selected_step(bench) is some(step) {
+    facts = situation.world_at(bench.cursor.turn).facts.keys().sorted()
+    listed = if facts.is_empty() { "none" } else { facts.join(", ") }
+    ui.text("Turn {bench.cursor.turn + 1}: {story_of(bench, step)}. Facts: {listed}.")
+  }
+
+  outcome = bench.report.runs[at]
+  if outcome.departure is some(Departure { turn, fork }) {
+    expected = situation.turns[turn].expected.word()
+    actual = run.what_happened(tree, outcome.steps[turn]).word()
+    ui.styled_text([
+      styled("Departed on turn {turn + 1}: ", bad),
+      styled("expected {expected}, but did {actual}. {fork.explain(tree)}"),
+    ])
+  }
+
+  if bench.change_in(at) is some(change) {
+    ui.styled_text([
+      styled("Changed on turn {change.turn + 1}: ", changed),
+      styled("was {change.before.describe()}; now {change.after.describe()}. "),
+      styled(change.fork.explain(tree)),
+    ])
+  } else if bench.changes is not none {
+    place = if bench.count_of(:change) == 0 { "any situation" } else { "this situation" }
+    ui.text("The last edit changed no decision in {place}.", style: muted)
+  }
+}
+
+fn story_of(bench: Bench, step: Step) -> Text {
+  tree = bench.document.tree
+  var parts = step.events.map(event => "{tree.action_at(event.row).name} {event.transition.name}")
+  if step.action is none { parts.push("nothing to do") }
+  if step.action is some(row) and parts.is_empty() {
+    parts.push("{tree.action_at(row).name} continued")
+  }
+
+  parts.join(", ")
+}
