@@ -1,11 +1,31 @@
 // The screen's layout, and what each key does.
 import extra/term_ui as ui
-import extra/tui { Style }
+import extra/tui { Key, Style }
 import ./app { App }
 import ./panes
+import ./tree { Direction }
+import ./node
 
 // The findings keep this much room, so that the panes above seldom change size.
 const findings_rows = 4
+
+const move_keys: List<(Direction, Char, Key)> = [
+  (:up, 'K', :up),
+  (:down, 'J', :down),
+  (:outward, 'H', :left),
+  (:inward, 'L', :right),
+]
+
+const help = """
+  Anywhere    Tab next pane     ↑↓ select      ←→ turn      [ ] situation
+              f next failure    c next change  u undo       U redo
+  Tree        K J move up, down    H L move out, in    (or Shift-arrows)
+              r reactive or not    t selector or sequence    d delete
+
+  ? tries its children until one succeeds    → performs them all in order
+  On this turn:  ▶ acting    ✓ succeeded    ✗ failed    ⊘ canceled
+  ⊘ 2  interrupted twice    Δ  first decision that the last edit changed
+  """
 
 // This runs again after every key, so it changes the state only inside a handler.
 pub fn show(edit app: App) {
@@ -16,7 +36,11 @@ pub fn show(edit app: App) {
 
   title_bar(app)
   ui.row(height: :fill, () => {
-    ui.panel("Tree", width: :percent(48), height: :fill, () => panes.tree_list(edit app.bench))
+    ui.panel("Tree", width: :percent(48), height: :fill, () => {
+      panes.tree_list(edit app.bench)
+      tree_keys(edit app)
+    })
+
     ui.column(width: :fill, () => {
       ui.panel("Situations", height: :percent(45), () => panes.situation_list(edit app.bench))
       ui.panel("Turns", height: :fill, () => panes.turn_table(edit app.bench))
@@ -30,6 +54,7 @@ pub fn show(edit app: App) {
 
   footer(app)
   common_keys(edit app)
+  if app.is_help_open { help_dialog(edit app) }
 }
 
 fn title_bar(app: App) {
@@ -41,10 +66,33 @@ fn title_bar(app: App) {
 
 fn footer(app: App) {
   if not app.notice.is_empty() {
-    return ui.label(" {app.notice}", style: Style { color: :yellow })
+    ui.label(" {app.notice}", style: Style { color: :yellow })
+  } else if ui.has_focus("tree") {
+    hints("KJHL move|r reactive|t type|d delete")
+  } else {
+    hints("↑↓ select")
   }
 
-  ui.label(" Tab pane  ←→ turn  [] situation  f failure  q quit", style: Style { dim: true })
+  hints("Tab pane|←→ turn|[] situation|f failure|c change|u undo|? help|q quit")
+}
+
+// Draws a row of keys, each followed by what it does.
+fn hints(entries: Str) {
+  var runs = List<tui.Run>()
+  for entry in entries.split('|') {
+    (key, meaning) = node.first_word(entry)
+    runs.push(tui.Run { text: " {key}", style: Style { bold: true } })
+    runs.push(tui.Run { text: " {meaning} ", style: Style { dim: true } })
+  }
+
+  ui.styled_text(runs, wraps: false)
+}
+
+fn help_dialog(edit app: App) {
+  ui.dialog("help", "Help (Esc closes)", width: :fit, () => {
+    for line in help.lines() { ui.label(" {line} ") }
+    if ui.is_pressed(:escape) or is_typed('?') or is_typed('q') { app.is_help_open = false }
+  })
 }
 
 fn is_typed(key: Char) -> Bool { ui.is_pressed(:char(key)) }
@@ -56,5 +104,19 @@ fn common_keys(edit app: App) {
   if is_typed('[') { app.bench.select_situation(cursor.situation - 1) }
   if is_typed(']') { app.bench.select_situation(cursor.situation + 1) }
   if is_typed('f') { app.select_next(:departure) }
+  if is_typed('c') { app.select_next(:change) }
+  if is_typed('u') { app.undo() }
+  if is_typed('U') { app.redo() }
+  if is_typed('?') { app.is_help_open = true }
   if is_typed('q') { ui.quit() }
+}
+
+fn tree_keys(edit app: App) {
+  for (direction, letter, arrow) in move_keys {
+    if is_typed(letter) or ui.is_pressed(arrow, mods: :shift) { app.apply(:move_node(direction)) }
+  }
+
+  if is_typed('r') { app.toggle_reactive() }
+  if is_typed('t') { app.toggle_mode() }
+  if is_typed('d') { app.apply(:remove_node) }
 }

@@ -59,3 +59,55 @@ test "a blank document is drawn, and a notice lasts until the next key" {
   expect words_after("f", Document.blank()).contains("No situation fails.")
   expect not words_after("f]", Document.blank()).contains("No situation fails.")
 }
+
+const to_escape = down.repeat(5)
+
+test "raising the escape mends the fire, and points to the decision that changed" {
+  screen = words_after(to_escape + each("K", "\x1b[1;2A"))
+  expect screen.contains("4 of 4 pass") and not screen.contains("departed")
+  expect screen.contains("? shopkeeper reactive ◀ changed")
+  expect screen.contains("✓ Fire while serving Δ turn 3")
+  expect screen.contains(
+    "Changed on turn 3: was continue serve; now start flee, canceling serve. "
+      + "At 'shopkeeper': 'escape' has a higher priority."
+  )
+}
+
+test "a root that isn't reactive is blamed for missing the fire" {
+  screen = words_after("{to_escape}K\x1b[Hr]")
+  expect screen.contains("At 'shopkeeper': it isn't reactive, so it didn't recheck 'escape'.")
+}
+
+test "each key of the tree edits it" {
+  (keys, text) = each(
+    ("J", "  do sweep for 2\n  sequence escape\n"),
+    ("L", "    do serve for 3\n    sequence escape\n"),
+    ("{down}H", "      do shout\n  if fire\n"),
+    ("r", "  reactive sequence escape\n"),
+    ("t", "  selector escape\n"),
+    ("d", "    do serve for 3\n  do sweep for 2\n"),
+  )
+  var desk = Desk.new()
+  _ = desk.press(to_escape + keys)
+  expect desk.app.bench.document.text().contains(text)
+  _ = desk.press("u")
+  expect desk.app.bench.document.value == Document.example()
+  _ = desk.press("U")
+  expect desk.app.bench.document.text().contains(text)
+}
+
+test "it says when a key does nothing, or an edit changes nothing" {
+  expect words_after("d").contains("Can't do that: the root has to stay a branch, at the top.")
+  expect words_after("{down}{down}r").contains("Select a branch first.")
+  expect words_after("u").contains("There's nothing to undo.")
+  expect words_after("{down.repeat(7)}r")
+    .contains("The last edit changed no decision in any situation.")
+}
+
+test "the help fits on the screen, and takes the keys while it's open" {
+  var desk = Desk.new()
+  screen = desk.press("?r")
+  expect help.lines().all(line => screen.contains(line))
+  expect not desk.press("\x1b").contains("Help")
+    and desk.app.bench.document.value == Document.example()
+}
