@@ -3,13 +3,16 @@ import ./bench { Bench, Finding }
 import ./document { Document }
 import ./editing { Edit }
 import ./node { Branch }
-import ./tree
+import ./prompt { Prompt, Question }
+import ./run
+import ./situation { Turn }
 
 pub data App {
   file_name: Text,
   bench: Bench,
   // Why the last key did nothing.
   notice: Text = "",
+  prompt: Prompt? = none,
   is_help_open: Bool = false,
 }
 
@@ -28,14 +31,37 @@ pub fn App.select_next(edit self, finding: Finding) {
 }
 
 pub fn App.apply(edit self, take action: Edit) {
-  @bench.apply(action) catch e {
-    reason = match e {
-      tree.Refusal(refusal) => refusal.message
-      editing.NothingSelected(missing) => missing.message
-    }
+  @bench.apply(action) catch e { @notice = "Can't do that: {e}." }
+}
 
-    @notice = "Can't do that: {reason}."
+pub fn App.ask(edit self, question: Question) {
+  @prompt = Prompt.new(question, @bench) catch e {
+    @notice = "Can't do that: {e}."
+    return
   }
+}
+
+// An answer that isn't accepted stays open, to be corrected.
+pub fn App.submit(edit self) {
+  edit asked = @prompt else return
+  @bench.apply(asked.as_edit(@bench)) catch e {
+    asked.problem = "{e}"
+    return
+  }
+
+  @prompt = none
+}
+
+// Makes the selected turn expect what it did.
+pub fn App.accept_turn(edit self) {
+  (document, cursor) = (@bench.document, @bench.cursor)
+  turn = editing.turn_at(document.value, cursor) catch e {
+    @notice = "Can't do that: {e}."
+    return
+  }
+
+  step = @bench.report.runs[cursor.situation].steps[cursor.turn]
+  @apply(:replace_turn(Turn { ..turn, expected: run.what_happened(document.tree, step) }))
 }
 
 pub fn App.undo(edit self) {

@@ -36,14 +36,7 @@ pub fn parse(text: Str) -> Document {
   var document: Document? = none
   for index, line in text.trim_prefix("\u{feff}").lines() {
     if line.is_blank() { continue }
-    read_line(edit document, line) catch e {
-      message: Text = match e {
-        Malformed(problem) => problem.message
-        tree.Refusal(refusal) => refusal.message
-      }
-
-      fail BadLine { number: index + 1, message }
-    }
+    read_line(edit document, line) catch e { fail BadLine { number: index + 1, message: "{e}" } }
   }
 
   document else Document.blank()

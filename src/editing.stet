@@ -7,7 +7,7 @@ import ./tree { Direction }
 // The selected row of the tree, situation and turn. A position in an empty list is 0.
 pub data Cursor { row: Size = 0, situation: Size = 0, turn: Size = 0 }
 
-// Where a new situation or turn goes, beside the selected one.
+// Where a new turn goes, beside the selected one.
 pub type Side = before | after
 
 pub type Edit =
@@ -16,7 +16,7 @@ pub type Edit =
   | add_node_inside(Node)
   | reword_node(Node)
   | remove_node
-  | add_situation(Side, Situation)
+  | add_situation(Situation)
   | retitle_situation(Label)
   | remove_situation
   | add_turn(Side, Turn)
@@ -26,6 +26,10 @@ pub type Edit =
 pub table NothingSelected | message: Str {
   no_situation            | "there's no situation yet"
   no_turn                 | "this situation has no turns yet"
+}
+
+pub NothingSelected is Shown {
+  fn text(self) -> Text { @message }
 }
 
 // Leaves the cursor on what was edited, or next to what was removed.
@@ -39,11 +43,11 @@ pub fn apply(edit document: Document, edit cursor: Cursor, take action: Edit) {
       document.tree.remove(cursor.row)
       cursor.row = nearest(cursor.row, document.tree.rows.size)
     }
-    :add_situation(side, added) => {
-      cursor.situation = insert_beside(edit document.situations, cursor.situation, side, added)
+    :add_situation(added) => {
+      cursor.situation = insert_beside(edit document.situations, cursor.situation, :after, added)
       cursor.turn = 0
     }
-    :retitle_situation(title) => selected_situation(edit document, cursor).title = title
+    :retitle_situation(title) => situation_at(edit document, cursor).title = title
     :remove_situation => {
       if document.situations.is_empty() { fail NothingSelected.no_situation }
       _ = document.situations.remove(cursor.situation)
@@ -51,16 +55,12 @@ pub fn apply(edit document: Document, edit cursor: Cursor, take action: Edit) {
       cursor.turn = 0
     }
     :add_turn(side, added) => {
-      edit turns = selected_situation(edit document, cursor).turns
+      edit turns = situation_at(edit document, cursor).turns
       cursor.turn = insert_beside(edit turns, cursor.turn, side, added)
     }
-    :replace_turn(turn) => {
-      edit turns = selected_situation(edit document, cursor).turns
-      if turns.is_empty() { fail NothingSelected.no_turn }
-      turns[cursor.turn] = turn
-    }
+    :replace_turn(turn) => turn_at(edit document, cursor) = turn
     :remove_turn => {
-      edit turns = selected_situation(edit document, cursor).turns
+      edit turns = situation_at(edit document, cursor).turns
       if turns.is_empty() { fail NothingSelected.no_turn }
       _ = turns.remove(cursor.turn)
       cursor.turn = nearest(cursor.turn, turns.size)
@@ -68,10 +68,14 @@ pub fn apply(edit document: Document, edit cursor: Cursor, take action: Edit) {
   }
 }
 
-fn selected_situation(edit document: Document, cursor: Cursor) -> edit Situation
-    fails NothingSelected {
+pub fn situation_at(document: Document, cursor: Cursor) -> edit Situation fails NothingSelected {
   if document.situations.is_empty() { fail NothingSelected.no_situation }
   document.situations[cursor.situation]
+}
+
+pub fn turn_at(document: Document, cursor: Cursor) -> edit Turn fails NothingSelected {
+  if situation_at(document, cursor).turns.is_empty() { fail NothingSelected.no_turn }
+  document.situations[cursor.situation].turns[cursor.turn]
 }
 
 // Returns the new item's position.

@@ -17,24 +17,24 @@ test "the cursor follows a node as it's added and moved" {
 
 test "situations and turns are added beside the cursor" {
   (text, cursor) = after_edits([
-    :add_situation(:after, Situation { title: "b" }),
-    :add_situation(:before, Situation { title: "x" }),
+    :add_situation(Situation { title: "b" }),
+    :add_situation(Situation { title: "x" }),
     :retitle_situation("a"),
     :add_turn(:after, turn("+one")),
     :add_turn(:after, turn("+three")),
     :add_turn(:before, turn("+x")),
     :replace_turn(turn("+two")),
   ])
-  expect text.ends_with("a\n  +one => (any)\n  +two => (any)\n  +three => (any)\n\nsituation b\n")
-  expect cursor == Cursor { turn: 1 }
+  expect text.ends_with("b\n\nsituation a\n  +one => (any)\n  +two => (any)\n  +three => (any)\n")
+  expect cursor == Cursor { situation: 1, turn: 1 }
 }
 
 test "removing the last item selects the one before it" {
   (text, cursor) = after_edits([
     :add_node_inside(node.parse("do sweep")),
     :remove_node,
-    :add_situation(:after, Situation { title: "a", turns: [Turn {}] }),
-    :add_situation(:after, Situation { title: "b" }),
+    :add_situation(Situation { title: "a", turns: [Turn {}] }),
+    :add_situation(Situation { title: "b" }),
     :remove_situation,
     :remove_turn,
   ])
@@ -44,7 +44,7 @@ test "removing the last item selects the one before it" {
 test "an edit of something that isn't there is refused" {
   action: Edit = each(:remove_situation, :retitle_situation("a"), :add_turn(:after, Turn {}))
   expect after_edits([action]) fails NothingSelected.no_situation
-  added = Edit.add_situation(:after, Situation { title: "a" })
+  added = Edit.add_situation(Situation { title: "a" })
   expect after_edits([
     added,
     each(:remove_turn, :replace_turn(Turn {})),

@@ -20,6 +20,10 @@ pub type Node = branch(Branch) | condition(Condition) | action(Action)
 // A line that can't be read, with what to tell whoever wrote it.
 pub data Malformed { message: Text }
 
+pub Malformed is Shown {
+  fn text(self) -> Text { @message }
+}
+
 fn is_name(text: Str) -> Bool {
   not text.is_empty()
     and text != "not"

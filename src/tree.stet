@@ -22,6 +22,10 @@ pub table Refusal | message: Str {
   has_children    | "a branch with children has to stay a branch"
 }
 
+pub Refusal is Shown {
+  fn text(self) -> Text { @message }
+}
+
 // `up` and `down` swap with a sibling. `inward` goes to the end of the sibling above, and `outward`
 // to just after the parent.
 pub type Direction = up | down | inward | outward

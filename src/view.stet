@@ -20,7 +20,11 @@ const help = """
   Anywhere    Tab next pane     ↑↓ select      ←→ turn      [ ] situation
               f next failure    c next change  u undo       U redo
   Tree        K J move up, down    H L move out, in    (or Shift-arrows)
-              r reactive or not    t selector or sequence    d delete
+              r reactive or not    t selector or sequence
+              a add after    i add inside    e edit    d delete
+  Situations  a add          y copy          e rename  d delete
+  Turns       a add after    i add before    e edit    d delete
+              = expect what it did
 
   ? tries its children until one succeeds    → performs them all in order
   On this turn:  ▶ acting    ✓ succeeded    ✗ failed    ⊘ canceled
@@ -42,8 +46,15 @@ pub fn show(edit app: App) {
     })
 
     ui.column(width: :fill, () => {
-      ui.panel("Situations", height: :percent(45), () => panes.situation_list(edit app.bench))
-      ui.panel("Turns", height: :fill, () => panes.turn_table(edit app.bench))
+      ui.panel("Situations", height: :percent(45), () => {
+        panes.situation_list(edit app.bench)
+        situation_keys(edit app)
+      })
+
+      ui.panel("Turns", height: :fill, () => {
+        panes.turn_table(edit app.bench)
+        turn_keys(edit app)
+      })
     })
   })
 
@@ -55,6 +66,7 @@ pub fn show(edit app: App) {
   footer(app)
   common_keys(edit app)
   if app.is_help_open { help_dialog(edit app) }
+  prompt_dialog(edit app)
 }
 
 fn title_bar(app: App) {
@@ -68,9 +80,13 @@ fn footer(app: App) {
   if not app.notice.is_empty() {
     ui.label(" {app.notice}", style: Style { color: :yellow })
   } else if ui.has_focus("tree") {
-    hints("KJHL move|r reactive|t type|d delete")
+    hints("KJHL move|r reactive|t type|a add|i add inside|e edit|d delete")
+  } else if ui.has_focus("situations") {
+    hints("a add|y copy|e rename|d delete")
+  } else if ui.has_focus("turns") {
+    hints("a add|i add before|e edit|= expect what it did|d delete")
   } else {
-    hints("↑↓ select")
+    ui.label("")
   }
 
   hints("Tab pane|←→ turn|[] situation|f failure|c change|u undo|? help|q quit")
@@ -95,6 +111,23 @@ fn help_dialog(edit app: App) {
   })
 }
 
+fn prompt_dialog(edit app: App) {
+  edit prompt = app.prompt else return
+  var is_submitted = false, is_dismissed = false
+  ui.dialog("prompt", prompt.question.title, width: :fixed(72), () => {
+    is_submitted = ui.text_input("answer", edit prompt.answer)
+    is_dismissed = ui.is_pressed(:escape)
+    ui.text(prompt.problem, style: Style { color: :red })
+    ui.text(prompt.question.hint, style: Style { dim: true })
+    hints("Enter accept|Esc cancel")
+  })
+
+  if is_submitted { app.submit() }
+  if is_dismissed { app.prompt = none }
+}
+
+fn is_edit_key() -> Bool { is_typed('e') or ui.is_pressed(:enter) }
+
 fn is_typed(key: Char) -> Bool { ui.is_pressed(:char(key)) }
 
 fn common_keys(edit app: App) {
@@ -118,5 +151,23 @@ fn tree_keys(edit app: App) {
 
   if is_typed('r') { app.toggle_reactive() }
   if is_typed('t') { app.toggle_mode() }
+  if is_typed('a') { app.ask(:node_after) }
+  if is_typed('i') { app.ask(:node_inside) }
+  if is_edit_key() { app.ask(:node_wording) }
   if is_typed('d') { app.apply(:remove_node) }
+}
+
+fn situation_keys(edit app: App) {
+  if is_typed('a') { app.ask(:new_situation) }
+  if is_typed('y') { app.ask(:copied_situation) }
+  if is_edit_key() { app.ask(:situation_title) }
+  if is_typed('d') { app.apply(:remove_situation) }
+}
+
+fn turn_keys(edit app: App) {
+  if is_typed('a') { app.ask(:turn_after) }
+  if is_typed('i') { app.ask(:turn_before) }
+  if is_edit_key() { app.ask(:turn_wording) }
+  if is_typed('=') { app.accept_turn() }
+  if is_typed('d') { app.apply(:remove_turn) }
 }

@@ -111,3 +111,69 @@ test "the help fits on the screen, and takes the keys while it's open" {
   expect not desk.press("\x1b").contains("Help")
     and desk.app.bench.document.value == Document.example()
 }
+
+const clear_line = "\x15"
+
+test "a tree and its situations are written from a blank document" {
+  var desk = Desk.new(Document.blank())
+  _ = desk.press("asequence alarm\riif noise\rado look\re for 2\r\x1b[Hado patrol\r")
+  _ = desk.press("\taNight\r\ta+noise => look\ri\r=a\rd")
+  _ = desk.press("\t\ty again\re{clear_line}Dawn\r\t{right}e{clear_line}!patrol => (none)\r")
+  expect desk.app.bench.document.text() == """
+    reactive selector character
+      sequence alarm
+        if noise
+        do look for 2
+      do patrol
+
+    situation Night
+      => patrol
+      +noise => look
+
+    situation Dawn
+      => patrol
+      !patrol => (none)
+
+    """
+  expect desk.press("").contains("2 of 2 pass")
+  expect desk.press("\t\td").contains("1 of 1 pass")
+}
+
+test "an answer that's refused can be corrected or dismissed" {
+  var desk = Desk.new()
+  expect desk.press("ado quit for\r").contains("expected 'do ACTION' or 'do ACTION for TURNS'")
+  expect desk.press(" 2\r").contains("do quit for 2") and desk.app.prompt is none
+  expect desk.press("\x1b[He{clear_line}do nap\r").contains("the root has to stay a branch")
+  expect not desk.press("\x1b").contains("do nap") and not desk.session.has_quit()
+}
+
+test "nothing is asked about what isn't there" {
+  keys = each("\te", "\ty", "\t\ta", "\t\te", "\t\t=")
+  expect words_after(keys, Document.blank()).contains("there's no situation yet")
+  expect words_after("{down}{down}i").contains("only a branch can have children")
+}
+
+table Answer | keys: Str {
+  branch     | "sequence b\r"
+  condition  | "if fire\r"
+  action     | "do flee for 2\r"
+  turn       | "+fire => flee\r"
+}
+
+test "whatever is pressed, on a screen of any size, the document can be saved" (
+  gestures: [(u8, Answer); 30],
+  size: (u8, u8),
+  is_blank: Bool,
+) {
+  var desk = Desk.new(if is_blank { Document.blank() } else { Document.example() })
+  desk.session.resize((size.0, size.1))
+  _ = desk.press("")
+  for (choice, answer) in gestures {
+    events = desk.session.active_events()
+    desk.session.send_event(events[Int(choice) % events.size])
+    _ = desk.press("")
+    if desk.app.prompt is not none { _ = desk.press("{clear_line}{answer.keys}\x1b") }
+    text = desk.app.bench.document.text()
+    expect document.parse(text).text() == text
+  }
+}
