@@ -7,8 +7,16 @@ import ./prompt { Prompt, Question }
 import ./run
 import ./situation { Turn }
 
+// `unsaved` says why the last save failed, and what to do about it.
+pub type FileState = new | saved | unsaved(Text)
+
+// What the user has asked to be done with the file. storage.stet does it.
+pub type Request = save | overwrite | reload
+
 pub data App {
   file_name: Text,
+  file_state: FileState = :new,
+  request: Request? = none,
   bench: Bench,
   // Why the last key did nothing.
   notice: Text = "",

@@ -15,6 +15,8 @@ pub type Bench {
   // situation.
   pub readonly changes: Frozen<List<Change?>>? = none,
   pub readonly cursor: Cursor = Cursor {},
+  // Goes up with each edit, undo, redo and reload.
+  pub readonly revision: Int = 0,
   reading: Int = 0,
   past: List<Version> = [],
   future: List<Version> = [],
@@ -89,6 +91,7 @@ fn Bench.switch_to(edit self, take version: Version) {
 
   (@document, @cursor, @reading) = (version.document, version.cursor, version.reading)
   @report = Frozen.of(report)
+  @revision += 1
   _ = @seek(:change, from: 0)
 }
 

@@ -9,7 +9,7 @@ import terminal
 import extra/term_ui as ui
 import ./app { App }
 import ./document { Document }
-import ./storage
+import ./storage { Storage }
 import ./view
 
 // Edits a character's behavior tree, and reruns its saved situations after each change. With no
@@ -21,11 +21,26 @@ Options is cli.Cli { file as "FILE" }
 // How long the program has to finish after a signal such as SIGTERM.
 const time_to_stop = 5s
 
+type State { app: App, storage: Storage }
+
+fn open(file: cli.File?) -> State {
+  path: Path = if file is some(named) { named.path() } else { "shopkeeper.tree" }
+  var storage = Storage.new(path)
+  app = match storage.load() {
+    some(found) => App { ..App.new(path.display(), found), file_state: :saved }
+    none if file is none => App.new(path.display(), Document.example())
+    none => App.new(path.display(), Document.blank())
+  }
+
+  State { app, storage }
+}
+
 // Takes over the terminal, runs the view until it ends, and then puts the terminal back.
-fn run_on_screen(edit app: App) -> ui.Ending {
+fn run_on_screen(edit state: State) -> ui.Ending {
   (ending, received) = terminal.full_screen(time_to_stop, screen => with ScreenIo = screen.io() {
-    ui.run(edit app, (edit draft, edit provider) => with ui.View = edit provider {
-      view.show(edit draft)
+    ui.run(edit state, (edit draft, edit provider) => with ui.View = edit provider {
+      view.show(edit draft.app)
+      draft.storage.sync(edit draft.app)
     })
   })
 
@@ -36,15 +51,18 @@ fn run_on_screen(edit app: App) -> ui.Ending {
 
 fn main() -> u8 {
   options = cli.read<Options>("bench") catch e { return cli.report(e) }
-  path: Path = if options.file is some(file) { file.path() } else { "shopkeeper.tree" }
-  found = storage.load(path) catch e {
+  var state = open(options.file) catch e {
     return io.report(1, "bench: {system.unquoted_line(e.message)}")
   }
 
-  starter = if options.file is none { Document.example() } else { Document.blank() }
-  var app = App.new(path.display(), found else starter)
-  ending = run_on_screen(edit app) catch e {
+  ending = run_on_screen(edit state) catch e {
     return io.report(1, "bench: can't use the terminal: {e}")
+  }
+
+  state.storage.finish(edit state.app)
+  if state.app.file_state is :unsaved(_) {
+    Console.print(state.app.bench.document.text())
+    return io.report(1, "bench: your edits couldn't be saved, so the document is printed above")
   }
 
   match ending {

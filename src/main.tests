@@ -1,6 +1,8 @@
 // These tests run the real main on a simulated machine.
 import extra/tui
-import server/scenarios { HostProcess, becomes_true, run_command, start_command }
+import server/scenarios {
+  HostProcess, becomes_true, main_host, read_file, run_command, start_command, write_file,
+}
 
 const guard = "selector guard\n  do patrol\n  do nap\n\nsituation Night\n  => patrol\n"
 
@@ -21,7 +23,7 @@ fn press(process: HostProcess, keys: Str, expected: Str) {
   expect becomes_true(5s, () => screen(process).contains(expected))
 }
 
-fn open(arguments: Str) -> HostProcess {
+fn launch(arguments: Str) -> HostProcess {
   process = start_command(arguments, has_terminal: true)
   expect becomes_true(5s, () => screen(process).contains("Situations"))
   process
@@ -34,7 +36,7 @@ test "it opens a file, a new file or the example" with scenarios {
       ("new.tree", "character"),
       ("", "shopkeeper"),
     ] {
-      process = open(arguments)
+      process = launch(arguments)
       expect screen(process).contains("? {root}")
       process.type_text("q")
       expect process.wait_for_exit(5s) == 0
@@ -52,7 +54,7 @@ test "a file with a mistake isn't opened" with scenarios {
 
 test "Ctrl-C isn't a success" with scenarios {
   with_files(() => {
-    process = open("guard.tree")
+    process = launch("guard.tree")
     press(process, "f", "No situation fails.")
     process.type_text("\x03")
     expect process.wait_for_exit(5s) == 130
@@ -63,5 +65,68 @@ test "it says so if there's no terminal" with scenarios {
   with_files(() => {
     result = run_command("guard.tree")
     expect result.exit_code == 1 and result.stderr.contains("can't use the terminal")
+  })
+}
+
+const nap_first = guard.replace("  do patrol\n  do nap", "  do nap\n  do patrol")
+const lower_patrol = "\x1b[BJ"
+
+test "each edit is saved at once, so a kill or a signal loses nothing" with scenarios {
+  with_files(() => {
+    process = launch("guard.tree")
+    press(process, lower_patrol, "0 of 1 pass")
+    expect read_file("guard.tree") == nap_first
+    press(process, "u", "1 of 1 pass")
+    process.signal(each(:kill, :term))
+    _ = process.wait_for_exit(10s)
+    expect read_file("guard.tree") == guard
+  })
+}
+
+test "a new file is made by its first edit, even if a quit follows at once" with scenarios {
+  with_files(() => {
+    process = launch("new.tree")
+    expect read_file("new.tree") is none
+    process.type_text("ado nap\rq")
+    expect process.wait_for_exit(5s) == 0
+    expect read_file("new.tree") == "reactive selector character\n  do nap\n"
+  })
+}
+
+test "a file that was changed elsewhere is only replaced when the user says so" with scenarios {
+  with_files(() => {
+    process = launch("guard.tree")
+    write_file("guard.tree", "selector sentry")
+    press(process, "{lower_patrol}s", "Not saved: the file was changed elsewhere")
+    expect read_file("guard.tree") == "selector sentry"
+    press(process, "S", "  saved")
+    expect read_file("guard.tree") == nap_first
+  })
+}
+
+test "a reload reads the file without rewriting it, and can be undone" with scenarios {
+  with_files(() => {
+    process = launch("guard.tree")
+    write_file("guard.tree", "selector")
+    press(process, "{lower_patrol}R", "Can't reload: guard.tree:1:")
+    write_file("guard.tree", "selector  sentry")
+    press(process, "R", "? sentry")
+    expect read_file("guard.tree") == "selector  sentry"
+    press(process, "u", "? guard")
+    expect read_file("guard.tree") == nap_first
+  })
+}
+
+test "of two editors that save at once, one wins, and the other prints its work" with scenarios {
+  with_files(() => {
+    editors = [(launch("guard.tree"), "do eat"), (launch("guard.tree"), "do sing")]
+    for (process, line) in editors { process.type_text("a{line}\rq") }
+    codes = editors.map(((process, _)) => process.wait_for_exit(10s))
+    expect codes == [0, 1] or codes == [1, 0]
+    for at, (process, line) in editors {
+      edited = guard.replace("do nap\n", "do nap\n  {line}\n")
+      expect (read_file("guard.tree") == edited) == (codes[at] == 0)
+      expect process.terminal_output().replace("\r", "").contains(edited) == (codes[at] == 1)
+    }
   })
 }

@@ -1,17 +1,87 @@
-// The document's file.
+// Keeps a document's file in step with the editor.
 import io
+import ./app { App }
 import ./document { Document }
+
+pub type Storage {
+  path: Path,
+  // What the file held when it was last read or written here.
+  contents: Frozen<Text>? = none,
+  // The last revision that was read, or that a save was tried for.
+  revision: Int = 0,
+}
 
 pub data Unreadable { message: Text }
 
+type Conflict {}
+
+pub fn Storage.new(take path: Path) -> Storage { Storage { path } }
+
 // Returns none if there's no such file.
-pub fn load(path: Path) -> Document? {
-  text = io.read_text(path) catch e {
+pub fn Storage.load(edit self) -> Document? {
+  text = io.read_text(@path) catch e {
     if e.reason is :missing { return none }
     fail Unreadable { message: "{e.unquoted()}" }
   }
 
-  document.parse(text) catch e {
-    fail Unreadable { message: "{path.display()}:{e.number}: {e.message}" }
+  found = document.parse(text) catch e {
+    fail Unreadable { message: "{@path.display()}:{e.number}: {e.message}" }
   }
+
+  @contents = Frozen.of(text)
+  found
+}
+
+// Saves a new edit, and does what the user has asked for. A second call does nothing.
+pub fn Storage.sync(edit self, edit app: App) {
+  match app.request.take() {
+    some(:reload) => @reload(edit app)
+    some(:overwrite) => @save(edit app, overwrites: true)
+    some(:save) => @save(edit app)
+    none => if app.bench.revision != @revision { @save(edit app) }
+  }
+}
+
+// Makes a last try at anything that's unsaved.
+pub fn Storage.finish(edit self, edit app: App) {
+  if app.file_state is :unsaved(_) { app.request = :save }
+  @sync(edit app)
+}
+
+fn Storage.save(edit self, edit app: App, overwrites: Bool = false) {
+  @revision = app.bench.revision
+  text = app.bench.document.text()
+  io.update(@path, on_disk => {
+    if on_disk is some(theirs) and not overwrites and theirs != text.bytes {
+      if @contents?.value.bytes != theirs { fail Conflict {} }
+    }
+
+    copy text.bytes
+  }) catch e {
+    app.file_state = :unsaved(match e {
+      Conflict(_) => "the file was changed elsewhere. R reloads it, S overwrites it"
+      io.Error(problem) => "{problem.unquoted()}. Press s to try again"
+    })
+
+    return
+  }
+
+  @contents = Frozen.of(text)
+  app.file_state = :saved
+}
+
+fn Storage.reload(edit self, edit app: App) {
+  found = @load() catch e {
+    app.notice = "Can't reload: {e.message}."
+    return
+  }
+
+  reloaded = found else {
+    app.notice = "Can't reload: there's no such file."
+    return
+  }
+
+  app.bench.reload(reloaded)
+  @revision = app.bench.revision
+  app.file_state = :saved
 }

@@ -1,7 +1,7 @@
 // The screen's layout, and what each key does.
 import extra/term_ui as ui
 import extra/tui { Key, Style }
-import ./app { App }
+import ./app { App, FileState }
 import ./panes
 import ./tree { Direction }
 import ./node
@@ -19,6 +19,7 @@ const move_keys: List<(Direction, Char, Key)> = [
 const help = """
   Anywhere    Tab next pane     ↑↓ select      ←→ turn      [ ] situation
               f next failure    c next change  u undo       U redo
+  File        Each edit is saved.    s save now    S overwrite    R reload
   Tree        K J move up, down    H L move out, in    (or Shift-arrows)
               r reactive or not    t selector or sequence
               a add after    i add inside    e edit    d delete
@@ -72,8 +73,19 @@ pub fn show(edit app: App) {
 fn title_bar(app: App) {
   ui.row(gap: 2, () => {
     ui.label(" {app.file_name}", style: Style { bold: true }, width: :fill)
+    ui.label(file_status(app.file_state), style: Style { dim: true })
     panes.summary(app.bench)
   })
+
+  if app.file_state is :unsaved(reason) {
+    ui.text(" Not saved: {reason}.", style: Style { color: :red, bold: true })
+  }
+}
+
+table file_status(state: FileState) -> Str {
+  :new        => "new file"
+  :saved      => "saved"
+  :unsaved(_) => "not saved"
 }
 
 fn footer(app: App) {
@@ -140,6 +152,9 @@ fn common_keys(edit app: App) {
   if is_typed('c') { app.select_next(:change) }
   if is_typed('u') { app.undo() }
   if is_typed('U') { app.redo() }
+  if is_typed('s') { app.request = :save }
+  if is_typed('S') { app.request = :overwrite }
+  if is_typed('R') { app.request = :reload }
   if is_typed('?') { app.is_help_open = true }
   if is_typed('q') { ui.quit() }
 }
