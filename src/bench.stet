@@ -105,6 +105,13 @@ pub fn Bench.turn_of(self, finding: Finding, situation: Size) -> Size? {
   }
 }
 
+pub fn Bench.branch_of(self, finding: Finding, situation: Size) -> Size? {
+  match finding {
+    :departure => @report.runs[situation].departure?.fork.branch
+    :change => @change_in(situation)?.fork.branch
+  }
+}
+
 pub fn Bench.change_in(self, situation: Size) -> Change? { (try @changes).value[situation] }
 
 pub fn Bench.count_of(self, finding: Finding) -> Size {
@@ -116,14 +123,17 @@ pub fn Bench.count_of(self, finding: Finding) -> Size {
   count
 }
 
-// Selects this situation's finding, or the next one's if that's already selected. Returns false if
-// no situation has one.
+// Selects the turn and the branch of this situation's finding, or of the next one's if that turn is
+// already selected. Returns false if no situation has one.
 pub fn Bench.select_next(edit self, finding: Finding) -> Bool {
   if @report.runs.is_empty() { return false }
   is_selected = @turn_of(finding, @cursor.situation) == @cursor.turn
-  @seek(finding, from: if is_selected { @cursor.situation + 1 } else { @cursor.situation })
+  if not @seek(finding, from: @cursor.situation + if is_selected { 1 } else { 0 }) { return false }
+  @cursor.row = @branch_of(finding, @cursor.situation) else panic("it has just been found")
+  true
 }
 
+// Leaves the selected row alone, so that a node can be moved several times in a row.
 fn Bench.seek(edit self, finding: Finding, from: Size) -> Bool {
   count = @report.runs.size
   for offset in 0..count {

@@ -87,9 +87,12 @@ fn outline_text(node: Node) -> Text {
 
 fn notes_on_row(bench: Bench, at: Size) -> List<Run> {
   var notes = List<Run>()
-  if bench.report.runs.get(bench.cursor.situation) is some(selected) {
-    if selected.departure?.fork.branch == at { notes.push(styled(" ◀ departed", bad)) }
-    if bench.change_in(bench.cursor.situation)?.fork.branch == at {
+  if not bench.report.runs.is_empty() {
+    if bench.branch_of(:departure, bench.cursor.situation) == at {
+      notes.push(styled(" ◀ departed", bad))
+    }
+
+    if bench.branch_of(:change, bench.cursor.situation) == at {
       notes.push(styled(if notes.is_empty() { " ◀ changed" } else { " Δ" }, changed))
     }
   }
@@ -165,11 +168,14 @@ pub fn findings(bench: Bench) {
 
   outcome = bench.report.runs[at]
   if outcome.departure is some(Departure { turn, fork }) {
-    expected = situation.turns[turn].expected.word()
+    expected = situation.turns[turn].expected
+    is_missing =
+      expected is :action(name) and not tree.rows.any(row => row.node.is_action_named(name))
+    remark = if is_missing { " (which isn't in the tree)" } else { "" }
     actual = run.what_happened(tree, outcome.steps[turn]).word()
     ui.styled_text([
       styled("Departed on turn {turn + 1}: ", bad),
-      styled("expected {expected}, but did {actual}. {fork.explain(tree)}"),
+      styled("expected {expected.word()}{remark}, but did {actual}. {fork.explain(tree)}"),
     ])
   }
 

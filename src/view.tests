@@ -177,3 +177,19 @@ test "whatever is pressed, on a screen of any size, the document can be saved" (
     expect document.parse(text).text() == text
   }
 }
+
+test "going to a failure or a change selects its branch, which may be out of sight" {
+  padding = "  if closed\n".repeat(40)
+  text =
+    "selector shop\n{padding}  sequence escape\n    if fire\n    do flee\nsituation a\n  => flee"
+  var desk = Desk.new(document.parse(text))
+  expect not desk.press("\x1b[H").contains("◀ departed")
+  expect desk.press("f").contains("◀ departed") and desk.app.bench.cursor.row == 41
+  expect not desk.press("{down}d\x1b[H").contains("◀ changed")
+  expect desk.press("c").contains("◀ changed") and desk.app.bench.cursor.row == 41
+}
+
+test "an expected action that the tree doesn't have is pointed out" {
+  expect words_after("\t\tee\r")
+    .contains("expected fleee (which isn't in the tree), but did serve.")
+}
