@@ -21,6 +21,7 @@ pub type Character {
   claim is_one_at_a_time(@history)
   claim (@running is none) == (@history.size % 2 == 0)
   claim if @running is some(running) { @history[@history.size - 1].row == running.row }
+  claim if @running is some(running) { @bookmark == running.row }
 
 // Starts and endings alternate, and each ending is of the action that has just started. So no two
 // actions overlap, and none is ended twice.
@@ -39,6 +40,7 @@ pub fn Character.new() -> Character { Character {} }
 // Every turn of one character has to be on the same tree.
 pub fn Character.take_turn(edit self, tree: Tree, world: World) -> Step {
   claim @history == old @history + result.events
+  claim result.action == decide.decide(tree, world, old @bookmark).action
 
   // An action is interrupted if it was running, didn't fail and didn't get this turn. It's canceled
   // once, and no other action is.
@@ -49,6 +51,12 @@ pub fn Character.take_turn(edit self, tree: Tree, world: World) -> Step {
       } else {
         0
       }
+  }
+
+  // The action that gets the turn is started, unless it was running.
+  claim every row: Size {
+    result.events.count_of(Event { row, transition: :started })
+      == if result.action == row and (old @running)?.row != row { 1 } else { 0 }
   }
 
   // Only the action that got this turn can be left running.

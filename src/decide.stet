@@ -1,4 +1,6 @@
 // One turn's walk through a tree, which ends at the action that takes the turn.
+part decide_spec
+
 import ./node { Action, Branch, Condition, Mode }
 import ./tree { Tree }
 
@@ -15,6 +17,14 @@ type Outcome = succeeded | failed | acting(Size)
 
 // `bookmark` is the row at which the last turn left off, if it left something unfinished.
 pub fn decide(tree: Tree, world: World, bookmark: Size?) -> Decision {
+  // No reactive branch, at any depth, carries on past a higher priority that should stop it.
+  claim if result.action is some(action) { has_rechecked(tree, world, bookmark, 0, action) }
+
+  // With nothing unfinished, the turn goes to the first action that a plain reading reaches.
+  claim if bookmark is none {
+    result.action == if afresh(tree, world, 0) is :acting(row) { row } else { none }
+  }
+
   var marks = List.filled(tree.rows.size, Mark.unvisited)
   outcome = visit(tree, world, bookmark, 0, edit marks)
   Decision { action: if outcome is :acting(row) { row } else { none }, marks }
@@ -62,6 +72,15 @@ fn attempt(action: Action, world: World, at: Size) -> Outcome {
 }
 
 fn visit(tree: Tree, world: World, bookmark: Size?, at: Size, edit marks: [Mark]) -> Outcome {
+  require at < tree.rows.size
+  claim if result is :acting(action) {
+    at <= action < tree.end_of(at) and has_rechecked(tree, world, bookmark, at, action)
+  }
+
+  claim if not (bookmark is some(row) and at < row < tree.end_of(at)) {
+    result == afresh(tree, world, at)
+  }
+
   outcome = match tree.rows[at].node {
     :condition(condition) => check(condition, world)
     :action(action) => attempt(action, world, at)
@@ -80,9 +99,25 @@ fn visit_children(
   branch: Branch,
   edit marks: [Mark],
 ) -> Outcome {
+  proved require at < tree.rows.size and tree.rows[at].node == :branch(branch)
+  claim if result is :acting(action) {
+    at <= action < tree.end_of(at) and has_rechecked(tree, world, bookmark, at, action)
+  }
+
+  claim if not (bookmark is some(row) and at < row < tree.end_of(at)) {
+    result == afresh(tree, world, at)
+  }
+
   end = tree.end_of(at)
   var child = at + 1
   while child < end {
+    invariant at < child <= end
+    invariant child == end or tree.rows[child].depth == tree.rows[at].depth + 1
+    invariant if branch.is_reactive { may_pass(tree, world, bookmark, at, branch.mode, child) }
+    invariant if not (bookmark is some(row) and at < row < end) {
+      afresh(tree, world, at) == afresh_from(tree, world, branch.mode, child, end)
+    }
+
     next = tree.end_of(child)
     is_behind = is_passed(bookmark, next, end)
     outcome = if is_behind and not branch.is_reactive {
@@ -102,6 +137,9 @@ fn visit_children(
 
 // Checks that the conditions of a finished step still hold, taking its actions as done.
 fn recheck(tree: Tree, world: World, at: Size, edit marks: [Mark]) -> Outcome {
+  require at < tree.rows.size
+  claim result == if holds(tree, world, at) { :succeeded } else { :failed }
+
   outcome = match tree.rows[at].node {
     :condition(condition) => check(condition, world)
     :action(_) => return :succeeded
@@ -113,9 +151,17 @@ fn recheck(tree: Tree, world: World, at: Size, edit marks: [Mark]) -> Outcome {
 }
 
 fn recheck_children(tree: Tree, world: World, at: Size, mode: Mode, edit marks: [Mark]) -> Outcome {
+  require at < tree.rows.size
+  claim result
+    == if holds_from(tree, world, mode, at + 1, tree.end_of(at)) { :succeeded } else { :failed }
+
   end = tree.end_of(at)
   var child = at + 1
   while child < end {
+    invariant child <= tree.rows.size
+    invariant holds_from(tree, world, mode, at + 1, end)
+      == holds_from(tree, world, mode, child, end)
+
     outcome = recheck(tree, world, child, edit marks)
     if outcome != goes_on(mode) { return outcome }
     child = tree.end_of(child)
