@@ -1,7 +1,7 @@
-// Types into the built program, PROGRAM, on a terminal of its own, and checks what it draws.
-//
-// Keep this to starting, a key or two and quitting. Test whole screens with a ui.Session.
+// Types into the built program, PROGRAM, on a terminal of its own, and checks what it draws
+// and saves. It follows README.md's example.
 import exec
+import io
 import net
 import settings
 import tasks
@@ -25,16 +25,21 @@ fn main() {
     input_permit: exec.any_input(),
   }
 
-  // To pass arguments, write "{program} ARG" in place of `program`.
   :started(child) = exec.start(program, options) else panic("it didn't start")
   terminal = Exec.stream(child, :input) else panic("it has no terminal")
   var screen = tui.Pane.new(80, 24, 0)
   wait_for(terminal, edit screen, "3 of 4 pass")
-  terminal.add("[".bytes)
-  wait_for(terminal, edit screen, "sweep started")
+  terminal.add("\x1b[B".repeat(5).bytes)
+  terminal.add("K".bytes)
+  wait_for(terminal, edit screen, "4 of 4 pass")
+  wait_for(terminal, edit screen, "now start flee, canceling serve")
   terminal.add("q".bytes)
 
   // Read to the end, since it can't end while the terminal's buffer is full.
   while tasks.limit_waits(10s, () => terminal.next()) is not none {}
   if not exec.wait_for_end(child) is :exited(0) { panic("it didn't end cleanly") }
+  saved = io.read_text("shopkeeper.tree")
+  if not saved.starts_with("reactive selector shopkeeper\n  sequence escape\n") {
+    panic("it saved {saved}")
+  }
 }

@@ -1,0 +1,84 @@
+#!/usr/bin/env python3
+"""Edits documents far larger than a real character's in the built program, $PROGRAM."""
+import fcntl
+import os
+import pty
+import resource
+import select
+import struct
+import subprocess
+import termios
+import time
+
+DOWN = b"\x1b[B"
+
+
+def wait_for(keyboard, text):
+    """The text has to be one word, since a space may be drawn by moving the cursor."""
+    output = b""
+    while text not in output:
+        assert select.select([keyboard], [], [], 60)[0], f"it didn't show {text}"
+        output += os.read(keyboard, 65536)
+
+
+def check(name, tree, edited_tree, situations, keys):
+    """Opens the document, types keys that make every situation fail, and checks what's saved."""
+    with open(name, "w") as file:
+        file.write(tree + situations)
+
+    keyboard, terminal = pty.openpty()
+    fcntl.ioctl(terminal, termios.TIOCSWINSZ, struct.pack("4H", 24, 100, 0, 0))
+    start = time.monotonic()
+    program = subprocess.Popen([os.environ["PROGRAM"], name], stdin=terminal, stdout=terminal)
+    os.close(terminal)
+    try:
+        wait_for(keyboard, b"Facts:")
+        opened = time.monotonic()
+        os.write(keyboard, keys)
+        wait_for(keyboard, b"Departed")
+        print(f"{name}: opened in {opened - start:.2f} s, edited in {time.monotonic() - opened:.2f} s")
+        os.write(keyboard, b"q")
+        try:
+            while os.read(keyboard, 65536):
+                pass
+        except OSError:
+            pass  # On Linux, this is how a read says that the program has closed the terminal.
+
+        assert program.wait() == 0
+    finally:
+        program.kill()
+
+    with open(name) as file:
+        assert file.read() == edited_tree + situations
+
+
+def situations_of(count, turns):
+    return "".join(f"\nsituation s{n}\n" + "  => sweep\n" * turns for n in range(count))
+
+
+# 3,000 nodes, most of which are checked on each of 10,000 turns.
+root = "reactive selector root\n"
+needs = "".join(f"  sequence need {n}\n    if f{n}\n    do a{n}\n" for n in range(1000))
+check(
+    "wide.tree",
+    f"{root}  if calm\n{needs}  do sweep\n",
+    f"{root}  if not calm\n{needs}  do sweep\n",
+    situations_of(200, 50),
+    DOWN + b"e\x15if not calm\r",
+)
+
+# Branches nested 2,000 deep.
+nest = "".join("  " * depth + f"reactive sequence level {depth}\n" for depth in range(1, 2000))
+nest += "  " * 2000 + "do sweep\n"
+check("deep.tree", f"{root}{nest}  do nap\n", f"{root}  do nap\n{nest}", situations_of(5, 10), DOWN + b"J")
+
+# One situation of 100,000 turns.
+check(
+    "long.tree",
+    f"{root}  do sweep\n  do nap\n",
+    f"{root}  do nap\n  do sweep\n",
+    situations_of(1, 100_000),
+    DOWN + b"J",
+)
+
+print(f"most memory: {resource.getrusage(resource.RUSAGE_CHILDREN).ru_maxrss // 1024} MB")
