@@ -20,3 +20,34 @@ SPEC.md is a short brief. These readings of it are the program's own.
 6. Rearranging the tree never loses or duplicates a node.
 7. My work isn't lost: what's saved reads back the same, and a save doesn't overwrite what someone
    else wrote.
+
+## Other rules
+Running:
+- When an action finishes, its sequence goes on to the next step on the next turn. When the root
+  succeeds or fails, the tree starts over on the next turn, so a turn can pass with no action.
+- An interrupted action loses its progress, and so does its sequence.
+- A running action that's blocked fails, and isn't canceled. Its branch goes on in the same turn.
+- An action that's still running when a situation ends isn't canceled.
+- An empty selector fails, and an empty sequence succeeds.
+- If a turn sets and clears the same fact, the later one wins.
+
+Findings:
+- An expectation is met by any action of that name, whether it starts or continues.
+- The branch that's named is where the turn left the way to the expected action. If several actions
+  have that name, it's the deepest such branch. If none has, or nothing was expected, it's the
+  branch that chose the turn's action, or else the root.
+- A decision is which node acts, under what name, whether it starts or continues, and what's
+  canceled. So another action of the same name is another decision.
+- An edit of the tree, or an undo or a redo of one, is compared with the version just before it. The
+  screen goes to the first situation in the list that changed. An edit of a situation or a reload
+  isn't compared.
+- A row is unvisited if no turn of any situation reaches it.
+
+The file:
+- A fact or an action is named by one word, which is case-sensitive, isn't `not`, and has no `(` or
+  `=>` in it.
+- It has no comments. A save rewrites its spacing, and writes `=> (any)` on a turn with no `=>`.
+- A new file isn't made until the first edit, or `s`. An empty file opens as a blank tree.
+- A file with a mistake isn't opened, and its first bad line is named.
+- The exit code is 1 if the file can't be read or the edits can't be saved, and 130 after Ctrl-C.
+  Failing situations don't affect it.
