@@ -1,5 +1,6 @@
-import ./fixtures { Sketch, Weather, tree_of, world_of }
-import ./node { Branch, Node }
+import random
+import ./fixtures { Deed, Fact, Sketch, Stroke, Weather, tree_of, world_of }
+import ./node { Branch, Mode, Node }
 
 const shop = """
   reactive selector shop
@@ -144,14 +145,41 @@ fn Model.tick_sequence(
   (:success, none)
 }
 
-test "a character agrees with the textbook model" (sketch: Sketch, forecast: [Weather; 12]) {
-  tree = sketch.tree()
+fn expect_agreement(tree: Tree, worlds: [World]) {
   var character = Character.new(), first_row: Size = 0
   var model = model_of(tree, edit first_row)
-  for weather in forecast {
+  for world in worlds {
     var trace = Trace {}
-    _ = model.tick(weather.world(), edit trace)
-    step = character.take_turn(tree, weather.world())
+    _ = model.tick(world, edit trace)
+    step = character.take_turn(tree, world)
     expect step.action == trace.action and step.events == trace.endings + trace.events
   }
+}
+
+test "a character agrees with the textbook model" (sketch: Sketch, forecast: [Weather; 12]) {
+  expect_agreement(sketch.tree(), forecast.map(weather => weather.world()))
+}
+
+// Generated sketches are mostly small, and seldom have one branch interrupt another.
+test "it agrees with the textbook model on bushy trees too" {
+  var rng = random.new(1)
+  for _ in 0..2000 {
+    strokes = List.filled_by(20, _ => random_stroke(edit rng))
+    sketch = Sketch { mode: Mode.all[rng.below(2)], is_reactive: rng.below(4) > 0, strokes }
+    expect_agreement(sketch.tree(), List.filled_by(20, _ => random_world(edit rng)))
+  }
+}
+
+fn random_stroke(edit rng: random.Rng) -> Stroke {
+  match rng.below(4) {
+    0 => :open(Mode.all[rng.below(2)], rng.below(2) == 0)
+    1 => :close
+    2 => :check(Fact.all[rng.below(2)], rng.below(2) == 0)
+    else => :act(Deed.all[rng.below(3)], 1 + rng.below(3))
+  }
+}
+
+fn random_world(edit rng: random.Rng) -> World {
+  facts = ["", "fire", "rain", "fire rain"][rng.below(4)]
+  world_of(facts, blocked: if rng.below(3) == 0 { Deed.all[rng.below(3)].name } else { "" })
 }
