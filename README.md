@@ -19,7 +19,7 @@ select `escape`, and `K` to move it up:
     │▶     ? way out                     ││✓ Fire in an empty shop             ⊘ 1 │
     │▶       do flee for 2               ││                                        │
     │        do shout          unvisited │╰────────────────────────────────────────╯
-    │    → customer reactive             │╭ Turns ─────────────────────────────────╮
+    │    → customer reactive             │╭ Turns: +fire => flee ──────────────────╮
     │      if customer                   ││    Facts      Expected Did             │
     │      do greet                      ││  1 +customer  greet    greet           │
     │⊘     do serve for 3            ⊘ 1 ││  2            serve    serve           │

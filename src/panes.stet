@@ -6,6 +6,7 @@ import ./character { Step }
 import ./decide { Mark }
 import ./node { Node }
 import ./run { Departure }
+import ./editing
 
 const plain = Style {}
 const muted = Style { dim: true }
@@ -125,6 +126,12 @@ fn situation_item(bench: Bench, at: Size) {
     branch = bench.document.tree.rows[departure.fork.branch].node.title()
     ui.label("  turn {departure.turn + 1}, at '{branch}'", style: Style { color: :red })
   }
+}
+
+// The table's columns may be too narrow for the selected turn, so its title has the whole line.
+pub fn turns_title(bench: Bench) -> Text {
+  turn = editing.turn_at(bench.document.value, bench.cursor) catch _ { return "Turns" }
+  "Turns: {turn.line()}"
 }
 
 pub fn turn_table(edit bench: Bench) {

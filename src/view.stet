@@ -52,7 +52,7 @@ pub fn show(edit app: App) {
         situation_keys(edit app)
       })
 
-      ui.panel("Turns", height: :fill, () => {
+      ui.panel(panes.turns_title(app.bench), height: :fill, () => {
         panes.turn_table(edit app.bench)
         turn_keys(edit app)
       })

@@ -27,7 +27,7 @@ test "the screen opens at the first failure, and names its turn and branch" {
   expect screen.contains("3 of 4 pass ⊘ 3 interrupted 1 unvisited")
   expect screen.contains("? shopkeeper reactive ◀ departed")
   expect screen.contains("turn 3, at 'shopkeeper'")
-  expect screen.contains("✗ 3 +fire flee serve")
+  expect screen.contains("Turns: +fire => flee") and screen.contains("✗ 3 +fire flee serve")
   expect screen.contains("Turn 3: serve continued. Facts: customer, fire.")
   expect screen.contains(
     "Departed on turn 3: expected flee, but did serve. "
