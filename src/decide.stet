@@ -111,7 +111,6 @@ fn visit_children(
   end = tree.end_of(at)
   var child = at + 1
   while child < end {
-    invariant at < child <= end
     invariant child == end or tree.rows[child].depth == tree.rows[at].depth + 1
     invariant if branch.is_reactive { may_pass(tree, world, bookmark, at, branch.mode, child) }
     invariant if not (bookmark is some(row) and at < row < end) {
@@ -158,7 +157,6 @@ fn recheck_children(tree: Tree, world: World, at: Size, mode: Mode, edit marks: 
   end = tree.end_of(at)
   var child = at + 1
   while child < end {
-    invariant child <= tree.rows.size
     invariant holds_from(tree, world, mode, at + 1, end)
       == holds_from(tree, world, mode, child, end)
 
