@@ -73,7 +73,8 @@ You type the same lines in the editor.
 
 ## What's proved
 - A character's actions never overlap, and none ends twice. A running action that loses its turn
-  without failing is canceled exactly once, on that turn, and no other action is canceled.
+  without failing is canceled exactly once, on that turn, and no other action is canceled. Telling
+  whether it failed is only tested.
 - At any depth, a reactive selector doesn't carry on with a lower priority when one that it passed
   earlier would now act or succeed. A reactive sequence doesn't carry on once the conditions of its
   earlier steps have stopped holding. With nothing under way, the turn goes to the first action in
@@ -83,9 +84,9 @@ You type the same lines in the editor.
   the first such one. Which branch is named, and why, is only tested.
 - In each situation, the change that's reported is on the first turn whose decision differs. What
   counts as a decision, and which two versions are compared, is only tested.
-- The results that the editor holds are always those of its current document.
+- The editor's passes and failures are always those of its current document.
 - Moving a node never loses or duplicates one, and every edit leaves a tree with one root, in which
-  only branches have children. Where a moved node lands is only tested.
+  only branches have children. Which moves are allowed, and where a node lands, is only tested.
 
 Also only tested: how a turn's facts are applied, the counts of interruptions and unvisited rows,
 undo, reading and writing the text, saving (on a full disk, through a power cut and from two editors
