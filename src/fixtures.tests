@@ -22,6 +22,18 @@ pub fn world_of(facts: Str, blocked: Str = "") -> World {
   }
 }
 
+// "Make sure of it, or else do it", as a step of a reactive sequence.
+pub const armed_guard = """
+  reactive selector guard
+    reactive sequence fight
+      if enemy
+      selector be armed
+        if armed
+        do draw for 2
+      do attack for 6
+    do idle
+  """
+
 // Generated trees and worlds use few names, so that they often meet.
 pub type Fact = fire | rain
 pub type Deed = flee | sell | sweep

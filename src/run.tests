@@ -1,3 +1,5 @@
+import ./fixtures { armed_guard, tree_of }
+
 fn departures(document: Document) -> List<Text> {
   report_on(document).runs.map(each_run => match each_run.departure {
     some(departure) => "{departure.turn}: {departure.fork.explain(document.tree)}"
@@ -44,4 +46,54 @@ test "coverage shows the rows that no situation reaches, and the actions that ar
   }
 
   expect notes == ["do serve for 3: 1", "do shout: unvisited", "do sweep for 2: 2"]
+}
+
+// Returns each turn's action, and any that it canceled. A turn is given by its cues.
+fn story(outline: Str, turns: [Str]) -> Text {
+  tree = tree_of(outline)
+  steps = play(tree, turns.map(cues => situation.parse_turn(cues)))
+  words = steps.map(step => {
+    canceled = step.row_that(:canceled).map(row => " ({tree.action_at(row).name} canceled)")
+    what_happened(tree, step).word() + (canceled else "")
+  })
+
+  words.join(", ")
+}
+
+test "a guard who's disarmed stops attacking, and draws" {
+  expect story(armed_guard, ["+enemy +armed", "", "-armed", "", "", ""])
+    == "attack, attack, draw (attack canceled), draw, attack, attack"
+}
+
+test "an action stops counting as done once a recheck hasn't reached it" {
+  expect story(armed_guard, ["+enemy", "", "+armed", "", "-armed", "", ""])
+    == "draw, draw, attack, attack, draw (attack canceled), draw, attack"
+}
+
+test "an action that has finished isn't repeated" {
+  expect story(armed_guard, ["+enemy", "", "", "", ""]) == "draw, draw, attack, attack, attack"
+}
+
+test "a sequence fails if a step can't hold, or fails as it starts over" {
+  expect story(armed_guard, ["+enemy +armed", each("-armed !draw", "-armed -enemy")])
+    == "attack, idle (attack canceled)"
+}
+
+test "the steps after one that starts over are repeated, and those before it aren't" {
+  outline = armed_guard
+    .replace("selector be armed", "do shout\n    selector be armed")
+    .replace("do attack", "do aim\n    do attack")
+  expect story(outline, ["+enemy +armed", "", "", "-armed", "", "", ""])
+    == "shout, aim, attack, draw (attack canceled), draw, aim, attack"
+}
+
+test "a recheck doesn't try an action that was blocked, if another one was done instead" {
+  outline = """
+    reactive sequence escape
+      selector way out
+        do flee
+        do shout
+      do hide for 3
+    """
+  expect story(outline, ["!flee", "", "", ""]) == "shout, hide, hide, hide"
 }

@@ -1,4 +1,5 @@
 import ./document { Document }
+import ./fixtures { armed_guard }
 
 const left = "\x1b[D"
 const right = "\x1b[C"
@@ -192,4 +193,36 @@ test "going to a failure or a change selects its branch, which may be out of sig
 test "an expected action that the tree doesn't have is pointed out" {
   expect words_after("\t\tee\r")
     .contains("expected fleee (which isn't in the tree), but did serve.")
+}
+
+const disarming = """
+  situation Disarmed
+    +enemy +armed => attack
+    => attack
+    -armed => attack
+    => (any)
+    => (any)
+    => (any)
+  """
+
+test "the margin, the counts and the departure follow a step that starts over" {
+  opened = document.parse("{armed_guard}\n{disarming}")
+  screen = words_after("", opened)
+  expect screen.contains("0 of 1 pass ⊘ 1 interrupted 1 unvisited")
+  expect screen.contains("do idle unvisited") and screen.contains("turn 3, at 'fight'")
+  for row in ["✓ if enemy", "▶ ? be armed", "✗ if armed", "▶ do draw", "⊘ do attack"] {
+    expect screen.contains(row)
+  }
+
+  expect screen.contains("At 'fight': 'be armed' is an earlier step.")
+  expect words_after(right.repeat(2), opened).contains("Turn 5: attack started.")
+}
+
+test "making a sequence reactive changes the turn on which a step starts over" {
+  outline = armed_guard.replace("reactive sequence", "sequence")
+  opened = document.parse("{outline}\n{disarming.replace("(any)", "attack")}")
+  expect words_after("", opened).contains("1 of 1 pass")
+  expect words_after("{down}r", opened).contains(
+    "Changed on turn 3: was continue attack; now start draw, canceling attack. At 'fight':"
+  )
 }
