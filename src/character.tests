@@ -1,6 +1,5 @@
-import random
-import ./fixtures { Deed, Fact, Sketch, Stroke, Weather, tree_of, world_of }
-import ./node { Branch, Mode, Node }
+import ./fixtures { Sketch, Weather, tree_of, with_bushy_trees, world_of }
+import ./node { Branch, Node }
 
 const shop = """
   reactive selector shop
@@ -44,7 +43,15 @@ test "an action is canceled even if nothing takes its place" {
 
 // The model is the textbook design, which shares nothing with the code's outline and bookmark. Its
 // nodes are nested, each remembers its own progress, and a branch halts the child that it leaves.
-type Model { row: Size, node: Node, children: List<Model>, current: Size? = none, spent: Int = 0 }
+type Model {
+  row: Size,
+  node: Node,
+  children: List<Model>,
+  current: Size? = none,
+  spent: Int = 0,
+  is_done: Bool = false,
+}
+
 type Status = success | failure | running | last_turn
 type Trace { action: Size? = none, endings: List<Event> = [], events: List<Event> = [] }
 
@@ -77,6 +84,27 @@ fn Model.still_holds(self, world: World) -> Bool {
   }
 }
 
+fn Model.forget(edit self) {
+  @is_done = false
+  for edit child in @children { child.forget() }
+}
+
+fn Model.passes_recheck(edit self, world: World) -> Bool {
+  match copy @node {
+    :condition(_) => @still_holds(world)
+    :action(_) => @is_done
+    :branch(branch) => {
+      var passes = branch.mode is :sequence
+      for edit child in @children {
+        is_reached = passes == (branch.mode is :sequence)
+        if is_reached { passes = child.passes_recheck(world) } else { child.forget() }
+      }
+
+      passes
+    }
+  }
+}
+
 fn Model.tick(edit self, world: World, edit trace: Trace) -> Status {
   match copy @node {
     :condition(_) => if @still_holds(world) { :success } else { :failure }
@@ -91,6 +119,7 @@ fn Model.tick(edit self, world: World, edit trace: Trace) -> Status {
       @spent = (@spent + 1) % action.turns
       if @spent > 0 { return :running }
       trace.events.push(Event { row: @row, transition: :finished })
+      @is_done = true
       :last_turn
     }
     :branch(branch) => {
@@ -130,12 +159,20 @@ fn Model.tick_sequence(
   world: World,
   edit trace: Trace,
 ) -> (Status, Size?) {
-  first = @current else 0
-  if is_reactive and @children[..first].any(child => not child.still_holds(world)) {
-    return (:failure, none)
+  var first = @current else 0
+  if is_reactive {
+    for at in 0..first {
+      if @children[at].passes_recheck(world) { continue }
+      for edit later in @children[at + 1..] { later.forget() }
+      if not @children[at].still_holds(world) { return (:failure, none) }
+      first = at
+      break
+    }
   }
 
   for at in first..@children.size {
+    is_starting = @children[at].current is none and @children[at].spent == 0
+    if is_reactive and is_starting { @children[at].forget() }
     status = @children[at].tick(world, edit trace)
     if status is :running { return (status, at) }
     if status is :last_turn and at + 1 < @children.size { return (:running, at + 1) }
@@ -160,26 +197,52 @@ test "a character agrees with the textbook model" (sketch: Sketch, forecast: [We
   expect_agreement(sketch.tree(), forecast.map(weather => weather.world()))
 }
 
-// Generated sketches are mostly small, and seldom have one branch interrupt another.
 test "it agrees with the textbook model on bushy trees too" {
-  var rng = random.new(1)
-  for _ in 0..2000 {
-    strokes = List.filled_by(20, _ => random_stroke(edit rng))
-    sketch = Sketch { mode: Mode.all[rng.below(2)], is_reactive: rng.below(4) > 0, strokes }
-    expect_agreement(sketch.tree(), List.filled_by(20, _ => random_world(edit rng)))
+  with_bushy_trees((tree, worlds) => expect_agreement(tree, worlds))
+}
+
+// Returns the steps that the last turn left behind, in every reactive sequence above the action.
+fn earlier_steps(tree: Tree, bookmark: Size?, action: Size) -> List<Size> {
+  var steps = List<Size>()
+  for row in 0..=action {
+    parent = tree.parent_of(row) else continue
+    :branch(Branch { mode: :sequence, is_reactive: true, .. }) =
+      tree.rows[parent].node else continue
+    end = tree.end_of(parent)
+    if action < end and decide.is_passed(bookmark, tree.end_of(row), end) { steps.push(row) }
+  }
+
+  steps
+}
+
+fn succeeds_with(tree: Tree, world: World, finished: [Size], at: Size) -> Bool {
+  match tree.rows[at].node {
+    :condition(condition) => world.facts.has(condition.fact) == condition.wants
+    :action(_) => finished.has(at)
+    :branch(branch) => {
+      var verdicts = List<Bool>(), child = at + 1
+      while child < tree.end_of(at) {
+        verdicts.push(succeeds_with(tree, world, finished, child))
+        child = tree.end_of(child)
+      }
+
+      if branch.mode is :selector { verdicts.has(true) } else { not verdicts.has(false) }
+    }
   }
 }
 
-fn random_stroke(edit rng: random.Rng) -> Stroke {
-  match rng.below(4) {
-    0 => :open(Mode.all[rng.below(2)], rng.below(2) == 0)
-    1 => :close
-    2 => :check(Fact.all[rng.below(2)], rng.below(2) == 0)
-    else => :act(Deed.all[rng.below(3)], 1 + rng.below(3))
-  }
-}
+// This goes by the events alone, and not by the rule for which finished actions count.
+test "no reactive sequence carries on by an action that didn't finish" {
+  with_bushy_trees((tree, worlds) => {
+    var character = Character.new(), finished = List<Size>()
+    for world in worlds {
+      step = character.take_turn(tree, world)
+      action = step.action else continue
+      for earlier in earlier_steps(tree, step.bookmark, action) {
+        expect action < tree.end_of(earlier) or succeeds_with(tree, world, finished, earlier)
+      }
 
-fn random_world(edit rng: random.Rng) -> World {
-  facts = ["", "fire", "rain", "fire rain"][rng.below(4)]
-  world_of(facts, blocked: if rng.below(3) == 0 { Deed.all[rng.below(3)].name } else { "" })
+      if step.row_that(:finished) is some(row) { finished.push(row) }
+    }
+  })
 }

@@ -1,4 +1,5 @@
 // Trees and worlds for the tests of several modules.
+import random
 import ./decide { World }
 import ./node { Action, Branch, Condition, Mode, Name, Node }
 import ./tree { Tree }
@@ -65,4 +66,29 @@ pub data Weather { facts: List<Fact>, blocked: Deed? }
 
 pub fn Weather.world(self) -> World {
   world_of(@facts.map(fact => fact.name).join(" "), blocked: @blocked?.name else "")
+}
+
+// Generated sketches are mostly small, and seldom have one branch interrupt another. This tries
+// larger ones, each with the worlds of 20 turns.
+pub fn with_bushy_trees(check: fn(Tree, [World])) {
+  var rng = random.new(1)
+  for _ in 0..2000 {
+    strokes = List.filled_by(20, _ => random_stroke(edit rng))
+    sketch = Sketch { mode: Mode.all[rng.below(2)], is_reactive: rng.below(4) > 0, strokes }
+    check(sketch.tree(), List.filled_by(20, _ => random_world(edit rng)))
+  }
+}
+
+fn random_stroke(edit rng: random.Rng) -> Stroke {
+  match rng.below(4) {
+    0 => :open(Mode.all[rng.below(2)], rng.below(2) == 0)
+    1 => :close
+    2 => :check(Fact.all[rng.below(2)], rng.below(2) == 0)
+    else => :act(Deed.all[rng.below(3)], 1 + rng.below(3))
+  }
+}
+
+fn random_world(edit rng: random.Rng) -> World {
+  facts = ["", "fire", "rain", "fire rain"][rng.below(4)]
+  world_of(facts, blocked: if rng.below(3) == 0 { Deed.all[rng.below(3)].name } else { "" })
 }
