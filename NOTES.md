@@ -1,14 +1,9 @@
 # Notes
 
 ## Open questions
-SPEC.md is a short brief. These readings of it are the program's own.
-
-- **What does reactive mean on a branch that performs its children in order?** Here it rechecks the
-  conditions in its earlier steps every turn, and doesn't repeat their actions.
-- **Can a character do two things in a turn?** Here it can't. Conditions take no time, and the
-  first action that the tree reaches takes the turn.
-- **Is the tree saved on request, or after each change?** Here it's after each change, in one text
-  file with its situations.
+- **Which step's start counts when reactive sequences are nested?** Here it's the nearest one's. Once
+  an inner step starts over, or its recheck skips an action, that action isn't done for the outer
+  sequence either.
 
 ## What must always hold
 1. A character never has two actions running.
@@ -20,9 +15,14 @@ SPEC.md is a short brief. These readings of it are the program's own.
 6. Rearranging the tree never loses or duplicates a node.
 7. My work isn't lost: what's saved reads back the same, and a save doesn't overwrite what someone
    else wrote.
+8. A reactive sequence never carries on past a step on the strength of an action that didn't finish.
+9. While the facts stay the same and nothing is blocked, a step that has just started over and
+   succeeded doesn't start over again on a recheck.
 
 ## Other rules
 Running:
+- A character does one thing a turn. Conditions take no time, and the first action that the tree
+  reaches takes the turn.
 - When an action finishes, its sequence goes on to the next step on the next turn. When the root
   succeeds or fails, the tree starts over on the next turn, so a turn can pass with no action.
 - An interrupted action loses its progress, and so does its sequence.
@@ -41,7 +41,10 @@ Findings:
 - An edit of the tree, or an undo or a redo of one, is compared with the version just before it. The
   screen goes to the first situation in the list that changed. An edit of a situation or a reload
   isn't compared.
-- A row is unvisited if no turn of any situation reaches it.
+- A row is unvisited if no turn of any situation reaches it. A recheck tries no action, so it doesn't
+  mark one in the margin or count as visiting it.
+- When a step starts over, the margin, the unvisited rows and the branch that's named go by its new
+  try, and not by the recheck that it failed.
 
 The file:
 - A fact or an action is named by one word, which is case-sensitive, isn't `not`, and has no `(` or

@@ -64,22 +64,31 @@ You type the same lines in the editor.
 | `selector TITLE` | Tries its children until one succeeds. It stays with a child that's under way. |
 | `sequence TITLE` | Performs its children in order, and fails if one does. |
 | `reactive selector TITLE` | Also tries its earlier children again every turn. |
-| `reactive sequence TITLE` | Also rechecks the conditions of its earlier steps every turn. |
+| `reactive sequence TITLE` | Also rechecks its earlier steps every turn, as below. |
 | `if FACT`, `if not FACT` | Succeeds or fails, and takes no time. |
 | `do ACTION`, `do ACTION for N` | Takes one turn, or N, and then succeeds. |
 | `+FACT`, `-FACT` | Makes a fact true or false from this turn on. Facts start false. |
 | `!ACTION` | Makes an action fail if it's tried on this turn. |
 | `=> ACTION`, `=> (none)`, `=> (any)` | What's expected on this turn. |
 
+A reactive sequence rechecks its earlier steps in order, and tries no action as it does. An action
+counts as succeeded if it has finished since its step last started, and every recheck since then has
+reached it. Any other counts as failed. The first step that doesn't succeed decides:
+- If it would fail even with all its actions done, the sequence fails.
+- Otherwise it starts over on this turn, and may act or fail. The steps after it lose their
+  progress, and those before it aren't repeated.
+
+So with a step that's a selector of `if armed` and `do draw`, a guard who's disarmed stops to draw.
+
 ## What's proved
 - A character's actions never overlap, and none ends twice. A running action that loses its turn
   without failing is canceled exactly once, on that turn, and no other action is canceled. Telling
   whether it failed is only tested.
 - At any depth, a reactive selector doesn't carry on with a lower priority when one that it passed
-  earlier would now act or succeed. A reactive sequence doesn't carry on once the conditions of its
-  earlier steps have stopped holding. With nothing under way, the turn goes to the first action in
-  priority order. Which action gets the turn in the other cases is only tested, against a textbook
-  interpreter.
+  earlier would now act or succeed. A reactive sequence doesn't carry on past an earlier step
+  unless that still succeeds, by its conditions and the actions that count as done. With nothing
+  under way, the turn goes to the first action in priority order. Which actions count as done, and
+  which gets the turn in the other cases, is only tested, against a textbook interpreter.
 - A situation fails exactly when one of its turns isn't as expected, and the turn that's named is
   the first such one. Which branch is named, and why, is only tested.
 - In each situation, the change that's reported is on the first turn whose decision differs. What

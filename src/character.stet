@@ -1,5 +1,5 @@
 // A character that follows a tree from turn to turn. Only this module starts and ends actions.
-import ./decide { Mark, World }
+import ./decide { Mark, Progress, World }
 import ./node { Turns }
 import ./tree { Tree }
 
@@ -8,20 +8,21 @@ pub type Transition = started | finished | failed | canceled
 // Something that happened to the action in this row.
 pub data Event { row: Size, transition: Transition }
 
-// What happened on one turn. `bookmark` is where the turn before it left off.
-pub data Step { bookmark: Size?, marks: List<Mark>, action: Size?, events: List<Event> }
+// What happened on one turn. `resumed_at` is where the turn before it left off, or else the earlier
+// step that started over.
+pub data Step { resumed_at: Size?, marks: List<Mark>, action: Size?, events: List<Event> }
 
 data Running { row: Size, turns_left: Turns }
 
 pub type Character {
   running: Running? = none,
-  bookmark: Size? = none,
+  progress: Progress,
   history: ProofOnly<List<Event>> = proof_only([]),
 }
   claim is_one_at_a_time(@history)
   claim (@running is none) == (@history.size % 2 == 0)
   claim if @running is some(running) { @history[@history.size - 1].row == running.row }
-  claim if @running is some(running) { @bookmark == running.row }
+  claim if @running is some(running) { @progress.bookmark == running.row }
 
 // Starts and endings alternate, and each ending is of the action that has just started. So no two
 // actions overlap, and none is ended twice.
@@ -35,12 +36,12 @@ pub spec fn is_one_at_a_time(events: [Event]) -> Bool {
   }
 }
 
-pub fn Character.new() -> Character { Character {} }
+pub fn Character.new(tree: Tree) -> Character { Character { progress: Progress.new(tree) } }
 
-// Every turn of one character has to be on the same tree.
+// Every turn has to be on the tree that the character was made for.
 pub fn Character.take_turn(edit self, tree: Tree, world: World) -> Step {
   claim @history == old @history + result.events
-  claim result.action == decide.decide(tree, world, old @bookmark).action
+  claim result.action == decide.decide(tree, world, old @progress).action
 
   // An action is interrupted if it was running, didn't fail and didn't get this turn. It's canceled
   // once, and no other action is.
@@ -62,8 +63,7 @@ pub fn Character.take_turn(edit self, tree: Tree, world: World) -> Step {
   // Only the action that got this turn can be left running.
   claim if @running is some(running) { result.action == running.row }
 
-  bookmark = @bookmark
-  decision = decide.decide(tree, world, bookmark)
+  decision = decide.decide(tree, world, @progress)
   var events = List<Event>(), running = @running
   if running is some(current) and decision.action != current.row {
     transition: Transition = if decision.marks[current.row] is :failed {
@@ -76,7 +76,14 @@ pub fn Character.take_turn(edit self, tree: Tree, world: World) -> Step {
     running = none
   }
 
-  var next_bookmark = decision.action
+  var progress = Progress {
+    bookmark: decision.action,
+    is_done: List.filled_by(
+      tree.rows.size,
+      row => @progress.is_done[row] and not decision.is_forgotten[row],
+    ),
+  }
+
   if decision.action is some(row) {
     if running is none { events.push(Event { row, transition: :started }) }
     turns_left = running?.turns_left else tree.action_at(row).turns
@@ -85,12 +92,13 @@ pub fn Character.take_turn(edit self, tree: Tree, world: World) -> Step {
     } else {
       events.push(Event { row, transition: :finished })
       running = none
-      next_bookmark = decide.step_after(tree, row)
+      progress.bookmark = decide.step_after(tree, row)
+      progress.is_done[row] = true
     }
   }
 
-  self = Character { running, bookmark: next_bookmark, history: proof_only(@history + events) }
-  Step { bookmark, marks: decision.marks, action: decision.action, events }
+  self = Character { running, progress, history: proof_only(@history + events) }
+  Step { resumed_at: decision.resumed_at, marks: decision.marks, action: decision.action, events }
 }
 
 // Returns the row of the action that this happened to on this turn, if there's one.

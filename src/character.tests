@@ -12,7 +12,7 @@ const shop = """
 // Returns the events of each turn.
 fn story(outline: Str, worlds: [World]) -> List<Text> {
   tree = tree_of(outline)
-  var character = Character.new()
+  var character = Character.new(tree)
   worlds.map(world => {
     events = character.take_turn(tree, world).events
     events.map(event => "{event.transition.name} {event.row}").join(", ")
@@ -163,7 +163,11 @@ fn Model.tick_sequence(
   if is_reactive {
     for at in 0..first {
       if @children[at].passes_recheck(world) { continue }
-      for edit later in @children[at + 1..] { later.forget() }
+      for edit later in @children[at + 1..] {
+        later.halt(edit trace)
+        later.forget()
+      }
+
       if not @children[at].still_holds(world) { return (:failure, none) }
       first = at
       break
@@ -183,7 +187,7 @@ fn Model.tick_sequence(
 }
 
 fn expect_agreement(tree: Tree, worlds: [World]) {
-  var character = Character.new(), first_row: Size = 0
+  var character = Character.new(tree), first_row: Size = 0
   var model = model_of(tree, edit first_row)
   for world in worlds {
     var trace = Trace {}
@@ -234,12 +238,12 @@ fn succeeds_with(tree: Tree, world: World, finished: [Size], at: Size) -> Bool {
 // This goes by the events alone, and not by the rule for which finished actions count.
 test "no reactive sequence carries on by an action that didn't finish" {
   with_bushy_trees((tree, worlds) => {
-    var character = Character.new(), finished = List<Size>()
+    var character = Character.new(tree), finished = List<Size>()
     for world in worlds {
       step = character.take_turn(tree, world)
       action = step.action else continue
-      for earlier in earlier_steps(tree, step.bookmark, action) {
-        expect action < tree.end_of(earlier) or succeeds_with(tree, world, finished, earlier)
+      for earlier in earlier_steps(tree, step.resumed_at, action) {
+        expect succeeds_with(tree, world, finished, earlier)
       }
 
       if step.row_that(:finished) is some(row) { finished.push(row) }

@@ -10,24 +10,50 @@ pub data World { facts: Set<Text> = Set(), blocked: Set<Text> = Set() }
 // How a row fared on one turn. A branch is `acting` if the turn's action is below it.
 pub type Mark = unvisited | succeeded | failed | acting
 
-// `action` is the row that takes the turn, and `marks` has an item for each row.
-pub data Decision { action: Size?, marks: List<Mark> }
+// What a character carries from one turn to the next. `bookmark` is the row at which the last turn
+// left off, if it left something unfinished. `is_done` says for each row whether it's an action
+// that a recheck counts as succeeded.
+pub data Progress { bookmark: Size? = none, is_done: List<Bool> }
+
+pub data Decision {
+  // The row that takes the turn.
+  action: Size? = none,
+  // The bookmark, or the step that it was moved back to because that started over.
+  resumed_at: Size?,
+  marks: List<Mark>,
+  // For each row, whether it no longer counts as done.
+  is_forgotten: List<Bool>,
+}
 
 type Outcome = succeeded | failed | acting(Size)
 
-// `bookmark` is the row at which the last turn left off, if it left something unfinished.
-pub fn decide(tree: Tree, world: World, bookmark: Size?) -> Decision {
+pub fn Progress.new(tree: Tree) -> Progress {
+  Progress { is_done: List.filled(tree.rows.size, false) }
+}
+
+fn Decision.new(tree: Tree, resumed_at: Size?) -> Decision {
+  Decision {
+    resumed_at,
+    marks: List.filled(tree.rows.size, Mark.unvisited),
+    is_forgotten: List.filled(tree.rows.size, false),
+  }
+}
+
+fn Decision.forget(edit self, start: Size, end: Size) { @is_forgotten[start..end].fill(true) }
+
+pub fn decide(tree: Tree, world: World, progress: Progress) -> Decision {
   // No reactive branch, at any depth, carries on past a higher priority that should stop it.
-  claim if result.action is some(action) { has_rechecked(tree, world, bookmark, 0, action) }
+  claim if result.action is some(action) { has_rechecked(tree, world, progress, 0, action) }
 
   // With nothing unfinished, the turn goes to the first action that a plain reading reaches.
-  claim if bookmark is none {
+  claim if progress.bookmark is none {
     result.action == if afresh(tree, world, 0) is :acting(row) { row } else { none }
   }
 
-  var marks = List.filled(tree.rows.size, Mark.unvisited)
-  outcome = visit(tree, world, bookmark, 0, edit marks)
-  Decision { action: if outcome is :acting(row) { row } else { none }, marks }
+  var decision = Decision.new(tree, progress.bookmark)
+  outcome = visit(tree, world, progress, 0, edit decision)
+  decision.action = if outcome is :acting(row) { row } else { none }
+  decision
 }
 
 // Returns where to carry on once this action has finished: the next step of the nearest sequence
@@ -71,40 +97,46 @@ fn attempt(action: Action, world: World, at: Size) -> Outcome {
   if world.blocked.has(action.name) { :failed } else { :acting(at) }
 }
 
-fn visit(tree: Tree, world: World, bookmark: Size?, at: Size, edit marks: [Mark]) -> Outcome {
+fn visit(
+  tree: Tree,
+  world: World,
+  progress: Progress,
+  at: Size,
+  edit decision: Decision,
+) -> Outcome {
   require at < tree.rows.size
   claim if result is :acting(action) {
-    at <= action < tree.end_of(at) and has_rechecked(tree, world, bookmark, at, action)
+    at <= action < tree.end_of(at) and has_rechecked(tree, world, progress, at, action)
   }
 
-  claim if not (bookmark is some(row) and at < row < tree.end_of(at)) {
+  claim if not (progress.bookmark is some(row) and at < row < tree.end_of(at)) {
     result == afresh(tree, world, at)
   }
 
   outcome = match tree.rows[at].node {
     :condition(condition) => check(condition, world)
     :action(action) => attempt(action, world, at)
-    :branch(branch) => visit_children(tree, world, bookmark, at, branch, edit marks)
+    :branch(branch) => visit_children(tree, world, progress, at, branch, edit decision)
   }
 
-  marks[at] = mark_of(outcome)
+  decision.marks[at] = mark_of(outcome)
   outcome
 }
 
 fn visit_children(
   tree: Tree,
   world: World,
-  bookmark: Size?,
+  progress: Progress,
   at: Size,
   branch: Branch,
-  edit marks: [Mark],
+  edit decision: Decision,
 ) -> Outcome {
   proved require at < tree.rows.size and tree.rows[at].node == :branch(branch)
   claim if result is :acting(action) {
-    at <= action < tree.end_of(at) and has_rechecked(tree, world, bookmark, at, action)
+    at <= action < tree.end_of(at) and has_rechecked(tree, world, progress, at, action)
   }
 
-  claim if not (bookmark is some(row) and at < row < tree.end_of(at)) {
+  claim if not (progress.bookmark is some(row) and at < row < tree.end_of(at)) {
     result == afresh(tree, world, at)
   }
 
@@ -112,19 +144,26 @@ fn visit_children(
   var child = at + 1
   while child < end {
     invariant child == end or tree.rows[child].depth == tree.rows[at].depth + 1
-    invariant if branch.is_reactive { may_pass(tree, world, bookmark, at, branch.mode, child) }
-    invariant if not (bookmark is some(row) and at < row < end) {
+    invariant if branch.is_reactive { may_pass(tree, world, progress, at, branch.mode, child) }
+    invariant if not (progress.bookmark is some(row) and at < row < end) {
       afresh(tree, world, at) == afresh_from(tree, world, branch.mode, child, end)
     }
 
     next = tree.end_of(child)
-    is_behind = is_passed(bookmark, next, end)
+    is_behind = is_passed(progress.bookmark, next, end)
     outcome = if is_behind and not branch.is_reactive {
       goes_on(branch.mode)
-    } else if is_behind and branch.mode is :sequence {
-      recheck(tree, world, child, edit marks)
+    } else if not branch.is_reactive or branch.mode is :selector {
+      visit(tree, world, progress, child, edit decision)
+    } else if not is_behind {
+      is_under_way = progress.bookmark is some(row) and child < row < next
+      if not is_under_way { decision.forget(child, next) }
+      visit(tree, world, progress, child, edit decision)
+    } else if recheck(tree, world, progress.is_done, child, edit decision) is :succeeded {
+      :succeeded
     } else {
-      visit(tree, world, bookmark, child, edit marks)
+      decision.forget(next, end)
+      start_over(tree, world, progress, child, edit decision)
     }
 
     if outcome != goes_on(branch.mode) { return outcome }
@@ -134,35 +173,84 @@ fn visit_children(
   goes_on(branch.mode)
 }
 
-// Checks that the conditions of a finished step still hold, taking its actions as done.
-fn recheck(tree: Tree, world: World, at: Size, edit marks: [Mark]) -> Outcome {
+// Starts a step again after its recheck has failed, unless no action of its own could mend it.
+fn start_over(
+  tree: Tree,
+  world: World,
+  progress: Progress,
+  step: Size,
+  edit decision: Decision,
+) -> Outcome {
+  require step < tree.rows.size
+  proved require progress.bookmark is some(row) and row >= tree.end_of(step)
+  proved require not holds(tree, world, progress.is_done, step)
+  claim result is not :succeeded
+  claim if result is :acting(action) {
+    step <= action < tree.end_of(step) and has_rechecked(tree, world, progress, step, action)
+  }
+
+  proof holds_if_succeeds_afresh(tree, world, progress.is_done, step)
+  var supposed = Decision.new(tree, none)
+  all_done = List.filled(tree.rows.size, true)
+  if recheck(tree, world, all_done, step, edit supposed) is :failed { return :failed }
+
+  end = tree.end_of(step)
+  decision.resumed_at = step
+  decision.marks[step..end].fill(:unvisited)
+  decision.forget(step, end)
+  visit(tree, world, progress, step, edit decision)
+}
+
+// Checks that a finished step still succeeds, without trying any action. What it doesn't reach is
+// forgotten.
+fn recheck(
+  tree: Tree,
+  world: World,
+  is_done: [Bool],
+  at: Size,
+  edit decision: Decision,
+) -> Outcome {
   require at < tree.rows.size
-  claim result == if holds(tree, world, at) { :succeeded } else { :failed }
+  claim result == if holds(tree, world, is_done, at) { :succeeded } else { :failed }
 
   outcome = match tree.rows[at].node {
     :condition(condition) => check(condition, world)
-    :action(_) => return :succeeded
-    :branch(branch) => recheck_children(tree, world, at, branch.mode, edit marks)
+    :action(_) => return if is_done[at] { :succeeded } else { :failed }
+    :branch(branch) => recheck_children(tree, world, is_done, at, branch.mode, edit decision)
   }
 
-  marks[at] = mark_of(outcome)
+  decision.marks[at] = mark_of(outcome)
   outcome
 }
 
-fn recheck_children(tree: Tree, world: World, at: Size, mode: Mode, edit marks: [Mark]) -> Outcome {
+fn recheck_children(
+  tree: Tree,
+  world: World,
+  is_done: [Bool],
+  at: Size,
+  mode: Mode,
+  edit decision: Decision,
+) -> Outcome {
   require at < tree.rows.size
   claim result
-    == if holds_from(tree, world, mode, at + 1, tree.end_of(at)) { :succeeded } else { :failed }
+    == if holds_from(tree, world, is_done, mode, at + 1, tree.end_of(at)) {
+      :succeeded
+    } else {
+      :failed
+    }
 
   end = tree.end_of(at)
   var child = at + 1
   while child < end {
-    invariant holds_from(tree, world, mode, at + 1, end)
-      == holds_from(tree, world, mode, child, end)
+    invariant holds_from(tree, world, is_done, mode, at + 1, end)
+      == holds_from(tree, world, is_done, mode, child, end)
 
-    outcome = recheck(tree, world, child, edit marks)
-    if outcome != goes_on(mode) { return outcome }
+    outcome = recheck(tree, world, is_done, child, edit decision)
     child = tree.end_of(child)
+    if outcome != goes_on(mode) {
+      decision.forget(child, end)
+      return outcome
+    }
   }
 
   goes_on(mode)

@@ -4,13 +4,13 @@ part of decide
 
 // Every reactive branch above the action, from row `top` down, has good reason today to be beyond
 // each child that it passed on an earlier turn: a selector's child would fail if it were tried, and
-// the conditions of a sequence's child still hold.
-spec fn has_rechecked(tree: Tree, world: World, bookmark: Size?, top: Int, action: Int) -> Bool {
+// a sequence's child still succeeds, by its conditions and the actions that are done.
+spec fn has_rechecked(tree: Tree, world: World, progress: Progress, top: Int, action: Int) -> Bool {
   every parent in top..min(action, tree.rows.size) {
     if tree.rows[parent].node is :branch(branch)
         and branch.is_reactive
         and action < tree.end_of(parent) {
-      may_pass(tree, world, bookmark, parent, branch.mode, action)
+      may_pass(tree, world, progress, parent, branch.mode, action)
     }
   }
 }
@@ -19,7 +19,7 @@ spec fn has_rechecked(tree: Tree, world: World, bookmark: Size?, top: Int, actio
 spec fn may_pass(
   tree: Tree,
   world: World,
-  bookmark: Size?,
+  progress: Progress,
   parent: Size,
   mode: Mode,
   limit: Int,
@@ -29,12 +29,12 @@ spec fn may_pass(
   every child in parent + 1..min(limit, tree.rows.size) {
     if tree.rows[child].depth == tree.rows[parent].depth + 1
         and tree.end_of(child) <= limit
-        and bookmark is some(row)
+        and progress.bookmark is some(row)
         and tree.end_of(child) <= row < tree.end_of(parent) {
       if mode is :selector {
         afresh(tree, world, child) is :failed
       } else {
-        holds(tree, world, child)
+        holds(tree, world, progress.is_done, child)
       }
     }
   }
@@ -68,27 +68,67 @@ spec fn afresh_from(tree: Tree, world: World, mode: Mode, child: Size, end: Size
   }
 }
 
-// Whether a subtree would succeed if its actions were all done.
-spec fn holds(tree: Tree, world: World, at: Size) -> Bool {
+// Whether a subtree succeeds if the actions that are done succeed, and the others fail.
+spec fn holds(tree: Tree, world: World, is_done: [Bool], at: Size) -> Bool {
   require at < tree.rows.size
   decreases (tree.rows.size - at, 0)
 
   match tree.rows[at].node {
     :condition(condition) => world.facts.has(condition.fact) == condition.wants
-    :action(_) => true
-    :branch(branch) => holds_from(tree, world, branch.mode, at + 1, tree.end_of(at))
+    :action(_) => at < is_done.size and is_done[at]
+    :branch(branch) => holds_from(tree, world, is_done, branch.mode, at + 1, tree.end_of(at))
   }
 }
 
-spec fn holds_from(tree: Tree, world: World, mode: Mode, child: Size, end: Size) -> Bool {
+spec fn holds_from(
+  tree: Tree,
+  world: World,
+  is_done: [Bool],
+  mode: Mode,
+  child: Size,
+  end: Size,
+) -> Bool {
   require end <= tree.rows.size and child <= tree.rows.size
   decreases (tree.rows.size - child, 1)
 
   if child >= end { return mode is :sequence }
-  rest = holds_from(tree, world, mode, tree.end_of(child), end)
+  rest = holds_from(tree, world, is_done, mode, tree.end_of(child), end)
   if mode is :selector {
-    holds(tree, world, child) or rest
+    holds(tree, world, is_done, child) or rest
   } else {
-    holds(tree, world, child) and rest
+    holds(tree, world, is_done, child) and rest
+  }
+}
+
+// A subtree that succeeds with no action passes any recheck. So one that has failed a recheck can
+// only act or fail when it starts over.
+proof fn holds_if_succeeds_afresh(tree: Tree, world: World, is_done: [Bool], at: Size) {
+  require at < tree.rows.size
+  claim if afresh(tree, world, at) is :succeeded { holds(tree, world, is_done, at) }
+  decreases (tree.rows.size - at, 0)
+
+  if tree.rows[at].node is :branch(branch) {
+    holds_from_if_succeeds_afresh(tree, world, is_done, branch.mode, at + 1, tree.end_of(at))
+  }
+}
+
+proof fn holds_from_if_succeeds_afresh(
+  tree: Tree,
+  world: World,
+  is_done: [Bool],
+  mode: Mode,
+  child: Size,
+  end: Size,
+) {
+  require end <= tree.rows.size and child <= tree.rows.size
+  claim if afresh_from(tree, world, mode, child, end) is :succeeded {
+    holds_from(tree, world, is_done, mode, child, end)
+  }
+
+  decreases (tree.rows.size - child, 1)
+
+  if child < end {
+    holds_if_succeeds_afresh(tree, world, is_done, child)
+    holds_from_if_succeeds_afresh(tree, world, is_done, mode, tree.end_of(child), end)
   }
 }

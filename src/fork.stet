@@ -38,7 +38,7 @@ fn deepest_fork(tree: Tree, step: Step, wanted: [Bool], at: Size) -> Fork? {
   while child < end {
     next = tree.end_of(child)
     if wanted[child..next].has(true) {
-      is_behind = decide.is_passed(step.bookmark, next, end)
+      is_behind = decide.is_passed(step.resumed_at, next, end)
       forks.push(
         if is_behind and branch.mode is :sequence {
           Fork { branch: at, cause: :already_done(child) }

@@ -17,7 +17,7 @@ const shop = """
 // Explains why the last of these turns, each given by its facts, didn't go to the wanted action.
 fn why_not(wanted: Str, turns: [Str], outline: Str = shop, blocked: Str = "") -> Text {
   tree = tree_of(outline)
-  var character = Character.new()
+  var character = Character.new(tree)
   steps = turns.map(facts => character.take_turn(tree, world_of(facts, blocked)))
   find(tree, steps[steps.size - 1], row => row.node.is_action_named(wanted)).explain(tree)
 }
@@ -51,7 +51,7 @@ test "a fork is a visited branch above a wanted action, whose cause is one of it
   deed: Deed,
 ) {
   tree = sketch.tree()
-  var character = Character.new()
+  var character = Character.new(tree)
   for weather in forecast {
     step = character.take_turn(tree, weather.world())
     fork = find(tree, step, row => row.node.is_action_named(deed.name))

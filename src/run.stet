@@ -70,7 +70,7 @@ spec fn is_as_expected(tree: Tree, step: Step, expected: Expected) -> Bool {
 
 // Each situation has a character of its own, which starts with nothing to do and no facts.
 fn play(tree: Tree, turns: [Turn]) -> List<Step> {
-  var character = Character.new(), world = World {}, steps = List<Step>()
+  var character = Character.new(tree), world = World {}, steps = List<Step>()
   for turn in turns {
     turn.apply(edit world)
     steps.push(character.take_turn(tree, world))
