@@ -24,6 +24,11 @@ pub type Character {
   claim if @running is some(running) { @history[@history.size - 1].row == running.row }
   claim if @running is some(running) { @progress.bookmark == running.row }
 
+  // A recheck can only count an action that has really finished.
+  claim every row, is_done in @progress.is_done {
+    if is_done { @history.has(Event { row, transition: :finished }) }
+  }
+
 // Starts and endings alternate, and each ending is of the action that has just started. So no two
 // actions overlap, and none is ended twice.
 pub spec fn is_one_at_a_time(events: [Event]) -> Bool {
