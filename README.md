@@ -98,6 +98,7 @@ So with a step that's a selector of `if armed` and `do draw`, a guard who's disa
 - Moving a node never loses or duplicates one, and every edit leaves a tree with one root, in which
   only branches have children. Which moves are allowed, and where a node lands, is only tested.
 
-Also only tested: how a turn's facts are applied, the counts of interruptions and unvisited rows,
-undo, reading and writing the text, saving (on a full disk, through a power cut and from two editors
-at once), and the screen.
+Also only tested: that a step doesn't keep starting over while the facts stay the same and nothing
+is blocked, how a turn's facts are applied, the counts of interruptions and unvisited rows, undo,
+reading and writing the text, saving (on a full disk, through a power cut and from two editors at
+once), and the screen.

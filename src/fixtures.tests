@@ -69,7 +69,7 @@ pub fn Weather.world(self) -> World {
 }
 
 // Generated sketches are mostly small, and seldom have one branch interrupt another. This tries
-// larger ones, each with the worlds of 20 turns.
+// larger ones, each with a world for each of its turns.
 pub fn with_bushy_trees(check: fn(Tree, [World])) {
   var rng = random.new(1)
   for _ in 0..2000 {
@@ -77,6 +77,39 @@ pub fn with_bushy_trees(check: fn(Tree, [World])) {
     sketch = Sketch { mode: Mode.all[rng.below(2)], is_reactive: rng.below(4) > 0, strokes }
     check(sketch.tree(), List.filled_by(20, _ => random_world(edit rng)))
   }
+
+  // Those seldom have a step start over, so these are made of steps with fallbacks, and their
+  // worlds often stay the same for a few turns.
+  for _ in 0..2000 {
+    strokes = random_children(edit rng, :sequence, levels: 3) + [Stroke.act(:sell, 3)]
+    var world = World {}
+    worlds = List.filled_by(40, _ => {
+      if rng.below(3) == 0 { world = random_world(edit rng) }
+      copy world
+    })
+
+    check(Sketch { mode: :sequence, is_reactive: true, strokes }.tree(), worlds)
+  }
+}
+
+// Selectors and sequences mostly alternate, and a selector's first child is seldom an action.
+fn random_children(edit rng: random.Rng, mode: Mode, levels: Int) -> List<Stroke> {
+  var strokes = List<Stroke>()
+  for at in 0..2 + rng.below(2) {
+    is_preferred = mode is :selector and at == 0
+    if levels > 0 and rng.below(2) == 0 {
+      inner: Mode = if (mode is :sequence) == (rng.below(4) > 0) { :selector } else { :sequence }
+      strokes.push(:open(inner, rng.below(2) == 0))
+      strokes += random_children(edit rng, inner, levels - 1)
+      strokes.push(:close)
+    } else if is_preferred == (rng.below(5) > 0) {
+      strokes.push(:check(Fact.all[rng.below(2)], rng.below(2) == 0))
+    } else {
+      strokes.push(:act(Deed.all[rng.below(3)], 1 + rng.below(2)))
+    }
+  }
+
+  strokes
 }
 
 fn random_stroke(edit rng: random.Rng) -> Stroke {

@@ -1,5 +1,6 @@
 import ./character { Character }
-import ./fixtures { Sketch, Weather, Deed, tree_of, world_of }
+import ./decide { World }
+import ./fixtures { Sketch, Weather, Deed, armed_guard, tree_of, with_bushy_trees, world_of }
 
 const shop = """
   selector shop
@@ -40,20 +41,41 @@ test "a condition that stops holding is blamed in a reactive sequence" {
   expect why_not("serve", ["customer", ""], outline) == "At 'customer': 'if customer' failed."
 }
 
+test "a step that starts over is no longer behind its sequence" {
+  disarming: List<Str> = ["enemy armed", "enemy"]
+  expect why_not("attack", disarming, armed_guard) == "At 'fight': 'be armed' is an earlier step."
+  expect why_not("attack", disarming, armed_guard, blocked: "draw")
+    == "At 'fight': 'be armed' failed."
+  expect why_not("draw", disarming, armed_guard, blocked: "draw")
+    == "At 'be armed': 'do draw for 2' was blocked."
+}
+
+test "a step that starts over is judged by its new try, and not by its recheck" {
+  outline = """
+    reactive sequence fight
+      selector be armed
+        sequence search
+          do look
+          if armed
+        sequence borrow
+          if friend
+          do ask
+        do forge
+      do attack for 6
+    """
+  expect why_not("ask", ["armed", "armed", ""], outline)
+    == "At 'be armed': 'search' has a higher priority."
+}
+
 test "of two actions with one name, the one that the turn went deeper toward is followed" {
   outline = shop.replace("if closed", "do walk").replace("do flee", "do walk")
   expect why_not("walk", [""], outline, blocked: "walk") == "At 'escape': 'if fire' failed."
 }
 
-test "a fork is a visited branch above a wanted action, whose cause is one of its children" (
-  sketch: Sketch,
-  forecast: [Weather; 8],
-  deed: Deed,
-) {
-  tree = sketch.tree()
+fn expect_sound_forks(tree: Tree, worlds: [World], deed: Deed) {
   var character = Character.new(tree)
-  for weather in forecast {
-    step = character.take_turn(tree, weather.world())
+  for world in worlds {
+    step = character.take_turn(tree, world)
     fork = find(tree, step, row => row.node.is_action_named(deed.name))
     expect tree.rows[fork.branch].node is :branch(_) and step.marks[fork.branch] != :unvisited
     below = tree.rows[fork.branch..tree.end_of(fork.branch)]
@@ -71,4 +93,16 @@ test "a fork is a visited branch above a wanted action, whose cause is one of it
 
     expect tree.parent_of(child) == fork.branch and (mark is none or mark == step.marks[child])
   }
+}
+
+test "a fork is a visited branch above a wanted action, whose cause is one of its children" (
+  sketch: Sketch,
+  forecast: [Weather; 8],
+  deed: Deed,
+) {
+  expect_sound_forks(sketch.tree(), forecast.map(weather => weather.world()), deed)
+}
+
+test "that holds on bushy trees too" {
+  with_bushy_trees((tree, worlds) => expect_sound_forks(tree, worlds, :flee))
 }

@@ -97,3 +97,44 @@ test "a recheck doesn't try an action that was blocked, if another one was done 
     """
   expect story(outline, ["!flee", "", "", ""]) == "shout, hide, hide, hide"
 }
+
+test "an action that finished in an earlier fight doesn't count in this one" {
+  expect story(armed_guard, ["+enemy", "", "-enemy", "+enemy +armed", "-armed"])
+    == "draw, draw, idle, attack, draw (attack canceled)"
+  expect story(armed_guard.replace(" for 6", " for 2"), ["+enemy", "", "", "", "+armed", "-armed"])
+    == "draw, draw, attack, attack, attack, draw (attack canceled)"
+}
+
+test "an action that was interrupted doesn't count" {
+  outline = armed_guard.replace("selector be armed", "reactive selector be armed")
+  expect story(outline, ["+enemy", "+armed", "-armed"])
+    == "draw, attack (draw canceled), draw (attack canceled)"
+}
+
+test "a step that starts over repeats its own actions too" {
+  outline = """
+    reactive sequence fight
+      sequence get ready
+        do shout
+        selector be armed
+          if armed
+          do draw
+      do attack for 6
+    """
+  expect story(outline, ["+armed", "", "-armed", "", "", ""])
+    == "shout, attack, shout (attack canceled), draw, attack, attack"
+}
+
+test "what an inner sequence's recheck skipped doesn't count for the outer one" {
+  outline = """
+    reactive sequence fight
+      reactive sequence get ready
+        selector be armed
+          if armed
+          do draw
+        do aim
+      do attack for 6
+    """
+  expect story(outline, ["", "", "", ""]) == "draw, aim, attack, attack"
+  expect story(outline, ["", "+armed", "-armed", ""]) == "draw, aim, draw, aim"
+}
