@@ -36,6 +36,14 @@ test "the screen opens at the first failure, and names its turn and branch" {
   )
 }
 
+test "the screen opens at a failure on the very first turn, and f goes on from there" {
+  text = "selector r\n  do a\nsituation one\n  => b\nsituation two\n  => a\n  => b"
+  var desk = Desk.new(document.parse(text))
+  expect desk.press("").contains("Departed on turn 1") and desk.app.bench.cursor.situation == 0
+  expect desk.press("f").contains("Turn 2: a started") and desk.app.bench.cursor.situation == 1
+  expect desk.press("f").contains("Turn 1: a started") and desk.app.bench.cursor.situation == 0
+}
+
 test "interrupted actions and unvisited rows are marked" {
   screen = words_after(right)
   expect screen.contains("⊘ do serve for 3 ⊘ 1") and screen.contains("flee ⊘ serve")
