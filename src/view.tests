@@ -1,4 +1,5 @@
 import ./document { Document }
+import ./editing { Cursor }
 import ./fixtures { armed_guard }
 
 const left = "\x1b[D"
@@ -42,6 +43,25 @@ test "the screen opens at a failure on the very first turn, and f goes on from t
   expect desk.press("").contains("Departed on turn 1") and desk.app.bench.cursor.situation == 0
   expect desk.press("f").contains("Turn 2: a started") and desk.app.bench.cursor.situation == 1
   expect desk.press("f").contains("Turn 1: a started") and desk.app.bench.cursor.situation == 0
+}
+
+test "whichever of three situations fail, and on whichever turn, it opens at the first" {
+  // Each is the turn on which a situation fails. They only have turns 0 and 1, so 2 is a pass.
+  failures = [each(0..3), each(0..3), each(0..3)]
+  var text = "selector r\n  selector inner\n    do a\n    do b\n"
+  for failure in failures {
+    text.add("situation s\n")
+    for turn in 0..2 {
+      text.add(if turn == failure { "  => b\n" } else { "  => a\n" })
+    }
+  }
+
+  var desk = Desk.new(document.parse(text))
+  _ = desk.press("")
+  expect desk.app.bench.cursor == match failures.find_where(failure => failure < 2) {
+    some(situation) => Cursor { row: 1, situation, turn: failures[situation] }
+    none => Cursor {}
+  }
 }
 
 test "interrupted actions and unvisited rows are marked" {
