@@ -32,6 +32,7 @@ Running:
 - If a turn sets and clears the same fact, the later one wins.
 
 Findings:
+- The screen opens at the first failing situation in the list, with its turn and its branch selected.
 - An expectation is met by any action of that name, whether it starts or continues.
 - The branch that's named is where the turn left the way to the expected action. If several actions
   have that name, it's the deepest such branch. If none has, or nothing was expected, it's the

@@ -26,7 +26,7 @@ pub data App {
 
 pub fn App.new(take file_name: Text, take document: Document) -> App {
   var bench = Bench.new(document)
-  _ = bench.select_next(:departure)
+  _ = bench.select_first(:departure, from: 0)
   App { file_name, bench }
 }
 

@@ -128,7 +128,12 @@ pub fn Bench.count_of(self, finding: Finding) -> Size {
 pub fn Bench.select_next(edit self, finding: Finding) -> Bool {
   if @report.runs.is_empty() { return false }
   is_selected = @turn_of(finding, @cursor.situation) == @cursor.turn
-  if not @seek(finding, from: @cursor.situation + if is_selected { 1 } else { 0 }) { return false }
+  @select_first(finding, from: @cursor.situation + if is_selected { 1 } else { 0 })
+}
+
+// The same for the first finding from this situation on, whatever is selected.
+pub fn Bench.select_first(edit self, finding: Finding, from: Size) -> Bool {
+  if not @seek(finding, from) { return false }
   @cursor.row = @branch_of(finding, @cursor.situation) else panic("it has just been found")
   true
 }
