@@ -72,6 +72,18 @@ nest = "".join("  " * depth + f"reactive sequence level {depth}\n" for depth in 
 nest += "  " * 2000 + "do sweep\n"
 check("deep.tree", f"{root}{nest}  do nap\n", f"{root}  do nap\n{nest}", situations_of(5, 10), DOWN + b"J")
 
+# 1,000 steps that are rechecked on each of 10,000 turns, and one that keeps starting over.
+steps = "".join(f"    selector need {n}\n      if not f{n}\n      do sweep\n" for n in range(1000))
+chores = f"  reactive sequence chores\n{steps}    do sweep for 100\n"
+lapses = "  => sweep\n  +f999 => sweep\n  => sweep\n  -f999 => sweep\n" * 2500
+check(
+    "steps.tree",
+    f"{root}{chores}  do nap\n",
+    f"{root}  do nap\n{chores}",
+    f"\nsituation s\n{lapses}",
+    DOWN + b"J",
+)
+
 # One situation of 100,000 turns.
 check(
     "long.tree",
