@@ -156,6 +156,7 @@ fn visit_children(
     } else if not branch.is_reactive or branch.mode is :selector {
       visit(tree, world, progress, child, edit decision)
     } else if not is_behind {
+      // The rest is for a reactive sequence, whose step has nothing done when it starts.
       is_under_way = progress.bookmark is some(row) and child < row < next
       if not is_under_way { decision.forget(child, next) }
       visit(tree, world, progress, child, edit decision)
@@ -196,7 +197,7 @@ fn start_over(
 
   end = tree.end_of(step)
   decision.resumed_at = step
-  decision.marks[step..end].fill(:unvisited)
+  decision.marks[step..end].fill(:unvisited)  // The new try's marks replace the recheck's.
   decision.forget(step, end)
   visit(tree, world, progress, step, edit decision)
 }
