@@ -85,11 +85,11 @@ So with a step that's a selector of `if armed` and `do draw`, a guard who's disa
   without failing is canceled exactly once, on that turn, and no other action is canceled. Telling
   whether it failed is only tested.
 - At any depth, a reactive selector doesn't carry on with a lower priority when one that it passed
-  earlier would now act or succeed. A reactive sequence doesn't carry on past an earlier step
-  unless that still succeeds, by its conditions and by actions that have really finished. With
-  nothing under way, the turn goes to the first action in priority order. Which of the finished
-  actions still count, whether a step starts over or its sequence fails, and which action gets the
-  turn in the other cases, are only tested, against a textbook interpreter.
+  earlier would now act or succeed. A reactive sequence doesn't carry on beyond a step that it
+  passed on an earlier turn unless that still succeeds, by its conditions and by actions that have
+  really finished. With nothing under way, the turn goes to the first action in priority order.
+  Which of the finished actions still count, whether a step starts over or its sequence fails, and
+  which action gets the turn in the other cases, are only tested, against a textbook interpreter.
 - A situation fails exactly when one of its turns isn't as expected, and the turn that's named is
   the first such one. Which branch is named, and why, is only tested.
 - In each situation, the change that's reported is on the first turn whose decision differs. What

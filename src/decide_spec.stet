@@ -128,6 +128,7 @@ proof fn holds_from_if_succeeds_afresh(
   decreases (tree.rows.size - child, 1)
 
   if child < end {
+    // It's true of this child, and of those after it.
     holds_if_succeeds_afresh(tree, world, is_done, child)
     holds_from_if_succeeds_afresh(tree, world, is_done, mode, tree.end_of(child), end)
   }
