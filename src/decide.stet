@@ -60,9 +60,15 @@ pub fn decide(tree: Tree, world: World, progress: Progress) -> Decision {
 // that has one. If there's none, the whole tree has succeeded.
 pub fn step_after(tree: Tree, action: Size) -> Size? {
   require action < tree.rows.size
+  claim is_next_step(tree, action, result)
 
   var finished = action
   while tree.parent_of(finished) is some(parent) {
+    invariant finished <= action < tree.end_of(finished)
+    invariant every row in action + 1..tree.end_of(finished) {
+      not is_later_step(tree, action, row)
+    }
+
     is_step = tree.rows[parent].node is :branch(Branch { mode: :sequence, .. })
     if is_step and tree.next_sibling_of(finished) is some(next) { return next }
     finished = parent

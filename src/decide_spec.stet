@@ -133,3 +133,23 @@ proof fn holds_from_if_succeeds_afresh(
     holds_from_if_succeeds_afresh(tree, world, is_done, mode, tree.end_of(child), end)
   }
 }
+
+spec fn is_sequence(tree: Tree, at: Size) -> Bool {
+  require at < tree.rows.size
+
+  tree.rows[at].node is :branch(Branch { mode: :sequence, .. })
+}
+
+// Whether this row comes after an action, as a step of one of the sequences above it.
+spec fn is_later_step(tree: Tree, action: Int, row: Size) -> Bool {
+  action < row < tree.rows.size
+    and tree.parent_of(row) is some(parent)
+    and parent < action
+    and is_sequence(tree, parent)
+}
+
+// Whether `next` is the first such row, or is none because there isn't one.
+pub spec fn is_next_step(tree: Tree, action: Size, next: Size?) -> Bool {
+  (if next is some(step) { is_later_step(tree, action, step) })
+    and every row in action + 1..(next else tree.rows.size) { not is_later_step(tree, action, row) }
+}

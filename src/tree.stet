@@ -68,6 +68,13 @@ pub fn Tree.end_of(self, at: Size) -> Size {
 
 pub fn Tree.parent_of(self, at: Size) -> Size? {
   require at < @rows.size
+  claim (result is none) == (at == 0)
+  claim if result is some(parent) {
+    parent < at
+      and @rows[parent].node is :branch(_)
+      and @rows[parent].depth + 1 == @rows[at].depth
+      and @end_of(at) <= @end_of(parent)
+  }
 
   @rows[..at].find_last_where(row => row.depth < @rows[at].depth)
 }
