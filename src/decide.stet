@@ -1,5 +1,5 @@
 // One turn's walk through a tree, which ends at the action that takes the turn.
-part decide_spec
+part decide_spec, turn_spec
 
 import ./node { Action, Branch, Condition, Mode }
 import ./tree { Tree }
@@ -42,6 +42,8 @@ fn Decision.new(tree: Tree, resumed_at: Size?) -> Decision {
 fn Decision.forget(edit self, start: Size, end: Size) { @is_forgotten[start..end].fill(true) }
 
 pub fn decide(tree: Tree, world: World, progress: Progress) -> Decision {
+  claim result.action == action_of(tree, world, progress)
+
   // No reactive branch, at any depth, carries on past a higher priority that should stop it.
   claim if result.action is some(action) { has_rechecked(tree, world, progress, 0, action) }
 
@@ -111,6 +113,7 @@ fn visit(
   edit decision: Decision,
 ) -> Outcome {
   require at < tree.rows.size
+  claim result == outcome_of(tree, world, progress, at)
   claim if result is :acting(action) {
     at <= action < tree.end_of(at) and has_rechecked(tree, world, progress, at, action)
   }
@@ -138,6 +141,7 @@ fn visit_children(
   edit decision: Decision,
 ) -> Outcome {
   proved require at < tree.rows.size and tree.rows[at].node == :branch(branch)
+  claim result == outcome_of(tree, world, progress, at)
   claim if result is :acting(action) {
     at <= action < tree.end_of(at) and has_rechecked(tree, world, progress, at, action)
   }
@@ -150,6 +154,8 @@ fn visit_children(
   var child = at + 1
   while child < end {
     invariant child == end or tree.rows[child].depth == tree.rows[at].depth + 1
+    invariant outcome_of(tree, world, progress, at)
+      == outcome_from(tree, world, progress, at, child)
     invariant if branch.is_reactive { may_pass(tree, world, progress, at, branch.mode, child) }
     invariant if not (progress.bookmark is some(row) and at < row < end) {
       afresh(tree, world, at) == afresh_from(tree, world, branch.mode, child, end)
@@ -192,6 +198,13 @@ fn start_over(
   proved require progress.bookmark is some(row) and row >= tree.end_of(step)
   proved require not holds(tree, world, progress.is_done, step)
   claim result is not :succeeded
+  claim result
+    == if holds(tree, world, tree.rows.map(_ => true), step) {
+      outcome_of(tree, world, progress, step)
+    } else {
+      :failed
+    }
+
   claim if result is :acting(action) {
     step <= action < tree.end_of(step) and has_rechecked(tree, world, progress, step, action)
   }
@@ -199,6 +212,7 @@ fn start_over(
   proof holds_if_succeeds_afresh(tree, world, progress.is_done, step)
   var supposed = Decision.new(tree, none)
   all_done = List.filled(tree.rows.size, true)
+  prove all_done == tree.rows.map(_ => true)
   if recheck(tree, world, all_done, step, edit supposed) is :failed { return :failed }
 
   end = tree.end_of(step)

@@ -1,0 +1,107 @@
+// The whole rule for one turn, row by row. Like decide_spec.stet, it's kept apart from the code.
+part of decide
+
+// What a turn does with a row. A row that's rechecked has its conditions looked at, but none of its
+// actions is tried.
+pub type Reach = unreached | rechecked | tried
+
+spec fn is_reactive(tree: Tree, at: Size) -> Bool {
+  require at < tree.rows.size
+
+  tree.rows[at].node is :branch(Branch { is_reactive: true, .. })
+}
+
+// Whether the last turn left off at a later child of the same branch, or below one.
+spec fn was_passed(tree: Tree, progress: Progress, parent: Size, child: Size) -> Bool {
+  require parent < tree.rows.size and child < tree.rows.size
+
+  progress.bookmark is some(row) and tree.end_of(child) <= row < tree.end_of(parent)
+}
+
+// Whether this is a step that a reactive sequence has passed, and that no longer succeeds.
+spec fn has_lapsed(
+  tree: Tree,
+  world: World,
+  progress: Progress,
+  parent: Size,
+  child: Size,
+) -> Bool {
+  require parent < tree.rows.size and child < tree.rows.size
+
+  is_sequence(tree, parent)
+    and is_reactive(tree, parent)
+    and was_passed(tree, progress, parent, child)
+    and not holds(tree, world, progress.is_done, child)
+}
+
+// What a branch that's tried does with a child, if it gets that far.
+spec fn approach(tree: Tree, world: World, progress: Progress, parent: Size, child: Size) -> Reach {
+  require parent < tree.rows.size and child < tree.rows.size
+
+  if not was_passed(tree, progress, parent, child) { return :tried }
+  if not is_reactive(tree, parent) { return :unreached }
+  if not is_sequence(tree, parent) { return :tried }
+  can_be_mended = holds(tree, world, tree.rows.map(_ => true), child)
+  if has_lapsed(tree, world, progress, parent, child) and can_be_mended {
+    :tried
+  } else {
+    :rechecked
+  }
+}
+
+// What a subtree does if it's tried on this turn.
+spec fn outcome_of(tree: Tree, world: World, progress: Progress, at: Size) -> Outcome {
+  require at < tree.rows.size
+  decreases (tree.rows.size - at, 0)
+
+  if tree.rows[at].node is :branch(_) {
+    outcome_from(tree, world, progress, at, at + 1)
+  } else {
+    afresh(tree, world, at)
+  }
+}
+
+spec fn outcome_from(
+  tree: Tree,
+  world: World,
+  progress: Progress,
+  at: Size,
+  child: Size,
+) -> Outcome {
+  require at < child <= tree.rows.size
+  decreases (tree.rows.size - child, 2)
+
+  if child >= tree.end_of(at) { return usual_outcome(tree, at) }
+  outcome = outcome_of_child(tree, world, progress, at, child)
+  if outcome != usual_outcome(tree, at) { return outcome }
+  outcome_from(tree, world, progress, at, tree.end_of(child))
+}
+
+spec fn outcome_of_child(
+  tree: Tree,
+  world: World,
+  progress: Progress,
+  parent: Size,
+  child: Size,
+) -> Outcome {
+  require parent < child < tree.rows.size
+  decreases (tree.rows.size - child, 1)
+
+  match approach(tree, world, progress, parent, child) {
+    :unreached => usual_outcome(tree, parent)
+    :rechecked => if holds(tree, world, progress.is_done, child) { :succeeded } else { :failed }
+    :tried => outcome_of(tree, world, progress, child)
+  }
+}
+
+// A sequence goes on while its children succeed, and a selector while they fail.
+spec fn usual_outcome(tree: Tree, at: Size) -> Outcome {
+  require at < tree.rows.size
+
+  if is_sequence(tree, at) { :succeeded } else { :failed }
+}
+
+// The action that the rules give this turn to.
+pub spec fn action_of(tree: Tree, world: World, progress: Progress) -> Size? {
+  if outcome_of(tree, world, progress, 0) is :acting(row) { row } else { none }
+}
