@@ -1,5 +1,5 @@
 // One turn's walk through a tree, which ends at the action that takes the turn.
-part decide_spec, turn_spec
+part decide_spec, turn_spec, turn_lemmas
 
 import ./node { Action, Branch, Condition, Mode }
 import ./tree { Tree }
@@ -43,6 +43,8 @@ fn Decision.forget(edit self, start: Size, end: Size) { @is_forgotten[start..end
 
 pub fn decide(tree: Tree, world: World, progress: Progress) -> Decision {
   claim result.action == action_of(tree, world, progress)
+  claim result.marks.size == tree.rows.size
+  claim every row, mark in result.marks { mark == mark_at(tree, world, progress, row) }
 
   // No reactive branch, at any depth, carries on past a higher priority that should stop it.
   claim if result.action is some(action) { has_rechecked(tree, world, progress, 0, action) }
@@ -113,7 +115,11 @@ fn visit(
   edit decision: Decision,
 ) -> Outcome {
   require at < tree.rows.size
+  proved require reach_of(tree, world, progress, at) is :tried
+  proved require is_blank(decision, at, tree.end_of(at))
   claim result == outcome_of(tree, world, progress, at)
+  claim is_recorded(tree, world, progress, decision, at, tree.end_of(at))
+  claim differs_only_in(old decision, decision, at, tree.end_of(at))
   claim if result is :acting(action) {
     at <= action < tree.end_of(at) and has_rechecked(tree, world, progress, at, action)
   }
@@ -141,7 +147,11 @@ fn visit_children(
   edit decision: Decision,
 ) -> Outcome {
   proved require at < tree.rows.size and tree.rows[at].node == :branch(branch)
+  proved require reach_of(tree, world, progress, at) is :tried
+  proved require is_blank(decision, at, tree.end_of(at))
   claim result == outcome_of(tree, world, progress, at)
+  claim is_recorded(tree, world, progress, decision, at + 1, tree.end_of(at))
+  claim differs_only_in(old decision, decision, at + 1, tree.end_of(at))
   claim if result is :acting(action) {
     at <= action < tree.end_of(at) and has_rechecked(tree, world, progress, at, action)
   }
@@ -156,6 +166,10 @@ fn visit_children(
     invariant child == end or tree.rows[child].depth == tree.rows[at].depth + 1
     invariant outcome_of(tree, world, progress, at)
       == outcome_from(tree, world, progress, at, child)
+    invariant comes_to(tree, world, progress, at, child)
+    invariant is_recorded(tree, world, progress, decision, at + 1, child)
+    invariant is_blank(decision, child, end)
+    invariant differs_only_in(old decision, decision, at + 1, end)
     invariant if branch.is_reactive { may_pass(tree, world, progress, at, branch.mode, child) }
     invariant if not (progress.bookmark is some(row) and at < row < end) {
       afresh(tree, world, at) == afresh_from(tree, world, branch.mode, child, end)
@@ -163,7 +177,10 @@ fn visit_children(
 
     next = tree.end_of(child)
     is_behind = is_passed(progress.bookmark, next, end)
+    prove is_child(tree, at, child)
+    prove reach_of(tree, world, progress, child) == approach(tree, world, progress, at, child)
     outcome = if is_behind and not branch.is_reactive {
+      proof nothing_is_reached(tree, world, progress, at, child, next)
       goes_on(branch.mode)
     } else if not branch.is_reactive or branch.mode is :selector {
       visit(tree, world, progress, child, edit decision)
@@ -172,14 +189,19 @@ fn visit_children(
       is_under_way = progress.bookmark is some(row) and child < row < next
       if not is_under_way { decision.forget(child, next) }
       visit(tree, world, progress, child, edit decision)
-    } else if recheck(tree, world, progress.is_done, child, edit decision) is :succeeded {
+    } else if recheck(tree, world, progress, child, edit decision) is :succeeded {
       :succeeded
     } else {
       decision.forget(next, end)
       start_over(tree, world, progress, child, edit decision)
     }
 
-    if outcome != goes_on(branch.mode) { return outcome }
+    prove outcome == outcome_of_child(tree, world, progress, at, child)
+    if outcome != goes_on(branch.mode) {
+      proof nothing_is_reached(tree, world, progress, at, next, end)
+      return outcome
+    }
+
     child = next
   }
 
@@ -197,6 +219,15 @@ fn start_over(
   require step < tree.rows.size
   proved require progress.bookmark is some(row) and row >= tree.end_of(step)
   proved require not holds(tree, world, progress.is_done, step)
+  proved require reach_of(tree, world, progress, step)
+    == if holds(tree, world, tree.rows.map(_ => true), step) { :tried } else { :rechecked }
+  proved require decision.marks.size >= tree.end_of(step)
+  proved require if reach_of(tree, world, progress, step) is :rechecked {
+    is_recorded(tree, world, progress, decision, step, tree.end_of(step))
+  }
+
+  claim is_recorded(tree, world, progress, decision, step, tree.end_of(step))
+  claim differs_only_in(old decision, decision, step, tree.end_of(step))
   claim result is not :succeeded
   claim result
     == if holds(tree, world, tree.rows.map(_ => true), step) {
@@ -211,8 +242,8 @@ fn start_over(
 
   proof holds_if_succeeds_afresh(tree, world, progress.is_done, step)
   var supposed = Decision.new(tree, none)
-  all_done = List.filled(tree.rows.size, true)
-  prove all_done == tree.rows.map(_ => true)
+  all_done = Progress { is_done: List.filled(tree.rows.size, true) }
+  prove all_done.is_done == tree.rows.map(_ => true)
   if recheck(tree, world, all_done, step, edit supposed) is :failed { return :failed }
 
   end = tree.end_of(step)
@@ -227,17 +258,22 @@ fn start_over(
 fn recheck(
   tree: Tree,
   world: World,
-  is_done: [Bool],
+  progress: Progress,
   at: Size,
   edit decision: Decision,
 ) -> Outcome {
   require at < tree.rows.size
-  claim result == if holds(tree, world, is_done, at) { :succeeded } else { :failed }
+  claim result == if holds(tree, world, progress.is_done, at) { :succeeded } else { :failed }
+  claim differs_only_in(old decision, decision, at, tree.end_of(at))
+  claim if reach_of(tree, world, progress, at) is :rechecked
+      and is_blank(old decision, at, tree.end_of(at)) {
+    is_recorded(tree, world, progress, decision, at, tree.end_of(at))
+  }
 
   outcome = match tree.rows[at].node {
     :condition(condition) => check(condition, world)
-    :action(_) => return if is_done[at] { :succeeded } else { :failed }
-    :branch(branch) => recheck_children(tree, world, is_done, at, branch.mode, edit decision)
+    :action(_) => return if progress.is_done[at] { :succeeded } else { :failed }
+    :branch(branch) => recheck_children(tree, world, progress, at, branch.mode, edit decision)
   }
 
   decision.marks[at] = mark_of(outcome)
@@ -247,28 +283,49 @@ fn recheck(
 fn recheck_children(
   tree: Tree,
   world: World,
-  is_done: [Bool],
+  progress: Progress,
   at: Size,
   mode: Mode,
   edit decision: Decision,
 ) -> Outcome {
   require at < tree.rows.size
+  proved require is_sequence(tree, at) == (mode is :sequence)
   claim result
-    == if holds_from(tree, world, is_done, mode, at + 1, tree.end_of(at)) {
+    == if holds_from(tree, world, progress.is_done, mode, at + 1, tree.end_of(at)) {
       :succeeded
     } else {
       :failed
     }
 
+  claim differs_only_in(old decision, decision, at + 1, tree.end_of(at))
+  spec counts = reach_of(tree, world, progress, at) is :rechecked
+    and is_blank(old decision, at, tree.end_of(at))
+  claim if counts {
+    is_recorded(tree, world, progress, decision, at + 1, tree.end_of(at))
+  }
+
   end = tree.end_of(at)
   var child = at + 1
   while child < end {
-    invariant holds_from(tree, world, is_done, mode, at + 1, end)
-      == holds_from(tree, world, is_done, mode, child, end)
+    invariant holds_from(tree, world, progress.is_done, mode, at + 1, end)
+      == holds_from(tree, world, progress.is_done, mode, child, end)
+    invariant child == end or is_child(tree, at, child)
+    invariant recheck_comes_to(tree, world, progress.is_done, at, child)
+    invariant differs_only_in(old decision, decision, at + 1, end)
+    invariant if counts {
+      is_recorded(tree, world, progress, decision, at + 1, child) and is_blank(decision, child, end)
+    }
 
-    outcome = recheck(tree, world, is_done, child, edit decision)
+    prove if counts { reach_of(tree, world, progress, child) is :rechecked }
+    outcome = recheck(tree, world, progress, child, edit decision)
     child = tree.end_of(child)
     if outcome != goes_on(mode) {
+      prove if counts {
+        every row in child..end { reach_of(tree, world, progress, row) is :unreached }
+      } by {
+        nothing_is_reached(tree, world, progress, at, child, end)
+      }
+
       decision.forget(child, end)
       return outcome
     }

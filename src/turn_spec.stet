@@ -11,6 +11,12 @@ spec fn is_reactive(tree: Tree, at: Size) -> Bool {
   tree.rows[at].node is :branch(Branch { is_reactive: true, .. })
 }
 
+spec fn is_child(tree: Tree, parent: Size, child: Int) -> Bool {
+  parent < child < tree.rows.size
+    and child < tree.end_of(parent)
+    and tree.rows[child].depth == tree.rows[parent].depth + 1
+}
+
 // Whether the last turn left off at a later child of the same branch, or below one.
 spec fn was_passed(tree: Tree, progress: Progress, parent: Size, child: Size) -> Bool {
   require parent < tree.rows.size and child < tree.rows.size
@@ -104,4 +110,61 @@ spec fn usual_outcome(tree: Tree, at: Size) -> Outcome {
 // The action that the rules give this turn to.
 pub spec fn action_of(tree: Tree, world: World, progress: Progress) -> Size? {
   if outcome_of(tree, world, progress, 0) is :acting(row) { row } else { none }
+}
+
+// Whether a branch that's tried gets as far as this row, because no child before it stops it.
+spec fn comes_to(tree: Tree, world: World, progress: Progress, parent: Size, row: Size) -> Bool {
+  require parent < tree.rows.size
+
+  every earlier in parent + 1..row {
+    if is_child(tree, parent, earlier) {
+      outcome_of_child(tree, world, progress, parent, earlier) == usual_outcome(tree, parent)
+    }
+  }
+}
+
+// The same for a branch that's rechecked.
+spec fn recheck_comes_to(
+  tree: Tree,
+  world: World,
+  is_done: [Bool],
+  parent: Size,
+  row: Size,
+) -> Bool {
+  require parent < tree.rows.size
+
+  every earlier in parent + 1..row {
+    if is_child(tree, parent, earlier) {
+      holds(tree, world, is_done, earlier) == is_sequence(tree, parent)
+    }
+  }
+}
+
+pub spec fn reach_of(tree: Tree, world: World, progress: Progress, row: Size) -> Reach {
+  require row < tree.rows.size
+  decreases row
+
+  parent = tree.parent_of(row) else return :tried
+  match reach_of(tree, world, progress, parent) {
+    :tried if comes_to(tree, world, progress, parent, row) =>
+      approach(tree, world, progress, parent, row)
+    :rechecked if recheck_comes_to(tree, world, progress.is_done, parent, row) => :rechecked
+    else => :unreached
+  }
+}
+
+// The mark that the rules give a row on this turn.
+pub spec fn mark_at(tree: Tree, world: World, progress: Progress, row: Size) -> Mark {
+  require row < tree.rows.size
+
+  match reach_of(tree, world, progress, row) {
+    :unreached => :unvisited
+    :rechecked if tree.rows[row].node is :action(_) => :unvisited
+    :rechecked => if holds(tree, world, progress.is_done, row) { :succeeded } else { :failed }
+    :tried => match outcome_of(tree, world, progress, row) {
+      :succeeded => :succeeded
+      :failed => :failed
+      :acting(_) => :acting
+    }
+  }
 }
