@@ -1,5 +1,5 @@
 // One turn's walk through a tree, which ends at the action that takes the turn.
-part decide_spec, turn_spec, turn_lemmas
+part decide_spec, turn_spec, turn_lemmas, priority_lemmas
 
 import ./node { Action, Branch, Condition, Mode }
 import ./tree { Tree }
@@ -49,11 +49,28 @@ pub fn decide(tree: Tree, world: World, progress: Progress) -> Decision {
   // No reactive branch, at any depth, carries on past a higher priority that should stop it.
   claim if result.action is some(action) { has_rechecked(tree, world, progress, 0, action) }
 
+  // A running action keeps the turn unless it's outranked, or else is tried and found blocked.
+  claim if progress.bookmark is some(row) and tree.rows.get(row)?.node is some(:action(running)) {
+    if is_outranked(tree, world, progress, row) {
+      result.action != row and result.marks[row] is :unvisited
+    } else if world.blocked.has(running.name) {
+      result.action != row and result.marks[row] is :failed
+    } else {
+      result.action == row
+    }
+  }
+
+  // The turn never goes to a blocked action, or to a row that isn't an action.
+  claim if result.action is some(row) {
+    tree.rows.get(row)?.node is some(:action(action)) and not world.blocked.has(action.name)
+  }
+
   // With nothing unfinished, the turn goes to the first action that a plain reading reaches.
   claim if progress.bookmark is none {
     result.action == if afresh(tree, world, 0) is :acting(row) { row } else { none }
   }
 
+  proof priorities_are_kept(tree, world, progress)
   var decision = Decision.new(tree, progress.bookmark)
   outcome = visit(tree, world, progress, 0, edit decision)
   decision.action = if outcome is :acting(row) { row } else { none }
@@ -120,13 +137,6 @@ fn visit(
   claim result == outcome_of(tree, world, progress, at)
   claim is_recorded(tree, world, progress, decision, at, tree.end_of(at))
   claim differs_only_in(old decision, decision, at, tree.end_of(at))
-  claim if result is :acting(action) {
-    at <= action < tree.end_of(at) and has_rechecked(tree, world, progress, at, action)
-  }
-
-  claim if not (progress.bookmark is some(row) and at < row < tree.end_of(at)) {
-    result == afresh(tree, world, at)
-  }
 
   outcome = match tree.rows[at].node {
     :condition(condition) => check(condition, world)
@@ -152,13 +162,6 @@ fn visit_children(
   claim result == outcome_of(tree, world, progress, at)
   claim is_recorded(tree, world, progress, decision, at + 1, tree.end_of(at))
   claim differs_only_in(old decision, decision, at + 1, tree.end_of(at))
-  claim if result is :acting(action) {
-    at <= action < tree.end_of(at) and has_rechecked(tree, world, progress, at, action)
-  }
-
-  claim if not (progress.bookmark is some(row) and at < row < tree.end_of(at)) {
-    result == afresh(tree, world, at)
-  }
 
   end = tree.end_of(at)
   var child = at + 1
@@ -170,10 +173,6 @@ fn visit_children(
     invariant is_recorded(tree, world, progress, decision, at + 1, child)
     invariant is_blank(decision, child, end)
     invariant differs_only_in(old decision, decision, at + 1, end)
-    invariant if branch.is_reactive { may_pass(tree, world, progress, at, branch.mode, child) }
-    invariant if not (progress.bookmark is some(row) and at < row < end) {
-      afresh(tree, world, at) == afresh_from(tree, world, branch.mode, child, end)
-    }
 
     next = tree.end_of(child)
     is_behind = is_passed(progress.bookmark, next, end)
@@ -236,11 +235,8 @@ fn start_over(
       :failed
     }
 
-  claim if result is :acting(action) {
-    step <= action < tree.end_of(step) and has_rechecked(tree, world, progress, step, action)
-  }
-
   proof holds_if_succeeds_afresh(tree, world, progress.is_done, step)
+  proof outcome_is_fresh(tree, world, progress, step)
   var supposed = Decision.new(tree, none)
   all_done = Progress { is_done: List.filled(tree.rows.size, true) }
   prove all_done.is_done == tree.rows.map(_ => true)

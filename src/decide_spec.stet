@@ -15,7 +15,12 @@ spec fn has_rechecked(tree: Tree, world: World, progress: Progress, top: Int, ac
   }
 }
 
-// The same for one branch, and those of its children that end by row `limit`.
+// Some reactive branch above this row has a reason to leave it today.
+pub spec fn is_outranked(tree: Tree, world: World, progress: Progress, row: Size) -> Bool {
+  not has_rechecked(tree, world, progress, 0, row)
+}
+
+// What `has_rechecked` says of one branch, and those of its children that end by row `limit`.
 spec fn may_pass(
   tree: Tree,
   world: World,

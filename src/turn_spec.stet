@@ -24,6 +24,13 @@ spec fn was_passed(tree: Tree, progress: Progress, parent: Size, child: Size) ->
   progress.bookmark is some(row) and tree.end_of(child) <= row < tree.end_of(parent)
 }
 
+// Whether the last turn left off somewhere below this row.
+spec fn was_under_way(tree: Tree, progress: Progress, at: Size) -> Bool {
+  require at < tree.rows.size
+
+  progress.bookmark is some(row) and at < row < tree.end_of(at)
+}
+
 // Whether this is a step that a reactive sequence has passed, and that no longer succeeds.
 spec fn has_lapsed(
   tree: Tree,
