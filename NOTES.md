@@ -27,6 +27,7 @@ Running:
   succeeds or fails, the tree starts over on the next turn, so a turn can pass with no action.
 - An interrupted action loses its progress, and so does its sequence.
 - A running action that's blocked fails, and isn't canceled. Its branch goes on in the same turn.
+  But if it's interrupted on that very turn, it's never tried, and so it's canceled.
 - An action that's still running when a situation ends isn't canceled.
 - An empty selector fails, and an empty sequence succeeds.
 - If a turn sets and clears the same fact, the later one wins.

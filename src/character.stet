@@ -18,7 +18,9 @@ pub type Character {
   running: Running? = none,
   progress: Progress,
   history: ProofOnly<List<Event>> = proof_only([]),
+  pub readonly tree: ProofOnly<Tree>,
 }
+  claim if @running is some(running) { @tree.rows.get(running.row)?.node is some(:action(_)) }
   claim is_one_at_a_time(@history)
   claim (@running is none) == (@history.size % 2 == 0)
   claim if @running is some(running) { @history[@history.size - 1].row == running.row }
@@ -41,22 +43,53 @@ pub spec fn is_one_at_a_time(events: [Event]) -> Bool {
   }
 }
 
-pub fn Character.new(tree: Tree) -> Character { Character { progress: Progress.new(tree) } }
+// Whether this has to happen on a turn. It goes by the tree and the world, and not by any mark.
+spec fn happens(
+  tree: Tree,
+  world: World,
+  progress: Progress,
+  running: Running?,
+  event: Event,
+) -> Bool {
+  row = event.row
+  some(:action(action)) = tree.rows.get(row)?.node else return false
+  was_running = running?.row == row
+  has_turn = decide.action_of(tree, world, progress) == row
+  is_outranked = decide.is_outranked(tree, world, progress, row)
+  match event.transition {
+    :canceled => was_running and is_outranked
+    :failed => was_running and not is_outranked and world.blocked.has(action.name)
+    :started => has_turn and not was_running
+    :finished => has_turn and turns_left_of(tree, running, row) == 1
+  }
+}
 
-// Every turn has to be on the tree that the character was made for.
+// Counts the turn that's about to be taken. An action that was interrupted starts from nothing.
+spec fn turns_left_of(tree: Tree, running: Running?, row: Size) -> Int {
+  if running is some(current) and current.row == row { return current.turns_left }
+  if tree.rows.get(row)?.node is some(:action(action)) { action.turns } else { 0 }
+}
+
+pub fn Character.new(tree: Tree) -> Character {
+  Character { progress: Progress.new(tree), tree: proof_only(tree) }
+}
+
 pub fn Character.take_turn(edit self, tree: Tree, world: World) -> Step {
+  proved require @tree == tree
+  claim @tree == tree
   claim @history == old @history + result.events
-  claim result.action == decide.decide(tree, world, old @progress).action
+  claim result.action == decide.action_of(tree, world, old @progress)
 
-  // An action is interrupted if it was running, didn't fail and didn't get this turn. It's canceled
-  // once, and no other action is.
-  claim every row: Size {
-    result.events.count_of(Event { row, transition: :canceled })
-      == if (old @running)?.row == row and result.action != row and result.marks[row] != :failed {
-        1
-      } else {
-        0
-      }
+  // Each event that's due happens once, and no other does.
+  claim every event: Event {
+    result.events.count_of(event)
+      == if happens(tree, world, old @progress, old @running, event) { 1 } else { 0 }
+  }
+
+  // A running action that loses its turn, and wasn't blocked, never goes without its cancel.
+  claim if old @running is some(running) and result.action != running.row {
+    (tree.rows[running.row].node is :action(action) and world.blocked.has(action.name))
+      or result.events.count_of(Event { row: running.row, transition: :canceled }) == 1
   }
 
   // The action that gets the turn is started, unless it was running.
@@ -102,7 +135,7 @@ pub fn Character.take_turn(edit self, tree: Tree, world: World) -> Step {
     }
   }
 
-  self = Character { running, progress, history: proof_only(@history + events) }
+  self = Character { running, progress, history: proof_only(@history + events), tree: @tree }
   Step { resumed_at: decision.resumed_at, marks: decision.marks, action: decision.action, events }
 }
 

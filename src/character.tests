@@ -36,6 +36,10 @@ test "an action that has finished or failed isn't canceled" {
   expect story(shop, [calm, world_of("", blocked: "sell")])[1] == "failed 4"
 }
 
+test "a blocked action that's outranked is never tried, so it's canceled" {
+  expect story(shop, [World {}, world_of("fire", blocked: "sell")])[1] == "canceled 4, started 3"
+}
+
 test "an action is canceled even if nothing takes its place" {
   guarded = "reactive sequence shop\n  if open\n  do sell for 3"
   expect story(guarded, [world_of("open"), World {}, World {}]) == ["started 2", "canceled 2", ""]
