@@ -45,6 +45,11 @@ pub fn decide(tree: Tree, world: World, progress: Progress) -> Decision {
   claim result.action == action_of(tree, world, progress)
   claim result.marks.size == tree.rows.size
   claim every row, mark in result.marks { mark == mark_at(tree, world, progress, row) }
+  claim resumes_at(tree, world, progress, result.resumed_at)
+  claim result.is_forgotten.size == tree.rows.size
+  claim every row, is_forgotten in result.is_forgotten {
+    is_forgotten == forgets(tree, world, progress, row)
+  }
 
   // No reactive branch, at any depth, carries on past a higher priority that should stop it.
   claim if result.action is some(action) { has_rechecked(tree, world, progress, 0, action) }
@@ -132,11 +137,11 @@ fn visit(
   edit decision: Decision,
 ) -> Outcome {
   require at < tree.rows.size
-  proved require reach_of(tree, world, progress, at) is :tried
-  proved require is_blank(decision, at, tree.end_of(at))
+  proved require has_come_to(tree, world, progress, decision, at, :tried)
   claim result == outcome_of(tree, world, progress, at)
   claim is_recorded(tree, world, progress, decision, at, tree.end_of(at))
   claim differs_only_in(old decision, decision, at, tree.end_of(at))
+  claim notes_restart(tree, world, progress, old decision, decision, at + 1, tree.end_of(at))
 
   outcome = match tree.rows[at].node {
     :condition(condition) => check(condition, world)
@@ -157,11 +162,11 @@ fn visit_children(
   edit decision: Decision,
 ) -> Outcome {
   proved require at < tree.rows.size and tree.rows[at].node == :branch(branch)
-  proved require reach_of(tree, world, progress, at) is :tried
-  proved require is_blank(decision, at, tree.end_of(at))
+  proved require has_come_to(tree, world, progress, decision, at, :tried)
   claim result == outcome_of(tree, world, progress, at)
   claim is_recorded(tree, world, progress, decision, at + 1, tree.end_of(at))
   claim differs_only_in(old decision, decision, at + 1, tree.end_of(at))
+  claim notes_restart(tree, world, progress, old decision, decision, at + 1, tree.end_of(at))
 
   end = tree.end_of(at)
   var child = at + 1
@@ -171,15 +176,30 @@ fn visit_children(
       == outcome_from(tree, world, progress, at, child)
     invariant comes_to(tree, world, progress, at, child)
     invariant is_recorded(tree, world, progress, decision, at + 1, child)
-    invariant is_blank(decision, child, end)
+    invariant is_blank(decision, child, end, forgets(tree, world, progress, at))
+    invariant not follows_lapse(tree, world, progress, at, child)
+    invariant notes_restart(tree, world, progress, old decision, decision, at + 1, child)
+    invariant every step in at + 1..child {
+      if starts_over(tree, world, progress, step) { progress.bookmark is some(row) and row < child }
+    }
+
     invariant differs_only_in(old decision, decision, at + 1, end)
 
     next = tree.end_of(child)
     is_behind = is_passed(progress.bookmark, next, end)
     prove is_child(tree, at, child)
+    proof restart_is_under_way(tree, world, progress, child)
     prove reach_of(tree, world, progress, child) == approach(tree, world, progress, at, child)
     outcome = if is_behind and not branch.is_reactive {
-      proof nothing_is_reached(tree, world, progress, at, child, next)
+      proof nothing_is_reached(
+        tree,
+        world,
+        progress,
+        at,
+        child,
+        next,
+        forgets(tree, world, progress, at),
+      )
       goes_on(branch.mode)
     } else if not branch.is_reactive or branch.mode is :selector {
       visit(tree, world, progress, child, edit decision)
@@ -197,7 +217,15 @@ fn visit_children(
 
     prove outcome == outcome_of_child(tree, world, progress, at, child)
     if outcome != goes_on(branch.mode) {
-      proof nothing_is_reached(tree, world, progress, at, next, end)
+      proof nothing_is_reached(
+        tree,
+        world,
+        progress,
+        at,
+        next,
+        end,
+        forgets(tree, world, progress, at) or has_lapsed(tree, world, progress, at, child),
+      )
       return outcome
     }
 
@@ -221,12 +249,19 @@ fn start_over(
   proved require reach_of(tree, world, progress, step)
     == if holds(tree, world, tree.rows.map(_ => true), step) { :tried } else { :rechecked }
   proved require decision.marks.size >= tree.end_of(step)
+    and decision.is_forgotten.size >= tree.end_of(step)
+  proved require if reach_of(tree, world, progress, step) is :tried {
+    forgets(tree, world, progress, step)
+  }
+
   proved require if reach_of(tree, world, progress, step) is :rechecked {
     is_recorded(tree, world, progress, decision, step, tree.end_of(step))
   }
 
   claim is_recorded(tree, world, progress, decision, step, tree.end_of(step))
   claim differs_only_in(old decision, decision, step, tree.end_of(step))
+  claim decision.resumed_at
+    == if reach_of(tree, world, progress, step) is :tried { step } else { old decision.resumed_at }
   claim result is not :succeeded
   claim result
     == if holds(tree, world, tree.rows.map(_ => true), step) {
@@ -237,6 +272,7 @@ fn start_over(
 
   proof holds_if_succeeds_afresh(tree, world, progress.is_done, step)
   proof outcome_is_fresh(tree, world, progress, step)
+  proof restart_is_under_way(tree, world, progress, step)
   var supposed = Decision.new(tree, none)
   all_done = Progress { is_done: List.filled(tree.rows.size, true) }
   prove all_done.is_done == tree.rows.map(_ => true)
@@ -261,8 +297,7 @@ fn recheck(
   require at < tree.rows.size
   claim result == if holds(tree, world, progress.is_done, at) { :succeeded } else { :failed }
   claim differs_only_in(old decision, decision, at, tree.end_of(at))
-  claim if reach_of(tree, world, progress, at) is :rechecked
-      and is_blank(old decision, at, tree.end_of(at)) {
+  claim if has_come_to(tree, world, progress, old decision, at, :rechecked) {
     is_recorded(tree, world, progress, decision, at, tree.end_of(at))
   }
 
@@ -294,8 +329,7 @@ fn recheck_children(
     }
 
   claim differs_only_in(old decision, decision, at + 1, tree.end_of(at))
-  spec counts = reach_of(tree, world, progress, at) is :rechecked
-    and is_blank(old decision, at, tree.end_of(at))
+  spec counts = has_come_to(tree, world, progress, old decision, at, :rechecked)
   claim if counts {
     is_recorded(tree, world, progress, decision, at + 1, tree.end_of(at))
   }
@@ -309,7 +343,8 @@ fn recheck_children(
     invariant recheck_comes_to(tree, world, progress.is_done, at, child)
     invariant differs_only_in(old decision, decision, at + 1, end)
     invariant if counts {
-      is_recorded(tree, world, progress, decision, at + 1, child) and is_blank(decision, child, end)
+      is_recorded(tree, world, progress, decision, at + 1, child)
+        and is_blank(decision, child, end, forgets(tree, world, progress, at))
     }
 
     prove if counts { reach_of(tree, world, progress, child) is :rechecked }
@@ -317,9 +352,11 @@ fn recheck_children(
     child = tree.end_of(child)
     if outcome != goes_on(mode) {
       prove if counts {
-        every row in child..end { reach_of(tree, world, progress, row) is :unreached }
+        every row in child..end {
+          reach_of(tree, world, progress, row) is :unreached and forgets(tree, world, progress, row)
+        }
       } by {
-        nothing_is_reached(tree, world, progress, at, child, end)
+        nothing_is_reached(tree, world, progress, at, child, end, true)
       }
 
       decision.forget(child, end)

@@ -3,14 +3,35 @@ part of decide
 
 // A walk of these rows leaves the others alone.
 spec fn differs_only_in(before: Decision, after: Decision, start: Int, end: Int) -> Bool {
-  after.marks.size == before.marks.size and every row in 0..before.marks.size {
-    start <= row < end or after.marks[row] == before.marks[row]
+  after.marks.size == before.marks.size
+    and after.is_forgotten.size == before.is_forgotten.size
+    and (every row in 0..before.marks.size {
+      start <= row < end or after.marks[row] == before.marks[row]
+    })
+    and every row in 0..before.is_forgotten.size {
+      start <= row < end or after.is_forgotten[row] == before.is_forgotten[row]
+    }
+}
+
+// The walk hasn't come to these rows yet, so they're only forgotten if all of them are.
+spec fn is_blank(decision: Decision, start: Size, end: Int, is_forgotten: Bool) -> Bool {
+  end <= decision.marks.size and end <= decision.is_forgotten.size and every row in start..end {
+    decision.marks[row] is :unvisited and decision.is_forgotten[row] == is_forgotten
   }
 }
 
-// The walk hasn't come to these rows yet.
-spec fn is_blank(decision: Decision, start: Size, end: Int) -> Bool {
-  end <= decision.marks.size and every row in start..end { decision.marks[row] is :unvisited }
+// The walk has just come to this row, and is to try it or recheck it.
+spec fn has_come_to(
+  tree: Tree,
+  world: World,
+  progress: Progress,
+  decision: Decision,
+  at: Size,
+  reach: Reach,
+) -> Bool {
+  at < tree.rows.size
+    and reach_of(tree, world, progress, at) == reach
+    and is_blank(decision, at, tree.end_of(at), forgets(tree, world, progress, at))
 }
 
 // The decision says of these rows what the rule does.
@@ -24,7 +45,31 @@ spec fn is_recorded(
 ) -> Bool {
   end <= tree.rows.size
     and end <= decision.marks.size
-    and every row in start..end { decision.marks[row] == mark_at(tree, world, progress, row) }
+    and end <= decision.is_forgotten.size
+    and every row in start..end {
+      decision.marks[row] == mark_at(tree, world, progress, row)
+        and decision.is_forgotten[row] == forgets(tree, world, progress, row)
+    }
+}
+
+// A walk of these rows only moves `resumed_at` to a step that starts over, and does so if one does.
+spec fn notes_restart(
+  tree: Tree,
+  world: World,
+  progress: Progress,
+  before: Decision,
+  after: Decision,
+  start: Size,
+  end: Int,
+) -> Bool {
+  end <= tree.rows.size
+    and (after.resumed_at == before.resumed_at
+      or (after.resumed_at is some(step)
+        and start <= step < end
+        and starts_over(tree, world, progress, step)))
+    and every step in start..end {
+      if starts_over(tree, world, progress, step) { after.resumed_at == step }
+    }
 }
 
 proof fn child_knows_parent(tree: Tree, parent: Size, child: Size) {
@@ -35,7 +80,7 @@ proof fn child_knows_parent(tree: Tree, parent: Size, child: Size) {
   claim tree.parent_of(child) == parent
 }
 
-// If a branch's children in start..end aren't reached, nor is anything below them.
+// If a branch's children in start..end aren't reached, what's below them fares as they do.
 proof fn nothing_is_reached(
   tree: Tree,
   world: World,
@@ -43,21 +88,41 @@ proof fn nothing_is_reached(
   parent: Size,
   start: Size,
   end: Size,
+  is_forgotten: Bool,
 ) {
   require parent < tree.rows.size and parent < start <= end <= tree.end_of(parent)
   require start == end or is_child(tree, parent, start)
   require every child in start..end {
-    if is_child(tree, parent, child) { reach_of(tree, world, progress, child) is :unreached }
+    if is_child(tree, parent, child) {
+      reach_of(tree, world, progress, child) is :unreached
+        and forgets(tree, world, progress, child) == is_forgotten
+    }
   }
 
-  claim every row in start..end { reach_of(tree, world, progress, row) is :unreached }
+  claim every row in start..end {
+    reach_of(tree, world, progress, row) is :unreached
+      and forgets(tree, world, progress, row) == is_forgotten
+  }
+
   decreases end
 
   if start < end {
-    nothing_is_reached(tree, world, progress, parent, start, end - 1)
+    nothing_is_reached(tree, world, progress, parent, start, end - 1, is_forgotten)
     if tree.parent_of(end - 1) is some(above) {
       prove above >= parent
       prove above >= start or is_child(tree, parent, end - 1)
     }
+  }
+}
+
+// A step only starts over inside a subtree that's under way, and is tried.
+proof fn restart_is_under_way(tree: Tree, world: World, progress: Progress, at: Size) {
+  require at < tree.rows.size
+  claim every step in at + 1..tree.end_of(at) {
+    if starts_over(tree, world, progress, step) {
+      was_under_way(tree, progress, at) and reach_of(tree, world, progress, at) is :tried
+    }
+  } by {
+    way_is_tried(tree, world, progress, at, step)
   }
 }

@@ -175,3 +175,63 @@ pub spec fn mark_at(tree: Tree, world: World, progress: Progress, row: Size) -> 
     }
   }
 }
+
+// Whether this is a step of a reactive sequence that's tried from its start on this turn.
+pub spec fn starts(tree: Tree, world: World, progress: Progress, step: Size) -> Bool {
+  require step < tree.rows.size
+
+  tree.parent_of(step) is some(parent)
+    and is_sequence(tree, parent)
+    and is_reactive(tree, parent)
+    and reach_of(tree, world, progress, step) is :tried
+    and not was_under_way(tree, progress, step)
+}
+
+// Whether a step starts although its sequence had passed it.
+pub spec fn starts_over(tree: Tree, world: World, progress: Progress, step: Size) -> Bool {
+  require step < tree.rows.size
+
+  tree.parent_of(step) is some(parent)
+    and was_passed(tree, progress, parent, step)
+    and starts(tree, world, progress, step)
+}
+
+// A turn forgets all that was done in a step that starts, in the steps after one that has lapsed,
+// and in whatever a recheck doesn't reach.
+pub spec fn forgets(tree: Tree, world: World, progress: Progress, row: Size) -> Bool {
+  require row < tree.rows.size
+  decreases row
+
+  parent = tree.parent_of(row) else return false
+  forgets(tree, world, progress, parent) or match reach_of(tree, world, progress, parent) {
+    :unreached => false
+    :rechecked => reach_of(tree, world, progress, row) is :unreached
+    :tried =>
+      starts(tree, world, progress, row) or follows_lapse(tree, world, progress, parent, row)
+  }
+}
+
+spec fn follows_lapse(
+  tree: Tree,
+  world: World,
+  progress: Progress,
+  parent: Size,
+  row: Size,
+) -> Bool {
+  require parent < tree.rows.size
+
+  any earlier in parent + 1..row {
+    is_child(tree, parent, earlier) and has_lapsed(tree, world, progress, parent, earlier)
+  }
+}
+
+// Whether `resumed_at` is the step that starts over on this turn, or else the bookmark.
+pub spec fn resumes_at(tree: Tree, world: World, progress: Progress, resumed_at: Size?) -> Bool {
+  (resumed_at == progress.bookmark
+      or (resumed_at is some(step)
+        and step < tree.rows.size
+        and starts_over(tree, world, progress, step)))
+    and every step in 0..tree.rows.size {
+      if starts_over(tree, world, progress, step) { resumed_at == step }
+    }
+}
