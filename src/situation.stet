@@ -9,10 +9,52 @@ pub type Expected = anything | nothing | action(Name)
 pub data Turn { cues: List<Cue> = [], expected: Expected = :anything }
 pub data Situation { title: Label, turns: List<Turn> = [] }
 
+// Whether a fact is true after these cues. The last one that sets or clears it decides.
+spec fn is_true_after(cues: [Cue], fact: Text, was_true: Bool) -> Bool {
+  match cues.last() {
+    none => was_true
+    some(:set(name)) if name == fact => true
+    some(:clear(name)) if name == fact => false
+    else => is_true_after(cues[..cues.size - 1], fact, was_true)
+  }
+}
+
+spec fn is_true_on(turns: [Turn], turn: Int, fact: Text) -> Bool {
+  decreases turn + 1
+
+  0 <= turn < turns.size
+    and is_true_after(turns[turn].cues, fact, is_true_on(turns, turn - 1, fact))
+}
+
+spec fn blocks(cues: [Cue], action: Text) -> Bool {
+  any cue in cues { cue is :block(name) and name == action }
+}
+
+// Whether a world has just the facts that the turns so far have left true, and blocks just what
+// this turn does.
+pub spec fn is_world_on(turns: [Turn], turn: Size, world: World) -> Bool {
+  turn < turns.size and every name: Text {
+    world.facts.has(name) == is_true_on(turns, turn, name)
+      and world.blocked.has(name) == blocks(turns[turn].cues, name)
+  }
+}
+
 // Moves the world on to this turn.
 pub fn Turn.apply(self, edit world: World) {
+  claim every fact: Text {
+    world.facts.has(fact) == is_true_after(@cues, fact, (old world).facts.has(fact))
+  }
+
+  claim every action: Text { world.blocked.has(action) == blocks(@cues, action) }
+
   world.blocked = Set()
-  for cue in @cues {
+  for at, cue in @cues {
+    invariant every fact: Text {
+      world.facts.has(fact) == is_true_after(@cues[..at], fact, (old world).facts.has(fact))
+    }
+
+    invariant every action: Text { world.blocked.has(action) == blocks(@cues[..at], action) }
+
     match cue {
       :set(fact) => _ = world.facts.add(fact)
       :clear(fact) => _ = world.facts.swap_remove(fact)
@@ -68,7 +110,15 @@ pub fn Turn.line(self) -> Text {
 }
 
 pub fn Situation.world_at(self, turn: Size) -> World {
+  claim is_world_on(@turns, turn, result)
+
   var world = World {}
-  for so_far in @turns[..turn + 1] { so_far.apply(edit world) }
+  for at, so_far in @turns[..turn + 1] {
+    invariant every fact: Text { world.facts.has(fact) == is_true_on(@turns, at - 1, fact) }
+    invariant at == 0 or is_world_on(@turns, at - 1, world)
+
+    so_far.apply(edit world)
+  }
+
   world
 }

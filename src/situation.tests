@@ -12,6 +12,12 @@ test "a malformed turn is refused" {
 
 test "a turn's line reads back the same" (turn: Turn) { expect parse_turn(turn.line()) == turn }
 
+test "of two cues about one fact, the later wins" {
+  var world = World {}
+  parse_turn("+fire -fire -rain +rain").apply(edit world)
+  expect world == World { facts: Set.of(["rain"]) }
+}
+
 test "facts last until they're cleared, and a block lasts one turn" {
   var world = World {}
   parse_turn("+fire +rain !flee").apply(edit world)
