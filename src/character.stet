@@ -1,4 +1,6 @@
 // A character that follows a tree from turn to turn. Only this module starts and ends actions.
+part character_spec
+
 import ./decide { Mark, Progress, World }
 import ./node { Turns }
 import ./tree { Tree }
@@ -10,9 +12,19 @@ pub data Event { row: Size, transition: Transition }
 
 // What happened on one turn. `resumed_at` is where the turn before it left off, or else the earlier
 // step that started over.
-pub data Step { resumed_at: Size?, marks: List<Mark>, action: Size?, events: List<Event> }
+pub data Step {
+  resumed_at: Size?,
+  marks: List<Mark>,
+  action: Size?,
+  events: List<Event>,
+  // These let a claim say what the turn was decided from, and what it left for the next one.
+  world: ProofOnly<World>,
+  before: ProofOnly<State>,
+  after: ProofOnly<State>,
+}
 
-data Running { row: Size, turns_left: Turns }
+pub data Running { row: Size, turns_left: Turns }
+pub data State { running: Running?, progress: Progress }
 
 pub type Character {
   running: Running? = none,
@@ -20,6 +32,7 @@ pub type Character {
   history: ProofOnly<List<Event>> = proof_only([]),
   pub readonly tree: ProofOnly<Tree>,
 }
+  claim @progress.is_done.size == @tree.rows.size
   claim if @running is some(running) { @tree.rows.get(running.row)?.node is some(:action(_)) }
   claim is_one_at_a_time(@history)
   claim (@running is none) == (@history.size % 2 == 0)
@@ -43,34 +56,11 @@ pub spec fn is_one_at_a_time(events: [Event]) -> Bool {
   }
 }
 
-// Whether this has to happen on a turn. It goes by the tree and the world, and not by any mark.
-spec fn happens(
-  tree: Tree,
-  world: World,
-  progress: Progress,
-  running: Running?,
-  event: Event,
-) -> Bool {
-  row = event.row
-  some(:action(action)) = tree.rows.get(row)?.node else return false
-  was_running = running?.row == row
-  has_turn = decide.action_of(tree, world, progress) == row
-  is_outranked = decide.is_outranked(tree, world, progress, row)
-  match event.transition {
-    :canceled => was_running and is_outranked
-    :failed => was_running and not is_outranked and world.blocked.has(action.name)
-    :started => has_turn and not was_running
-    :finished => has_turn and turns_left_of(tree, running, row) == 1
-  }
-}
-
-// Counts the turn that's about to be taken. An action that was interrupted starts from nothing.
-spec fn turns_left_of(tree: Tree, running: Running?, row: Size) -> Int {
-  if running is some(current) and current.row == row { return current.turns_left }
-  if tree.rows.get(row)?.node is some(:action(action)) { action.turns } else { 0 }
-}
+pub spec fn Character.state(self) -> State { State { running: @running, progress: @progress } }
 
 pub fn Character.new(tree: Tree) -> Character {
+  claim result.tree == tree and is_idle(tree, result.state())
+
   Character { progress: Progress.new(tree), tree: proof_only(tree) }
 }
 
@@ -78,13 +68,9 @@ pub fn Character.take_turn(edit self, tree: Tree, world: World) -> Step {
   proved require @tree == tree
   claim @tree == tree
   claim @history == old @history + result.events
-  claim result.action == decide.action_of(tree, world, old @progress)
-
-  // Each event that's due happens once, and no other does.
-  claim every event: Event {
-    result.events.count_of(event)
-      == if happens(tree, world, old @progress, old @running, event) { 1 } else { 0 }
-  }
+  claim identical(result.world, world)
+  claim result.before == (old self).state() and result.after == @state()
+  claim follows_rules(tree, result)
 
   // A running action that loses its turn, and wasn't blocked, never goes without its cancel.
   claim if old @running is some(running) and result.action != running.row {
@@ -101,6 +87,7 @@ pub fn Character.take_turn(edit self, tree: Tree, world: World) -> Step {
   // Only the action that got this turn can be left running.
   claim if @running is some(running) { result.action == running.row }
 
+  spec before = @state()
   decision = decide.decide(tree, world, @progress)
   var events = List<Event>(), running = @running
   if running is some(current) and decision.action != current.row {
@@ -136,7 +123,15 @@ pub fn Character.take_turn(edit self, tree: Tree, world: World) -> Step {
   }
 
   self = Character { running, progress, history: proof_only(@history + events), tree: @tree }
-  Step { resumed_at: decision.resumed_at, marks: decision.marks, action: decision.action, events }
+  Step {
+    resumed_at: decision.resumed_at,
+    marks: decision.marks,
+    action: decision.action,
+    events,
+    world: proof_only(world),
+    before: proof_only(before),
+    after: proof_only(@state()),
+  }
 }
 
 // Returns the row of the action that this happened to on this turn, if there's one.

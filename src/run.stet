@@ -35,6 +35,8 @@ pub fn report_on(document: Document) -> Report {
 }
 
 pub fn run(tree: Tree, situation: Situation) -> Run {
+  claim is_play_of(tree, situation.turns, result.steps)
+
   // A situation fails at its first turn that isn't as expected, and passes if there's none.
   claim result.steps.size == situation.turns.size
   claim every turn in 0..(result.departure?.turn else situation.turns.size) {
@@ -59,6 +61,14 @@ pub fn run(tree: Tree, situation: Situation) -> Run {
   Run { steps, departure: none }
 }
 
+// Whether a new character takes these steps by the rules, each with its own turn's facts and
+// blocked actions.
+spec fn is_play_of(tree: Tree, turns: [Turn], steps: [Step]) -> Bool {
+  steps.size == turns.size
+    and character.is_career(tree, steps)
+    and every turn, step in steps { situation.is_world_on(turns, turn, step.world) }
+}
+
 spec fn is_as_expected(tree: Tree, step: Step, expected: Expected) -> Bool {
   match (expected, step.action) {
     (:anything, _) | (:nothing, none) => true
@@ -70,10 +80,24 @@ spec fn is_as_expected(tree: Tree, step: Step, expected: Expected) -> Bool {
 
 // Each situation has a character of its own, which starts with nothing to do and no facts.
 fn play(tree: Tree, turns: [Turn]) -> List<Step> {
-  var character = Character.new(tree), world = World {}, steps = List<Step>()
-  for turn in turns {
+  claim is_play_of(tree, turns, result)
+
+  var actor = Character.new(tree), world = World {}, steps = List<Step>()
+  for at, turn in turns {
+    invariant steps.size == at and actor.tree == tree and character.is_career(tree, steps)
+    invariant every so_far, step in steps { situation.is_world_on(turns, so_far, step.world) }
+    invariant every fact: Text {
+      world.facts.has(fact) == situation.is_true_on(turns, at - 1, fact)
+    }
+
+    invariant if at == 0 {
+      character.is_idle(tree, actor.state())
+    } else {
+      actor.state() == steps[at - 1].after
+    }
+
     turn.apply(edit world)
-    steps.push(character.take_turn(tree, world))
+    steps.push(actor.take_turn(tree, world))
   }
 
   steps

@@ -19,7 +19,7 @@ spec fn is_true_after(cues: [Cue], fact: Text, was_true: Bool) -> Bool {
   }
 }
 
-spec fn is_true_on(turns: [Turn], turn: Int, fact: Text) -> Bool {
+pub spec fn is_true_on(turns: [Turn], turn: Int, fact: Text) -> Bool {
   decreases turn + 1
 
   0 <= turn < turns.size

@@ -1,0 +1,82 @@
+// The terms in which character.stet's claims are stated, kept apart from its code.
+part of character
+
+// Nothing is running, unfinished or done.
+pub spec fn is_idle(tree: Tree, state: State) -> Bool {
+  state.running is none
+    and state.progress.bookmark is none
+    and state.progress.is_done.size == tree.rows.size
+    and every is_done in state.progress.is_done { not is_done }
+}
+
+// Whether every part of a step is what the rules give, for its world and the state before it.
+pub spec fn follows_rules(tree: Tree, step: Step) -> Bool {
+  (world, progress) = (step.world, step.before.progress)
+  step.action == decide.action_of(tree, world, progress)
+    and decide.resumes_at(tree, world, progress, step.resumed_at)
+    and step.marks.size == tree.rows.size
+    and (every row, mark in step.marks { mark == decide.mark_at(tree, world, progress, row) })
+    and (every event: Event {
+      step.events.count_of(event) == if is_due(tree, step, event) { 1 } else { 0 }
+    })
+    and keeps_place(tree, step)
+    and keeps_done(tree, step)
+}
+
+// Whether an event has to happen. This goes by the tree and the world, and not by any mark.
+spec fn is_due(tree: Tree, step: Step, event: Event) -> Bool {
+  row = event.row
+  some(:action(action)) = tree.rows.get(row)?.node else return false
+  was_running = step.before.running?.row == row
+  is_outranked = decide.is_outranked(tree, step.world, step.before.progress, row)
+  match event.transition {
+    :canceled => was_running and is_outranked
+    :failed => was_running and not is_outranked and step.world.blocked.has(action.name)
+    :started => step.action == row and not was_running
+    :finished => finishes(tree, step, row)
+  }
+}
+
+// Counts the turn that's about to be taken. An action that was interrupted starts from nothing.
+spec fn turns_left_of(tree: Tree, running: Running?, row: Size) -> Int {
+  if running is some(current) and current.row == row { return current.turns_left }
+  if tree.rows.get(row)?.node is some(:action(action)) { action.turns } else { 0 }
+}
+
+spec fn finishes(tree: Tree, step: Step, row: Size) -> Bool {
+  step.action == row and turns_left_of(tree, step.before.running, row) == 1
+}
+
+// The next turn goes on with the action, or with the step after it, or else starts from the root.
+spec fn keeps_place(tree: Tree, step: Step) -> Bool {
+  (running, bookmark) = (step.after.running, step.after.progress.bookmark)
+  match step.action {
+    none => running is none and bookmark is none
+    some(row) if finishes(tree, step, row) =>
+      running is none and decide.is_next_step(tree, row, bookmark)
+    some(row) => bookmark == row
+      and running is some(current)
+      and current.row == row
+      and current.turns_left == turns_left_of(tree, step.before.running, row) - 1
+  }
+}
+
+// An action counts as done from when it finishes until it's forgotten.
+spec fn keeps_done(tree: Tree, step: Step) -> Bool {
+  (before, after) = (step.before.progress, step.after.progress)
+  before.is_done.size == tree.rows.size
+    and after.is_done.size == tree.rows.size
+    and every row, is_done in after.is_done {
+      is_done
+        == (finishes(tree, step, row)
+          or (before.is_done[row] and not decide.forgets(tree, step.world, before, row)))
+    }
+}
+
+// Whether these are the turns of one character, from its first.
+pub spec fn is_career(tree: Tree, steps: [Step]) -> Bool {
+  every turn, step in steps {
+    follows_rules(tree, step)
+      and if turn == 0 { is_idle(tree, step.before) } else { step.before == steps[turn - 1].after }
+  }
+}
