@@ -1,5 +1,5 @@
 // A character that follows a tree from turn to turn. Only this module starts and ends actions.
-part character_spec
+part character_spec, career
 
 import ./decide { Mark, Progress, World }
 import ./node { Turns }

@@ -26,12 +26,13 @@ pub spec fn follows_rules(tree: Tree, step: Step) -> Bool {
 // Whether an event has to happen. This goes by the tree and the world, and not by any mark.
 spec fn is_due(tree: Tree, step: Step, event: Event) -> Bool {
   row = event.row
-  some(:action(action)) = tree.rows.get(row)?.node else return false
+  is_blocked =
+    tree.rows.get(row)?.node is some(:action(action)) and step.world.blocked.has(action.name)
   was_running = step.before.running?.row == row
   is_outranked = decide.is_outranked(tree, step.world, step.before.progress, row)
   match event.transition {
     :canceled => was_running and is_outranked
-    :failed => was_running and not is_outranked and step.world.blocked.has(action.name)
+    :failed => was_running and not is_outranked and is_blocked
     :started => step.action == row and not was_running
     :finished => finishes(tree, step, row)
   }

@@ -126,3 +126,14 @@ proof fn restart_is_under_way(tree: Tree, world: World, progress: Progress, at: 
     way_is_tried(tree, world, progress, at, step)
   }
 }
+
+pub proof fn start_forgets(tree: Tree, world: World, progress: Progress, step: Size, row: Size) {
+  require step <= row < tree.rows.size and row < tree.end_of(step)
+  require starts(tree, world, progress, step)
+  claim forgets(tree, world, progress, row)
+  decreases row
+
+  if row > step and tree.parent_of(row) is some(parent) {
+    start_forgets(tree, world, progress, step, parent)
+  }
+}
