@@ -16,8 +16,8 @@
 7. My work isn't lost: what's saved reads back the same, and a save doesn't overwrite what someone
    else wrote.
 8. A reactive sequence never carries on past a step on the strength of an action that didn't finish.
-9. While the facts stay the same and nothing is blocked, a step that has just started over and
-   succeeded doesn't start over again on a recheck.
+9. While the facts stay the same, a step that has started, or started over, doesn't start over on a
+   recheck, whatever is blocked.
 
 ## Other rules
 Running:

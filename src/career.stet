@@ -30,3 +30,47 @@ pub proof fn counts_only_since_start(
     counts_only_since_start(tree, steps, step, row, first, last - 1)
   }
 }
+
+// While the facts stay the same, a step that has started doesn't start over, whatever is blocked.
+// So none keeps starting over.
+pub proof fn same_facts_never_restart(
+  tree: Tree,
+  steps: [Step],
+  step: Size,
+  first: Size,
+  last: Size,
+) {
+  require is_career(tree, steps) and first < last < steps.size and step < tree.rows.size
+  require decide.starts(tree, steps[first].world, steps[first].before.progress, step)
+  require every turn in first..last { steps[turn].world.facts == steps[turn + 1].world.facts }
+  claim not decide.starts_over(tree, steps[last].world, steps[last].before.progress, step)
+
+  stays_settled(tree, steps, step, first, last)
+}
+
+proof fn stays_settled(tree: Tree, steps: [Step], step: Size, first: Size, last: Size) {
+  require is_career(tree, steps) and first < last < steps.size and step < tree.rows.size
+  require decide.starts(tree, steps[first].world, steps[first].before.progress, step)
+  require every turn in first..last { steps[turn].world.facts == steps[turn + 1].world.facts }
+  claim decide.is_settled(
+    tree,
+    steps[last].world,
+    steps[last].before.progress,
+    step,
+    tree.end_of(step),
+  )
+  decreases last
+
+  previous = steps[last - 1]
+  if last - 1 > first { stays_settled(tree, steps, step, first, last - 1) }
+  prove follows_rules(tree, previous)
+  decide.turn_settles(tree, previous.world, previous.before.progress, previous.after.progress, step)
+  decide.same_facts_stay_settled(
+    tree,
+    previous.world,
+    steps[last].world,
+    previous.after.progress,
+    step,
+    tree.end_of(step),
+  )
+}

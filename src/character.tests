@@ -255,12 +255,12 @@ test "no reactive sequence carries on by an action that didn't finish" {
   })
 }
 
-test "while the facts stay the same and nothing is blocked, no step starts over twice" {
+test "while the facts stay the same, no step starts over twice" {
   var restarts = 0
   with_bushy_trees((tree, worlds) => {
     var character = Character.new(tree), started_over = Set<Size>(), previous = World {}
     for world in worlds {
-      if world != previous or not world.blocked.is_empty() { started_over = Set() }
+      if world.facts != previous.facts { started_over = Set() }
       previous = world
       bookmark = character.progress.bookmark
       if character.take_turn(tree, world).resumed_at is some(row) and row != bookmark {
