@@ -36,8 +36,8 @@ Findings:
 - The screen opens at the first failing situation in the list, with its turn and its branch selected.
 - An expectation is met by any action of that name, whether it starts or continues.
 - The branch that's named is where the turn left the way to the expected action. If several actions
-  have that name, it's the deepest such branch. If none has, or nothing was expected, it's the
-  branch that chose the turn's action, or else the root.
+  have that name, it's the deepest such branch, and the first of those. If none has, or nothing was
+  expected, it's the branch that chose the turn's action, or else the root.
 - A decision is which node acts, under what name, whether it starts or continues, and what's
   canceled. So another action of the same name is another decision.
 - An edit of the tree, or an undo or a redo of one, is compared with the version just before it. The

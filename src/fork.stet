@@ -18,9 +18,46 @@ pub type Cause =
 
 pub data Fork { branch: Size, cause: Cause }
 
+spec fn was_tried(tree: Tree, step: Step, row: Size) -> Bool {
+  row < tree.rows.size and decide.reach_of(tree, step.world, step.before.progress, row) is :tried
+}
+
+// Whether the turn tried this branch, and a wanted row is somewhere below it.
+spec fn is_on_the_way(tree: Tree, step: Step, wanted: [Bool], branch: Size) -> Bool {
+  wanted.size == tree.rows.size
+    and was_tried(tree, step, branch)
+    and any row in branch + 1..tree.end_of(branch) { wanted[row] }
+}
+
+// Whether a row is deeper than another, or as deep and no later.
+spec fn is_preferred(tree: Tree, row: Size, other: Size) -> Bool {
+  row < tree.rows.size
+    and other < tree.rows.size
+    and (tree.rows[row].depth > tree.rows[other].depth
+      or (tree.rows[row].depth == tree.rows[other].depth and row <= other))
+}
+
+// Whether this is the branch to name: the deepest that the turn tried on the way to a wanted row.
+// If no row is wanted, it's the parent of the turn's action, or else the root.
+pub spec fn is_fork(tree: Tree, step: Step, wanted: [Bool], branch: Size) -> Bool {
+  if any row in 1..wanted.size { wanted[row] } {
+    is_on_the_way(tree, step, wanted, branch) and every other in 0..tree.rows.size {
+      if is_on_the_way(tree, step, wanted, other) { is_preferred(tree, branch, other) }
+    }
+  } else if step.action is some(action) {
+    action < tree.rows.size and tree.parent_of(action) == branch
+  } else {
+    branch == 0
+  }
+}
+
 // If several rows are wanted, this follows the one that the turn went deepest toward. If none is,
 // the fork is where the turn's own action was chosen.
 pub fn find(tree: Tree, step: Step, is_wanted: fn(Row) -> Bool) -> Fork {
+  claim if character.follows_rules(tree, step) {
+    is_fork(tree, step, tree.rows.map(row => is_wanted(row)), result.branch)
+  }
+
   wanted = tree.rows.map(row => is_wanted(row))
   if deepest_fork(tree, step, wanted, 0) is some(fork) { return fork }
   action = step.action else return Fork { branch: 0, cause: :found_nothing }
@@ -32,11 +69,44 @@ pub fn find(tree: Tree, step: Step, is_wanted: fn(Row) -> Bool) -> Fork {
 
 // The turn has entered the branch in row `at`.
 fn deepest_fork(tree: Tree, step: Step, wanted: [Bool], at: Size) -> Fork? {
+  proved require at < tree.rows.size and wanted.size == tree.rows.size
+  spec is_tried = character.follows_rules(tree, step) and was_tried(tree, step, at)
+  claim (result is not none) == any row in at + 1..tree.end_of(at) { wanted[row] }
+  claim if is_tried and result is some(fork) {
+    at <= fork.branch < tree.end_of(at)
+      and is_on_the_way(tree, step, wanted, fork.branch)
+      and every other in at..tree.end_of(at) {
+        if is_on_the_way(tree, step, wanted, other) { is_preferred(tree, fork.branch, other) }
+      }
+  }
+
   :branch(branch) = tree.rows[at].node else panic("only a branch has children")
   end = tree.end_of(at)
   var forks = List<Fork>(), last_visited: Size? = none, child = at + 1
   while child < end {
+    invariant child == end or tree.parent_of(child) == at
+    invariant at < child <= end
+    invariant forks.is_empty() == every row in at + 1..child { not wanted[row] }
+    invariant if is_tried {
+      every fork in forks {
+        at <= fork.branch < child and is_on_the_way(tree, step, wanted, fork.branch)
+      }
+    }
+
+    invariant if is_tried {
+      every j in 0..forks.size {
+        every i in 0..j { forks[j].branch == at or forks[i].branch < forks[j].branch }
+      }
+    }
+
+    invariant every other in at + 1..child {
+      if is_tried and is_on_the_way(tree, step, wanted, other) {
+        any fork in forks { is_preferred(tree, fork.branch, other) }
+      }
+    }
+
     next = tree.end_of(child)
+    proof if is_tried { child_is_tried(tree, step, at, child) }
     if wanted[child..next].has(true) {
       is_behind = decide.is_passed(step.resumed_at, next, end)
       forks.push(
@@ -63,6 +133,24 @@ fn deepest_fork(tree: Tree, step: Step, wanted: [Bool], at: Size) -> Fork? {
   }
 
   forks.min_by(fork => -Int(tree.rows[fork.branch].depth))
+}
+
+// How a step shows whether a child was tried. If it wasn't, nor was anything below it.
+proof fn child_is_tried(tree: Tree, step: Step, parent: Size, child: Size) {
+  require character.follows_rules(tree, step) and was_tried(tree, step, parent)
+  require child < tree.rows.size and tree.parent_of(child) == parent
+  claim was_tried(tree, step, child)
+    == (step.marks[child] is not :unvisited
+      and not (decide.is_passed(step.resumed_at, tree.end_of(child), tree.end_of(parent))
+        and tree.rows[parent].node
+          is not :branch(Branch { mode: :selector, is_reactive: true, .. })))
+  claim every row in child + 1..tree.end_of(child) {
+    if was_tried(tree, step, row) { was_tried(tree, step, child) }
+  } by {
+    decide.way_is_tried(tree, step.world, step.before.progress, child, row)
+  }
+
+  decide.marks_show_tried(tree, step.world, step.before.progress, step.resumed_at, parent, child)
 }
 
 fn cause_of_stop(branch: Branch, mark: decide.Mark, child: Size) -> Cause {

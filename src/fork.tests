@@ -72,6 +72,11 @@ test "of two actions with one name, the one that the turn went deeper toward is 
   expect why_not("walk", [""], outline, blocked: "walk") == "At 'escape': 'if fire' failed."
 }
 
+test "of two that are as deep, the first is followed" {
+  outline = shop.replace("do flee", "do walk").replace("do greet", "do walk")
+  expect why_not("walk", [""], outline) == "At 'escape': 'if fire' failed."
+}
+
 fn expect_sound_forks(tree: Tree, worlds: [World], deed: Deed) {
   var character = Character.new(tree)
   for world in worlds {

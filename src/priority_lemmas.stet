@@ -131,7 +131,7 @@ proof fn action_takes_turn(tree: Tree, world: World, progress: Progress, at: Siz
 }
 
 // A row is only tried if each branch above it is, and has gone on from its children before it.
-proof fn way_is_tried(tree: Tree, world: World, progress: Progress, above: Size, row: Size) {
+pub proof fn way_is_tried(tree: Tree, world: World, progress: Progress, above: Size, row: Size) {
   require above < row < tree.rows.size and row < tree.end_of(above)
   require reach_of(tree, world, progress, row) is :tried
   claim reach_of(tree, world, progress, above) is :tried
@@ -211,6 +211,36 @@ proof fn bookmark_is_tried(tree: Tree, world: World, progress: Progress, at: Siz
     } by {
       prove tree.end_of(child) <= at
       if is_reactive(tree, parent) { passing_agrees(tree, world, progress, parent, child) }
+    }
+  }
+}
+
+// The marks and `resumed_at` are enough to tell which children of a tried branch were tried.
+pub proof fn marks_show_tried(
+  tree: Tree,
+  world: World,
+  progress: Progress,
+  resumed_at: Size?,
+  parent: Size,
+  child: Size,
+) {
+  require child < tree.rows.size and tree.parent_of(child) == parent
+  require resumes_at(tree, world, progress, resumed_at)
+    and reach_of(tree, world, progress, parent) is :tried
+
+  spec is_behind = resumed_at is some(row) and tree.end_of(child) <= row < tree.end_of(parent)
+  claim (reach_of(tree, world, progress, child) is :tried)
+    == (mark_at(tree, world, progress, child) is not :unvisited
+      and not (is_behind and (is_sequence(tree, parent) or not is_reactive(tree, parent))))
+
+  prove if starts_over(tree, world, progress, child) { resumed_at == child }
+  if resumed_at != progress.bookmark
+      and resumed_at is some(step)
+      and tree.parent_of(step) is some(sequence) {
+    prove is_child(tree, sequence, step) and has_lapsed(tree, world, progress, sequence, step)
+    passing_agrees(tree, world, progress, sequence, step)
+    if sequence < parent < tree.end_of(sequence) {
+      way_is_tried(tree, world, progress, sequence, parent)
     }
   }
 }

@@ -4,7 +4,7 @@ import ./decide { World }
 import ./document { Document }
 import ./fork { Fork }
 import ./situation { Expected, Situation, Turn }
-import ./tree { Tree }
+import ./tree { Row, Tree }
 
 // `turn` counts from 0.
 pub data Departure { turn: Size, fork: Fork }
@@ -48,6 +48,12 @@ pub fn run(tree: Tree, situation: Situation) -> Run {
     not is_as_expected(tree, result.steps[turn], situation.turns[turn].expected)
   }
 
+  // It names the branch at which that turn left the way to the expected action.
+  claim if result.departure is some(Departure { turn, fork: named }) {
+    wanted = tree.rows.map(row => is_expected(row, situation.turns[turn].expected))
+    fork.is_fork(tree, result.steps[turn], wanted, named.branch)
+  }
+
   steps = play(tree, situation.turns)
   for turn, step in steps {
     expected = situation.turns[turn].expected
@@ -67,6 +73,10 @@ spec fn is_play_of(tree: Tree, turns: [Turn], steps: [Step]) -> Bool {
   steps.size == turns.size
     and character.is_career(tree, steps)
     and every turn, step in steps { situation.is_world_on(turns, turn, step.world) }
+}
+
+spec fn is_expected(row: Row, expected: Expected) -> Bool {
+  expected is :action(name) and row.node is :action(action) and action.name == name
 }
 
 spec fn is_as_expected(tree: Tree, step: Step, expected: Expected) -> Bool {
