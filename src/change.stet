@@ -2,7 +2,7 @@
 import ./character { Step }
 import ./fork { Fork }
 import ./node { Name }
-import ./tree { Id, Tree }
+import ./tree { Id, Row, Tree }
 
 // An action, told apart from any other of the same name, wherever it's been moved.
 pub data Deed { id: Id, name: Name }
@@ -13,7 +13,20 @@ pub data Choice { action: Deed?, is_start: Bool, canceled: Deed? }
 // `turn` counts from 0, and `fork` is in the new tree.
 pub data Change { turn: Size, before: Choice, after: Choice, fork: Fork }
 
+// Whether both are none, or the deed has the id and the name of the action in this row.
+spec fn is_deed_at(tree: Tree, row: Size?, deed: Deed?) -> Bool {
+  at = row else return deed is none
+  tree.rows.get(at) is some(Row { id, node: :action(action), .. })
+    and deed is some(found)
+    and found.id == id
+    and found.name == action.name
+}
+
 fn choice_at(tree: Tree, step: Step) -> Choice {
+  claim is_deed_at(tree, step.action, result.action)
+  claim result.is_start == any event in step.events { event.transition is :started }
+  claim is_deed_at(tree, step.row_that(:canceled), result.canceled)
+
   Choice {
     action: step.action.map(row => deed_at(tree, row)),
     is_start: step.row_that(:started) is not none,
@@ -37,6 +50,12 @@ pub fn first(old_tree: Tree, old_steps: [Step], tree: Tree, steps: [Step]) -> Ch
 
   claim every turn in 0..(result?.turn else steps.size) {
     choice_at(old_tree, old_steps[turn]) == choice_at(tree, steps[turn])
+  }
+
+  // It names the branch at which the new turn left the way to the old one's action.
+  claim if result is some(change) and character.follows_rules(tree, steps[change.turn]) {
+    wanted = tree.rows.map(row => row.node is :action(_) and change.before.action?.id == row.id)
+    fork.is_fork(tree, steps[change.turn], wanted, change.fork.branch)
   }
 
   for turn, step in steps {

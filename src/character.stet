@@ -136,5 +136,10 @@ pub fn Character.take_turn(edit self, tree: Tree, world: World) -> Step {
 
 // Returns the row of the action that this happened to on this turn, if there's one.
 pub fn Step.row_that(self, transition: Transition) -> Size? {
+  claim match result {
+    some(row) => @events.has(Event { row, transition })
+    none => every event in @events { event.transition != transition }
+  }
+
   @events.first_where(event => event.transition == transition)?.row
 }

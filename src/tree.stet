@@ -10,6 +10,11 @@ pub data Row { id: Id, depth: Size, node: Node }
 pub type Tree { pub readonly rows: List<Row>, next_id: Int }
   claim is_outline(@rows)
 
+  // No two nodes have one id, so a comparison can't take one for the other.
+  claim every at, row in @rows {
+    Int(row.id) < @next_id and every earlier in 0..at { @rows[earlier].id != row.id }
+  }
+
 // Why a tree can't be changed in the way that was asked.
 pub table Refusal | message: Str {
   second_root     | "a tree has only one root"
