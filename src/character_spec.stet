@@ -81,3 +81,12 @@ pub spec fn is_career(tree: Tree, steps: [Step]) -> Bool {
       and if turn == 0 { is_idle(tree, step.before) } else { step.before == steps[turn - 1].after }
   }
 }
+
+// So `row_that` misses no cancel, although it only looks for the first.
+pub proof fn cancels_at_most_one(tree: Tree, step: Step) {
+  require follows_rules(tree, step)
+  claim every row: Size {
+    step.events.count_of(Event { row, transition: :canceled })
+      == if step.row_that(:canceled) == row { 1 } else { 0 }
+  }
+}

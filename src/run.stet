@@ -1,5 +1,5 @@
 // Runs situations on a tree, and checks them against what's expected.
-import ./character { Character, Step }
+import ./character { Character, Event, Step }
 import ./decide { World }
 import ./document { Document }
 import ./fork { Fork }
@@ -19,10 +19,27 @@ pub data Coverage { is_visited: Bool = false, interruptions: Int = 0 }
 pub data Report { runs: List<Run>, coverage: List<Coverage> }
 
 pub fn report_on(document: Document) -> Report {
+  claim result.runs.size == document.situations.size
+  claim every at, each_run in result.runs {
+    each_run == run(document.tree, document.situations[at])
+  }
+
+  // A row is visited if any turn marks it, and has been interrupted once for each of its cancels.
+  claim result.coverage.size == document.tree.rows.size
+  claim every row, coverage in result.coverage { is_coverage_of(result.runs, [], row, coverage) }
+
   runs = document.situations.map(each_situation => run(document.tree, each_situation))
   var coverage = List.filled(document.tree.rows.size, Coverage {})
-  for each_run in runs {
-    for step in each_run.steps {
+  for at, each_run in runs {
+    invariant every row, so_far in coverage { is_coverage_of(runs[..at], [], row, so_far) }
+
+    prove is_play_of(document.tree, document.situations[at].turns, each_run.steps)
+    for turn, step in each_run.steps {
+      invariant every row, so_far in coverage {
+        is_coverage_of(runs[..at], each_run.steps[..turn], row, so_far)
+      }
+
+      proof character.cancels_at_most_one(document.tree, step)
       for row, mark in step.marks {
         if mark is not :unvisited { coverage[row].is_visited = true }
       }
@@ -32,6 +49,22 @@ pub fn report_on(document: Document) -> Report {
   }
 
   Report { runs, coverage }
+}
+
+spec fn visits(steps: [Step], row: Size) -> Bool {
+  any step in steps { step.marks.get(row) is some(mark) and mark is not :unvisited }
+}
+
+spec fn cancels_of(steps: [Step], row: Size) -> Int {
+  steps.sum(step => step.events.count_of(Event { row, transition: :canceled }))
+}
+
+// Whether this is how a row fared in these runs, and then in these steps of another.
+spec fn is_coverage_of(runs: [Run], steps: [Step], row: Size, coverage: Coverage) -> Bool {
+  coverage.is_visited
+      == (visits(steps, row) or any each_run in runs { visits(each_run.steps, row) })
+    and coverage.interruptions
+      == runs.sum(each_run => cancels_of(each_run.steps, row)) + cancels_of(steps, row)
 }
 
 pub fn run(tree: Tree, situation: Situation) -> Run {
