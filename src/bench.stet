@@ -23,6 +23,38 @@ pub type Bench {
 }
   // The results are never those of an earlier version.
   claim @report.value == report_on(@document.value)
+  claim if @changes is some(changes) { changes.value.size == @report.runs.size }
+
+  // Whichever method switches to another version, that's compared with the one just before it.
+  claim every method {
+    if @revision == old @revision {
+      @document == old @document and @changes == old @changes and @reading == old @reading
+    } else if @reading == old @reading and @document.situations == (old @document).situations {
+      @changes is some(changes) and every at, found in changes.value {
+        found == change.first(
+          (old @document).tree,
+          (old @report).runs[at].steps,
+          @document.tree,
+          @report.runs[at].steps,
+        )
+      }
+    } else {
+      @changes is none
+    }
+  }
+
+  // The cursor then goes to the first situation that changed, and to the turn on which it did.
+  claim every method {
+    if @revision != old @revision and @changes is some(changes) {
+      shows_first(changes.value, @cursor)
+    }
+  }
+
+spec fn shows_first(changes: [Change?], cursor: Cursor) -> Bool {
+  if changes.find_where(found => found is not none) is some(first) {
+    cursor.situation == first and changes[first]?.turn == cursor.turn
+  }
+}
 
 pub fn Bench.new(take document: Document) -> Bench {
   report = report_on(document)
@@ -31,6 +63,15 @@ pub fn Bench.new(take document: Document) -> Bench {
 
 // An edit that's refused, or that changes nothing, isn't added to the history.
 pub fn Bench.apply(edit self, take action: Edit) {
+  claim @reading == old @reading
+  claim if @document == old @document {
+    @revision == old @revision and @past == old @past and @future == old @future
+  } else {
+    @past == old @past + [(old self).version()] and @future.is_empty()
+  }
+
+  claim if fails { @document == old @document }
+
   var edited = copy @document.value, cursor = @cursor
   editing.apply(edit edited, edit cursor, action)
   if edited == @document.value { return }
@@ -39,11 +80,19 @@ pub fn Bench.apply(edit self, take action: Edit) {
 
 // Switches to a document that was read again from its file. This can be undone too.
 pub fn Bench.reload(edit self, take document: Document) {
+  claim @document.value == old document and @reading != old @reading
+  claim @past == old @past + [(old self).version()] and @future.is_empty()
+
   @advance_to(Version { document: Frozen.of(document), cursor: Cursor {}, reading: @reading + 1 })
 }
 
 // Returns false if there's nothing to undo.
 pub fn Bench.undo(edit self) -> Bool {
+  claim result == not (old @past).is_empty()
+  claim if result {
+    @has_taken_last(old @past, @past) and @future == old @future + [(old self).version()]
+  }
+
   version = @past.pop() else return false
   @future.push(@version())
   @switch_to(version)
@@ -52,10 +101,23 @@ pub fn Bench.undo(edit self) -> Bool {
 
 // Returns false if there's nothing to redo.
 pub fn Bench.redo(edit self) -> Bool {
+  claim result == not (old @future).is_empty()
+  claim if result {
+    @has_taken_last(old @future, @future) and @past == old @past + [(old self).version()]
+  }
+
   version = @future.pop() else return false
   @past.push(@version())
   @switch_to(version)
   true
+}
+
+// Whether this is now at the last of these versions, and `rest` has the others.
+spec fn Bench.has_taken_last(self, versions: [Version], rest: [Version]) -> Bool {
+  versions.last() is some(last)
+    and @document == last.document
+    and @reading == last.reading
+    and rest == versions[..versions.size - 1]
 }
 
 fn Bench.version(self) -> Version {
@@ -140,8 +202,16 @@ pub fn Bench.select_first(edit self, finding: Finding, from: Size) -> Bool {
 
 // Leaves the selected row alone, so that a node can be moved several times in a row.
 fn Bench.seek(edit self, finding: Finding, from: Size) -> Bool {
+  claim if finding is :change and from == 0 and @changes is some(changes) {
+    shows_first(changes.value, @cursor)
+  }
+
   count = @report.runs.size
   for offset in 0..count {
+    invariant if finding is :change and from == 0 and @changes is some(changes) {
+      every earlier in 0..offset { changes.value[earlier] is none }
+    }
+
     situation = (from + offset) % count
     if @turn_of(finding, situation) is some(turn) {
       @cursor = Cursor { ..@cursor, situation, turn }
