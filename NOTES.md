@@ -34,6 +34,7 @@ Running:
 
 Findings:
 - The screen opens at the first failing situation in the list, with its turn and its branch selected.
+- Another situation opens at the turn where it departed, or else where the last edit changed it.
 - An expectation is met by any action of that name, whether it starts or continues.
 - The branch that's named is where the turn left the way to the expected action. If several actions
   have that name, it's the deepest such branch, and the first of those. If none has, or nothing was

@@ -52,6 +52,20 @@ test "failures are visited in turn" {
   expect not bench.select_next(:change)
 }
 
+test "a situation opens at its departure, or else at its change" {
+  var bench = with_escape_raised()
+  bench.select_situation(0)
+  bench.select_situation(2)
+  expect bench.cursor.turn == 2 and bench.turn_of(:departure, 2) is none
+
+  bench.select_turn(0)
+  bench.apply(:replace_turn(situation.parse_turn("+customer => (none)")))
+  bench.apply(:move_node(:down))
+  bench.select_situation(0)
+  bench.select_situation(2)
+  expect bench.cursor.turn == 0 and bench.turn_of(:change, 2) == 2
+}
+
 type Gesture = change(Edit) | undo | redo | row(i8) | situation(i8) | turn(i8) | next(Finding)
 
 test "the cursor stays inside the document, which can be saved, and all can be undone" (

@@ -254,3 +254,44 @@ test "making a sequence reactive changes the turn on which a step starts over" {
     "Changed on turn 3: was continue attack; now start draw, canceling attack. At 'fight':"
   )
 }
+
+const restless = """
+  reactive selector guard
+    sequence alarm
+      if noise
+      do look
+    do patrol for 9
+  situation Twice
+    => patrol
+    +noise => look
+    -noise => patrol
+    +noise => look
+  situation Stuck
+    => patrol
+    !patrol => patrol
+    => look
+  """
+
+test "each count is of cancels, and leaves out an action that failed" {
+  screen = words_after("", document.parse(restless))
+  expect screen.contains("1 of 2 pass ⊘ 2 interrupted 0 unvisited")
+  expect screen.contains("do patrol for 9 ⊘ 2 │")
+  expect screen.contains("✓ Twice ⊘ 2 │") and screen.contains("✗ Stuck │")
+}
+
+test "every turn that isn't as expected is marked, and the first is explained" {
+  screen = words_after("", document.parse(restless))
+  expect screen.contains("│ 1 patrol patrol")
+  expect screen.contains("✗ 2 !patrol patrol (none)") and screen.contains("✗ 3 look patrol")
+  expect screen.contains("Turn 2: patrol failed, nothing to do.")
+  expect screen.contains("Departed on turn 2: expected patrol, but did (none).")
+}
+
+test "expecting what a turn did keeps its cues" {
+  expect words_after("\t\t=", document.parse(restless)).contains("Turns: !patrol => (none)")
+}
+
+test "a change is still pointed out at a branch that departs, or from another situation" {
+  expect words_after("{to_escape}Ku").contains("◀ departed Δ")
+  expect words_after("{to_escape}K[").contains("changed no decision in this situation.")
+}
