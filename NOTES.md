@@ -54,6 +54,7 @@ The file:
   `=>` in it.
 - It has no comments. A save rewrites its spacing, and writes `=> (any)` on a turn with no `=>`.
 - A new file isn't made until the first edit, or `s`. An empty file opens as a blank tree.
+- A file that was changed elsewhere to just what's being saved isn't a conflict.
 - A file with a mistake isn't opened, and its first bad line is named.
 - The exit code is 1 if the file can't be read or the edits can't be saved, and 130 after Ctrl-C.
   Failing situations don't affect it.

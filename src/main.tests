@@ -104,6 +104,17 @@ test "a file that was changed elsewhere is only replaced when the user says so" 
   })
 }
 
+test "a save that failed is tried once more on quitting" with scenarios {
+  with_files(() => {
+    process = launch("guard.tree")
+    write_file("guard.tree", "selector sentry")
+    press(process, lower_patrol, "Not saved")
+    write_file("guard.tree", guard)
+    process.type_text("q")
+    expect process.wait_for_exit(5s) == 0 and read_file("guard.tree") == nap_first
+  })
+}
+
 test "a reload reads the file without rewriting it, and can be undone" with scenarios {
   with_files(() => {
     process = launch("guard.tree")

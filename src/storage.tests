@@ -1,4 +1,5 @@
 import system { FakeDisk }
+import ./app { Request }
 
 with Fs, Disk, FileInfo, FileControl = FakeDisk.new()
 
@@ -40,4 +41,49 @@ test "a file that someone else has made meanwhile isn't overwritten" {
   state.toggle_reactive()
   storage.sync(edit state)
   expect state.file_state is :unsaved(_) and io.read_text("guard.tree") == before
+}
+
+test "a file that can't be read isn't taken for a missing one" {
+  io.save("guard.tree", [0xff, 0xfe])
+  var storage = Storage.new("guard.tree")
+  expect storage.load() fails Unreadable { .. }
+}
+
+test "a reload that fails keeps the edits, and doesn't let them overwrite the file" {
+  var (storage, state) = edited()
+  io.save("guard.tree", "selector")
+  for request in [Request.reload, :save] {
+    state.request = request
+    storage.sync(edit state)
+  }
+
+  expect state.bench.document.text() == after
+  expect state.file_state is :unsaved(_) and io.read_text("guard.tree") == "selector"
+}
+
+test "a reload of a file that's gone keeps the edits, which can then be saved" {
+  var (storage, state) = edited()
+  io.remove("guard.tree")
+  state.request = :reload
+  storage.sync(edit state)
+  expect state.notice == "Can't reload: there's no such file."
+  storage.sync(edit state)
+  expect state.file_state is :saved and io.read_text("guard.tree") == after
+}
+
+test "a reload ends a conflict, so that the file isn't rewritten at the end" {
+  var (storage, state) = edited()
+  io.save("guard.tree", "selector  sentry")
+  storage.sync(edit state)
+  state.request = :reload
+  storage.sync(edit state)
+  storage.finish(edit state)
+  expect state.file_state is :saved and io.read_text("guard.tree") == "selector  sentry"
+}
+
+test "the same edit from elsewhere isn't a conflict" {
+  var (storage, state) = edited()
+  io.save("guard.tree", after)
+  storage.sync(edit state)
+  expect state.file_state is :saved
 }
