@@ -110,6 +110,7 @@ pub fn Turn.line(self) -> Text {
 }
 
 pub fn Situation.world_at(self, turn: Size) -> World {
+  require turn < @turns.size
   claim is_world_on(@turns, turn, result)
 
   var world = World {}
