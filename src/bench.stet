@@ -208,10 +208,6 @@ fn Bench.seek(edit self, finding: Finding, from: Size) -> Bool {
 
   count = @report.runs.size
   for offset in 0..count {
-    invariant if finding is :change and from == 0 and @changes is some(changes) {
-      every earlier in 0..offset { changes.value[earlier] is none }
-    }
-
     situation = (from + offset) % count
     if @turn_of(finding, situation) is some(turn) {
       @cursor = Cursor { ..@cursor, situation, turn }

@@ -19,11 +19,6 @@ pub proof fn counts_only_since_start(
 
   decreases last
 
-  prove follows_rules(tree, steps[last])
-  prove if finishes(tree, steps[last], row) {
-    steps[last].events.count_of(Event { row, transition: :finished }) == 1
-  }
-
   if first == last {
     decide.start_forgets(tree, steps[first].world, steps[first].before.progress, step, row)
   } else {

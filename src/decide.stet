@@ -272,10 +272,8 @@ fn start_over(
 
   proof holds_if_succeeds_afresh(tree, world, progress.is_done, step)
   proof outcome_is_fresh(tree, world, progress, step)
-  proof restart_is_under_way(tree, world, progress, step)
   var supposed = Decision.new(tree, none)
   all_done = Progress { is_done: List.filled(tree.rows.size, true) }
-  prove all_done.is_done == tree.rows.map(_ => true)
   if recheck(tree, world, all_done, step, edit supposed) is :failed { return :failed }
 
   end = tree.end_of(step)
@@ -347,7 +345,6 @@ fn recheck_children(
         and is_blank(decision, child, end, forgets(tree, world, progress, at))
     }
 
-    prove if counts { reach_of(tree, world, progress, child) is :rechecked }
     outcome = recheck(tree, world, progress, child, edit decision)
     child = tree.end_of(child)
     if outcome != goes_on(mode) {

@@ -146,8 +146,6 @@ proof fn child_is_tried(tree: Tree, step: Step, parent: Size, child: Size) {
           is not :branch(Branch { mode: :selector, is_reactive: true, .. })))
   claim every row in child + 1..tree.end_of(child) {
     if was_tried(tree, step, row) { was_tried(tree, step, child) }
-  } by {
-    decide.way_is_tried(tree, step.world, step.before.progress, child, row)
   }
 
   decide.marks_show_tried(tree, step.world, step.before.progress, step.resumed_at, parent, child)

@@ -31,6 +31,7 @@ proof fn priorities_are_kept(tree: Tree, world: World, progress: Progress) {
     }
 
     if reach_of(tree, world, progress, row) is :tried {
+      // This is the other direction of the same rule.
       tried_has_rechecked(tree, world, progress, row)
       if is_open_action(tree, world, row) { action_takes_turn(tree, world, progress, row, row) }
     }
@@ -72,7 +73,6 @@ proof fn outcome_from_is_fresh(
   decreases (tree.rows.size - child, 1)
 
   if child < tree.end_of(at) {
-    outcome_is_fresh(tree, world, progress, child)
     outcome_from_is_fresh(tree, world, progress, at, mode, tree.end_of(child))
   }
 }
@@ -124,14 +124,13 @@ proof fn action_takes_turn(tree: Tree, world: World, progress: Progress, at: Siz
   decreases at
 
   if tree.parent_of(at) is some(parent) {
-    prove is_child(tree, parent, at)
     prove stop_from(tree, world, progress, parent, parent + 1) == at
     action_takes_turn(tree, world, progress, parent, action)
   }
 }
 
 // A row is only tried if each branch above it is, and has gone on from its children before it.
-pub proof fn way_is_tried(tree: Tree, world: World, progress: Progress, above: Size, row: Size) {
+proof fn way_is_tried(tree: Tree, world: World, progress: Progress, above: Size, row: Size) {
   require above < row < tree.rows.size and row < tree.end_of(above)
   require reach_of(tree, world, progress, row) is :tried
   claim reach_of(tree, world, progress, above) is :tried
@@ -209,7 +208,6 @@ proof fn bookmark_is_tried(tree: Tree, world: World, progress: Progress, at: Siz
         outcome_of_child(tree, world, progress, parent, child) == usual_outcome(tree, parent)
       }
     } by {
-      prove tree.end_of(child) <= at
       if is_reactive(tree, parent) { passing_agrees(tree, world, progress, parent, child) }
     }
   }
@@ -233,7 +231,6 @@ pub proof fn marks_show_tried(
     == (mark_at(tree, world, progress, child) is not :unvisited
       and not (is_behind and (is_sequence(tree, parent) or not is_reactive(tree, parent))))
 
-  prove if starts_over(tree, world, progress, child) { resumed_at == child }
   if resumed_at != progress.bookmark
       and resumed_at is some(step)
       and tree.parent_of(step) is some(sequence) {

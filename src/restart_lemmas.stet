@@ -55,10 +55,8 @@ pub proof fn turn_settles(tree: Tree, world: World, before: Progress, after: Pro
           way_is_tried(tree, world, before, parent, action)
           child_holds(tree, world, before, after.is_done, parent, row)
         } else {
-          prove parent < action
-          prove is_child(tree, parent, tree.end_of(row))
+          // The action has finished, and it was the last that this step had to do.
           prove is_later_step(tree, action, tree.end_of(row))
-          prove not is_later_step(tree, action, row)
           finished_holds(tree, world, before, after.is_done, row, action, action)
         }
       }
@@ -94,7 +92,6 @@ proof fn finished_holds(
       prove every child in parent + 1..tree.end_of(parent) {
         if is_child(tree, parent, child) { holds(tree, world, is_done, child) }
       } by {
-        prove not is_later_step(tree, action, child)
         if child < at { child_holds(tree, world, progress, is_done, parent, child) }
       }
     }
@@ -120,8 +117,6 @@ proof fn child_holds(
   require is_reactive(tree, parent) or is_settled(tree, world, progress, child, tree.end_of(child))
   claim holds(tree, world, is_done, child)
   decreases (tree.rows.size - child, 1)
-
-  prove reach_of(tree, world, progress, child) == approach(tree, world, progress, parent, child)
 
   match approach(tree, world, progress, parent, child) {
     :tried => success_holds(tree, world, progress, is_done, child)
@@ -268,7 +263,6 @@ proof fn holds_with_more(
 
   if tree.rows[at].node is :branch(_) {
     holds_by_children(tree, world, is_done, at)
-    holds_by_children(tree, later_world, more, at)
     prove every child in at + 1..tree.end_of(at) {
       if holds(tree, world, is_done, child) { holds(tree, later_world, more, child) }
     } by {

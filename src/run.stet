@@ -33,7 +33,6 @@ pub fn report_on(document: Document) -> Report {
   for at, each_run in runs {
     invariant every row, so_far in coverage { is_coverage_of(runs[..at], [], row, so_far) }
 
-    prove is_play_of(document.tree, document.situations[at].turns, each_run.steps)
     for turn, step in each_run.steps {
       invariant every row, so_far in coverage {
         is_coverage_of(runs[..at], each_run.steps[..turn], row, so_far)
@@ -128,7 +127,6 @@ fn play(tree: Tree, turns: [Turn]) -> List<Step> {
   var actor = Character.new(tree), world = World {}, steps = List<Step>()
   for at, turn in turns {
     invariant steps.size == at and actor.tree == tree and character.is_career(tree, steps)
-    invariant every so_far, step in steps { situation.is_world_on(turns, so_far, step.world) }
     invariant every fact: Text {
       world.facts.has(fact) == situation.is_true_on(turns, at - 1, fact)
     }

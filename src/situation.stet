@@ -116,7 +116,6 @@ pub fn Situation.world_at(self, turn: Size) -> World {
   var world = World {}
   for at, so_far in @turns[..turn + 1] {
     invariant every fact: Text { world.facts.has(fact) == is_true_on(@turns, at - 1, fact) }
-    invariant at == 0 or is_world_on(@turns, at - 1, world)
 
     so_far.apply(edit world)
   }

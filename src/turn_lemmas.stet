@@ -108,10 +108,6 @@ proof fn nothing_is_reached(
 
   if start < end {
     nothing_is_reached(tree, world, progress, parent, start, end - 1, is_forgotten)
-    if tree.parent_of(end - 1) is some(above) {
-      prove above >= parent
-      prove above >= start or is_child(tree, parent, end - 1)
-    }
   }
 }
 
