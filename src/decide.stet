@@ -42,6 +42,7 @@ fn Decision.new(tree: Tree, resumed_at: Size?) -> Decision {
 fn Decision.forget(edit self, start: Size, end: Size) { @is_forgotten[start..end].fill(true) }
 
 pub fn decide(tree: Tree, world: World, progress: Progress) -> Decision {
+  // Every part of the decision is what turn_spec.stet says.
   claim result.action == action_of(tree, world, progress)
   claim result.marks.size == tree.rows.size
   claim every row, mark in result.marks { mark == mark_at(tree, world, progress, row) }
@@ -168,6 +169,7 @@ fn visit_children(
   claim differs_only_in(old decision, decision, at + 1, tree.end_of(at))
   claim notes_restart(tree, world, progress, old decision, decision, at + 1, tree.end_of(at))
 
+  spec forgets_all = forgets(tree, world, progress, at)
   end = tree.end_of(at)
   var child = at + 1
   while child < end {
@@ -176,7 +178,7 @@ fn visit_children(
       == outcome_from(tree, world, progress, at, child)
     invariant comes_to(tree, world, progress, at, child)
     invariant is_recorded(tree, world, progress, decision, at + 1, child)
-    invariant is_blank(decision, child, end, forgets(tree, world, progress, at))
+    invariant is_blank(decision, child, end, forgets_all)
     invariant not follows_lapse(tree, world, progress, at, child)
     invariant notes_restart(tree, world, progress, old decision, decision, at + 1, child)
     invariant every step in at + 1..child {
@@ -191,15 +193,7 @@ fn visit_children(
     proof restart_is_under_way(tree, world, progress, child)
     prove reach_of(tree, world, progress, child) == approach(tree, world, progress, at, child)
     outcome = if is_behind and not branch.is_reactive {
-      proof nothing_is_reached(
-        tree,
-        world,
-        progress,
-        at,
-        child,
-        next,
-        forgets(tree, world, progress, at),
-      )
+      proof nothing_is_reached(tree, world, progress, at, child, next, forgets_all)
       goes_on(branch.mode)
     } else if not branch.is_reactive or branch.mode is :selector {
       visit(tree, world, progress, child, edit decision)
@@ -217,15 +211,8 @@ fn visit_children(
 
     prove outcome == outcome_of_child(tree, world, progress, at, child)
     if outcome != goes_on(branch.mode) {
-      proof nothing_is_reached(
-        tree,
-        world,
-        progress,
-        at,
-        next,
-        end,
-        forgets(tree, world, progress, at) or has_lapsed(tree, world, progress, at, child),
-      )
+      spec forgets_rest = forgets_all or has_lapsed(tree, world, progress, at, child)
+      proof nothing_is_reached(tree, world, progress, at, next, end, forgets_rest)
       return outcome
     }
 
@@ -244,27 +231,14 @@ fn start_over(
   edit decision: Decision,
 ) -> Outcome {
   require step < tree.rows.size
-  proved require progress.bookmark is some(row) and row >= tree.end_of(step)
-  proved require not holds(tree, world, progress.is_done, step)
-  proved require reach_of(tree, world, progress, step)
-    == if holds(tree, world, tree.rows.map(_ => true), step) { :tried } else { :rechecked }
-  proved require decision.marks.size >= tree.end_of(step)
-    and decision.is_forgotten.size >= tree.end_of(step)
-  proved require if reach_of(tree, world, progress, step) is :tried {
-    forgets(tree, world, progress, step)
-  }
-
-  proved require if reach_of(tree, world, progress, step) is :rechecked {
-    is_recorded(tree, world, progress, decision, step, tree.end_of(step))
-  }
-
+  proved require has_failed_recheck(tree, world, progress, decision, step)
   claim is_recorded(tree, world, progress, decision, step, tree.end_of(step))
   claim differs_only_in(old decision, decision, step, tree.end_of(step))
   claim decision.resumed_at
-    == if reach_of(tree, world, progress, step) is :tried { step } else { old decision.resumed_at }
+    == if can_be_mended(tree, world, step) { step } else { old decision.resumed_at }
   claim result is not :succeeded
   claim result
-    == if holds(tree, world, tree.rows.map(_ => true), step) {
+    == if can_be_mended(tree, world, step) {
       outcome_of(tree, world, progress, step)
     } else {
       :failed
@@ -327,6 +301,8 @@ fn recheck_children(
     }
 
   claim differs_only_in(old decision, decision, at + 1, tree.end_of(at))
+
+  // The rule leaves out a recheck that a new try replaces, or that only supposes all to be done.
   spec counts = has_come_to(tree, world, progress, old decision, at, :rechecked)
   claim if counts {
     is_recorded(tree, world, progress, decision, at + 1, tree.end_of(at))

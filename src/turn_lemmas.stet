@@ -52,6 +52,28 @@ spec fn is_recorded(
     }
 }
 
+// The walk has just rechecked a step that was passed, and found that it no longer succeeds.
+spec fn has_failed_recheck(
+  tree: Tree,
+  world: World,
+  progress: Progress,
+  decision: Decision,
+  step: Size,
+) -> Bool {
+  require step < tree.rows.size
+
+  end = tree.end_of(step)
+  (progress.bookmark is some(row) and row >= end)
+    and not holds(tree, world, progress.is_done, step)
+    and end <= min(decision.marks.size, decision.is_forgotten.size)
+    and if can_be_mended(tree, world, step) {
+      reach_of(tree, world, progress, step) is :tried and forgets(tree, world, progress, step)
+    } else {
+      is_recorded(tree, world, progress, decision, step, end)
+        and reach_of(tree, world, progress, step) is :rechecked
+    }
+}
+
 // A walk of these rows only moves `resumed_at` to a step that starts over, and does so if one does.
 spec fn notes_restart(
   tree: Tree,

@@ -47,6 +47,13 @@ spec fn has_lapsed(
     and not holds(tree, world, progress.is_done, child)
 }
 
+// Whether a step would succeed with all its actions done.
+spec fn can_be_mended(tree: Tree, world: World, step: Size) -> Bool {
+  require step < tree.rows.size
+
+  holds(tree, world, tree.rows.map(_ => true), step)
+}
+
 // What a branch that's tried does with a child, if it gets that far.
 spec fn approach(tree: Tree, world: World, progress: Progress, parent: Size, child: Size) -> Reach {
   require parent < tree.rows.size and child < tree.rows.size
@@ -54,8 +61,7 @@ spec fn approach(tree: Tree, world: World, progress: Progress, parent: Size, chi
   if not was_passed(tree, progress, parent, child) { return :tried }
   if not is_reactive(tree, parent) { return :unreached }
   if not is_sequence(tree, parent) { return :tried }
-  can_be_mended = holds(tree, world, tree.rows.map(_ => true), child)
-  if has_lapsed(tree, world, progress, parent, child) and can_be_mended {
+  if has_lapsed(tree, world, progress, parent, child) and can_be_mended(tree, world, child) {
     :tried
   } else {
     :rechecked
