@@ -81,24 +81,39 @@ reached it. Any other counts as failed. The first step that doesn't succeed deci
 So with a step that's a selector of `if armed` and `do draw`, a guard who's disarmed stops to draw.
 
 ## What's proved
-- A character's actions never overlap, and none ends twice. A running action that loses its turn
-  without failing is canceled exactly once, on that turn, and no other action is canceled. Telling
-  whether it failed is only tested.
-- At any depth, a reactive selector doesn't carry on with a lower priority when one that it passed
-  earlier would now act or succeed. A reactive sequence doesn't carry on beyond a step that it
-  passed on an earlier turn unless that still succeeds, by its conditions and by actions that have
-  really finished. With nothing under way, the turn goes to the first action in priority order.
-  Which of the finished actions still count, whether a step starts over or its sequence fails, and
-  which action gets the turn in the other cases, are only tested, against a textbook interpreter.
-- A situation fails exactly when one of its turns isn't as expected, and the turn that's named is
-  the first such one. Which branch is named, and why, is only tested.
-- In each situation, the change that's reported is on the first turn whose decision differs. What
-  counts as a decision, and which two versions are compared, is only tested.
-- The editor's passes and failures are always those of its current document.
-- Moving a node never loses or duplicates one, and every edit leaves a tree with one root, in which
-  only branches have children. Which moves are allowed, and where a node lands, is only tested.
+For every tree and situation:
+- **Each turn follows the rules.** src/turn_spec.stet and src/character_spec.stet state them in
+  full: which action gets the turn, how each row is marked, when an action starts and ends, where
+  the next turn carries on, and which finished actions still count. Each situation starts afresh,
+  and each turn has just the facts that the cues so far have left true, and its own blocked actions.
+- **Actions never overlap, and none ends twice.** A running action is canceled, exactly once,
+  when a reactive branch above it has reason to leave it: a selector's earlier child would now act
+  or succeed, or a sequence's earlier step no longer succeeds. Otherwise it fails if it's blocked,
+  and keeps the turn if it isn't. Nothing else is canceled, and a blocked action never gets a turn.
+- **No reactive branch, at any depth, carries on when it has such a reason.** With nothing under
+  way, the turn goes to the first action in priority order.
+- **A recheck counts an action only if it has finished since its step last started.** Once a step
+  has started, it doesn't start over until a fact changes, whatever is blocked.
+- **A situation fails exactly when one of its turns isn't as expected.** The turn that's named is
+  the first such one. The branch is the deepest that this turn tried with the expected action below
+  it. If there's no such action, it's the parent of the turn's own action, or else the root. The
+  reason that's given is only tested.
+- **A row's interruptions are its cancels in all the situations,** and it's unvisited exactly when
+  no turn marks it. The totals at the top and the count beside each situation are only tested.
+- **An edit of the tree, or an undo or a redo of one, is compared with the version just before it.**
+  An edit of a situation or a reload isn't compared. In each situation, the change that's reported
+  is on the first turn where the node that acts, its name, whether it starts or what's canceled
+  differs. Its branch is found as for a failure, with the old action as the one expected. The cursor
+  goes to the first situation that changed, and to that turn.
+- **The editor's results are always those of its current document.** An edit that's refused leaves
+  the document alone, and undo and redo bring back the version before and the version after.
+- **Moving a node never loses or duplicates one.** Every edit leaves a tree with one root, in which
+  only branches have children, and no two nodes have the id by which versions are compared. Which
+  moves are allowed, where a node lands, and what the other edits do, are only tested.
 
-Also only tested: that a step doesn't keep starting over while the facts stay the same and nothing
-is blocked, how a turn's facts are applied, the counts of interruptions and unvisited rows, undo,
-reading and writing the text, saving (on a full disk, through a power cut and from two editors at
-once), and the screen.
+The proofs are about calls that return. That the program doesn't panic or hang is only tested, on
+generated trees and keys, and on very large documents. That the stated rules are those of an
+ordinary behavior tree is tested against a textbook interpreter.
+
+Also only tested: reading and writing the text, saving (on a full disk, through a power cut and from
+two editors at once), the keys, where the screen opens, and all that's drawn.
