@@ -50,6 +50,20 @@ test "a step that starts over is no longer behind its sequence" {
     == "At 'be armed': 'do draw for 2' was blocked."
 }
 
+test "a sequence that fails its recheck blames the step that failed, and isn't said to be past" {
+  expect why_not("draw", ["enemy armed", ""], armed_guard) == "At 'fight': 'if enemy' failed."
+
+  outline =
+    armed_guard.replace("do draw for 2", "sequence fetch\n        if sword\n        do draw")
+  expect why_not("draw", ["enemy armed", "enemy"], outline) == "At 'fight': 'be armed' failed."
+}
+
+test "a sequence is past a step that passes its recheck, even if a later one fails" {
+  outline = armed_guard.replace("do attack", "if brave\n    do attack")
+  expect why_not("draw", ["enemy armed brave", "enemy armed"], outline)
+    == "At 'fight': it was already past 'be armed'."
+}
+
 test "a step that starts over is judged by its new try, and not by its recheck" {
   outline = """
     reactive sequence fight
