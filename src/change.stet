@@ -52,10 +52,11 @@ pub fn first(old_tree: Tree, old_steps: [Step], tree: Tree, steps: [Step]) -> Ch
     choice_at(old_tree, old_steps[turn]) == choice_at(tree, steps[turn])
   }
 
-  // It names the branch at which the new turn left the way to the old one's action.
+  // It names the branch at which the new turn left the way to the old one's action, and why.
   claim if result is some(change) and character.follows_rules(tree, steps[change.turn]) {
     wanted = tree.rows.map(row => row.node is :action(_) and change.before.action?.id == row.id)
     fork.is_fork(tree, steps[change.turn], wanted, change.fork.branch)
+      and fork.is_reason(tree, steps[change.turn], wanted, change.fork)
   }
 
   for turn, step in steps {

@@ -1,6 +1,6 @@
 // Finds the branch at which a turn went another way than toward a wanted action, and says why.
 import ./character { Step }
-import ./decide
+import ./decide { Mark }
 import ./node { Branch }
 import ./tree { Row, Tree }
 
@@ -51,11 +51,81 @@ pub spec fn is_fork(tree: Tree, step: Step, wanted: [Bool], branch: Size) -> Boo
   }
 }
 
+// Whether the fork's cause is really what kept the turn from a wanted row.
+pub spec fn is_reason(tree: Tree, step: Step, wanted: [Bool], fork: Fork) -> Bool {
+  at = fork.branch
+  some(:branch(Branch { mode, is_reactive, .. })) = tree.rows.get(at)?.node else return false
+  is_none_wanted = every row in 1..wanted.size { not wanted[row] }
+  wanted.size == tree.rows.size and match (mode, fork.cause) {
+    (:selector, :outranked_by(child)) | (:sequence, :waiting_for(child)) =>
+      stops_short(tree, step, wanted, at, child, :acting)
+    (:selector, :satisfied_by(child)) => stops_short(tree, step, wanted, at, child, :succeeded)
+    (:sequence, :stopped_by(child)) => stops_short(tree, step, wanted, at, child, :failed)
+    (:selector, :not_rechecked(child)) =>
+      not is_reactive and goes_past(tree, step, wanted, at, child)
+    (:sequence, :already_done(child)) => goes_past(tree, step, wanted, at, child)
+    (_, :blocked(child)) => is_child(tree, at, child)
+      and wanted[child]
+      and was_tried(tree, step, child)
+      and tree.rows[child].node is :action(action)
+      and step.world.blocked.has(action.name)
+    (_, :chose(child)) =>
+      is_child(tree, at, child) and step.action == child and (wanted[child] or is_none_wanted)
+    (_, :found_nothing) => step.action is none and is_none_wanted
+    else => false
+  }
+}
+
+spec fn is_child(tree: Tree, at: Size, child: Size) -> Bool {
+  child < tree.rows.size and tree.parent_of(child) == at
+}
+
+// Whether this child got this mark, and a wanted row is after it in the branch, or else is in it
+// although it was only rechecked.
+spec fn stops_short(
+  tree: Tree,
+  step: Step,
+  wanted: [Bool],
+  at: Size,
+  child: Size,
+  mark: Mark,
+) -> Bool {
+  require wanted.size == tree.rows.size
+
+  if not is_child(tree, at, child) { return false }
+  first = if was_tried(tree, step, child) { tree.end_of(child) } else { child }
+  step.marks.get(child) == mark and any row in first..tree.end_of(at) { wanted[row] }
+}
+
+// Whether a wanted row is in this child, and the branch went on beyond it without trying it.
+spec fn goes_past(tree: Tree, step: Step, wanted: [Bool], at: Size, child: Size) -> Bool {
+  require wanted.size == tree.rows.size
+
+  is_child(tree, at, child)
+    and (any row in child..tree.end_of(child) { wanted[row] })
+    and not was_tried(tree, step, child)
+    and gets_to(tree, step, at, tree.end_of(child))
+}
+
+// Whether no child before this row stopped the branch on this turn.
+spec fn gets_to(tree: Tree, step: Step, at: Size, row: Size) -> Bool {
+  at < tree.rows.size and decide.comes_to(tree, step.world, step.before.progress, at, row)
+}
+
+spec fn are_actions(tree: Tree, wanted: [Bool]) -> Bool {
+  every at, row in tree.rows {
+    if wanted.get(at) == true { row.node is :action(_) }
+  }
+}
+
 // If several rows are wanted, this follows the one that the turn went deepest toward. If none is,
 // the fork is where the turn's own action was chosen.
 pub fn find(tree: Tree, step: Step, is_wanted: fn(Row) -> Bool) -> Fork {
-  claim if character.follows_rules(tree, step) {
-    is_fork(tree, step, tree.rows.map(row => is_wanted(row)), result.branch)
+  spec sought = tree.rows.map(row => is_wanted(row))
+  claim if character.follows_rules(tree, step) { is_fork(tree, step, sought, result.branch) }
+
+  claim if character.follows_rules(tree, step) and are_actions(tree, sought) {
+    is_reason(tree, step, sought, result)
   }
 
   wanted = tree.rows.map(row => is_wanted(row))
@@ -79,6 +149,9 @@ fn deepest_fork(tree: Tree, step: Step, wanted: [Bool], at: Size) -> Fork? {
         if is_on_the_way(tree, step, wanted, other) { is_preferred(tree, fork.branch, other) }
       }
   }
+
+  spec is_explained = is_tried and are_actions(tree, wanted)
+  claim if is_explained and result is some(fork) { is_reason(tree, step, wanted, fork) }
 
   :branch(branch) = tree.rows[at].node else panic("only a branch has children")
   end = tree.end_of(at)
@@ -105,8 +178,18 @@ fn deepest_fork(tree: Tree, step: Step, wanted: [Bool], at: Size) -> Fork? {
       }
     }
 
+    invariant if is_explained {
+      every fork in forks { is_reason(tree, step, wanted, fork) }
+    }
+
+    invariant if is_tried { stops_only_at(tree, step, at, child, last_visited) }
+
     next = tree.end_of(child)
     proof if is_tried { child_is_tried(tree, step, at, child) }
+    proof if is_tried {
+      decide.marks_show_stop(tree, step.world, step.before.progress, step.resumed_at, at, child)
+    }
+
     if wanted[child..next].has(true) {
       is_behind = decide.is_passed(step.resumed_at, next, end)
       forks.push(
@@ -135,15 +218,31 @@ fn deepest_fork(tree: Tree, step: Step, wanted: [Bool], at: Size) -> Fork? {
   forks.min_by(fork => -Int(tree.rows[fork.branch].depth))
 }
 
+// Whether the branch gets to this row unless it stopped at `last_visited`.
+spec fn stops_only_at(tree: Tree, step: Step, at: Size, row: Size, last_visited: Size?) -> Bool {
+  last = last_visited else return gets_to(tree, step, at, row)
+  mark = step.marks.get(last) else return false
+  is_child(tree, at, last)
+    and tree.end_of(last) <= row
+    and mark is not :unvisited
+    and gets_to(tree, step, at, row) != decide.is_stop(tree, at, mark)
+    and if mark is :acting { not is_skipped(tree, step, at, last) }
+}
+
+// Whether the turn resumed beyond this child, in a branch that doesn't try such a child again.
+spec fn is_skipped(tree: Tree, step: Step, parent: Size, child: Size) -> Bool {
+  require parent < tree.rows.size and child < tree.rows.size
+
+  decide.is_passed(step.resumed_at, tree.end_of(child), tree.end_of(parent))
+    and tree.rows[parent].node is not :branch(Branch { mode: :selector, is_reactive: true, .. })
+}
+
 // How a step shows whether a child was tried. If it wasn't, nor was anything below it.
 proof fn child_is_tried(tree: Tree, step: Step, parent: Size, child: Size) {
   require character.follows_rules(tree, step) and was_tried(tree, step, parent)
   require child < tree.rows.size and tree.parent_of(child) == parent
   claim was_tried(tree, step, child)
-    == (step.marks[child] is not :unvisited
-      and not (decide.is_passed(step.resumed_at, tree.end_of(child), tree.end_of(parent))
-        and tree.rows[parent].node
-          is not :branch(Branch { mode: :selector, is_reactive: true, .. })))
+    == (step.marks[child] is not :unvisited and not is_skipped(tree, step, parent, child))
   claim every row in child + 1..tree.end_of(child) {
     if was_tried(tree, step, row) { was_tried(tree, step, child) }
   }
@@ -151,7 +250,7 @@ proof fn child_is_tried(tree: Tree, step: Step, parent: Size, child: Size) {
   decide.marks_show_tried(tree, step.world, step.before.progress, step.resumed_at, parent, child)
 }
 
-fn cause_of_stop(branch: Branch, mark: decide.Mark, child: Size) -> Cause {
+fn cause_of_stop(branch: Branch, mark: Mark, child: Size) -> Cause {
   match (branch.mode, mark) {
     (:selector, :acting) => :outranked_by(child)
     (:selector, _) => :satisfied_by(child)

@@ -230,6 +230,9 @@ pub proof fn marks_show_tried(
   claim (reach_of(tree, world, progress, child) is :tried)
     == (mark_at(tree, world, progress, child) is not :unvisited
       and not (is_behind and (is_sequence(tree, parent) or not is_reactive(tree, parent))))
+  claim if comes_to(tree, world, progress, parent, child) {
+    is_behind or reach_of(tree, world, progress, child) is :tried
+  }
 
   if resumed_at != progress.bookmark
       and resumed_at is some(step)
@@ -240,4 +243,47 @@ pub proof fn marks_show_tried(
       way_is_tried(tree, world, progress, sequence, parent)
     }
   }
+}
+
+// Whether a branch goes no further than a child with this mark.
+pub spec fn is_stop(tree: Tree, parent: Size, mark: Mark) -> Bool {
+  require parent < tree.rows.size
+
+  mark is not :unvisited and mark != mark_of(usual_outcome(tree, parent))
+}
+
+// The marks also tell where a tried branch stopped. An action that's tried acts unless it's
+// blocked.
+pub proof fn marks_show_stop(
+  tree: Tree,
+  world: World,
+  progress: Progress,
+  resumed_at: Size?,
+  parent: Size,
+  child: Size,
+) {
+  require child < tree.rows.size and tree.parent_of(child) == parent
+  require resumes_at(tree, world, progress, resumed_at)
+    and reach_of(tree, world, progress, parent) is :tried
+
+  spec mark = mark_at(tree, world, progress, child)
+  spec is_reached = comes_to(tree, world, progress, parent, child)
+  claim comes_to(tree, world, progress, parent, tree.end_of(child))
+    == (is_reached and not is_stop(tree, parent, mark))
+  claim if not is_reached { mark is :unvisited }
+  claim if is_reached and mark is :unvisited {
+    is_passed(resumed_at, tree.end_of(child), tree.end_of(parent))
+      and (is_sequence(tree, parent) or not is_reactive(tree, parent))
+  }
+
+  claim if mark is :acting { reach_of(tree, world, progress, child) is :tried }
+  claim if reach_of(tree, world, progress, child) is :tried and is_open_action(tree, world, child) {
+    action_of(tree, world, progress) == child
+  }
+
+  if reach_of(tree, world, progress, child) is :tried and is_open_action(tree, world, child) {
+    action_takes_turn(tree, world, progress, child, child)
+  }
+
+  marks_show_tried(tree, world, progress, resumed_at, parent, child)
 }

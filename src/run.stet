@@ -80,10 +80,11 @@ pub fn run(tree: Tree, situation: Situation) -> Run {
     not is_as_expected(tree, result.steps[turn], situation.turns[turn].expected)
   }
 
-  // It names the branch at which that turn left the way to the expected action.
+  // It names the branch at which that turn left the way to the expected action, and why.
   claim if result.departure is some(Departure { turn, fork: named }) {
     wanted = tree.rows.map(row => is_expected(row, situation.turns[turn].expected))
     fork.is_fork(tree, result.steps[turn], wanted, named.branch)
+      and fork.is_reason(tree, result.steps[turn], wanted, named)
   }
 
   steps = play(tree, situation.turns)

@@ -126,7 +126,13 @@ pub spec fn action_of(tree: Tree, world: World, progress: Progress) -> Size? {
 }
 
 // Whether a branch that's tried gets as far as this row, because no child before it stops it.
-spec fn comes_to(tree: Tree, world: World, progress: Progress, parent: Size, row: Size) -> Bool {
+pub spec fn comes_to(
+  tree: Tree,
+  world: World,
+  progress: Progress,
+  parent: Size,
+  row: Size,
+) -> Bool {
   require parent < tree.rows.size
 
   every earlier in parent + 1..row {
