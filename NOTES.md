@@ -39,6 +39,8 @@ Findings:
 - The branch that's named is where the turn left the way to the expected action. If several actions
   have that name, it's the deepest such branch, and the first of those. If none has, or nothing was
   expected, it's the branch that chose the turn's action, or else the root.
+- A reactive sequence that fails a recheck at the expected action's step, or before it, blames the
+  step that failed. It's only "already past" a step that it went on beyond on that turn.
 - A decision is which node acts, under what name, whether it starts or continues, and what's
   canceled. So another action of the same name is another decision.
 - An edit of the tree, or an undo or a redo of one, is compared with the version just before it. The

@@ -97,14 +97,16 @@ For every tree and situation:
 - **A situation fails exactly when one of its turns isn't as expected.** The turn that's named is
   the first such one. The branch is the deepest that this turn tried with the expected action below
   it. If there's no such action, it's the parent of the turn's own action, or else the root. The
-  reason that's given is only tested.
+  reason that's given is true of that turn: it names the child at which the branch stopped short of
+  the expected action, the one that it went past, or the action that was blocked or chosen. The
+  words that it's put in are only tested.
 - **A row's interruptions are its cancels in all the situations,** and it's unvisited exactly when
   no turn marks it. The totals at the top and the count beside each situation are only tested.
 - **An edit of the tree, or an undo or a redo of one, is compared with the version just before it.**
   An edit of a situation or a reload isn't compared. In each situation, the change that's reported
   is on the first turn where the node that acts, its name, whether it starts or what's canceled
-  differs. Its branch is found as for a failure, with the old action as the one expected. The cursor
-  goes to the first situation that changed, and to that turn.
+  differs. Its branch and reason are found as for a failure, with the old action as the one
+  expected. The cursor goes to the first situation that changed, and to that turn.
 - **The editor's results are always those of its current document.** An edit that's refused leaves
   the document alone, and undo and redo bring back the version before and the version after.
 - **Moving a node never loses or duplicates one.** Every edit leaves a tree with one root, in which

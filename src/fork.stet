@@ -9,7 +9,7 @@ pub type Cause =
   | outranked_by(Size)   // An earlier child of this selector took the turn.
   | satisfied_by(Size)   // An earlier child of this selector succeeded with no action.
   | waiting_for(Size)    // An earlier step of this sequence took the turn.
-  | stopped_by(Size)     // An earlier step of this sequence failed.
+  | stopped_by(Size)     // An earlier step of this sequence failed, or this one's recheck did.
   | not_rechecked(Size)  // This selector resumed beyond the wanted child.
   | already_done(Size)   // This sequence resumed beyond the wanted step.
   | blocked(Size)        // The wanted action was tried, and failed.
@@ -190,11 +190,17 @@ fn deepest_fork(tree: Tree, step: Step, wanted: [Bool], at: Size) -> Fork? {
       decide.marks_show_stop(tree, step.world, step.before.progress, step.resumed_at, at, child)
     }
 
+    if step.marks[child] is not :unvisited { last_visited = child }
     if wanted[child..next].has(true) {
       is_behind = decide.is_passed(step.resumed_at, next, end)
       forks.push(
         if is_behind and branch.mode is :sequence {
-          Fork { branch: at, cause: :already_done(child) }
+          // A reactive one may have failed a recheck before it got past this step.
+          if last_visited is some(last) and step.marks[last] is :failed {
+            Fork { branch: at, cause: :stopped_by(last) }
+          } else {
+            Fork { branch: at, cause: :already_done(child) }
+          }
         } else if is_behind and not branch.is_reactive {
           Fork { branch: at, cause: :not_rechecked(child) }
         } else if step.marks[child] is :unvisited {
@@ -211,7 +217,6 @@ fn deepest_fork(tree: Tree, step: Step, wanted: [Bool], at: Size) -> Fork? {
       )
     }
 
-    if step.marks[child] is not :unvisited { last_visited = child }
     child = next
   }
 
