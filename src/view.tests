@@ -295,3 +295,10 @@ test "a change is still pointed out at a branch that departs, or from another si
   expect words_after("{to_escape}Ku").contains("◀ departed Δ")
   expect words_after("{to_escape}K[").contains("changed no decision in this situation.")
 }
+
+test "many facts don't crowd out the panes, or the departure" {
+  cues = List.filled_by(100, at => "+customer_waiting_{at}").join(" ")
+  screen = words_after("", document.parse("selector r\n  do a\n  do b\nsituation s\n  {cues} => b"))
+  expect screen.contains("turn 1, at 'r'") and screen.contains("do b unvisited")
+  expect screen.contains("At 'r': 'do a' has a higher priority.")
+}
