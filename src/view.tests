@@ -302,3 +302,34 @@ test "many facts don't crowd out the panes, or the departure" {
   expect screen.contains("turn 1, at 'r'") and screen.contains("do b unvisited")
   expect screen.contains("At 'r': 'do a' has a higher priority.")
 }
+
+type Columns = Int where 80 <= it <= 200
+type Rows = Int where 24 <= it <= 60
+
+test "however much there is to say, every pane is shown, and so is each finding" (
+  size: (Columns, Rows),
+  facts: u8,
+  name_size: u8,
+  title_size: u8,
+  is_unsaved: Bool,
+) {
+  cues = List.filled_by(facts, at => "+customer_waiting_{at} ").join("")
+  (name, title) = ("a" + "x".repeat(name_size), "shop" + " title".repeat(title_size))
+  text = "selector {title}\n  do {name}\n  do b\nsituation s\n  {cues}=> {name}"
+  var desk = Desk.new(document.parse(text))
+  if is_unsaved { desk.app.file_state = :unsaved("the disk is full") }
+  desk.session.resize((size.0, size.1))
+  screen = desk.press("{down}J")
+  for part in ["? shop", "do b", "do a", "✗ s", "turn 1, at 'shop", "✗Δ1"] {
+    expect screen.contains(part)
+  }
+
+  for finding in ["Turn 1: b started", "Departed on turn 1", "Changed on turn 1"] {
+    expect screen.contains(finding)
+  }
+
+  // It's the facts that give way, and not the reasons.
+  if name_size <= 20 and title_size <= 4 {
+    expect screen.words().list().join(" ").count("'do b' has a higher priority.") == 2
+  }
+}
