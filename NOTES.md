@@ -46,6 +46,8 @@ Findings:
 - An edit of the tree, or an undo or a redo of one, is compared with the version just before it. The
   screen goes to the first situation in the list that changed. An edit of a situation or a reload
   isn't compared.
+- The text below the panes takes at most two fifths of the screen, or four rows on a very short
+  one. The list of facts is the first thing that's cut short.
 - A row is unvisited if no turn of any situation reaches it. A recheck tries no action, so it doesn't
   mark one in the margin or count as visiting it.
 - When a step starts over, the margin, the unvisited rows and the branch that's named go by its new

@@ -170,7 +170,10 @@ pub fn findings(bench: Bench) {
   if selected_step(bench) is some(step) {
     facts = situation.world_at(bench.cursor.turn).facts.keys().sorted()
     listed = if facts.is_empty() { "none" } else { facts.join(", ") }
-    ui.text("Turn {bench.cursor.turn + 1}: {story_of(bench, step)}. Facts: {listed}.")
+    story = "Turn {bench.cursor.turn + 1}: {story_of(bench, step)}. Facts: {listed}."
+
+    // This gets the room that the others leave, so a long list of facts is what's cut short.
+    ui.column(height: :fill, () => ui.text(story))
   }
 
   outcome = bench.report.runs[at]

@@ -9,6 +9,9 @@ import ./node
 // The findings keep this much room, so that the panes above seldom change size.
 const findings_rows = 4
 
+// They grow to no more than this share of the screen, so that the panes always have room.
+const findings_percent = 40
+
 const move_keys: List<(Direction, Char, Key)> = [
   (:up, 'K', :up),
   (:down, 'J', :down),
@@ -39,6 +42,13 @@ pub fn show(edit app: App) {
     false
   })
 
+  ui.with_size((_, rows) => lay_out(edit app, rows))
+  common_keys(edit app)
+  if app.is_help_open { help_dialog(edit app) }
+  prompt_dialog(edit app)
+}
+
+fn lay_out(edit app: App, rows: Size) {
   title_bar(app)
   ui.row(height: :fill, () => {
     ui.panel("Tree", width: :percent(48), height: :fill, () => {
@@ -61,13 +71,11 @@ pub fn show(edit app: App) {
 
   ui.row(() => {
     ui.column(width: :fixed(1), height: :fixed(findings_rows), () => {})
-    ui.column(width: :fill, () => panes.findings(app.bench))
+    most_rows = max(rows * findings_percent / 100, findings_rows)
+    ui.column(width: :fill, height: :at_most(most_rows), () => panes.findings(app.bench))
   })
 
   footer(app)
-  common_keys(edit app)
-  if app.is_help_open { help_dialog(edit app) }
-  prompt_dialog(edit app)
 }
 
 fn title_bar(app: App) {
