@@ -333,3 +333,20 @@ test "however much there is to say, every pane is shown, and so is each finding"
     expect screen.words().list().join(" ").count("'do b' has a higher priority.") == 2
   }
 }
+
+// Each branch is the only child of the one before it.
+fn nest(levels: Size) -> Text {
+  List.filled_by(levels, at => "{"  ".repeat(at)}selector b{at}\n").join("")
+}
+
+const to_end = "\x1b[F"
+
+test "a deep row can be read" {
+  expect words_after(to_end, document.parse(nest(20))).contains("? b19 unvisited")
+}
+
+test "a long name doesn't hide the turn on which an action was interrupted" {
+  opened = document.parse(restless.replace("look", "look_behind_the_stables"))
+  var desk = Desk.new(opened)
+  expect desk.press("[").lines().any(line => line.contains(" 2 +noise") and line.contains("⊘ p"))
+}
