@@ -350,3 +350,26 @@ test "a long name doesn't hide the turn on which an action was interrupted" {
   var desk = Desk.new(opened)
   expect desk.press("[").lines().any(line => line.contains(" 2 +noise") and line.contains("⊘ p"))
 }
+
+test "at any depth, a row shows what it is and how deep" (columns: Columns, depth: u8) {
+  var desk = Desk.new(document.parse(nest(Int(depth) + 1)))
+  desk.session.resize((columns, 24))
+  screen = desk.press(to_end)
+  expect screen.contains("│  {"  ".repeat(depth)}? b{depth} ")
+    or screen.contains(" {depth} ? b{depth} ")
+}
+
+test "whatever the names, a turn shows what acted and that it interrupted another" (
+  columns: Columns,
+  sizes: (u8, u8),
+) {
+  text = restless
+    .replace("look", "look" + "x".repeat(sizes.0))
+    .replace("patrol", "patrol" + "x".repeat(sizes.1))
+  var desk = Desk.new(document.parse(text))
+  desk.session.resize((columns, 24))
+  row = desk.press("[").lines().first_where(line => line.contains(" 2 +noise"))
+    else panic("it's in sight")
+  (_, some(cells)) = row.cut_text("+noise") else panic("it was just found")
+  expect cells.count("look") == 2 and cells.contains("⊘ p")
+}
