@@ -30,7 +30,8 @@ select `escape`, and `K` to move it up:
      'shopkeeper': 'escape' has a higher priority.
 
 `?` is a selector and `→` a sequence. The tree's left margin shows the selected turn: `▶` acting,
-`✓` succeeded, `✗` failed and `⊘` canceled. At the right, `⊘ 2` counts interruptions.
+`✓` succeeded, `✗` failed and `⊘` canceled. At the right, `⊘ 2` counts interruptions. A row
+that's too deep to indent any further shows its depth as a number.
 
 ## Keys
 | Where | Keys |

@@ -6,6 +6,7 @@ import ./character { Step }
 import ./decide { Mark }
 import ./node { Node }
 import ./run { Departure }
+import ./tree { Tree }
 import ./editing
 
 const plain = Style {}
@@ -55,16 +56,25 @@ fn selected_step(bench: Bench) -> read Step? {
 
 pub fn tree_list(edit bench: Bench) {
   rows = bench.document.tree.rows.size
-  bench.select_row(ui.list("tree", rows, bench.cursor.row, at => tree_row(bench, at)))
+  ui.with_size((columns, _) => {
+    bench.select_row(ui.list("tree", rows, bench.cursor.row, at => tree_row(bench, at, columns)))
+  })
 }
 
-fn tree_row(bench: Bench, at: Size) {
+// An indent takes at most a third of the pane. A row that's deeper shows its depth there instead.
+fn indent_of(depth: Size, columns: Size) -> Text {
+  levels = columns / 6
+  if depth <= levels { "  ".repeat(depth) } else { "{depth} ".pad_start(2 * levels) }
+}
+
+fn tree_row(bench: Bench, at: Size, columns: Size) {
   row = bench.document.tree.rows[at]
   step = selected_step(bench)
   mark = step?.marks[at] else :unvisited
   sign = if step?.row_that(:canceled) == at { styled("⊘", warning) } else { sign_of(mark) }
   style = Style { bold: mark is :acting, dim: step is not none and mark is :unvisited }
-  var runs: List<Run> = [sign, styled(" {"  ".repeat(row.depth)}{outline_text(row.node)}", style)]
+  indent = indent_of(row.depth, columns)
+  var runs: List<Run> = [sign, styled(" {indent}{outline_text(row.node)}", style)]
   if row.node is :branch(branch) and branch.is_reactive {
     runs.push(styled(" reactive", Style { color: :magenta }))
   }
@@ -137,29 +147,36 @@ pub fn turns_title(bench: Bench) -> Text {
 pub fn turn_table(edit bench: Bench) {
   count = bench.document.situations.get(bench.cursor.situation)?.turns.size else 0
   selected = ui.table_list("turns", turn_columns, count, bench.cursor.turn, (at, column) => {
-    line(turn_cell(bench, at, column))
+    turn_cell(bench, at, column)
   })
 
   bench.select_turn(selected)
 }
 
-fn turn_cell(bench: Bench, at: Size, column: Size) -> List<Run> {
+fn turn_cell(bench: Bench, at: Size, column: Size) {
   (tree, situation) = (bench.document.tree, bench.cursor.situation)
   turn = bench.document.situations[situation].turns[at]
   step = bench.report.runs[situation].steps[at]
   match column {
-    0 => [
+    0 => line([
       if run.meets(tree, step, turn.expected) { styled(" ") } else { styled("✗", bad) },
       if bench.turn_of(:change, situation) == at { styled("Δ", changed) } else { styled(" ") },
       styled("{at + 1}"),
-    ]
-    1 => [styled(turn.cues.map(cue => cue.word()).join(" "))]
-    2 => [styled(turn.expected.word())]
-    else => {
-      canceled = step.row_that(:canceled).map(row => " ⊘ {tree.action_at(row).name}")
-      [styled(run.what_happened(tree, step).word()), styled(canceled else "", warning)]
-    }
+    ])
+    1 => ui.label(turn.cues.map(cue => cue.word()).join(" "))
+    2 => ui.label(turn.expected.word())
+    else => did_cell(tree, step)
   }
+}
+
+// However long the action's name is, a cancel keeps a third of the room.
+fn did_cell(tree: Tree, step: Step) {
+  did = run.what_happened(tree, step).word()
+  canceled = step.row_that(:canceled) else return ui.label(did)
+  ui.with_size(height: :fixed(1), (columns, _) => ui.row(gap: 1, () => {
+    ui.label(did, width: :at_most(columns * 2 / 3))
+    ui.label("⊘ {tree.action_at(canceled).name}", style: warning, width: :fill)
+  }))
 }
 
 // Says what happened on the selected turn, how its situation failed, and what the last edit
