@@ -43,6 +43,11 @@ pub type Bench {
     }
   }
 
+  // Nothing can be lost from the history while the version stays the same.
+  claim every method {
+    if @revision == old @revision { @past == old @past and @future == old @future }
+  }
+
   // The cursor then goes to the first situation that changed, and to the turn on which it did.
   claim every method {
     if @revision != old @revision and @changes is some(changes) {
@@ -121,6 +126,9 @@ spec fn Bench.has_taken_last(self, versions: [Version], rest: [Version]) -> Bool
 }
 
 fn Bench.version(self) -> Version {
+  // The claims about the history call this too, so they couldn't see a slip in it.
+  claim result.document == @document and result.reading == @reading
+
   Version { document: @document, cursor: @cursor, reading: @reading }
 }
 
