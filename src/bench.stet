@@ -76,6 +76,12 @@ pub fn Bench.apply(edit self, take action: Edit) {
   }
 
   claim if fails { @document == old @document }
+  claim if old action is :move_node(_) {
+    editing.has_same_nodes(@document.value, (old @document).value)
+  }
+
+  // An edit of the tree leaves the situations alone, and so it's compared.
+  claim if editing.is_of_tree(old action) and @document != old @document { @changes is not none }
 
   var edited = copy @document.value, cursor = @cursor
   editing.apply(edit edited, edit cursor, action)

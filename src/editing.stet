@@ -32,8 +32,23 @@ pub NothingSelected is Shown {
   fn text(self) -> Text { @message }
 }
 
+pub spec fn is_of_tree(action: Edit) -> Bool {
+  action is :move_node(_)
+    | :add_node_after(_)
+    | :add_node_inside(_)
+    | :reword_node(_)
+    | :remove_node
+}
+
+pub spec fn has_same_nodes(document: Document, other: Document) -> Bool {
+  is_permutation(tree.contents(document.tree.rows), tree.contents(other.tree.rows))
+}
+
 // Leaves the cursor on what was edited, or next to what was removed.
 pub fn apply(edit document: Document, edit cursor: Cursor, take action: Edit) {
+  claim if old action is :move_node(_) { has_same_nodes(document, old document) }
+  claim if is_of_tree(old action) { document.situations == (old document).situations }
+
   match take action {
     :move_node(direction) => cursor.row = document.tree.move(cursor.row, direction)
     :add_node_after(node) => cursor.row = document.tree.add_after(cursor.row, node)

@@ -166,7 +166,7 @@ fn Tree.move_outward(edit self, at: Size) -> Size {
 }
 
 // The nodes of an outline, without their depths.
-spec fn contents(rows: [Row]) -> [(Id, Node)] { rows.map(row => (row.id, row.node)) }
+pub spec fn contents(rows: [Row]) -> [(Id, Node)] { rows.map(row => (row.id, row.node)) }
 
 // Returns the rows with start..middle and middle..end in the other order.
 fn swapped(rows: [Row], start: Size, middle: Size, end: Size) -> List<Row> {
