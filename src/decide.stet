@@ -190,6 +190,8 @@ fn visit_children(
     next = tree.end_of(child)
     is_behind = is_passed(progress.bookmark, next, end)
     prove is_child(tree, at, child)
+
+    // At most one child is under way, so no two children have a step that starts over.
     proof restart_is_under_way(tree, world, progress, child)
     prove reach_of(tree, world, progress, child) == approach(tree, world, progress, at, child)
     outcome = if is_behind and not branch.is_reactive {
