@@ -3,7 +3,16 @@
 ## Open questions
 - **Which step's start counts when reactive sequences are nested?** Here it's the nearest one's. Once
   an inner step starts over, or its recheck skips an action, that action isn't done for the outer
-  sequence either.
+  sequence either. The other answer is that the outer sequence still counts it, and then a guard
+  who drew, was armed while aiming and is later disarmed would attack without drawing again.
+- **Should undoing a reload ask before it saves?** Today `R` and then `u` writes my version over the
+  one that I'd just read from someone else, as any undo is saved at once. `U` brings theirs back,
+  but only until I edit or quit. It could be a conflict instead, which takes `S`.
+- **Where should edits that can't be saved go if the terminal is closed?** The save is tried once
+  more. If that fails they're printed, which nobody then sees, and so they're lost. They could go to
+  a second file, but the program may only write the one that it opened.
+- **Should an action be canceled if it's blocked and outranked on one turn?** Today it is, and it
+  counts as an interruption. It could fail instead.
 
 ## What must always hold
 1. A character never has two actions running.
@@ -59,6 +68,7 @@ The file:
 - It has no comments. A save rewrites its spacing, and writes `=> (any)` on a turn with no `=>`.
 - A new file isn't made until the first edit, or `s`. An empty file opens as a blank tree.
 - A file that was changed elsewhere to just what's being saved isn't a conflict.
+- A reload can be undone, like an edit, and leaves nothing to redo.
 - A file with a mistake isn't opened, and its first bad line is named.
 - The exit code is 1 if the file can't be read or the edits can't be saved, and 130 after Ctrl-C.
   Failing situations don't affect it.
