@@ -1,4 +1,5 @@
 // These tests run the real main on a simulated machine.
+import tasks
 import extra/tui
 import server/scenarios {
   HostProcess, becomes_true, main_host, read_file, run_command, start_command, write_file,
@@ -139,5 +140,120 @@ test "of two editors that save at once, one wins, and the other prints its work"
       expect (read_file("guard.tree") == edited) == (codes[at] == 0)
       expect process.terminal_output().replace("\r", "").contains(edited) == (codes[at] == 1)
     }
+  })
+}
+
+const mine = "selector guard\n  do patrol\n  do rest\n\nsituation Night\n  => patrol\n"
+const theirs = "{mine}\nsituation Day\n  => patrol\n"
+const with_dawn = "{theirs}\nsituation Dawn\n  => patrol\n"
+const the_move = "\x1b[H{lower_patrol}"
+
+fn moved(text: Str) -> Text {
+  text.replace("  do patrol\n  do rest", "  do rest\n  do patrol")
+}
+
+// Opens mine, and then changes the file from outside.
+fn with_mine_open(changed_to: Str, scene: fn(HostProcess)) {
+  with_files(() => {
+    write_file("guard.tree", mine)
+    process = launch("guard.tree")
+    write_file("guard.tree", changed_to)
+    scene(process)
+  })
+}
+
+// Returns the actions and the situations that the panes or a file have, each in order.
+fn outline(lines: [Str]) -> List<Text> {
+  [["do patrol", "do rest"], ["Night", "Day", "Dawn"]].flat_map(parts => {
+    lines.flat_map(line => parts.filter(part => line.contains(part)).map(part => "{part}"))
+  })
+}
+
+// Types the keys, and checks the screen and the file once the program has had time for them all.
+fn check_after(process: HostProcess, keys: Str, shown: Str, file: Str) {
+  process.type_text(keys)
+  _ = tasks.sleep(1s)
+  seen = screen(process)
+  expect read_file("guard.tree") == file
+  expect outline(seen.lines().filter(line => line.contains("│"))) == outline(shown.lines())
+  expect seen.contains("  saved") == (shown == file)
+  expect seen.contains("  not saved") == (shown != file)
+  expect seen.contains("R reloads it, S overwrites it.") == (shown != file)
+}
+
+test "undoing a reload is a conflict, which lasts through edits, s and quitting" with scenarios {
+  with_mine_open(changed_to: theirs, process => {
+    check_after(process, "{the_move}Ru", shown: moved(mine), file: theirs)
+    expect screen(process).contains("Not saved: you undid a reload of the file.")
+    check_after(process, "K", shown: mine, file: theirs)
+    check_after(process, "s", shown: mine, file: theirs)
+    process.type_text("q")
+    expect process.wait_for_exit(5s) == 1 and read_file("guard.tree") == theirs
+    expect process.terminal_output().replace("\r", "").contains(mine)
+  })
+}
+
+test "S ends the conflict of an undone reload" with scenarios {
+  with_mine_open(changed_to: theirs, process => {
+    check_after(process, "Ru", shown: mine, file: theirs)
+    check_after(process, "S", shown: mine, file: mine)
+    check_after(process, the_move, shown: moved(mine), file: moved(mine))
+  })
+}
+
+test "redoing the reload ends the conflict" with scenarios {
+  with_mine_open(changed_to: theirs, process => {
+    check_after(process, "RuU", shown: theirs, file: theirs)
+    check_after(process, the_move, shown: moved(theirs), file: moved(theirs))
+  })
+}
+
+test "an edit after a reload is undone as usual" with scenarios {
+  with_mine_open(changed_to: theirs, process => {
+    check_after(process, "R{the_move}u", shown: theirs, file: theirs)
+    check_after(process, "u", shown: mine, file: theirs)
+  })
+}
+
+test "a second reload of the same file doesn't let an undo overwrite it" with scenarios {
+  keys = each("RuRu", "RRuu")
+  with_mine_open(
+    changed_to: theirs,
+    process => check_after(process, keys, shown: mine, file: theirs),
+  )
+}
+
+test "the conflict lasts until every reload is redone" with scenarios {
+  with_mine_open(changed_to: theirs, process => {
+    check_after(process, "R", shown: theirs, file: theirs)
+    write_file("guard.tree", with_dawn)
+    for (key, shown) in [("R", with_dawn), ("u", theirs), ("u", mine), ("U", theirs)] {
+      check_after(process, key, shown, file: with_dawn)
+    }
+
+    check_after(process, "U", shown: with_dawn, file: with_dawn)
+  })
+}
+
+test "after S, a redone reload is saved, and undoing it takes S again" with scenarios {
+  with_mine_open(changed_to: theirs, process => {
+    check_after(process, "RuSU", shown: theirs, file: theirs)
+    check_after(process, "u", shown: mine, file: theirs)
+  })
+}
+
+test "undoing a reload that changed nothing isn't a conflict" with scenarios {
+  with_mine_open(changed_to: mine, process => {
+    check_after(process, "{the_move}Ru", shown: moved(mine), file: moved(mine))
+    check_after(process, "u", shown: mine, file: mine)
+  })
+}
+
+test "closing the terminal doesn't save over an undone reload" with scenarios {
+  with_mine_open(changed_to: theirs, process => {
+    check_after(process, "Ru", shown: mine, file: theirs)
+    process.signal(:hup)
+    _ = process.wait_for_exit(10s)
+    expect read_file("guard.tree") == theirs
   })
 }
