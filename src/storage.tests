@@ -1,5 +1,7 @@
+import random
 import system { FakeDisk }
 import ./app { Request }
+import ./situation { Situation }
 
 with Fs, Disk, FileInfo, FileControl = FakeDisk.new()
 
@@ -86,4 +88,170 @@ test "the same edit from elsewhere isn't a conflict" {
   io.save("guard.tree", after)
   storage.sync(edit state)
   expect state.file_state is :saved
+}
+
+// An editor that has a file open, which a teammate changes too.
+type Office { storage: Storage, app: App, situations_added: Int = 0 }
+
+// With `copy_theirs`, I type in a situation that the file has and the screen doesn't.
+type Act = toggle | copy_theirs | undo | redo | reload | save | overwrite
+
+fn Office.new() -> Office {
+  io.save("guard.tree", before)
+  var storage = Storage.new("guard.tree")
+  opened = storage.load() else panic("it was just saved")
+  Office { storage, app: App { ..App.new("guard.tree", opened), file_state: :saved } }
+}
+
+fn Office.act(edit self, act: Act) {
+  match act {
+    :toggle => @app.toggle_reactive()
+    :copy_theirs => if @only_in_file().first() is some(title) {
+      @app.apply(:add_situation(Situation { title }))
+    }
+    :undo => @app.undo()
+    :redo => @app.redo()
+    :reload => @app.request = :reload
+    :save => @app.request = :save
+    :overwrite => @app.request = :overwrite
+  }
+
+  @storage.sync(edit @app)
+}
+
+fn Office.teammate_adds(edit self) {
+  @situations_added += 1
+  io.save("guard.tree", "{file()}\nsituation s{@situations_added}\n")
+}
+
+fn Office.shown(self) -> Text { @app.bench.document.text() }
+
+fn Office.only_in_file(self) -> List<Text> {
+  shown = titles(@shown())
+  titles(file()).filter(title => not shown.has(title))
+}
+
+fn file() -> Text { io.read_text("guard.tree") }
+
+fn titles(text: Str) -> List<Text> {
+  document.parse(text).situations.map(found => "{found.title}")
+}
+
+// Draws one of my acts, or none for something that happens outside. A conflict takes a reload and
+// then an undo, so those come up most.
+fn draw_act(edit rng: random.Rng) -> Act? {
+  match rng.below(13) {
+    0..=1 => none
+    2..=3 => :reload
+    4..=5 => :undo
+    else => Act.all[rng.below(Act.all.size)]
+  }
+}
+
+test "only S takes out of the file what a reload brought in, and 'saved' is true" (seed: u64) {
+  var rng = random.new(seed), office = Office.new(), last_synced = file()
+  var brought_in = Set<Text>(), typed_in = Set<Text>()
+  for _ in 0..60 {
+    Fs.free_bytes = 1 << 20
+    act = draw_act(edit rng) else {
+      office.teammate_adds()
+      continue
+    }
+
+    (had, unseen) = (titles(file()), office.only_in_file())
+    if rng.below(8) == 0 { Fs.free_bytes = 0 }
+    office.act(act)
+    match act {
+      :reload => brought_in.extend(unseen)
+      :copy_theirs => typed_in.extend(unseen.first_items(1))
+      // What I typed and then saved with S is mine to undo.
+      :overwrite => brought_in.retain(title => not typed_in.has(title))
+      else => {}
+    }
+
+    lost = had.filter(title => brought_in.has(title) and not titles(file()).has(title))
+    expect lost.is_empty() or act is :overwrite
+    if file() == office.shown() { last_synced = file() }
+    expect office.app.file_state is not :saved or office.shown() == last_synced
+  }
+}
+
+// The rules for saving, as README.md and NOTES.md give them, on a plain list of versions.
+data Model {
+  versions: List<ModelVersion>,
+  at: Size = 0,
+  hold: Hold? = none,
+  file: Text,
+  last_synced: Text,
+  is_saved: Bool = true,
+}
+
+data ModelVersion { text: Text, is_conflict_to_undo: Bool = false }
+
+// The conflict of an undone reload. A redo can end it, unless an edit has dropped the redos.
+type Hold = until_redone_to(Size) | for_good
+
+fn Model.add(edit self, take version: ModelVersion) {
+  @versions.truncate(@at + 1)
+  @versions.push(version)
+  @at += 1
+}
+
+// The model doesn't make edits, so it's given the text that an edit left.
+fn Model.act(edit self, act: Act, edited: Str) {
+  match act {
+    :toggle | :copy_theirs => {
+      if edited == @versions[@at].text { return }
+      @add(ModelVersion { text: edited })
+      if @hold is not none { @hold = :for_good }
+    }
+    :undo => {
+      if @at == 0 { return }
+      if @versions[@at].is_conflict_to_undo and @hold is none { @hold = :until_redone_to(@at) }
+      @at -= 1
+    }
+    :redo => {
+      if @at + 1 == @versions.size { return }
+      @at += 1
+      if @hold is some(:until_redone_to(end)) and end == @at { @hold = none }
+    }
+    :reload => @reload()
+    :overwrite => (@hold, @file) = (none, @versions[@at].text)
+    :save => {}
+  }
+
+  text = @versions[@at].text
+  @is_saved = @hold is none and (@file == @last_synced or @file == text)
+  if @is_saved { (@file, @last_synced) = (text, text) }
+}
+
+fn Model.reload(edit self) {
+  is_changed = @file != @versions[@at].text
+
+  // The screen has come to match the file in a conflict, but the versions before that still don't.
+  if @hold is not none and not is_changed {
+    if @versions[..@at].find_last_where(version => version.text != @file) is some(differing) {
+      @versions[differing + 1].is_conflict_to_undo = true
+    }
+  }
+
+  @add(ModelVersion { text: @file, is_conflict_to_undo: is_changed })
+  @hold = none
+}
+
+test "whatever I and a teammate do, just what the rules say is saved" (seed: u64) {
+  var rng = random.new(seed), office = Office.new()
+  var model = Model { versions: [ModelVersion { text: before }], file: before, last_synced: before }
+  for _ in 0..60 {
+    if draw_act(edit rng) is some(act) {
+      office.act(act)
+      model.act(act, edited: office.shown())
+    } else {
+      if rng.below(2) == 0 { office.teammate_adds() } else { io.save("guard.tree", office.shown()) }
+      model.file = file()
+    }
+
+    expect office.shown() == model.versions[model.at].text and file() == model.file
+    expect (office.app.file_state is :saved) == model.is_saved
+  }
 }
