@@ -5,9 +5,6 @@
   an inner step starts over, or its recheck skips an action, that action isn't done for the outer
   sequence either. The other answer is that the outer sequence still counts it, and then a guard
   who drew, was armed while aiming and is later disarmed would attack without drawing again.
-- **Should undoing a reload ask before it saves?** Today `R` and then `u` writes my version over the
-  one that I'd just read from someone else, as any undo is saved at once. `U` brings theirs back,
-  but only until I edit or quit. It could be a conflict instead, which takes `S`.
 - **Where should edits that can't be saved go if the terminal is closed?** The save is tried once
   more. If that fails they're printed, which nobody then sees, and so they're lost. They could go to
   a second file, but the program may only write the one that it opened.
@@ -27,6 +24,10 @@
 8. A reactive sequence never carries on past a step on the strength of an action that didn't finish.
 9. While the facts stay the same, a step that has started, or started over, doesn't start over on a
    recheck, whatever is blocked.
+10. Whatever I reload, undo, redo or edit, only `S` writes a version from before a reload over the
+    changes that the reload brought in.
+11. The screen says "saved" only when the document on it is the one that was last read from the file
+    or written to it.
 
 ## Other rules
 Running:
@@ -67,8 +68,15 @@ The file:
   `=>` in it.
 - It has no comments. A save rewrites its spacing, and writes `=> (any)` on a turn with no `=>`.
 - A new file isn't made until the first edit, or `s`. An empty file opens as a blank tree.
-- A file that was changed elsewhere to just what's being saved isn't a conflict.
-- A reload can be undone, like an edit, and leaves nothing to redo.
+- A file that was changed elsewhere to just what's being saved isn't a conflict. But the conflict
+  of an undone reload lasts even if the file and the screen come to match, or the file is removed.
+- A reload can be undone, like an edit, and leaves nothing to redo. Edits made after it, and undos of
+  those, are saved at once.
+- Undoing a reload that left the document on the screen as it was starts no conflict. Spacing in the
+  file doesn't count as a change. If that reload ended the conflict of an undone one, undoing further,
+  to a version that differs, is a conflict again, since it could take out what the first brought in.
+- After `S`, redoing the reload is saved at once, and undoing it again takes `S` again.
+- An `S` that can't write the file doesn't end a conflict.
 - A file with a mistake isn't opened, and its first bad line is named.
 - The exit code is 1 if the file can't be read or the edits can't be saved, and 130 after Ctrl-C.
   Failing situations don't affect it.

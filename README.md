@@ -45,6 +45,10 @@ Every edit is saved at once. If the file was changed elsewhere, it's left alone 
 to reload it or `S` to overwrite it. `s` tries a failed save again. If you quit with edits that
 can't be saved, the document is printed instead.
 
+Undoing a reload that changed the document is a conflict too: you see your earlier version, the
+screen says "not saved", and the file is left alone. That lasts through edits, undos and `s`, until
+you press `R` or `S`, or redo back to the version that's in the file.
+
 ## The file
 It's the tree, indented by two spaces a level, and then the situations, with a line for each turn.
 You type the same lines in the editor.

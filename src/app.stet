@@ -7,7 +7,7 @@ import ./prompt { Prompt, Question }
 import ./run
 import ./situation { Turn }
 
-// `unsaved` says why the last save failed, and what to do about it.
+// `unsaved` says why the document isn't saved, and what to do about it.
 pub type FileState = new | saved | unsaved(Text)
 
 // What the user has asked to be done with the file. storage.stet does it.

@@ -4,8 +4,9 @@ import ./document { Document }
 import ./editing { Cursor, Edit, nearest }
 import ./run { Report, report_on }
 
-// Ids mean the same nodes only in versions that come from one `reading` of the file.
-data Version { document: Frozen<Document>, cursor: Cursor, reading: Int }
+// Ids mean the same nodes only in versions that come from one `reading` of the file. A reload that
+// changes the document also starts a new `edition`, whose changes the earlier ones may lack.
+data Version { document: Frozen<Document>, cursor: Cursor, reading: Int, edition: Int }
 
 // The screen copies this for each key, so its large parts are Frozen.
 pub type Bench {
@@ -18,6 +19,9 @@ pub type Bench {
   // Goes up with each edit, undo, redo and reload.
   pub readonly revision: Int = 0,
   reading: Int = 0,
+  edition: Int = 0,
+  // The latest edition that has been shown, and not overwritten since.
+  file_edition: Int = 0,
   past: List<Version> = [],
   future: List<Version> = [],
 }
@@ -86,7 +90,7 @@ pub fn Bench.apply(edit self, take action: Edit) {
   var edited = copy @document.value, cursor = @cursor
   editing.apply(edit edited, edit cursor, action)
   if edited == @document.value { return }
-  @advance_to(Version { document: Frozen.of(edited), cursor, reading: @reading })
+  @advance_to(Version { document: Frozen.of(edited), cursor, reading: @reading, edition: @edition })
 }
 
 // Switches to a document that was read again from its file. This can be undone too.
@@ -94,8 +98,23 @@ pub fn Bench.reload(edit self, take document: Document) {
   claim @document.value == old document and @reading != old @reading
   claim @past == old @past + [(old self).version()] and @future.is_empty()
 
-  @advance_to(Version { document: Frozen.of(document), cursor: Cursor {}, reading: @reading + 1 })
+  edition = if @has_text_of(document) { @file_edition } else { @file_edition + 1 }
+  @advance_to(Version {
+    document: Frozen.of(document),
+    cursor: Cursor {},
+    reading: @reading + 1,
+    edition,
+  })
 }
+
+// Whether a reload has been undone, so that a save could overwrite what it brought in.
+pub fn Bench.is_behind_file(self) -> Bool { @edition < @file_edition }
+
+// Call this once the document has been written to its file.
+pub fn Bench.mark_saved(edit self) { @file_edition = @edition }
+
+// Reading a document renumbers its nodes, so `==` could tell it from the one that was saved.
+fn Bench.has_text_of(self, other: Document) -> Bool { @document.text() == other.text() }
 
 // Returns false if there's nothing to undo.
 pub fn Bench.undo(edit self) -> Bool {
@@ -104,7 +123,14 @@ pub fn Bench.undo(edit self) -> Bool {
     @has_taken_last(old @past, @past) and @future == old @future + [(old self).version()]
   }
 
-  version = @past.pop() else return false
+  var version = @past.pop() else return false
+
+  // A reload that ends a conflict moves to the file's edition even if it changes nothing. The
+  // version before it then lacks nothing either, though those before that may.
+  if version.edition < @edition and @has_text_of(version.document.value) {
+    version.edition = @edition
+  }
+
   @future.push(@version())
   @switch_to(version)
   true
@@ -135,7 +161,7 @@ fn Bench.version(self) -> Version {
   // The claims about the history call this too, so they couldn't see a slip in it.
   claim result.document == @document and result.reading == @reading
 
-  Version { document: @document, cursor: @cursor, reading: @reading }
+  Version { document: @document, cursor: @cursor, reading: @reading, edition: @edition }
 }
 
 fn Bench.advance_to(edit self, take version: Version) {
@@ -166,6 +192,8 @@ fn Bench.switch_to(edit self, take version: Version) {
   }
 
   (@document, @cursor, @reading) = (version.document, version.cursor, version.reading)
+  @edition = version.edition
+  @file_edition = max(@file_edition, @edition)
   @report = Frozen.of(report)
   @revision += 1
   _ = @seek(:change, from: 0)

@@ -125,6 +125,8 @@ test "a reload reads the file without rewriting it, and can be undone" with scen
     press(process, "R", "? sentry")
     expect read_file("guard.tree") == "selector  sentry"
     press(process, "u", "? guard")
+    expect read_file("guard.tree") == "selector  sentry"
+    press(process, "S", "  saved")
     expect read_file("guard.tree") == nap_first
   })
 }

@@ -1,6 +1,6 @@
 // Keeps a document's file in step with the editor.
 import io
-import ./app { App }
+import ./app { App, FileState }
 import ./document { Document }
 
 pub type Storage {
@@ -50,6 +50,11 @@ pub fn Storage.finish(edit self, edit app: App) {
 
 fn Storage.save(edit self, edit app: App, overwrites: Bool = false) {
   @revision = app.bench.revision
+  if app.bench.is_behind_file() and not overwrites {
+    app.file_state = conflict("you undid a reload of the file")
+    return
+  }
+
   text = app.bench.document.text()
   io.update(@path, on_disk => {
     if on_disk is some(theirs) and not overwrites and theirs != text.bytes {
@@ -58,17 +63,20 @@ fn Storage.save(edit self, edit app: App, overwrites: Bool = false) {
 
     copy text.bytes
   }) catch e {
-    app.file_state = :unsaved(match e {
-      Conflict(_) => "the file was changed elsewhere. R reloads it, S overwrites it"
-      io.Error(problem) => "{problem.unquoted()}. Press s to try again"
-    })
+    app.file_state = match e {
+      Conflict(_) => conflict("the file was changed elsewhere")
+      io.Error(problem) => :unsaved("{problem.unquoted()}. Press s to try again")
+    }
 
     return
   }
 
   @contents = Frozen.of(text)
+  app.bench.mark_saved()
   app.file_state = :saved
 }
+
+fn conflict(cause: Str) -> FileState { :unsaved("{cause}. R reloads it, S overwrites it") }
 
 fn Storage.reload(edit self, edit app: App) {
   found = @load() catch e {

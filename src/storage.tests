@@ -137,6 +137,46 @@ fn titles(text: Str) -> List<Text> {
   document.parse(text).situations.map(found => "{found.title}")
 }
 
+// Reloads a teammate's situation, and undoes that.
+fn with_reload_undone() -> Office {
+  var office = Office.new()
+  office.teammate_adds()
+  for act in [Act.reload, :undo] { office.act(act) }
+  office
+}
+
+test "typing in what a reload brought, and reloading, doesn't let an undo take it out" {
+  var office = with_reload_undone()
+  theirs = file()
+  for (act, is_saved) in [
+    (Act.copy_theirs, false),
+    (Act.reload, true),
+    (Act.undo, true),
+    (Act.undo, false),
+  ] {
+    office.act(act)
+    expect (office.app.file_state is :saved) == is_saved and file() == theirs
+  }
+}
+
+test "an S that fails doesn't end the conflict of an undone reload" {
+  var office = with_reload_undone()
+  theirs = file()
+  Fs.free_bytes = 0
+  office.act(:overwrite)
+  Fs.free_bytes = 1 << 20
+  office.act(each(:save, :toggle))
+  office.storage.finish(edit office.app)
+  expect office.app.file_state is :unsaved(_) and file() == theirs
+}
+
+test "undoing a reload that only read other spacing isn't a conflict" {
+  var office = Office.new()
+  io.save("guard.tree", before.replace("do nap", "do   nap"))
+  for act in [Act.reload, :undo] { office.act(act) }
+  expect office.app.file_state is :saved
+}
+
 // Draws one of my acts, or none for something that happens outside. A conflict takes a reload and
 // then an undo, so those come up most.
 fn draw_act(edit rng: random.Rng) -> Act? {
