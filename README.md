@@ -114,6 +114,11 @@ For every tree and situation:
   expected. The cursor goes to the first situation that changed, and to that turn.
 - **The editor's results are always those of its current document.** An edit that's refused leaves
   the document alone, and undo and redo bring back the version before and the version after.
+- **A reload that changes the document leaves every earlier version behind the file,** and such a
+  version is written only on a request to overwrite. No edit, undo, selection or failed save ends
+  that conflict. Undoing a reload that changed nothing doesn't start one. That only `S` makes the
+  request, that the other versions are saved at once, and that "saved" on the screen is true, are
+  only tested.
 - **Moving a node never loses or duplicates one.** Every edit leaves a tree with one root, in which
   only branches have children, and no two nodes have the id by which versions are compared. Which
   moves are allowed, where a node lands, and what the other edits do, are only tested.
@@ -122,5 +127,5 @@ The proofs are about calls that return. That the program doesn't panic or hang i
 generated trees and keys, and on very large documents. That the stated rules are those of an
 ordinary behavior tree is tested against a textbook interpreter.
 
-Also only tested: reading and writing the text, saving (on a full disk, through a power cut and from
-two editors at once), the keys, where the screen opens, and all that's drawn.
+Also only tested: reading and writing the text, the rest of saving (on a full disk, through a power
+cut and from two editors at once), the keys, where the screen opens, and all that's drawn.

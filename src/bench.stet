@@ -59,6 +59,31 @@ pub type Bench {
     }
   }
 
+  // Going back never leads to a later edition, so no undo can end a conflict.
+  claim @edition <= @file_edition and is_between(@past, @edition, @future)
+
+  // Only a save can give up what a reload brought in.
+  claim every method except [mark_saved] { @file_edition >= old @file_edition }
+
+  // Selecting something neither starts a conflict nor ends one.
+  claim every method except [mark_saved] {
+    if @revision == old @revision {
+      @edition == old @edition and @file_edition == old @file_edition
+    }
+  }
+
+// Whether the history is in order of edition, with this one between its two parts.
+spec fn is_between(past: [Version], edition: Int, future: [Version]) -> Bool {
+  (every at, version in past {
+    version.edition <= edition
+      and every earlier in 0..at { past[earlier].edition <= version.edition }
+  })
+    and every at, version in future {
+      version.edition >= edition
+        and every later in 0..at { future[later].edition >= version.edition }
+    }
+}
+
 spec fn shows_first(changes: [Change?], cursor: Cursor) -> Bool {
   if changes.find_where(found => found is not none) is some(first) {
     cursor.situation == first and changes[first]?.turn == cursor.turn
@@ -73,6 +98,7 @@ pub fn Bench.new(take document: Document) -> Bench {
 // An edit that's refused, or that changes nothing, isn't added to the history.
 pub fn Bench.apply(edit self, take action: Edit) {
   claim @reading == old @reading
+  claim @edition == old @edition and @file_edition == old @file_edition
   claim if @document == old @document {
     @revision == old @revision and @past == old @past and @future == old @future
   } else {
@@ -97,6 +123,12 @@ pub fn Bench.apply(edit self, take action: Edit) {
 pub fn Bench.reload(edit self, take document: Document) {
   claim @document.value == old document and @reading != old @reading
   claim @past == old @past + [(old self).version()] and @future.is_empty()
+  claim not @is_behind_file()
+
+  // If it brings anything in, every version from before it is behind the file.
+  claim if (old @document).text() != (old document).text() {
+    every version in @past { version.edition < @file_edition }
+  }
 
   edition = if @has_text_of(document) { @file_edition } else { @file_edition + 1 }
   @advance_to(Version {
@@ -108,10 +140,19 @@ pub fn Bench.reload(edit self, take document: Document) {
 }
 
 // Whether a reload has been undone, so that a save could overwrite what it brought in.
-pub fn Bench.is_behind_file(self) -> Bool { @edition < @file_edition }
+pub fn Bench.is_behind_file(self) -> Bool {
+  // The claims about conflicts call this too, so they couldn't see a slip in it.
+  claim result == (@edition != @file_edition)
+
+  @edition < @file_edition
+}
 
 // Call this once the document has been written to its file.
-pub fn Bench.mark_saved(edit self) { @file_edition = @edition }
+pub fn Bench.mark_saved(edit self) {
+  claim not @is_behind_file() and @edition == old @edition
+
+  @file_edition = @edition
+}
 
 // Reading a document renumbers its nodes, so `==` could tell it from the one that was saved.
 fn Bench.has_text_of(self, other: Document) -> Bool { @document.text() == other.text() }
@@ -121,6 +162,15 @@ pub fn Bench.undo(edit self) -> Bool {
   claim result == not (old @past).is_empty()
   claim if result {
     @has_taken_last(old @past, @past) and @future == old @future + [(old self).version()]
+  }
+
+  claim if (old self).is_behind_file() { @is_behind_file() }
+  claim if (old @past).last() is some(last) {
+    if last.document.text() == (old @document).text() {
+      @is_behind_file() == (old self).is_behind_file()
+    } else {
+      @edition == last.edition
+    }
   }
 
   var version = @past.pop() else return false
@@ -143,6 +193,10 @@ pub fn Bench.redo(edit self) -> Bool {
     @has_taken_last(old @future, @future) and @past == old @past + [(old self).version()]
   }
 
+  claim if (old @future).last() is some(next) {
+    @edition == next.edition and @is_behind_file() == (next.edition < old @file_edition)
+  }
+
   version = @future.pop() else return false
   @past.push(@version())
   @switch_to(version)
@@ -159,12 +213,14 @@ spec fn Bench.has_taken_last(self, versions: [Version], rest: [Version]) -> Bool
 
 fn Bench.version(self) -> Version {
   // The claims about the history call this too, so they couldn't see a slip in it.
-  claim result.document == @document and result.reading == @reading
+  claim result.document == @document and result.reading == @reading and result.edition == @edition
 
   Version { document: @document, cursor: @cursor, reading: @reading, edition: @edition }
 }
 
 fn Bench.advance_to(edit self, take version: Version) {
+  proved require version.edition >= @edition
+
   @past.push(@version())
   @future.clear()
   @switch_to(version)
@@ -172,6 +228,8 @@ fn Bench.advance_to(edit self, take version: Version) {
 
 // Reruns every situation, and moves the cursor to the first decision that changed.
 fn Bench.switch_to(edit self, take version: Version) {
+  proved require is_between(@past, version.edition, @future)
+
   report = report_on(version.document.value)
   is_comparable =
     version.reading == @reading and version.document.situations == @document.situations

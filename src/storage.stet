@@ -1,6 +1,7 @@
 // Keeps a document's file in step with the editor.
 import io
 import ./app { App, FileState }
+import ./bench { Bench }
 import ./document { Document }
 
 pub type Storage {
@@ -34,6 +35,16 @@ pub fn Storage.load(edit self) -> Document? {
 
 // Saves a new edit, and does what the user has asked for. A second call does nothing.
 pub fn Storage.sync(edit self, edit app: App) {
+  // Only S writes a version that's behind the file. The conflict lasts until that works, or R does.
+  claim never uses files except [files.read, io.update]
+  claim if (old app).bench.is_behind_file() and (old app).request is not some(:overwrite) {
+    io.update never called
+  }
+
+  claim if (old app).bench.is_behind_file() and not app.bench.is_behind_file() {
+    io.update returned _ or Bench.reload called
+  }
+
   match app.request.take() {
     some(:reload) => @reload(edit app)
     some(:overwrite) => @save(edit app, overwrites: true)
@@ -44,11 +55,18 @@ pub fn Storage.sync(edit self, edit app: App) {
 
 // Makes a last try at anything that's unsaved.
 pub fn Storage.finish(edit self, edit app: App) {
+  claim never uses files except [files.read, io.update]
+  claim if (old app).bench.is_behind_file() and (old app).request is not some(:overwrite) {
+    io.update never called
+  }
+
   if app.file_state is :unsaved(_) { app.request = :save }
   @sync(edit app)
 }
 
 fn Storage.save(edit self, edit app: App, overwrites: Bool = false) {
+  claim (app.file_state is :saved) == (io.update returned _)
+
   @revision = app.bench.revision
   if app.bench.is_behind_file() and not overwrites {
     app.file_state = conflict("you undid a reload of the file")
