@@ -1,15 +1,11 @@
 # Notes
 
 ## Open questions
-- **Which step's start counts when reactive sequences are nested?** Here it's the nearest one's. Once
-  an inner step starts over, or its recheck skips an action, that action isn't done for the outer
-  sequence either. The other answer is that the outer sequence still counts it, and then a guard
-  who drew, was armed while aiming and is later disarmed would attack without drawing again.
-- **Where should edits that can't be saved go if the terminal is closed?** The save is tried once
-  more. If that fails they're printed, which nobody then sees, and so they're lost. They could go to
-  a second file, but the program may only write the one that it opened.
-- **Should an action be canceled if it's blocked and outranked on one turn?** Today it is, and it
-  counts as an interruption. It could fail instead.
+- **May an undo go back freely once someone has put my version back in the file?** Say that I undo a
+  reload, the file is then changed to just what's on my screen, and I press `R`. Undoing that is no
+  conflict, but undoing an earlier edit of mine takes `S`. The program doesn't work out whether the
+  first reload's changes are still in the file, as they are if I typed them in, so it keeps to rule
+  10.
 
 ## What must always hold
 1. A character never has two actions running.
@@ -20,7 +16,8 @@
 5. After a change to the tree, I'm shown the first decision that it changed.
 6. Rearranging the tree never loses or duplicates a node.
 7. My work isn't lost: what's saved reads back the same, and a save doesn't overwrite what someone
-   else wrote.
+   else wrote. The limit is that the program saves only to the file that it opened, so closing the
+   terminal while the screen says "not saved" loses those edits if the last try at saving fails.
 8. A reactive sequence never carries on past a step on the strength of an action that didn't finish.
 9. While the facts stay the same, a step that has started, or started over, doesn't start over on a
    recheck, whatever is blocked.
@@ -37,7 +34,10 @@ Running:
   succeeds or fails, the tree starts over on the next turn, so a turn can pass with no action.
 - An interrupted action loses its progress, and so does its sequence.
 - A running action that's blocked fails, and isn't canceled. Its branch goes on in the same turn.
-  But if it's interrupted on that very turn, it's never tried, and so it's canceled.
+  But if it's outranked or otherwise interrupted on that very turn, it's never tried, and so it's
+  canceled, which counts as an interruption.
+- When reactive sequences are nested, an action that an inner one no longer counts, because its step
+  started over or a recheck skipped it, isn't done for the outer one either.
 - An action that's still running when a situation ends isn't canceled.
 - An empty selector fails, and an empty sequence succeeds.
 - If a turn sets and clears the same fact, the later one wins.
@@ -70,11 +70,12 @@ The file:
 - A new file isn't made until the first edit, or `s`. An empty file opens as a blank tree.
 - A file that was changed elsewhere to just what's being saved isn't a conflict. But the conflict
   of an undone reload lasts even if the file and the screen come to match, or the file is removed.
-- A reload can be undone, like an edit, and leaves nothing to redo. Edits made after it, and undos of
-  those, are saved at once.
+- A reload can be undone, like an edit, and leaves nothing to redo. Edits made after it, and undos
+  of those, are saved at once.
 - Undoing a reload that left the document on the screen as it was starts no conflict. Spacing in the
-  file doesn't count as a change. If that reload ended the conflict of an undone one, undoing further,
-  to a version that differs, is a conflict again, since it could take out what the first brought in.
+  file doesn't count as a change. If that reload ended the conflict of an undone one, undoing
+  further, to a version that differs, is a conflict again, since it could take out what the first
+  brought in.
 - After `S`, redoing the reload is saved at once, and undoing it again takes `S` again.
 - An `S` that can't write the file doesn't end a conflict.
 - A file with a mistake isn't opened, and its first bad line is named.

@@ -49,6 +49,10 @@ Undoing a reload that changed the document is a conflict too: you see your earli
 screen says "not saved", and the file is left alone. That lasts through edits, undos and `s`, until
 you press `R` or `S`, or redo back to the version that's in the file.
 
+**While the screen says "not saved", closing the terminal loses those edits if the last try at
+saving fails.** The program saves only to the file that it opened, and that last try overwrites no
+conflict.
+
 ## The file
 It's the tree, indented by two spaces a level, and then the situations, with a line for each turn.
 You type the same lines in the editor.
