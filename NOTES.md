@@ -1,11 +1,7 @@
 # Notes
 
 ## Open questions
-- **May an undo go back freely once someone has put my version back in the file?** Say that I undo a
-  reload, the file is then changed to just what's on my screen, and I press `R`. Undoing that is no
-  conflict, but undoing an earlier edit of mine takes `S`. The program doesn't work out whether the
-  first reload's changes are still in the file, as they are if I typed them in, so it keeps to rule
-  10.
+None.
 
 ## What must always hold
 1. A character never has two actions running.
@@ -20,11 +16,16 @@
    terminal while the screen says "not saved" loses those edits if the last try at saving fails.
 8. A reactive sequence never carries on past a step on the strength of an action that didn't finish.
 9. While the facts stay the same, a step that has started, or started over, doesn't start over on a
-   recheck, whatever is blocked.
+   recheck, whatever is blocked. An effect that changes a fact is a change, even if a cue takes it
+   straight back.
 10. Whatever I reload, undo, redo or edit, only `S` writes a version from before a reload over the
     changes that the reload brought in.
 11. The screen says "saved" only when the document on it is the one that was last read from the file
     or written to it.
+12. A fact changes only by a cue, or by an effect of an action that has just finished. Every finish
+    has all of its effects, on that turn alone.
+13. A recheck never counts an action whose effect a cue has undone since it last finished.
+14. Effects and expected facts change nothing for a file that has none.
 
 ## Other rules
 Running:
@@ -42,6 +43,18 @@ Running:
 - An empty selector fails, and an empty sequence succeeds.
 - If a turn sets and clears the same fact, the later one wins.
 
+Effects:
+- A cue undoes every effect that gives the fact's old value, even that of an action which wasn't the
+  last to set it, or which found it already so. One undone effect is enough for an action to stop
+  counting as done, and putting the fact back doesn't make it count again.
+- Undoing an effect interrupts nothing by itself, and leaves the action's other effects in place. It
+  only shows when a reactive sequence next rechecks that action, so a step that's under way is
+  finished first.
+- "With all its actions done" supposes no effects. So if a step is a sequence of `do draw +armed`
+  and `if armed`, clearing armed fails its reactive sequence, and the step doesn't start over.
+- An effect can make a condition in an earlier step fail its recheck. So two steps that keep
+  reversing each other's facts can take turns forever, with no cue.
+
 Findings:
 - The screen opens at the first failing situation in the list, with its turn and its branch selected.
 - Another situation opens at the turn where it departed, or else where the last edit changed it.
@@ -49,10 +62,14 @@ Findings:
 - The branch that's named is where the turn left the way to the expected action. If several actions
   have that name, it's the deepest such branch, and the first of those. If none has, or nothing was
   expected, it's the branch that chose the turn's action, or else the root.
+- For a wrong fact, I'm told its value and what last set or cleared it, even to the value that it
+  already had. The branch that's named is that action's parent. For a cue or nothing, it's the
+  branch that chose the failing turn's action, or else the root.
+- Every turn with a wrong action or a wrong fact is marked, though only the first is explained.
 - A reactive sequence that fails a recheck at the expected action's step, or before it, blames the
   step that failed. It's only "already past" a step that it went on beyond on that turn.
 - A decision is which node acts, under what name, whether it starts or continues, and what's
-  canceled. So another action of the same name is another decision.
+  canceled. So another action of the same name is another decision, and effects are no part of one.
 - An edit of the tree, or an undo or a redo of one, is compared with the version just before it. The
   screen goes to the first situation in the list that changed. An edit of a situation or a reload
   isn't compared.
@@ -66,6 +83,9 @@ Findings:
 The file:
 - A fact or an action is named by one word, which is case-sensitive, isn't `not`, and has no `(` or
   `=>` in it.
+- The first word after `do` or `=>` is the action, even if it begins with `+` or `-`.
+- Effects and expected facts are saved in the order that I wrote them, so reordering them is an
+  edit. A fact named twice in one such list is a mistake, even with the same sign.
 - It has no comments. A save rewrites its spacing, and writes `=> (any)` on a turn with no `=>`.
 - A new file isn't made until the first edit, or `s`. An empty file opens as a blank tree.
 - A file that was changed elsewhere to just what's being saved isn't a conflict. But the conflict
@@ -76,6 +96,8 @@ The file:
   file doesn't count as a change. If that reload ended the conflict of an undone one, undoing
   further, to a version that differs, is a conflict again, since it could take out what the first
   brought in.
+- That holds even if someone has put my version back in the file: after `R`, undoing an earlier edit
+  of mine takes `S`.
 - After `S`, redoing the reload is saved at once, and undoing it again takes `S` again.
 - An `S` that can't write the file doesn't end a conflict.
 - A file with a mistake isn't opened, and its first bad line is named.
