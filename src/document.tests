@@ -25,6 +25,10 @@ test "a mistake is reported with its line" {
     ("selector a\n\t\tdo b", 2),
     ("selector a\n    do b", 2),
     ("selector a\n  do b\n    do c", 3),
+    ("selector a\n  do draw +armed -armed", 2),
+    ("selector a\n  do draw +armed for 2", 2),
+    ("selector a\n  do draw armed", 2),
+    ("selector a\n  do draw +", 2),
     ("selector a\nsituation", 2),
     ("selector a\nsituation b\n=> c", 3),
     ("selector a\nsituation b\n  do c", 3),

@@ -1,7 +1,7 @@
 // Trees and worlds for the tests of several modules.
 import random
 import ./decide { World }
-import ./node { Action, Branch, Condition, Mode, Name, Node }
+import ./node { Action, Branch, Condition, FactValue, Mode, Name, Node }
 import ./tree { Tree }
 
 // Builds a tree from its outline, in which each level is indented by two spaces.
@@ -40,8 +40,15 @@ pub type Fact = fire | rain
 pub type Deed = flee | sell | sweep
 pub type Length = Int where 1 <= it <= 3
 
-// A step in drawing a tree. `open` and `close` are like brackets around a branch's children.
-pub type Stroke = open(Mode, Bool) | close | check(Fact, Bool) | act(Deed, Length)
+// A step in drawing a tree. `open` and `close` are like brackets around a branch's children, and
+// `affect` gives the last row an effect, if that's an action.
+pub type Stroke =
+  | open(Mode, Bool)
+  | close
+  | check(Fact, Bool)
+  | act(Deed, Length)
+  | affect(Fact, Bool)
+
 pub data Sketch { mode: Mode, is_reactive: Bool, strokes: List<Stroke> }
 
 pub fn Sketch.tree(self) -> Tree {
@@ -56,10 +63,18 @@ pub fn Sketch.tree(self) -> Tree {
       :close => depth = max(depth - 1, 1)
       :check(fact, wants) => built.append(depth, :condition(Condition { fact: fact.name, wants }))
       :act(deed, turns) => built.append(depth, :action(Action { name: deed.name, turns }))
+      :affect(fact, is_true) =>
+        add_effect(edit built, built.rows.size - 1, FactValue { fact: fact.name, is_true })
     }
   }
 
   built
+}
+
+fn add_effect(edit tree: Tree, row: Size, take effect: FactValue) {
+  :action(action) = tree.rows[row].node else return
+  effects = action.effects.filter(other => other.fact != effect.fact) + [effect]
+  tree.reword(row, :action(Action { ..action, effects }))
 }
 
 pub data Weather { facts: List<Fact>, blocked: Deed? }

@@ -12,9 +12,15 @@ pub type Turns = Int where it >= 1
 // A selector tries its children until one succeeds. A sequence performs them all in order.
 pub type Mode = selector | sequence
 
+// Written as +FACT or -FACT.
+pub data FactValue { fact: Name, is_true: Bool }
+
+// An action's effects, or the facts that a turn expects. It isn't a Map, since its order counts.
+pub type FactList = List<FactValue> where repeated_fact(it) is none
+
 pub data Branch { mode: Mode, is_reactive: Bool, label: Label }
 pub data Condition { fact: Name, wants: Bool }
-pub data Action { name: Name, turns: Turns }
+pub data Action { name: Name, turns: Turns, effects: FactList = [] }
 pub type Node = branch(Branch) | condition(Condition) | action(Action)
 
 // A line that can't be read, with what to tell whoever wrote it.
@@ -37,12 +43,39 @@ fn is_label(text: Str) -> Bool {
     and text.chars.all(c => not c.is_unsafe_to_print())
 }
 
+fn repeated_fact(values: [FactValue]) -> Name? {
+  claim (result is none) == every at, value in values {
+    every earlier in 0..at { values[earlier].fact != value.fact }
+  }
+
+  var seen = Set<Text>()
+  for value in values {
+    if not seen.add(value.fact) { return value.fact }
+  }
+
+  none
+}
+
 pub fn parse_name(text: Str) -> Name {
   Name.of(text) else fail Malformed { message: "'{text}' can't be a name" }
 }
 
 pub fn parse_label(text: Str) -> Label {
   Label.of(unicode.trim(text)) else fail Malformed { message: "expected a one-line title" }
+}
+
+pub fn parse_facts(words: [Str]) -> FactList {
+  values = words.map(word => parse_fact(word))
+  if repeated_fact(values) is some(fact) { fail Malformed { message: "'{fact}' is named twice" } }
+  values
+}
+
+fn parse_fact(word: Str) -> FactValue {
+  if word.size < 2 or word[0] is not '+' | '-' {
+    fail Malformed { message: "expected +FACT or -FACT, and not '{word}'" }
+  }
+
+  FactValue { fact: parse_name(word[1..]), is_true: word[0] == '+' }
 }
 
 // Splits off the first word. The rest has no spaces around it.
@@ -77,10 +110,15 @@ fn parse_condition(text: Str) -> Condition {
 }
 
 fn parse_action(text: Str) -> Action {
-  match text.words().list() {
-    [name] => Action { name: parse_name(name), turns: 1 }
-    [name, "for", count] => Action { name: parse_name(name), turns: parse_turns(count) }
-    else => fail Malformed { message: "expected 'do ACTION' or 'do ACTION for TURNS'" }
+  words = text.words().list()
+  match words {
+    [] | [_, "for"] => fail Malformed { message: "expected 'do ACTION' or 'do ACTION for TURNS'" }
+    [name, "for", count, ..] => Action {
+      name: parse_name(name),
+      turns: parse_turns(count),
+      effects: parse_facts(words[3..]),
+    }
+    [name, ..] => Action { name: parse_name(name), turns: 1, effects: parse_facts(words[1..]) }
   }
 }
 
@@ -96,9 +134,19 @@ pub fn Node.line(self) -> Text {
     :branch(branch) => "{branch.mode.name} {branch.label}"
     :condition(condition) if condition.wants => "if {condition.fact}"
     :condition(condition) => "if not {condition.fact}"
-    :action(action) if action.turns == 1 => "do {action.name}"
-    :action(action) => "do {action.name} for {action.turns}"
+    :action(action) if action.turns == 1 => with_facts("do {action.name}", action.effects)
+    :action(action) => with_facts("do {action.name} for {action.turns}", action.effects)
   }
+}
+
+pub fn FactValue.word(self) -> Text {
+  if @is_true { "+{@fact}" } else { "-{@fact}" }
+}
+
+// Returns a phrase such as "draw +armed -rested".
+pub fn with_facts(take phrase: Text, values: [FactValue]) -> Text {
+  for value in values { phrase.add(" {value.word()}") }
+  phrase
 }
 
 // How a message refers to this node.

@@ -9,6 +9,18 @@ test "each kind of node is read" {
     == :branch(Branch { mode: :selector, is_reactive: true, label: "café" })
 }
 
+test "an action's effects are read in order, and its first word is always its name" {
+  effects: FactList = [
+    FactValue { fact: "rested", is_true: false },
+    FactValue { fact: "armed", is_true: true },
+  ]
+  expect parse("do draw for 2 -rested  +armed")
+    == :action(Action { name: "draw", turns: 2, effects })
+  expect parse("do -x -rested +armed") == :action(Action { name: "-x", turns: 1, effects })
+  expect parse("do +x") == :action(Action { name: "+x", turns: 1 })
+  expect parse("do draw for +2") == :action(Action { name: "draw", turns: 2 })
+}
+
 test "a malformed line is refused" {
   line = each(
     "",
@@ -22,6 +34,16 @@ test "a malformed line is refused" {
     "do flee for",
     "do flee for 0",
     "do flee for 99999999999999999999",
+    "do draw +armed -armed",
+    "do draw +armed +rested +armed",
+    "do draw +armed for 2",
+    "do draw for +armed",
+    "do draw armed",
+    "do draw +",
+    "do draw +not",
+    "do draw !shoot",
+    "do draw été",
+    "if armed +armed",
     "selector",
     "selector \x1b[2J",
     "reactive do flee",

@@ -176,6 +176,27 @@ test "an answer that's refused can be corrected or dismissed" {
   expect not desk.press("\x1b").contains("do nap") and not desk.session.has_quit()
 }
 
+test "effects are shown and saved as they're typed, even if only their order changes" {
+  var desk = Desk.new(Document.blank())
+  for line in ["do draw +armed -calm", "do draw -calm +armed"] {
+    key = if desk.app.bench.cursor.row == 0 { "a" } else { "e" }
+    expect desk.press("{key}{clear_line}{line}\r").contains(line)
+    expect desk.app.bench.document.text() == "reactive selector character\n  {line}\n"
+  }
+}
+
+test "a mistake in an action's effects is refused" {
+  (line, problem) = each(
+    ("do draw +armed -armed", "'armed' is named twice"),
+    ("do draw +armed for 2", "expected +FACT or -FACT, and not 'for'"),
+    ("do draw armed", "expected +FACT or -FACT, and not 'armed'"),
+    ("do draw +", "expected +FACT or -FACT, and not '+'"),
+  )
+  var desk = Desk.new()
+  expect desk.press("a{line}\r").contains(problem)
+  expect desk.app.bench.document.value == Document.example()
+}
+
 test "nothing is asked about what isn't there" {
   keys = each("\te", "\ty", "\t\ta", "\t\te", "\t\t=")
   expect words_after(keys, Document.blank()).contains("there's no situation yet")
