@@ -2,7 +2,7 @@
 part character_spec, career
 
 import ./decide { Mark, Progress, World }
-import ./node { Turns }
+import ./node { FactValue, Turns }
 import ./tree { Tree }
 
 pub type Transition = started | finished | failed | canceled
@@ -142,4 +142,35 @@ pub fn Step.row_that(self, transition: Transition) -> Size? {
   }
 
   @events.first_where(event => event.transition == transition)?.row
+}
+
+// Returns the effects that take place at the end of this turn.
+pub fn Step.effects(self, tree: Tree) -> [FactValue] {
+  claim if follows_rules(tree, self) { result == effects_due(tree, self) }
+
+  row = @row_that(:finished) else return []
+  tree.action_at(row).effects
+}
+
+// Moves the world on to the end of this turn.
+pub fn Step.apply(self, tree: Tree, edit world: World) {
+  claim if follows_rules(tree, self) {
+    every fact: Text {
+      world.facts.has(fact)
+        == is_true_with(effects_due(tree, self), fact, (old world).facts.has(fact))
+    }
+  }
+
+  effects = @effects(tree)
+  for at, effect in effects {
+    invariant every fact: Text {
+      world.facts.has(fact) == is_true_with(effects[..at], fact, (old world).facts.has(fact))
+    }
+
+    if effect.is_true {
+      _ = world.facts.add(effect.fact)
+    } else {
+      _ = world.facts.swap_remove(effect.fact)
+    }
+  }
 }

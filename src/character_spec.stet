@@ -74,6 +74,26 @@ spec fn keeps_done(tree: Tree, step: Step) -> Bool {
     }
 }
 
+pub spec fn effects_at(tree: Tree, row: Size) -> [FactValue] {
+  if tree.rows.get(row)?.node is some(:action(action)) { action.effects } else { [] }
+}
+
+// A turn has all the effects of an action that finishes on it, and no others.
+pub spec fn effects_due(tree: Tree, step: Step) -> [FactValue] {
+  if step.action is some(row) and finishes(tree, step, row) { effects_at(tree, row) } else { [] }
+}
+
+// Whether a fact is true after these effects.
+pub spec fn is_true_with(effects: [FactValue], fact: Text, was_true: Bool) -> Bool {
+  (any effect in effects { effect.fact == fact and effect.is_true })
+    or (was_true and every effect in effects { effect.fact != fact })
+}
+
+// Whether a fact is true at the end of this turn.
+pub spec fn leaves_true(tree: Tree, step: Step, fact: Text) -> Bool {
+  is_true_with(effects_due(tree, step), fact, step.world.facts.has(fact))
+}
+
 // Whether these are the turns of one character, from its first.
 pub spec fn is_career(tree: Tree, steps: [Step]) -> Bool {
   every turn, step in steps {

@@ -35,6 +35,30 @@ pub const armed_guard = """
     do idle
   """
 
+// This guard's actions change the facts.
+pub const drawing_guard = """
+  reactive selector guard
+    sequence escape
+      if fire
+      do flee
+    reactive sequence fight
+      if enemy
+      selector ready
+        if armed
+        do draw for 2 +armed
+      do shoot -enemy
+    do patrol
+  """
+
+pub const watchful_guard = """
+  reactive selector guard
+    reactive sequence alarm
+      if noise
+      do look -noise
+      do report
+    do patrol
+  """
+
 // Generated trees and worlds use few names, so that they often meet.
 pub type Fact = fire | rain
 pub type Deed = flee | sell | sweep

@@ -4,6 +4,7 @@ import extra/tui { Run, Style }
 import ./bench { Bench }
 import ./character { Step }
 import ./decide { Mark }
+import ./facts { decided_on }
 import ./node { Node }
 import ./run { Departure }
 import ./tree { Tree }
@@ -184,8 +185,9 @@ fn did_cell(tree: Tree, step: Step) {
 pub fn findings(bench: Bench) {
   (tree, at) = (bench.document.tree, bench.cursor.situation)
   situation = bench.document.situations.get(at) else return
+  outcome = bench.report.runs[at]
   if selected_step(bench) is some(step) {
-    facts = situation.world_at(bench.cursor.turn).facts.keys().sorted()
+    facts = decided_on(tree, situation.turns, outcome.steps, bench.cursor.turn).keys().sorted()
     listed = if facts.is_empty() { "none" } else { facts.join(", ") }
     story = "Turn {bench.cursor.turn + 1}: {story_of(bench, step)}. Facts: {listed}."
 
@@ -193,7 +195,6 @@ pub fn findings(bench: Bench) {
     ui.column(height: :fill, () => ui.text(story))
   }
 
-  outcome = bench.report.runs[at]
   if outcome.departure is some(Departure { turn, fork }) {
     expected = situation.turns[turn].expected
     is_missing =

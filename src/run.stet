@@ -2,6 +2,7 @@
 import ./character { Character, Event, Step }
 import ./decide { World }
 import ./document { Document }
+import ./facts { is_play_of }
 import ./fork { Fork }
 import ./situation { Expected, Situation, Turn }
 import ./tree { Row, Tree }
@@ -100,14 +101,6 @@ pub fn run(tree: Tree, situation: Situation) -> Run {
   Run { steps, departure: none }
 }
 
-// Whether a new character takes these steps by the rules, each with its own turn's facts and
-// blocked actions.
-spec fn is_play_of(tree: Tree, turns: [Turn], steps: [Step]) -> Bool {
-  steps.size == turns.size
-    and character.is_career(tree, steps)
-    and every turn, step in steps { situation.is_world_on(turns, turn, step.world) }
-}
-
 spec fn is_expected(row: Row, expected: Expected) -> Bool {
   expected is :action(name) and row.node is :action(action) and action.name == name
 }
@@ -127,9 +120,9 @@ fn play(tree: Tree, turns: [Turn]) -> List<Step> {
 
   var actor = Character.new(tree), world = World {}, steps = List<Step>()
   for at, turn in turns {
-    invariant steps.size == at and actor.tree == tree and character.is_career(tree, steps)
+    invariant actor.tree == tree and is_play_of(tree, turns[..at], steps)
     invariant every fact: Text {
-      world.facts.has(fact) == situation.is_true_on(turns, at - 1, fact)
+      world.facts.has(fact) == facts.was_left_true(tree, steps, at, fact)
     }
 
     invariant if at == 0 {
@@ -139,7 +132,9 @@ fn play(tree: Tree, turns: [Turn]) -> List<Step> {
     }
 
     turn.apply(edit world)
-    steps.push(actor.take_turn(tree, world))
+    step = actor.take_turn(tree, world)
+    step.apply(tree, edit world)
+    steps.push(step)
   }
 
   steps

@@ -1,4 +1,4 @@
-import ./fixtures { armed_guard, tree_of }
+import ./fixtures { armed_guard, drawing_guard, tree_of, watchful_guard }
 
 fn departures(document: Document) -> List<Text> {
   report_on(document).runs.map(each_run => match each_run.departure {
@@ -137,4 +137,44 @@ test "what an inner sequence's recheck skipped doesn't count for the outer one" 
     """
   expect story(outline, ["", "", "", ""]) == "draw, aim, attack, attack"
   expect story(outline, ["", "+armed", "-armed", ""]) == "draw, aim, draw, aim"
+}
+
+// Returns the facts that each turn was decided on.
+fn facts_by_turn(outline: Str, lines: [Str]) -> List<Text> {
+  (tree, turns) = (tree_of(outline), lines.map(line => situation.parse_turn(line)))
+  steps = play(tree, turns)
+  List.filled_by(
+    turns.size,
+    turn => facts.decided_on(tree, turns, steps, turn).keys().sorted().join(" "),
+  )
+}
+
+test "an action's effects take place when it finishes, and the next turn's cues come after them" {
+  turns: List<Str> = ["+enemy", "", "", "", "+enemy"]
+  expect story(drawing_guard, turns) == "draw, draw, shoot, patrol, shoot"
+  expect facts_by_turn(drawing_guard, turns)
+    == ["enemy", "enemy", "armed enemy", "armed", "armed enemy"]
+  expect story(drawing_guard, ["+enemy +armed", "+enemy"]) == "shoot, shoot"
+}
+
+test "one situation's effects don't carry over to the next" {
+  copied = "situation a\n  +enemy => draw\n  => draw\n  => shoot\n  => patrol\n  +enemy => shoot\n"
+  expect departures(document.parse("{drawing_guard}\n{copied}{copied}")) == ["passes", "passes"]
+}
+
+test "an action that's canceled or blocked has no effects" {
+  turns: List<Str> = ["+enemy", "+fire", "-fire", "", ""]
+  expect story(drawing_guard, turns) == "draw, flee (draw canceled), draw, draw, shoot"
+  expect facts_by_turn(drawing_guard, turns)
+    == ["enemy", "enemy fire", "enemy", "enemy", "armed enemy"]
+  expect facts_by_turn(drawing_guard, ["+enemy", "!draw", ""]) == ["enemy", "enemy", "enemy"]
+}
+
+test "effects belong to a node, and not to its name" {
+  outline = "sequence chores\n  do work\n  do work +tired +paid\n  do work -tired"
+  expect facts_by_turn(outline, ["", "", "", ""]) == ["", "", "paid tired", "paid"]
+}
+
+test "a recheck goes by a fact that an effect changed, and a finished action isn't canceled" {
+  expect story(watchful_guard, ["+noise", ""]) == "look, patrol"
 }

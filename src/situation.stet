@@ -10,7 +10,7 @@ pub data Turn { cues: List<Cue> = [], expected: Expected = :anything }
 pub data Situation { title: Label, turns: List<Turn> = [] }
 
 // Whether a fact is true after these cues. The last one that sets or clears it decides.
-spec fn is_true_after(cues: [Cue], fact: Text, was_true: Bool) -> Bool {
+pub spec fn is_true_after(cues: [Cue], fact: Text, was_true: Bool) -> Bool {
   match cues.last() {
     none => was_true
     some(:set(name)) if name == fact => true
@@ -19,24 +19,8 @@ spec fn is_true_after(cues: [Cue], fact: Text, was_true: Bool) -> Bool {
   }
 }
 
-pub spec fn is_true_on(turns: [Turn], turn: Int, fact: Text) -> Bool {
-  decreases turn + 1
-
-  0 <= turn < turns.size
-    and is_true_after(turns[turn].cues, fact, is_true_on(turns, turn - 1, fact))
-}
-
-spec fn blocks(cues: [Cue], action: Text) -> Bool {
+pub spec fn blocks(cues: [Cue], action: Text) -> Bool {
   any cue in cues { cue is :block(name) and name == action }
-}
-
-// Whether a world has just the facts that the turns so far have left true, and blocks just what
-// this turn does.
-pub spec fn is_world_on(turns: [Turn], turn: Size, world: World) -> Bool {
-  turn < turns.size and every name: Text {
-    world.facts.has(name) == is_true_on(turns, turn, name)
-      and world.blocked.has(name) == blocks(turns[turn].cues, name)
-  }
 }
 
 // Moves the world on to this turn.
@@ -107,18 +91,4 @@ pub fn Expected.word(self) -> Text {
 // Returns the line that `parse_turn` reads as this turn.
 pub fn Turn.line(self) -> Text {
   (@cues.map(cue => cue.word()) + ["=> {@expected.word()}"]).join(" ")
-}
-
-pub fn Situation.world_at(self, turn: Size) -> World {
-  require turn < @turns.size
-  claim is_world_on(@turns, turn, result)
-
-  var world = World {}
-  for at, so_far in @turns[..turn + 1] {
-    invariant every fact: Text { world.facts.has(fact) == is_true_on(@turns, at - 1, fact) }
-
-    so_far.apply(edit world)
-  }
-
-  world
 }

@@ -1,6 +1,6 @@
 import ./document { Document }
 import ./editing { Cursor }
-import ./fixtures { armed_guard }
+import ./fixtures { armed_guard, drawing_guard, watchful_guard }
 
 const left = "\x1b[D"
 const right = "\x1b[C"
@@ -393,4 +393,35 @@ test "whatever the names, a turn shows what acted and that it interrupted anothe
     else panic("it's in sight")
   (_, some(cells)) = row.cut_text("+noise") else panic("it was just found")
   expect cells.count("look") == 2 and cells.contains("⊘ p")
+}
+
+// Opens a tree with one situation, whose turns are separated by commas.
+fn with_turns(outline: Str, turns: Str) -> Document {
+  lines =
+    turns.split(',').map(turn => "  {if turn.is_blank() { "=> (any)" } else { turn.trim() }}\n")
+  document.parse("{outline}\nsituation s\n{lines.join("")}")
+}
+
+const two_fights = "+enemy, , , , +enemy"
+
+test "a turn lists the facts that it was decided on" {
+  (turn, listed) = each((1, "enemy"), (2, "armed, enemy"), (3, "armed"))
+  expect words_after(right.repeat(turn), with_turns(drawing_guard, two_fights))
+    .contains("Facts: {listed}.")
+}
+
+test "a sequence that's no longer reactive goes on, whatever its own effects" {
+  expect words_after("{down}r", with_turns(watchful_guard, "+noise, "))
+    .contains("Changed on turn 2: was start patrol; now start report.")
+}
+
+test "an edit of an action's effects is compared, by decisions and not by facts" {
+  var desk = Desk.new(with_turns(drawing_guard, two_fights))
+  expect desk.press("{down.repeat(9)}e{clear_line}do shoot\r")
+    .contains("Changed on turn 4: was start patrol; now start shoot. At 'guard':")
+
+  screen = desk.press("ue{clear_line}do shoot +proud -enemy\r")
+  expect screen.contains("The last edit changed no decision in any situation.")
+  expect screen.contains("Turn 4: patrol started, patrol finished. Facts: armed, proud.")
+  expect desk.app.bench.document.text().contains("\n    do shoot +proud -enemy\n")
 }
