@@ -26,6 +26,13 @@ pub proof fn counts_only_since_start(
   }
 }
 
+// Whether no fact is changed by a turn's effects, or by the next turn's cues.
+spec fn keeps_facts(tree: Tree, step: Step, next: Step) -> Bool {
+  step.world.facts == next.world.facts and every effect in effects_due(tree, step) {
+    step.world.facts.has(effect.fact) == effect.is_true
+  }
+}
+
 // While the facts stay the same, a step that has started doesn't start over, whatever is blocked.
 // So none keeps starting over.
 pub proof fn same_facts_never_restart(
@@ -37,7 +44,7 @@ pub proof fn same_facts_never_restart(
 ) {
   require is_career(tree, steps) and first < last < steps.size and step < tree.rows.size
   require decide.starts(tree, steps[first].world, steps[first].before.progress, step)
-  require every turn in first..last { steps[turn].world.facts == steps[turn + 1].world.facts }
+  require every turn in first..last { keeps_facts(tree, steps[turn], steps[turn + 1]) }
   claim not decide.starts_over(tree, steps[last].world, steps[last].before.progress, step)
 
   stays_settled(tree, steps, step, first, last)
@@ -46,7 +53,7 @@ pub proof fn same_facts_never_restart(
 proof fn stays_settled(tree: Tree, steps: [Step], step: Size, first: Size, last: Size) {
   require is_career(tree, steps) and first < last < steps.size and step < tree.rows.size
   require decide.starts(tree, steps[first].world, steps[first].before.progress, step)
-  require every turn in first..last { steps[turn].world.facts == steps[turn + 1].world.facts }
+  require every turn in first..last { keeps_facts(tree, steps[turn], steps[turn + 1]) }
   claim decide.is_settled(
     tree,
     steps[last].world,

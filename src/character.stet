@@ -64,6 +64,25 @@ pub fn Character.new(tree: Tree) -> Character {
   Character { progress: Progress.new(tree), tree: proof_only(tree) }
 }
 
+// An action that has any of these effects stops counting as done.
+pub fn Character.undo(edit self, tree: Tree, undone: Set<FactValue>) {
+  proved require @tree == tree
+  claim @tree == tree and @history == old @history
+  claim @running == old @running and @progress.bookmark == (old @progress).bookmark
+  claim every row, is_done in @progress.is_done {
+    is_done
+      == ((old @progress).is_done[row]
+        and every effect in effects_at(tree, row) { not undone.has(effect) })
+  }
+
+  if undone.is_empty() { return }
+  @progress.is_done = List.filled_by(
+    tree.rows.size,
+    row => @progress.is_done[row]
+      and not tree.action_at(row).effects.any(effect => undone.has(effect)),
+  )
+}
+
 pub fn Character.take_turn(edit self, tree: Tree, world: World) -> Step {
   proved require @tree == tree
   claim @tree == tree

@@ -94,11 +94,34 @@ pub spec fn leaves_true(tree: Tree, step: Step, fact: Text) -> Bool {
   is_true_with(effects_due(tree, step), fact, step.world.facts.has(fact))
 }
 
+// Whether the cues between two turns change a fact from the value that this row's action gives it.
+pub spec fn is_undone(tree: Tree, previous: Step, step: Step, row: Size) -> Bool {
+  any effect in effects_at(tree, row) {
+    leaves_true(tree, previous, effect.fact) == effect.is_true
+      and step.world.facts.has(effect.fact) != effect.is_true
+  }
+}
+
+// A turn takes up where the last left off, except that what its cues undo no longer counts as done.
+pub spec fn carries_on(tree: Tree, previous: Step, step: Step) -> Bool {
+  (left, found) = (previous.after, step.before)
+  found.running == left.running
+    and found.progress.bookmark == left.progress.bookmark
+    and found.progress.is_done.size == left.progress.is_done.size
+    and every row, is_done in found.progress.is_done {
+      is_done == (left.progress.is_done[row] and not is_undone(tree, previous, step, row))
+    }
+}
+
 // Whether these are the turns of one character, from its first.
 pub spec fn is_career(tree: Tree, steps: [Step]) -> Bool {
   every turn, step in steps {
     follows_rules(tree, step)
-      and if turn == 0 { is_idle(tree, step.before) } else { step.before == steps[turn - 1].after }
+      and if turn == 0 {
+        is_idle(tree, step.before)
+      } else {
+        carries_on(tree, steps[turn - 1], step)
+      }
   }
 }
 

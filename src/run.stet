@@ -131,6 +131,7 @@ fn play(tree: Tree, turns: [Turn]) -> List<Step> {
       actor.state() == steps[at - 1].after
     }
 
+    actor.undo(tree, turn.undoes(world))
     turn.apply(edit world)
     step = actor.take_turn(tree, world)
     step.apply(tree, edit world)

@@ -178,3 +178,52 @@ test "effects belong to a node, and not to its name" {
 test "a recheck goes by a fact that an effect changed, and a finished action isn't canceled" {
   expect story(watchful_guard, ["+noise", ""]) == "look, patrol"
 }
+
+test "a cue that takes back an effect makes its step start over" {
+  expect story(drawing_guard, ["+enemy", "", "-armed", "", ""]) == "draw, draw, draw, draw, shoot"
+  expect story(drawing_guard, ["+enemy", "", "-armed +armed"]) == "draw, draw, shoot"
+}
+
+const leaving = """
+  reactive sequence leave
+    do open +ajar
+    do walk for 2
+    do close -ajar
+    do wave
+  """
+
+test "one action's effect doesn't undo another's, and nor does a cue that changes nothing" {
+  expect story(leaving, ["", "", "", "", each("", "-ajar")]) == "open, walk, walk, close, wave"
+}
+
+test "an action whose effect is undone is repeated, even with no condition on it" {
+  expect story(leaving, ["", "", "-ajar", "", ""]) == "open, walk, open (walk canceled), walk, walk"
+  expect story(leaving, ["", "", "", "", "+ajar"]) == "open, walk, walk, close, close"
+}
+
+test "a cue undoes every effect that gives the old value, whichever came last" {
+  outline = leaving.replace("close -ajar", "prop +ajar +propped")
+  expect story(outline, [each("", "+ajar"), "", "", "", "-ajar"]) == "open, walk, walk, prop, open"
+  expect story(outline, ["", "", "", "", "-propped"]) == "open, walk, walk, prop, prop"
+}
+
+test "an undone action only matters to a recheck, and putting its fact back doesn't mend it" {
+  turns: List<Str> = ["", "-ajar", "+ajar", ""]
+  expect story(leaving.replace("reactive ", ""), turns) == "open, walk, walk, close"
+
+  outline =
+    "reactive sequence leave\n  sequence out\n    do open +ajar\n    do walk for 2\n  do wave"
+  expect story(outline, turns) == "open, walk, walk, open"
+}
+
+test "a step that would fail with all its actions done fails, whatever their effects" {
+  outline =
+    "reactive sequence fight\n  sequence arm\n    do draw +armed\n    if armed\n  do aim for 3"
+  expect story(outline, ["", "", "-armed", ""]) == "draw, aim, (none) (aim canceled), draw"
+}
+
+test "steps that reverse each other's facts keep taking turns" {
+  outline = drawing_guard.replace("do shoot", "do holster -armed\n    do shoot")
+  expect story(outline, ["+enemy", "", "", "", "", ""])
+    == "draw, draw, holster, draw, draw, holster"
+}

@@ -1,6 +1,6 @@
 // A saved situation: the facts that change on each turn, and the action that's expected.
 import ./decide { World }
-import ./node { Label, Malformed, Name, parse_name }
+import ./node { FactValue, Label, Malformed, Name, parse_name }
 
 // Facts start false, and stay as they're set. An action is blocked for just the one turn.
 pub type Cue = set(Name) | clear(Name) | block(Name)
@@ -19,8 +19,36 @@ pub spec fn is_true_after(cues: [Cue], fact: Text, was_true: Bool) -> Bool {
   }
 }
 
+spec fn is_reversed_by(cues: [Cue], world: World, value: FactValue) -> Bool {
+  world.facts.has(value.fact) == value.is_true
+    and is_true_after(cues, value.fact, value.is_true) != value.is_true
+}
+
 pub spec fn blocks(cues: [Cue], action: Text) -> Bool {
   any cue in cues { cue is :block(name) and name == action }
+}
+
+// Returns the effects that this turn undoes, which give the old value of a fact that its cues,
+// taken together, change. The world is as the last turn left it.
+pub fn Turn.undoes(self, world: World) -> Set<FactValue> {
+  claim every effect: FactValue { result.has(effect) == is_reversed_by(@cues, world, effect) }
+
+  var undone = Set<FactValue>()
+  for at, cue in @cues {
+    invariant every effect: FactValue {
+      undone.has(effect) == is_reversed_by(@cues[..at], world, effect)
+    }
+
+    (:set(fact) | :clear(fact)) = cue else continue
+    old_value = FactValue { fact, is_true: world.facts.has(fact) }
+    if (cue is :set(_)) == old_value.is_true {
+      _ = undone.swap_remove(old_value)
+    } else {
+      _ = undone.add(old_value)
+    }
+  }
+
+  undone
 }
 
 // Moves the world on to this turn.
