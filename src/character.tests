@@ -1,5 +1,8 @@
-import ./fixtures { Sketch, Weather, tree_of, with_bushy_trees, world_of }
+import ./fixtures { Sketch, Weather, tree_of, with_bushy_trees, with_effects_and_cues, world_of }
 import ./node { Branch, Node }
+import ./situation { Turn }
+import ./facts
+import ./run
 
 const shop = """
   reactive selector shop
@@ -209,6 +212,52 @@ test "it agrees with the textbook model on bushy trees too" {
   with_bushy_trees((tree, worlds) => expect_agreement(tree, worlds))
 }
 
+// `before` and `after` are the facts on either side of a turn's cues.
+fn Model.undo(edit self, before: Set<Text>, after: Set<Text>) {
+  if copy @node is :action(action) {
+    for effect in action.effects {
+      is_changed = before.has(effect.fact) != after.has(effect.fact)
+      if is_changed and effect.is_true == before.has(effect.fact) { @is_done = false }
+    }
+  }
+
+  for edit child in @children { child.undo(before, after) }
+}
+
+fn steps_of(tree: Tree, turns: [Turn]) -> List<Step> {
+  run.run(tree, situation.Situation { title: "s", turns }).steps
+}
+
+// Returns the facts after a turn, going by its events.
+fn facts_after(tree: Tree, take known: Set<Text>, events: [Event]) -> Set<Text> {
+  for event in events {
+    if event.transition is not :finished { continue }
+    for effect in tree.action_at(event.row).effects {
+      if effect.is_true { _ = known.add(effect.fact) } else { _ = known.swap_remove(effect.fact) }
+    }
+  }
+
+  known
+}
+
+test "with effects and cues, a run agrees with the textbook model, and so do its facts" {
+  with_effects_and_cues((tree, turns) => {
+    var first_row: Size = 0, world = World {}
+    var model = model_of(tree, edit first_row)
+    steps = steps_of(tree, turns)
+    for at, step in steps {
+      before = copy world.facts
+      turns[at].apply(edit world)
+      model.undo(before, world.facts)
+      var trace = Trace {}
+      _ = model.tick(world, edit trace)
+      expect step.action == trace.action and step.events == trace.endings + trace.events
+      expect facts.decided_on(tree, turns, steps, at) == world.facts
+      world.facts = facts_after(tree, world.facts, trace.events)
+    }
+  })
+}
+
 // Returns the steps that the last turn left behind, in every reactive sequence above the action.
 fn earlier_steps(tree: Tree, bookmark: Size?, action: Size) -> List<Size> {
   var steps = List<Size>()
@@ -271,4 +320,29 @@ test "while the facts stay the same, no step starts over twice" {
   })
 
   expect restarts >= 1000  // Or else the trees would show little.
+}
+
+test "no reactive sequence carries on by an action whose effect a cue has undone" {
+  var undoings = 0
+  with_effects_and_cues((tree, turns) => {
+    var world = World {}, standing = List<Size>()
+    for at, step in steps_of(tree, turns) {
+      (before, count) = (copy world.facts, standing.size)
+      turns[at].apply(edit world)
+      standing.retain(row => tree.action_at(row).effects.all(effect => {
+        world.facts.has(effect.fact) == effect.is_true or before.has(effect.fact) != effect.is_true
+      }))
+
+      undoings += count - standing.size
+      action = step.action else continue
+      for earlier in earlier_steps(tree, step.resumed_at, action) {
+        expect succeeds_with(tree, world, standing, earlier)
+      }
+
+      if step.row_that(:finished) is some(row) { standing.push(row) }
+      world.facts = facts_after(tree, world.facts, step.events)
+    }
+  })
+
+  expect undoings >= 1000  // Or else the trees would show little.
 }

@@ -2,6 +2,7 @@
 import random
 import ./decide { World }
 import ./node { Action, Branch, Condition, FactValue, Mode, Name, Node }
+import ./situation { Cue, Turn }
 import ./tree { Tree }
 
 // Builds a tree from its outline, in which each level is indented by two spaces.
@@ -129,6 +130,35 @@ pub fn with_bushy_trees(check: fn(Tree, [World])) {
 
     check(Sketch { mode: :sequence, is_reactive: true, strokes }.tree(), worlds)
   }
+}
+
+// The same trees, with effects on many of their actions, and with turns that have a few cues.
+pub fn with_effects_and_cues(check: fn(Tree, [Turn])) {
+  var rng = random.new(2)
+  with_bushy_trees((plain, worlds) => {
+    var tree = copy plain
+    for row in 0..tree.rows.size {
+      for _ in 0..rng.below(3) { add_effect(edit tree, row, random_value(edit rng)) }
+    }
+
+    check(tree, worlds.map(_ => random_turn(edit rng)))
+  })
+}
+
+// No condition asks about smoke.
+fn random_value(edit rng: random.Rng) -> FactValue {
+  FactValue { fact: ["fire", "rain", "smoke"][rng.below(3)], is_true: rng.below(2) == 0 }
+}
+
+fn random_turn(edit rng: random.Rng) -> Turn {
+  var cues = List<Cue>()
+  while rng.below(3) == 0 {
+    value = random_value(edit rng)
+    cues.push(if value.is_true { :set(value.fact) } else { :clear(value.fact) })
+  }
+
+  if rng.below(6) == 0 { cues.push(:block(Deed.all[rng.below(3)].name)) }
+  Turn { cues }
 }
 
 // Selectors and sequences mostly alternate, and a selector's first child is seldom an action.
