@@ -32,6 +32,8 @@ test "a mistake is reported with its line" {
     ("selector a\nsituation", 2),
     ("selector a\nsituation b\n=> c", 3),
     ("selector a\nsituation b\n  do c", 3),
+    ("selector a\nsituation b\n  => draw !shoot", 3),
+    ("selector a\nsituation b\n  => draw +armed +armed", 3),
   )
   var reported: Int? = none
   _ = parse(text) catch e { reported = e.number }

@@ -1,12 +1,19 @@
-// A saved situation: the facts that change on each turn, and the action that's expected.
+// A saved situation: the facts that change on each turn, and what's expected of it.
 import ./decide { World }
-import ./node { FactValue, Label, Malformed, Name, parse_name }
+import ./node { FactList, FactValue, Label, Malformed, Name, parse_name }
 
 // Facts start false, and stay as they're set. An action is blocked for just the one turn.
 pub type Cue = set(Name) | clear(Name) | block(Name)
 
 pub type Expected = anything | nothing | action(Name)
-pub data Turn { cues: List<Cue> = [], expected: Expected = :anything }
+
+// The expected facts are those at the end of the turn.
+pub data Turn {
+  cues: List<Cue> = [],
+  expected: Expected = :anything,
+  expected_facts: FactList = [],
+}
+
 pub data Situation { title: Label, turns: List<Turn> = [] }
 
 // Whether a fact is true after these cues. The last one that sets or clears it decides.
@@ -75,12 +82,14 @@ pub fn Turn.apply(self, edit world: World) {
   }
 }
 
-// Reads a line such as "+fire -customer !hide => flee".
+// Reads a line such as "+fire -customer !hide => flee +safe".
 pub fn parse_turn(line: Str) -> Turn {
-  (cues, expected) = line.cut_text("=>")
+  (cues, expectation) = line.cut_text("=>")
+  words = (expectation else "(any)").words().list()
   Turn {
     cues: cues.words().map(word => parse_cue(word)),
-    expected: if expected is some(word) { parse_expected(word.trim()) } else { :anything },
+    expected: parse_expected(words.first() else ""),
+    expected_facts: node.parse_facts(words[1..]),
   }
 }
 
@@ -116,7 +125,10 @@ pub fn Expected.word(self) -> Text {
   }
 }
 
+// Returns what follows the turn's "=>".
+pub fn Turn.expectation(self) -> Text { node.with_facts(@expected.word(), @expected_facts) }
+
 // Returns the line that `parse_turn` reads as this turn.
 pub fn Turn.line(self) -> Text {
-  (@cues.map(cue => cue.word()) + ["=> {@expected.word()}"]).join(" ")
+  (@cues.map(cue => cue.word()) + ["=> {@expectation()}"]).join(" ")
 }

@@ -5,6 +5,29 @@ test "a turn lists its cues and what's expected" {
   expect parse_turn(each("", "=> (any)")) == Turn {}
 }
 
+test "expected facts are read in order, after a first word that's always the action" {
+  expected_facts: FactList = [
+    FactValue { fact: "noise", is_true: false },
+    FactValue { fact: "armed", is_true: true },
+  ]
+  expect parse_turn("+noise => draw -noise  +armed")
+    == Turn { cues: [:set("noise")], expected: :action("draw"), expected_facts }
+  expect parse_turn("=> (any) -noise +armed") == Turn { expected_facts }
+  expect parse_turn("=> (none) -noise +armed") == Turn { expected: :nothing, expected_facts }
+  expect parse_turn("=> +x") == Turn { expected: :action("+x") }
+}
+
+test "a mistake in the expected facts is refused" {
+  line = each(
+    "=> draw !shoot",
+    "=> draw +armed +armed",
+    "=> draw +armed -armed",
+    "=> draw -",
+    "=> a +b=>c",
+  )
+  expect parse_turn(line) fails Malformed { .. }
+}
+
 test "a malformed turn is refused" {
   line = each("fire", "+", "+fire =>", "=> flee now", "=> (maybe)", "=> a => b")
   expect parse_turn(line) fails Malformed { .. }

@@ -185,15 +185,18 @@ test "effects are shown and saved as they're typed, even if only their order cha
   }
 }
 
-test "a mistake in an action's effects is refused" {
+test "a mistake in effects or expected facts is refused" {
   (line, problem) = each(
     ("do draw +armed -armed", "'armed' is named twice"),
     ("do draw +armed for 2", "expected +FACT or -FACT, and not 'for'"),
     ("do draw armed", "expected +FACT or -FACT, and not 'armed'"),
     ("do draw +", "expected +FACT or -FACT, and not '+'"),
+    ("=> draw !shoot", "expected +FACT or -FACT, and not '!shoot'"),
+    ("=> draw +armed +armed", "'armed' is named twice"),
   )
   var desk = Desk.new()
-  expect desk.press("a{line}\r").contains(problem)
+  pane = if line.starts_with("do") { "" } else { "\t\t" }
+  expect desk.press("{pane}a{line}\r").contains(problem)
   expect desk.app.bench.document.value == Document.example()
 }
 
