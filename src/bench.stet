@@ -269,7 +269,7 @@ pub fn Bench.turn_of(self, finding: Finding, situation: Size) -> Size? {
 
 pub fn Bench.branch_of(self, finding: Finding, situation: Size) -> Size? {
   match finding {
-    :departure => @report.runs[situation].departure?.fork.branch
+    :departure => @report.runs[situation].departure?.branch()
     :change => @change_in(situation)?.fork.branch
   }
 }

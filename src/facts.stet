@@ -1,8 +1,15 @@
 // The facts of a run, which each turn's cues change at its start, and its effects at its end.
 import ./character { Step }
 import ./decide { World }
+import ./node { FactValue }
 import ./situation { Turn }
 import ./tree { Tree }
+
+// What last set or cleared a fact. Turns count from 0.
+pub type Source = nothing | cue(turn: Size) | action(turn: Size, row: Size)
+
+// `found` is the value that the fact really had.
+pub data WrongFact { found: FactValue, source: Source, branch: Size }
 
 // Whether the turn before this one left a fact true. Before the first, none is.
 pub spec fn was_left_true(tree: Tree, steps: [Step], turn: Int, fact: Text) -> Bool {
@@ -42,4 +49,143 @@ pub fn decided_on(tree: Tree, turns: [Turn], steps: [Step], turn: Size) -> Set<T
 
   turns[turn].apply(edit world)
   world.facts
+}
+
+// Whether these are the facts that a turn expects, in order, with the values that it left them.
+pub spec fn is_found_on(tree: Tree, turn: Turn, step: Step, found: [FactValue]) -> Bool {
+  found.size == turn.expected_facts.size and every at, value in found {
+    value.fact == turn.expected_facts[at].fact
+      and value.is_true == character.leaves_true(tree, step, value.fact)
+  }
+}
+
+// Returns, for each turn, the facts that it expects, with the values that they really had.
+pub fn found_in(tree: Tree, turns: [Turn], steps: [Step]) -> List<List<FactValue>> {
+  proved require is_play_of(tree, turns, steps)
+  claim result.size == turns.size
+  claim every at, found in result { is_found_on(tree, turns[at], steps[at], found) }
+
+  var world = World {}, found = List<List<FactValue>>()
+  for at, turn in turns {
+    invariant every fact: Text {
+      world.facts.has(fact) == was_left_true(tree, steps, at, fact)
+    }
+
+    invariant found.size == at
+    invariant every earlier, values in found {
+      is_found_on(tree, turns[earlier], steps[earlier], values)
+    }
+
+    turn.apply(edit world)
+    steps[at].apply(tree, edit world)
+    found.push(turn.expected_facts.map(value => FactValue {
+      ..value,
+      is_true: world.facts.has(value.fact),
+    }))
+  }
+
+  found
+}
+
+spec fn has_cue_on(turn: Turn, fact: Text) -> Bool {
+  any cue in turn.cues { cue is :set(name) | :clear(name) and name == fact }
+}
+
+spec fn has_effect_on(tree: Tree, step: Step, fact: Text) -> Bool {
+  any effect in character.effects_due(tree, step) { effect.fact == fact }
+}
+
+// Whether no cue or effect of these turns sets or clears a fact.
+spec fn is_left_alone(
+  tree: Tree,
+  turns: [Turn],
+  steps: [Step],
+  fact: Text,
+  first: Int,
+  last: Size,
+) -> Bool {
+  0 <= first and last < min(turns.size, steps.size) and every at in first..=last {
+    not has_cue_on(turns[at], fact) and not has_effect_on(tree, steps[at], fact)
+  }
+}
+
+// Whether this is what last set or cleared a fact, as of the end of a turn.
+pub spec fn is_source(
+  tree: Tree,
+  turns: [Turn],
+  steps: [Step],
+  turn: Size,
+  fact: Text,
+  source: Source,
+) -> Bool {
+  match source {
+    :nothing => is_left_alone(tree, turns, steps, fact, 0, turn)
+    :cue(at) => is_left_alone(tree, turns, steps, fact, at + 1, turn)
+      and at <= turn
+      and has_cue_on(turns[at], fact)
+      and not has_effect_on(tree, steps[at], fact)
+    :action(at, row) => is_left_alone(tree, turns, steps, fact, at + 1, turn)
+      and at <= turn
+      and steps[at].action == row
+      and has_effect_on(tree, steps[at], fact)
+  }
+}
+
+fn source_of(tree: Tree, turns: [Turn], steps: [Step], turn: Size, fact: Text) -> Source {
+  proved require is_play_of(tree, turns, steps) and turn < turns.size
+  claim is_source(tree, turns, steps, turn, fact, result)
+
+  for at in reverse 0..turn + 1 {
+    invariant is_left_alone(tree, turns, steps, fact, at, turn)
+
+    if steps[at].effects(tree).any(effect => effect.fact == fact) {
+      return :action(at, steps[at].action else panic("only an action has effects"))
+    }
+
+    if turns[at].cues.any(cue => cue is :set(name) | :clear(name) and name == fact) {
+      return :cue(at)
+    }
+  }
+
+  :nothing
+}
+
+// Whether this is the parent of the action that last set or cleared a fact. For a cue or nothing,
+// it's the parent of the turn's own action, or else the root.
+pub spec fn is_blamed(tree: Tree, step: Step, source: Source, branch: Size) -> Bool {
+  match (source, step.action) {
+    (:action(_, row), _) | (_, some(row)) => row < tree.rows.size and tree.parent_of(row) == branch
+    else => branch == 0
+  }
+}
+
+// Works out how a fact came to have this value at the end of a turn.
+pub fn trace_back(
+  tree: Tree,
+  turns: [Turn],
+  steps: [Step],
+  turn: Size,
+  found: FactValue,
+) -> WrongFact {
+  proved require is_play_of(tree, turns, steps) and turn < turns.size
+  claim result.found == found
+  claim is_source(tree, turns, steps, turn, found.fact, result.source)
+  claim is_blamed(tree, steps[turn], result.source, result.branch)
+
+  source = source_of(tree, turns, steps, turn, found.fact)
+  blamed: Size? = if source is :action(_, row) { row } else { steps[turn].action }
+  action = blamed else return WrongFact { found, source, branch: 0 }
+  WrongFact { found, source, branch: tree.parent_of(action) else panic("the root isn't an action") }
+}
+
+// Returns a sentence such as "At 'ready': armed is true, set by draw on turn 2."
+pub fn WrongFact.explain(self, tree: Tree) -> Text {
+  verb = if @found.is_true { "set" } else { "cleared" }
+  history = match @source {
+    :nothing => "and nothing has set or cleared it"
+    :cue(turn) => "{verb} by the cue on turn {turn + 1}"
+    :action(turn, row) => "{verb} by {tree.action_at(row).name} on turn {turn + 1}"
+  }
+
+  "At '{tree.rows[@branch].node.title()}': {@found.fact} is {@found.is_true}, {history}."
 }

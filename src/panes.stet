@@ -5,8 +5,9 @@ import ./bench { Bench }
 import ./character { Step }
 import ./decide { Mark }
 import ./facts { decided_on }
-import ./node { Node }
+import ./node { FactValue, Node }
 import ./run { Departure }
+import ./situation { Turn }
 import ./tree { Tree }
 import ./editing
 
@@ -134,7 +135,7 @@ fn situation_item(bench: Bench, at: Size) {
   sign = if outcome.departure is none { styled("✓ ", good) } else { styled("✗ ", bad) }
   line_with_notes([sign, styled(bench.document.situations[at].title)], notes)
   if outcome.departure is some(departure) {
-    branch = bench.document.tree.rows[departure.fork.branch].node.title()
+    branch = bench.document.tree.rows[departure.branch()].node.title()
     ui.label("  turn {departure.turn + 1}, at '{branch}'", style: Style { color: :red })
   }
 }
@@ -157,16 +158,20 @@ pub fn turn_table(edit bench: Bench) {
 fn turn_cell(bench: Bench, at: Size, column: Size) {
   (tree, situation) = (bench.document.tree, bench.cursor.situation)
   turn = bench.document.situations[situation].turns[at]
-  step = bench.report.runs[situation].steps[at]
+  outcome = bench.report.runs[situation]
   match column {
     0 => line([
-      if run.meets(tree, step, turn.expected) { styled(" ") } else { styled("✗", bad) },
+      if outcome.departs_on(tree, bench.document.situations[situation], at) {
+        styled("✗", bad)
+      } else {
+        styled(" ")
+      },
       if bench.turn_of(:change, situation) == at { styled("Δ", changed) } else { styled(" ") },
       styled("{at + 1}"),
     ])
     1 => ui.label(turn.cues.map(cue => cue.word()).join(" "))
     2 => ui.label(turn.expected.word())
-    else => did_cell(tree, step)
+    else => did_cell(tree, outcome.steps[at])
   }
 }
 
@@ -195,15 +200,12 @@ pub fn findings(bench: Bench) {
     ui.column(height: :fill, () => ui.text(story))
   }
 
-  if outcome.departure is some(Departure { turn, fork }) {
-    expected = situation.turns[turn].expected
-    is_missing =
-      expected is :action(name) and not tree.rows.any(row => row.node.is_action_named(name))
-    remark = if is_missing { " (which isn't in the tree)" } else { "" }
-    actual = run.what_happened(tree, outcome.steps[turn]).word()
+  if outcome.departure is some(departure) {
+    turn = departure.turn
     ui.styled_text([
       styled("Departed on turn {turn + 1}: ", bad),
-      styled("expected {expected.word()}{remark}, but did {actual}. {fork.explain(tree)}"),
+      styled("{complaint(tree, situation.turns[turn], outcome.steps[turn], departure)}. "),
+      styled(departure.explain(tree)),
     ])
   }
 
@@ -217,6 +219,19 @@ pub fn findings(bench: Bench) {
     place = if bench.count_of(:change) == 0 { "any situation" } else { "this situation" }
     ui.text("The last edit changed no decision in {place}.", style: muted)
   }
+}
+
+// Returns a phrase such as "expected flee, but did serve".
+fn complaint(tree: Tree, turn: Turn, step: Step, departure: Departure) -> Text {
+  if departure.mistake is :wrong_fact(wrong) {
+    wanted = FactValue { ..wrong.found, is_true: not wrong.found.is_true }
+    return "expected {wanted.word()}"
+  }
+
+  is_missing =
+    turn.expected is :action(name) and not tree.rows.any(row => row.node.is_action_named(name))
+  remark = if is_missing { " (which isn't in the tree)" } else { "" }
+  "expected {turn.expected.word()}{remark}, but did {run.what_happened(tree, step).word()}"
 }
 
 fn story_of(bench: Bench, step: Step) -> Text {

@@ -2,16 +2,20 @@
 import ./character { Character, Event, Step }
 import ./decide { World }
 import ./document { Document }
-import ./facts { is_play_of }
+import ./facts { WrongFact, is_play_of }
 import ./fork { Fork }
+import ./node { FactValue }
 import ./situation { Expected, Situation, Turn }
 import ./tree { Row, Tree }
 
-// `turn` counts from 0.
-pub data Departure { turn: Size, fork: Fork }
+pub type Mistake = wrong_action(Fork) | wrong_fact(WrongFact)
 
-// A situation passes if it has no departure.
-pub data Run { steps: List<Step>, departure: Departure? }
+// `turn` counts from 0.
+pub data Departure { turn: Size, mistake: Mistake }
+
+// A situation passes if it has no departure. `found` has each turn's expected facts, with the
+// values that they really had.
+pub data Run { steps: List<Step>, found: List<List<FactValue>>, departure: Departure? }
 
 // How a row fared over every turn of every situation.
 pub data Coverage { is_visited: Bool = false, interruptions: Int = 0 }
@@ -70,35 +74,82 @@ spec fn is_coverage_of(runs: [Run], steps: [Step], row: Size, coverage: Coverage
 pub fn run(tree: Tree, situation: Situation) -> Run {
   claim is_play_of(tree, situation.turns, result.steps)
 
-  // A situation fails at its first turn that isn't as expected, and passes if there's none.
-  claim result.steps.size == situation.turns.size
-  claim every turn in 0..(result.departure?.turn else situation.turns.size) {
-    is_as_expected(tree, result.steps[turn], situation.turns[turn].expected)
+  claim result.steps.size == situation.turns.size and result.found.size == situation.turns.size
+  claim every turn, found in result.found {
+    facts.is_found_on(tree, situation.turns[turn], result.steps[turn], found)
   }
 
-  claim if result.departure is some(departure) {
-    turn = departure.turn
-    not is_as_expected(tree, result.steps[turn], situation.turns[turn].expected)
+  // A situation fails at its first turn that isn't as expected, and passes if there's none.
+  claim every turn in 0..(result.departure?.turn else situation.turns.size) {
+    is_as_expected(tree, result.steps[turn], situation.turns[turn].expected)
+      and are_left(tree, result.steps[turn], situation.turns[turn].expected_facts)
+  }
+
+  // A wrong action is reported in place of any wrong fact.
+  claim if result.departure is some(Departure { turn, mistake }) {
+    is_as_expected(tree, result.steps[turn], situation.turns[turn].expected)
+      == (mistake is :wrong_fact(_))
   }
 
   // It names the branch at which that turn left the way to the expected action, and why.
-  claim if result.departure is some(Departure { turn, fork: named }) {
+  claim if result.departure is some(Departure { turn, mistake: :wrong_action(named) }) {
     wanted = tree.rows.map(row => is_expected(row, situation.turns[turn].expected))
     fork.is_fork(tree, result.steps[turn], wanted, named.branch)
       and fork.is_reason(tree, result.steps[turn], wanted, named)
   }
 
+  // Or it names the first wrong fact, with its value, what last set or cleared it, and the branch.
+  claim if result.departure is some(Departure { turn, mistake: :wrong_fact(wrong) }) {
+    is_first_wrong(tree, result.steps[turn], situation.turns[turn].expected_facts, wrong.found)
+      and facts.is_source(tree, situation.turns, result.steps, turn, wrong.found.fact, wrong.source)
+      and facts.is_blamed(tree, result.steps[turn], wrong.source, wrong.branch)
+  }
+
   steps = play(tree, situation.turns)
+  found = facts.found_in(tree, situation.turns, steps)
   for turn, step in steps {
     expected = situation.turns[turn].expected
     if not meets(tree, step, expected) {
       fork =
         fork.find(tree, step, row => expected is :action(name) and row.node.is_action_named(name))
-      return Run { steps, departure: Departure { turn, fork } }
+      return Run { steps, found, departure: Departure { turn, mistake: :wrong_action(fork) } }
+    }
+
+    if first_difference(found[turn], situation.turns[turn].expected_facts) is some(at) {
+      wrong = facts.trace_back(tree, situation.turns, steps, turn, found[turn][at])
+      return Run { steps, found, departure: Departure { turn, mistake: :wrong_fact(wrong) } }
     }
   }
 
-  Run { steps, departure: none }
+  Run { steps, found, departure: none }
+}
+
+fn first_difference(found: [FactValue], expected: [FactValue]) -> Size? {
+  require found.size == expected.size
+  claim every at in 0..(result else found.size) { found[at] == expected[at] }
+  claim if result is some(at) { found[at] != expected[at] }
+
+  for at, value in found {
+    if value != expected[at] { return at }
+  }
+
+  none
+}
+
+// Whether a turn leaves each of these facts with its value.
+spec fn are_left(tree: Tree, step: Step, values: [FactValue]) -> Bool {
+  every value in values {
+    character.leaves_true(tree, step, value.fact) == value.is_true
+  }
+}
+
+// Whether this is the real value of the first expected fact that a turn doesn't leave as expected.
+spec fn is_first_wrong(tree: Tree, step: Step, expected: [FactValue], found: FactValue) -> Bool {
+  character.leaves_true(tree, step, found.fact) == found.is_true and any at, value in expected {
+    value.fact == found.fact
+      and value.is_true != found.is_true
+      and are_left(tree, step, expected[..at])
+  }
 }
 
 spec fn is_expected(row: Row, expected: Expected) -> Bool {
@@ -141,11 +192,31 @@ fn play(tree: Tree, turns: [Turn]) -> List<Step> {
   steps
 }
 
-pub fn meets(tree: Tree, step: Step, expected: Expected) -> Bool {
+fn meets(tree: Tree, step: Step, expected: Expected) -> Bool {
   expected is :anything or expected == what_happened(tree, step)
 }
 
 // Returns the exact expectation that this turn meets.
 pub fn what_happened(tree: Tree, step: Step) -> Expected {
   if step.action is some(row) { :action(tree.action_at(row).name) } else { :nothing }
+}
+
+// Whether this turn has a wrong action or a wrong fact, even if it isn't the first that does.
+pub fn Run.departs_on(self, tree: Tree, situation: Situation, at: Size) -> Bool {
+  turn = situation.turns[at]
+  not meets(tree, @steps[at], turn.expected) or @found[at] != turn.expected_facts
+}
+
+pub fn Departure.branch(self) -> Size {
+  match @mistake {
+    :wrong_action(fork) => fork.branch
+    :wrong_fact(wrong) => wrong.branch
+  }
+}
+
+pub fn Departure.explain(self, tree: Tree) -> Text {
+  match @mistake {
+    :wrong_action(fork) => fork.explain(tree)
+    :wrong_fact(wrong) => wrong.explain(tree)
+  }
 }

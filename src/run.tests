@@ -2,7 +2,7 @@ import ./fixtures { armed_guard, drawing_guard, tree_of, watchful_guard }
 
 fn departures(document: Document) -> List<Text> {
   report_on(document).runs.map(each_run => match each_run.departure {
-    some(departure) => "{departure.turn}: {departure.fork.explain(document.tree)}"
+    some(departure) => "{departure.turn}: {departure.explain(document.tree)}"
     none => "passes"
   })
 }
@@ -226,4 +226,51 @@ test "steps that reverse each other's facts keep taking turns" {
   outline = drawing_guard.replace("do shoot", "do holster -armed\n    do shoot")
   expect story(outline, ["+enemy", "", "", "", "", ""])
     == "draw, draw, holster, draw, draw, holster"
+}
+
+fn verdict(lines: [Str], outline: Str = drawing_guard) -> Text {
+  departures(document.parse("{outline}\nsituation s\n  {lines.join("\n  ")}"))[0]
+}
+
+const quiet = "=> (any)"
+
+test "facts are checked at the end of a turn, after its effects" {
+  expect verdict(["+enemy => draw -armed", "!draw => patrol -armed"]) == "passes"
+  expect verdict(["+enemy", "=> draw +armed", "-armed", quiet, quiet]) == "passes"
+  expect verdict([
+    "+enemy => draw -armed",
+    "+fire => flee -armed",
+    "-fire => draw -armed",
+    "=> draw +armed",
+    "=> shoot +armed -enemy",
+  ]) == "passes"
+}
+
+test "expecting a fact doesn't change it" {
+  expect story(drawing_guard, ["+enemy => (any) +armed -enemy", "", ""]) == "draw, draw, shoot"
+}
+
+test "the first wrong fact is reported with what last set or cleared it, unless the action is wrong" {
+  expect verdict(["+enemy => draw +armed"])
+    == "0: At 'ready': armed is false, and nothing has set or cleared it."
+
+  (last, reason) = each(
+    ("=> patrol -enemy -armed +fire", "At 'ready': armed is true, set by draw on turn 2."),
+    ("=> (any) +enemy -armed", "At 'fight': enemy is false, cleared by shoot on turn 3."),
+    ("-armed => patrol +armed", "At 'guard': armed is false, cleared by the cue on turn 4."),
+    ("=> shoot -armed", "At 'fight': 'if enemy' failed."),
+  )
+  expect verdict(["+enemy", quiet, quiet, last, "=> flee +fire"]) == "3: {reason}"
+}
+
+test "a cue or an effect that leaves a fact as it was still counts as the last" {
+  expect verdict(["+enemy", quiet, "+armed", "=> patrol -armed"])
+    == "3: At 'guard': armed is true, set by the cue on turn 3."
+  expect verdict(["+enemy", "+armed => draw -armed"])
+    == "1: At 'ready': armed is true, set by draw on turn 2."
+}
+
+test "a block isn't a fact's cue, and the root is named if no action was chosen" {
+  expect verdict(["!a => (none) +a"], "selector r\n  selector inner\n    do a +a")
+    == "0: At 'r': a is false, and nothing has set or cleared it."
 }

@@ -428,3 +428,17 @@ test "an edit of an action's effects is compared, by decisions and not by facts"
   expect screen.contains("Turn 4: patrol started, patrol finished. Facts: armed, proud.")
   expect desk.app.bench.document.text().contains("\n    do shoot +proud -enemy\n")
 }
+
+test "a wrong fact is marked and explained like a wrong action" {
+  turns = "+enemy, , , => patrol -enemy -armed +fire, => (any) +fire, => (any) -fire"
+  var desk = Desk.new(with_turns(drawing_guard, turns))
+  desk.session.resize((80, 30))
+  screen = desk.press("").words().list().join(" ")
+  expect screen.contains("0 of 1 pass") and screen.contains("turn 4, at 'ready'")
+  expect screen.contains("? ready ◀ departed")
+    and desk.app.bench.cursor == Cursor { row: 6, turn: 3 }
+  expect screen.contains("✗ 4") and screen.contains("✗ 5") and screen.contains("│ 6")
+  expect screen.contains(
+    "Departed on turn 4: expected -armed. At 'ready': armed is true, set by draw on turn 2."
+  )
+}
