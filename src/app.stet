@@ -60,7 +60,7 @@ pub fn App.submit(edit self) {
   @prompt = none
 }
 
-// Makes the selected turn expect what it did.
+// Makes the selected turn expect what it did, and corrects the facts that it already expects.
 pub fn App.accept_turn(edit self) {
   (document, cursor) = (@bench.document, @bench.cursor)
   turn = editing.turn_at(document.value, cursor) catch e {
@@ -68,8 +68,9 @@ pub fn App.accept_turn(edit self) {
     return
   }
 
-  step = @bench.report.runs[cursor.situation].steps[cursor.turn]
-  @apply(:replace_turn(Turn { ..turn, expected: run.what_happened(document.tree, step) }))
+  outcome = @bench.report.runs[cursor.situation]
+  expected = run.what_happened(document.tree, outcome.steps[cursor.turn])
+  @apply(:replace_turn(Turn { ..turn, expected, expected_facts: outcome.found[cursor.turn] }))
 }
 
 pub fn App.undo(edit self) {

@@ -442,3 +442,14 @@ test "a wrong fact is marked and explained like a wrong action" {
     "Departed on turn 4: expected -armed. At 'ready': armed is true, set by draw on turn 2."
   )
 }
+
+test "expecting what a turn did corrects the facts that it expects, and adds none" {
+  (before, after) = each(
+    ("=> patrol -enemy -armed +fire", "=> patrol -enemy +armed -fire"),
+    ("-armed => (any) +armed", "-armed => patrol -armed"),
+    ("+enemy => patrol", "+enemy => shoot"),
+  )
+  var desk = Desk.new(with_turns(drawing_guard, "+enemy, , , {before}"))
+  expect desk.press("\t\t=").contains("1 of 1 pass")
+  expect desk.app.bench.document.text().ends_with("\n  {after}\n")
+}
