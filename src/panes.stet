@@ -5,7 +5,7 @@ import ./bench { Bench }
 import ./character { Step }
 import ./decide { Mark }
 import ./facts { decided_on }
-import ./node { FactValue, Node }
+import ./node { FactValue, Node, with_facts }
 import ./run { Departure }
 import ./situation { Turn }
 import ./tree { Tree }
@@ -18,12 +18,15 @@ const bad = Style { color: :red, bold: true }
 const changed = Style { color: :cyan, bold: true }
 const warning = Style { color: :yellow }
 
-const turn_columns = [
-  ui.TableColumn { title: "", width: :fit },
-  ui.TableColumn { title: "Facts", width: :weighted(5) },
-  ui.TableColumn { title: "Expected", width: :weighted(4) },
-  ui.TableColumn { title: "Did", width: :weighted(7) },
-]
+// The Expected column takes more of the room if it has facts to show.
+fn turn_columns(expects_facts: Bool) -> [ui.TableColumn; 4] {
+  [
+    ui.TableColumn { title: "", width: :fit },
+    ui.TableColumn { title: "Facts", width: :weighted(5) },
+    ui.TableColumn { title: "Expected", width: :weighted(if expects_facts { 7 } else { 4 }) },
+    ui.TableColumn { title: "Did", width: :weighted(7) },
+  ]
+}
 
 fn styled(take text: Text, style: Style = plain) -> Run { Run { text, style } }
 
@@ -148,7 +151,10 @@ pub fn turns_title(bench: Bench) -> Text {
 
 pub fn turn_table(edit bench: Bench) {
   count = bench.document.situations.get(bench.cursor.situation)?.turns.size else 0
-  selected = ui.table_list("turns", turn_columns, count, bench.cursor.turn, (at, column) => {
+  expects_facts = bench.document.situations.get(bench.cursor.situation) is some(shown)
+    and shown.turns.any(turn => not turn.expected_facts.is_empty())
+  columns = turn_columns(expects_facts)
+  selected = ui.table_list("turns", columns, count, bench.cursor.turn, (at, column) => {
     turn_cell(bench, at, column)
   })
 
@@ -170,19 +176,26 @@ fn turn_cell(bench: Bench, at: Size, column: Size) {
       styled("{at + 1}"),
     ])
     1 => ui.label(turn.cues.map(cue => cue.word()).join(" "))
-    2 => ui.label(turn.expected.word())
+    2 => action_with_facts(turn.expected.word(), turn.expected_facts)
     else => did_cell(tree, outcome.steps[at])
   }
 }
 
-// However long the action's name is, a cancel keeps a third of the room.
+// Facts that don't fit beside the action go on further lines.
+fn action_with_facts(action: Str, values: [FactValue]) {
+  if values.is_empty() { ui.label(action) } else { ui.text(with_facts(action, values)) }
+}
+
+// However long the action's name is, a cancel keeps a third of the room, and any effects go below.
 fn did_cell(tree: Tree, step: Step) {
-  did = run.what_happened(tree, step).word()
-  canceled = step.row_that(:canceled) else return ui.label(did)
+  (did, effects) = (run.what_happened(tree, step).word(), step.effects(tree))
+  canceled = step.row_that(:canceled) else return action_with_facts(did, effects)
   ui.with_size(height: :fixed(1), (columns, _) => ui.row(gap: 1, () => {
     ui.label(did, width: :at_most(columns * 2 / 3))
     ui.label("⊘ {tree.action_at(canceled).name}", style: warning, width: :fill)
   }))
+
+  if not effects.is_empty() { ui.text(effects.map(effect => effect.word()).join(" ")) }
 }
 
 // Says what happened on the selected turn, how its situation failed, and what the last edit
@@ -242,5 +255,6 @@ fn story_of(bench: Bench, step: Step) -> Text {
     parts.push("{tree.action_at(row).name} continued")
   }
 
-  parts.join(", ")
+  // An action's finish is the last thing to happen on its turn.
+  with_facts(parts.join(", "), step.effects(tree))
 }

@@ -453,3 +453,58 @@ test "expecting what a turn did corrects the facts that it expects, and adds non
   expect desk.press("\t\t=").contains("1 of 1 pass")
   expect desk.app.bench.document.text().ends_with("\n  {after}\n")
 }
+
+// Returns the words of each line in the table of turns.
+fn table_after(keys: Str, take opened: Document) -> List<Text> {
+  var desk = Desk.new(opened)
+  (_, some(below)) = desk.press(keys).cut_text("Did") else panic("the table has a heading")
+  cells = below.lines().filter_map(line => line.cut_text("││").1)
+  cells
+    .map(cell => cell.replace("│", "").replace("┃", "").words().list().join(" "))
+    .filter(line => line != "")
+}
+
+test "effects are shown in the tree, and on the turn when they take place" {
+  opened = with_turns(drawing_guard, two_fights)
+  expect table_after("", opened) == [
+    "1 +enemy (any) draw",
+    "2 (any) draw +armed",
+    "3 (any) shoot -enemy",
+    "4 (any) patrol",
+    "5 +enemy (any) shoot -enemy",
+  ]
+  expect words_after("", opened).contains("do draw for 2 +armed")
+  expect words_after("", opened).contains("Turn 1: draw started. Facts: enemy.")
+  expect words_after(right, opened).contains("Turn 2: draw finished +armed. Facts: enemy.")
+}
+
+test "expected facts are shown, on further lines if they don't fit" {
+  opened = with_turns(drawing_guard, "+enemy => draw -armed, => (any) +armed +enemy -fire")
+  expect table_after("", opened)
+    == ["1 +enemy draw -armed draw", "2 (any) +armed draw +armed", "+enemy -fire"]
+}
+
+test "a turn shows both its effects and its cancel" {
+  opened = with_turns(drawing_guard.replace("do flee", "do flee +safe -fire"), "+enemy, +fire")
+  expect table_after("", opened)
+    == ["1 +enemy (any) draw", "2 +fire (any) flee ⊘ draw", "+safe -fire"]
+}
+
+test "however many effects and expected facts a turn has, its cancel and its departure are shown" (
+  size: (Columns, Rows),
+  count: u8,
+) {
+  many = List.filled_by(count, at => " +customer_{at}").join("")
+  outline = drawing_guard.replace("do flee", "do flee{many}")
+  var desk = Desk.new(with_turns(outline, "+enemy, +fire => flee{many} +safe, "))
+  desk.session.resize((size.0, size.1))
+  screen = desk.press("").words().list().join(" ")
+  for part in [
+    "✗ 2 +fire",
+    "flee ⊘ draw",
+    "Turn 2: draw canceled",
+    "Departed on turn 2: expected +safe.",
+  ] {
+    expect screen.contains(part)
+  }
+}
