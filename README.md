@@ -39,7 +39,7 @@ that's too deep to indent any further shows its depth as a number.
 | Anywhere | Tab next pane, `↑` `↓` select, `←` `→` turn, `[` `]` situation, `f` next failure, `c` next change, `u` undo, `U` redo, `?` help, `q` quit |
 | Tree | `K` `J` move up and down, `H` `L` move out of and into a branch (or Shift and an arrow), `r` reactive or not, `t` selector or sequence, `a` add after, `i` add inside, `e` edit, `d` delete |
 | Situations | `a` add, `y` copy, `e` rename, `d` delete |
-| Turns | `a` add after, `i` add before, `e` edit, `=` expect what it did, `d` delete |
+| Turns | `a` add after, `i` add before, `e` edit, `=` expect what it did and correct its expected facts, `d` delete |
 
 Every edit is saved at once. If the file was changed elsewhere, it's left alone until you press `R`
 to reload it or `S` to overwrite it. `s` tries a failed save again. If you quit with edits that
@@ -76,18 +76,53 @@ You type the same lines in the editor.
 | `reactive sequence TITLE` | Also rechecks its earlier steps every turn, as below. |
 | `if FACT`, `if not FACT` | Succeeds or fails, and takes no time. |
 | `do ACTION`, `do ACTION for N` | Takes one turn, or N, and then succeeds. |
-| `+FACT`, `-FACT` | Makes a fact true or false from this turn on. Facts start false. |
+| `do ACTION +FACT -FACT`, `do ACTION for N +FACT` | Also has these effects when it finishes. |
+| `+FACT`, `-FACT` | A cue, which makes a fact true or false as this turn starts. Facts start false. |
 | `!ACTION` | Makes an action fail if it's tried on this turn. |
 | `=> ACTION`, `=> (none)`, `=> (any)` | What's expected on this turn. |
+| `=> ACTION +FACT -FACT`, `=> (any) +FACT` | Also expects these facts at the end of this turn. |
 
 A reactive sequence rechecks its earlier steps in order, and tries no action as it does. An action
-counts as succeeded if it has finished since its step last started, and every recheck since then has
-reached it. Any other counts as failed. The first step that doesn't succeed decides:
+counts as succeeded if it has finished since its step last started, every recheck since then has
+reached it, and no cue has undone an effect of it. Any other counts as failed. The first step that
+doesn't succeed decides:
 - If it would fail even with all its actions done, the sequence fails.
 - Otherwise it starts over on this turn, and may act or fail. The steps after it lose their
   progress, and those before it aren't repeated.
 
 So with a step that's a selector of `if armed` and `do draw`, a guard who's disarmed stops to draw.
+
+## Effects and expected facts
+    reactive sequence fight
+      selector ready
+        if armed
+        do draw for 2 +armed -rested
+      do shoot
+
+    situation Disarmed at once
+      => draw -armed
+      => draw +armed -rested
+      -armed => draw -armed
+
+An action's **effects** take place at the end of the turn on which it finishes. One that's canceled,
+blocked or still running has none. They belong to that node, and not to others of the same name. The
+Did column and the text below the panes show them on that turn, and that text lists the facts that
+the turn was decided on. Editing them is compared like any edit of the tree, by the decisions that
+it changes.
+
+The next turn's cues come after the effects, so a cue wins. When a turn's cues, taken together,
+change a fact, they undo every effect that gives its old value, and a finished action with such an
+effect stops counting as done. That's why the guard above draws again. One action's effect never
+undoes another's in this way.
+
+A turn's **expected facts** are checked at its end, after its effects, and change nothing. A
+situation fails at its first turn with a wrong action or a wrong fact. If the action is right,
+you're told the first wrong fact on the line, and what last set or cleared it:
+
+    Departed on turn 2: expected -armed. At 'ready': armed is true, set by draw on turn 2.
+
+`=` corrects the facts that a turn already expects, and adds none. A fact can be named only once in
+a list of effects or of expected facts.
 
 ## What's proved
 For every tree and situation:

@@ -8,6 +8,7 @@ import ./tree
 const node_hint = """
   selector TITLE    sequence TITLE    (either may start with reactive)
   if FACT    if not FACT    do ACTION    do ACTION for TURNS
+  An action can end with effects, as in: do draw for 2 +armed -rested
   """
 
 const title_hint = "A title, such as: Fire while serving"
@@ -15,6 +16,7 @@ const title_hint = "A title, such as: Fire while serving"
 const turn_hint = """
   +FACT sets a fact, -FACT clears it, and !ACTION fails on this turn.
   Then => ACTION, => (none) or => (any), as in: +fire => flee
+  Expected facts can follow, as in: => draw +armed -noise
   """
 
 pub table Question | title: Str                      | hint: Str {

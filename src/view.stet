@@ -28,7 +28,12 @@ const help = """
               a add after    i add inside    e edit    d delete
   Situations  a add          y copy          e rename  d delete
   Turns       a add after    i add before    e edit    d delete
-              = expect what it did
+              = expect what it did, and correct its expected facts
+
+  do draw +armed -rested   Effects: they take place when it finishes. A cue
+                           that reverses one means it's no longer done.
+  => draw +armed -noise    Expected facts: they're checked at the turn's
+                           end, after its effects, and change nothing.
 
   ? tries its children until one succeeds    → performs them all in order
   On this turn:  ▶ acting    ✓ succeeded    ✗ failed    ⊘ canceled

@@ -141,6 +141,12 @@ test "the help fits on the screen, and takes the keys while it's open" {
     and desk.app.bench.document.value == Document.example()
 }
 
+test "the help and the prompts explain effects and expected facts" {
+  expect words_after("?").contains("Effects:") and words_after("?").contains("Expected facts:")
+  expect words_after("a").contains("effects, as in: do draw for 2 +armed -rested")
+  expect words_after("\t\ta").contains("Expected facts can follow, as in: => draw +armed -noise")
+}
+
 const clear_line = "\x15"
 
 test "a tree and its situations are written from a blank document" {
