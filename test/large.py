@@ -93,4 +93,27 @@ check(
     DOWN + b"J",
 )
 
+# 1,000 steps with effects, a cue that keeps undoing one, and facts expected on all 10,000 turns.
+steps = "".join(f"    do sweep +f{n} -dusty\n" for n in range(1000))
+chores = f"  reactive sequence chores\n{steps}    do sweep for 100\n"
+undoings = "  => sweep +f0\n" * 1000 + "  -f999 => sweep +f999\n  => sweep +f0 -dusty\n" * 4500
+check(
+    "effects.tree",
+    f"{root}{chores}  do nap\n",
+    f"{root}  do nap\n{chores}",
+    f"\nsituation s\n{undoings}",
+    DOWN + b"J",
+)
+
+# 20,000 facts on one line, one of which is traced back through 100,000 turns.
+facts = " ".join(f"+f{n}" for n in range(20_000))
+chores = f"  sequence chores\n    do sweep\n    do sweep {facts}\n    do sweep for 100000\n"
+check(
+    "facts.tree",
+    f"{root}{chores}  do sweep\n",
+    f"{root}  do sweep\n{chores}",
+    situations_of(1, 100_000) + f"  => sweep {facts}\n",
+    DOWN + b"J",
+)
+
 print(f"most memory: {resource.getrusage(resource.RUSAGE_CHILDREN).ru_maxrss // 1024} MB")
