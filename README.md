@@ -129,21 +129,30 @@ For every tree and situation:
 - **Each turn follows the rules.** src/turn_spec.stet and src/character_spec.stet state them in
   full: which action gets the turn, how each row is marked, when an action starts and ends, where
   the next turn carries on, and which finished actions still count. Each situation starts afresh,
-  and each turn has just the facts that the cues so far have left true, and its own blocked actions.
+  and each turn has just the facts that the last one left, as its own cues change them, and its own
+  blocked actions.
+- **A fact changes only by a cue, or by an effect of an action that has just finished.** Every finish
+  has all of its effects, on that turn alone. In a tree with no effects, the cues alone give the
+  facts, and nothing is undone.
 - **Actions never overlap, and none ends twice.** A running action is canceled, exactly once,
   when a reactive branch above it has reason to leave it: a selector's earlier child would now act
   or succeed, or a sequence's earlier step no longer succeeds. Otherwise it fails if it's blocked,
   and keeps the turn if it isn't. Nothing else is canceled, and a blocked action never gets a turn.
 - **No reactive branch, at any depth, carries on when it has such a reason.** With nothing under
   way, the turn goes to the first action in priority order.
-- **A recheck counts an action only if it has finished since its step last started.** Once a step
-  has started, it doesn't start over until a fact changes, whatever is blocked.
-- **A situation fails exactly when one of its turns isn't as expected.** The turn that's named is
-  the first such one. The branch is the deepest that this turn tried with the expected action below
-  it. If there's no such action, it's the parent of the turn's own action, or else the root. The
-  reason that's given is true of that turn: it names the child at which the branch stopped short of
-  the expected action, the one that it went past, or the action that was blocked or chosen. The
-  words that it's put in are only tested.
+- **A recheck counts an action only if it has finished since its step last started,** and since a
+  cue last undid an effect of it. Once a step has started, it doesn't start over until a cue or an
+  effect changes a fact, whatever is blocked.
+- **A situation fails exactly when one of its turns has a wrong action or a wrong fact.** The turn
+  that's named is the first such one. For a wrong action, the branch is the deepest that this turn
+  tried with the expected action below it. If there's no such action, it's the parent of the turn's
+  own action, or else the root. The reason that's given is true of that turn: it names the child at
+  which the branch stopped short of the expected action, the one that it went past, or the action
+  that was blocked or chosen. The words that it's put in are only tested.
+- **If the action is right, the first wrong fact on the line is reported,** with its real value and
+  the cue or action that last set or cleared it, which did give it that value. The branch is that
+  action's parent. For a cue or nothing, it's the parent of the turn's own action, or else the root.
+  The words, the marks on later turns and what `=` does are only tested.
 - **A row's interruptions are its cancels in all the situations,** and it's unvisited exactly when
   no turn marks it. The totals at the top and the count beside each situation are only tested.
 - **An edit of the tree, or an undo or a redo of one, is compared with the version just before it.**
@@ -164,7 +173,7 @@ For every tree and situation:
 
 The proofs are about calls that return. That the program doesn't panic or hang is only tested, on
 generated trees and keys, and on very large documents. That the stated rules are those of an
-ordinary behavior tree is tested against a textbook interpreter.
+ordinary behavior tree, with effects added, is tested against a textbook interpreter.
 
 Also only tested: reading and writing the text, the rest of saving (on a full disk, through a power
 cut and from two editors at once), the keys, where the screen opens, and all that's drawn.

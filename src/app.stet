@@ -70,6 +70,8 @@ pub fn App.accept_turn(edit self) {
 
   outcome = @bench.report.runs[cursor.situation]
   expected = run.what_happened(document.tree, outcome.steps[cursor.turn])
+
+  // allow(slow-guard): it looks at one turn's facts, once for a key.
   @apply(:replace_turn(Turn { ..turn, expected, expected_facts: outcome.found[cursor.turn] }))
 }
 

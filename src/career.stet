@@ -26,6 +26,48 @@ pub proof fn counts_only_since_start(
   }
 }
 
+// Once a cue has undone an effect of an action, no recheck counts it until it has finished again.
+pub proof fn counts_only_since_undone(
+  tree: Tree,
+  steps: [Step],
+  row: Size,
+  first: Size,
+  last: Size,
+) {
+  require is_career(tree, steps) and 0 < first <= last < steps.size and row < tree.rows.size
+  require is_undone(tree, steps[first - 1], steps[first], row)
+  claim if steps[last].before.progress.is_done[row] {
+    any turn in first..last { steps[turn].events.has(Event { row, transition: :finished }) }
+  }
+
+  decreases last
+
+  if first < last { counts_only_since_undone(tree, steps, row, first, last - 1) }
+}
+
+// Every finish has all of its effects. A turn changes no other fact once it has been decided.
+pub proof fn effects_follow_finishes(tree: Tree, step: Step) {
+  require follows_rules(tree, step)
+  claim every event in step.events {
+    if event.transition is :finished {
+      every effect in effects_at(tree, event.row) {
+        leaves_true(tree, step, effect.fact) == effect.is_true
+      }
+    }
+  }
+
+  claim every fact: Text {
+    leaves_true(tree, step, fact) == step.world.facts.has(fact) or any event in step.events {
+      event.transition is :finished
+        and any effect in effects_at(tree, event.row) { effect.fact == fact }
+    }
+  }
+
+  prove if step.action is some(row) and finishes(tree, step, row) {
+    step.events.count_of(Event { row, transition: :finished }) == 1
+  }
+}
+
 // Whether no fact is changed by a turn's effects, or by the next turn's cues.
 spec fn keeps_facts(tree: Tree, step: Step, next: Step) -> Bool {
   step.world.facts == next.world.facts and every effect in effects_due(tree, step) {

@@ -167,6 +167,10 @@ pub fn Step.row_that(self, transition: Transition) -> Size? {
 pub fn Step.effects(self, tree: Tree) -> [FactValue] {
   claim if follows_rules(tree, self) { result == effects_due(tree, self) }
 
+  prove if follows_rules(tree, self) and @action is some(action) and finishes(tree, self, action) {
+    @events.count_of(Event { row: action, transition: :finished }) == 1
+  }
+
   row = @row_that(:finished) else return []
   tree.action_at(row).effects
 }

@@ -2,7 +2,7 @@
 import ./character { Step }
 import ./decide { World }
 import ./node { FactValue }
-import ./situation { Turn }
+import ./situation { Cue, Turn }
 import ./tree { Tree }
 
 // What last set or cleared a fact. Turns count from 0.
@@ -25,6 +25,36 @@ pub spec fn is_play_of(tree: Tree, turns: [Turn], steps: [Step]) -> Bool {
           == situation.is_true_after(turns[turn].cues, name, was_left_true(tree, steps, turn, name))
         and step.world.blocked.has(name) == situation.blocks(turns[turn].cues, name)
     }
+  }
+}
+
+// Whether the cues of these turns alone leave a fact true.
+spec fn is_true_by_cues(turns: [Turn], turn: Int, fact: Text) -> Bool {
+  decreases turn + 1
+
+  0 <= turn < turns.size
+    and situation.is_true_after(turns[turn].cues, fact, is_true_by_cues(turns, turn - 1, fact))
+}
+
+// In a tree with no effects, only cues change facts, and each turn starts just as the last ended.
+pub proof fn only_cues_without_effects(
+  tree: Tree,
+  turns: [Turn],
+  steps: [Step],
+  turn: Size,
+  fact: Text,
+) {
+  require is_play_of(tree, turns, steps) and turn < steps.size
+  require every row in tree.rows {
+    if row.node is :action(action) { action.effects.is_empty() }
+  }
+
+  claim steps[turn].world.facts.has(fact) == is_true_by_cues(turns, turn, fact)
+  claim if turn > 0 { steps[turn].before == steps[turn - 1].after }
+  decreases turn
+
+  if turn > 0 {
+    only_cues_without_effects(tree, turns, steps, turn - 1, fact)
   }
 }
 
@@ -87,8 +117,8 @@ pub fn found_in(tree: Tree, turns: [Turn], steps: [Step]) -> List<List<FactValue
   found
 }
 
-spec fn has_cue_on(turn: Turn, fact: Text) -> Bool {
-  any cue in turn.cues { cue is :set(name) | :clear(name) and name == fact }
+spec fn has_cue_on(cues: [Cue], fact: Text) -> Bool {
+  any cue in cues { cue is :set(name) | :clear(name) and name == fact }
 }
 
 spec fn has_effect_on(tree: Tree, step: Step, fact: Text) -> Bool {
@@ -105,7 +135,7 @@ spec fn is_left_alone(
   last: Size,
 ) -> Bool {
   0 <= first and last < min(turns.size, steps.size) and every at in first..=last {
-    not has_cue_on(turns[at], fact) and not has_effect_on(tree, steps[at], fact)
+    not has_cue_on(turns[at].cues, fact) and not has_effect_on(tree, steps[at], fact)
   }
 }
 
@@ -122,7 +152,7 @@ pub spec fn is_source(
     :nothing => is_left_alone(tree, turns, steps, fact, 0, turn)
     :cue(at) => is_left_alone(tree, turns, steps, fact, at + 1, turn)
       and at <= turn
-      and has_cue_on(turns[at], fact)
+      and has_cue_on(turns[at].cues, fact)
       and not has_effect_on(tree, steps[at], fact)
     :action(at, row) => is_left_alone(tree, turns, steps, fact, at + 1, turn)
       and at <= turn
@@ -131,13 +161,27 @@ pub spec fn is_source(
   }
 }
 
+// The value that a source gave a fact.
+pub spec fn value_from(tree: Tree, turns: [Turn], fact: Text, source: Source) -> Bool {
+  match source {
+    :nothing => false
+    :cue(at) => at < turns.size and situation.is_true_after(turns[at].cues, fact, false)
+    :action(_, row) => character.is_true_with(character.effects_at(tree, row), fact, false)
+  }
+}
+
 fn source_of(tree: Tree, turns: [Turn], steps: [Step], turn: Size, fact: Text) -> Source {
   proved require is_play_of(tree, turns, steps) and turn < turns.size
   claim is_source(tree, turns, steps, turn, fact, result)
 
+  // So a fact is never said to be set by what cleared it, or to be true with no cause.
+  claim value_from(tree, turns, fact, result) == character.leaves_true(tree, steps[turn], fact)
+
   for at in reverse 0..turn + 1 {
     invariant is_left_alone(tree, turns, steps, fact, at, turn)
+    invariant was_left_true(tree, steps, at, fact) == character.leaves_true(tree, steps[turn], fact)
 
+    proof only_its_cues_matter(turns[at].cues, fact, was_left_true(tree, steps, at, fact))
     if steps[at].effects(tree).any(effect => effect.fact == fact) {
       return :action(at, steps[at].action else panic("only an action has effects"))
     }
@@ -148,6 +192,11 @@ fn source_of(tree: Tree, turns: [Turn], steps: [Step], turn: Size, fact: Text) -
   }
 
   :nothing
+}
+
+proof fn only_its_cues_matter(cues: [Cue], fact: Text, was_true: Bool) {
+  claim situation.is_true_after(cues, fact, was_true)
+    == if has_cue_on(cues, fact) { situation.is_true_after(cues, fact, false) } else { was_true }
 }
 
 // Whether this is the parent of the action that last set or cleared a fact. For a cue or nothing,
@@ -170,6 +219,8 @@ pub fn trace_back(
   proved require is_play_of(tree, turns, steps) and turn < turns.size
   claim result.found == found
   claim is_source(tree, turns, steps, turn, found.fact, result.source)
+  claim value_from(tree, turns, found.fact, result.source)
+    == character.leaves_true(tree, steps[turn], found.fact)
   claim is_blamed(tree, steps[turn], result.source, result.branch)
 
   source = source_of(tree, turns, steps, turn, found.fact)

@@ -102,6 +102,8 @@ pub fn run(tree: Tree, situation: Situation) -> Run {
   claim if result.departure is some(Departure { turn, mistake: :wrong_fact(wrong) }) {
     is_first_wrong(tree, result.steps[turn], situation.turns[turn].expected_facts, wrong.found)
       and facts.is_source(tree, situation.turns, result.steps, turn, wrong.found.fact, wrong.source)
+      and facts.value_from(tree, situation.turns, wrong.found.fact, wrong.source)
+        == wrong.found.is_true
       and facts.is_blamed(tree, result.steps[turn], wrong.source, wrong.branch)
   }
 
