@@ -75,6 +75,8 @@ Findings:
   isn't compared.
 - The text below the panes takes at most two fifths of the screen, or four rows on a very short
   one. The list of facts is the first thing that's cut short.
+- In the table of turns, effects and expected facts that don't fit go on further lines, as do the
+  effects of a turn with a cancel. The Expected column is wider in a situation that expects facts.
 - A row is unvisited if no turn of any situation reaches it. A recheck tries no action, so it doesn't
   mark one in the margin or count as visiting it.
 - When a step starts over, the margin, the unvisited rows and the branch that's named go by its new

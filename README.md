@@ -117,7 +117,8 @@ undoes another's in this way.
 
 A turn's **expected facts** are checked at its end, after its effects, and change nothing. A
 situation fails at its first turn with a wrong action or a wrong fact. If the action is right,
-you're told the first wrong fact on the line, and what last set or cleared it:
+you're told the first wrong fact on the line, and what last set or cleared it. If the second turn
+above expected `-armed`, you'd see:
 
     Departed on turn 2: expected -armed. At 'ready': armed is true, set by draw on turn 2.
 
@@ -131,9 +132,9 @@ For every tree and situation:
   the next turn carries on, and which finished actions still count. Each situation starts afresh,
   and each turn has just the facts that the last one left, as its own cues change them, and its own
   blocked actions.
-- **A fact changes only by a cue, or by an effect of an action that has just finished.** Every finish
-  has all of its effects, on that turn alone. In a tree with no effects, the cues alone give the
-  facts, and nothing is undone.
+- **A fact changes only by a cue, or by an effect of an action that has just finished.** Every
+  finish has all of its effects, on that turn alone. In a tree with no effects, the cues alone give
+  the facts, and nothing is undone.
 - **Actions never overlap, and none ends twice.** A running action is canceled, exactly once,
   when a reactive branch above it has reason to leave it: a selector's earlier child would now act
   or succeed, or a sequence's earlier step no longer succeeds. Otherwise it fails if it's blocked,
