@@ -116,7 +116,11 @@ pub fn Bench.apply(edit self, take action: Edit) {
   var edited = copy @document.value, cursor = @cursor
   editing.apply(edit edited, edit cursor, action)
   if edited == @document.value { return }
+  spec rows = edited.tree.rows
   @advance_to(Version { document: Frozen.of(edited), cursor, reading: @reading, edition: @edition })
+
+  // Without this, the claim about a move takes a long search.
+  prove identical(@document.tree.rows, rows)
 }
 
 // Switches to a document that was read again from its file. This can be undone too.
