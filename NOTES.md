@@ -1,7 +1,10 @@
 # Notes
 
 ## Open questions
-None.
+- What should a rename do if one action's effects, or one turn's expected facts, have both names, as
+  with `armd armed` on `do draw +armed +armd`? Both can't keep their places, since a list names a
+  fact only once, and the file wouldn't open again (rule 7). For now it's refused, and the action or
+  the turn is named. When the signs agree, it could drop one of the two instead.
 
 ## What must always hold
 1. A character never has two actions running.
@@ -26,6 +29,9 @@ None.
     has all of its effects, on that turn alone.
 13. A recheck never counts an action whose effect a cue has undone since it last finished.
 14. Effects and expected facts change nothing for a file that has none.
+15. After a rename to another name, no fact has the old one.
+16. Renaming a fact to a name that no fact has changes no decision, and each situation passes, or
+    fails on the same turn at the same branch, as before.
 
 ## Other rules
 Running:
@@ -81,6 +87,13 @@ Findings:
   mark one in the margin or count as visiting it.
 - When a step starts over, the margin, the unvisited rows and the branch that's named go by its new
   try, and not by the recheck that it failed.
+
+Renaming a fact:
+- A rename that changes the tree is compared like any edit of the tree (rule 5), even if it changes
+  situations too. So if making two facts one changes a decision, the screen goes to that turn. A
+  rename that changes only situations isn't compared.
+- A turn's cues may have both names. Both cues stay, and the later one wins.
+- A fact that the document doesn't have is refused, even if the new name is the same.
 
 The file:
 - A fact or an action is named by one word, which is case-sensitive, isn't `not`, and has no `(` or
