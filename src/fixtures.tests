@@ -60,6 +60,46 @@ pub const watchful_guard = """
     do patrol
   """
 
+// A whole document as it's saved, with armed in a condition, an effect, a cue and expected facts.
+pub const disarmed_file = """
+  reactive selector guard
+    reactive sequence fight
+      if enemy
+      selector ready
+        if armed
+        do draw for 2 +armed -rested
+      do shoot -enemy
+    do patrol
+
+  situation Disarmed
+    +enemy => draw -armed
+    => draw +armed
+    -armed => draw
+    => draw
+    => shoot +armed -enemy
+
+  """
+
+// The same, once armed has been renamed.
+pub const weapon_out_file = """
+  reactive selector guard
+    reactive sequence fight
+      if enemy
+      selector ready
+        if weapon_out
+        do draw for 2 +weapon_out -rested
+      do shoot -enemy
+    do patrol
+
+  situation Disarmed
+    +enemy => draw -weapon_out
+    => draw +weapon_out
+    -weapon_out => draw
+    => draw
+    => shoot +weapon_out -enemy
+
+  """
+
 // Generated trees and worlds use few names, so that they often meet.
 pub type Fact = fire | rain
 pub type Deed = flee | sell | sweep

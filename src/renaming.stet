@@ -1,0 +1,102 @@
+// Renames a fact wherever a document has it: in conditions, effects, cues and expected facts.
+import ./document { Document }
+import ./node { Action, Condition, FactList, FactValue, Label, Malformed, Name, Node, parse_name }
+import ./situation { Cue, Turn }
+
+pub data Rename { from: Name, to: Name }
+
+// Why a rename can't be made. A list of effects or of expected facts can name a fact only once, so
+// it mustn't have both names. `turn` counts from 0.
+pub type Refusal =
+  | no_such_fact(Name)
+  | twice_in_effects(fact: Name, action: Node)
+  | twice_in_expected(fact: Name, title: Label, turn: Size)
+
+pub Refusal is Shown {
+  fn text(self) -> Text {
+    match self {
+      :no_such_fact(fact) => "there's no fact named '{fact}'"
+      :twice_in_effects(fact, action) => "'{fact}' would be named twice in '{action.line()}'"
+      :twice_in_expected(fact, title, turn) =>
+        "'{fact}' would be expected twice on turn {turn + 1} of '{title}'"
+    }
+  }
+}
+
+// Reads a line such as "armed weapon_out".
+pub fn parse(line: Str) -> Rename {
+  [from, to] = line.words().list()
+    else fail Malformed { message: "expected two words: a fact's name, and its new name" }
+
+  Rename { from: parse_name(from), to: parse_name(to) }
+}
+
+pub fn Rename.of_document(self, take document: Document) -> Document {
+  if not has_fact(document, @from) { fail Refusal.no_such_fact(@from) }
+  for at in 0..document.tree.rows.size {
+    before = document.tree.rows[at].node
+    renamed = @of_node(before) else fail Refusal.twice_in_effects(@to, before)
+    document.tree.reword(at, renamed)
+  }
+
+  for edit each_situation in document.situations {
+    for at, edit turn in each_situation.turns {
+      turn = @of_turn(turn) else fail Refusal.twice_in_expected(@to, each_situation.title, at)
+    }
+  }
+
+  document
+}
+
+fn has_fact(document: Document, fact: Name) -> Bool {
+  document.tree.rows.any(row => is_in_node(row.node, fact))
+    or document.situations.any(each_situation => {
+      each_situation.turns.any(turn => is_in_turn(turn, fact))
+    })
+}
+
+fn is_in_node(node: Node, fact: Name) -> Bool {
+  match node {
+    :branch(_) => false
+    :condition(condition) => condition.fact == fact
+    :action(action) => action.effects.any(effect => effect.fact == fact)
+  }
+}
+
+fn is_in_turn(turn: Turn, fact: Name) -> Bool {
+  turn.cues.any(cue => cue is :set(name) | :clear(name) and name == fact)
+    or turn.expected_facts.any(value => value.fact == fact)
+}
+
+// These three return none if a list would then name a fact twice.
+fn Rename.of_node(self, node: Node) -> Node? {
+  match node {
+    :branch(_) => node
+    :condition(condition) => :condition(Condition { ..condition, fact: @of_fact(condition.fact) })
+    :action(action) => :action(Action { ..action, effects: try @of_list(action.effects) })
+  }
+}
+
+fn Rename.of_turn(self, turn: Turn) -> Turn? {
+  Turn {
+    ..turn,
+    cues: turn.cues.map(cue => @of_cue(cue)),
+    expected_facts: try @of_list(turn.expected_facts),
+  }
+}
+
+fn Rename.of_list(self, values: FactList) -> FactList? {
+  FactList.of(values.map(value => FactValue { ..value, fact: @of_fact(value.fact) }))
+}
+
+fn Rename.of_cue(self, cue: Cue) -> Cue {
+  match cue {
+    :set(fact) => :set(@of_fact(fact))
+    :clear(fact) => :clear(@of_fact(fact))
+    :block(_) => cue
+  }
+}
+
+fn Rename.of_fact(self, fact: Name) -> Name {
+  if fact == @from { @to } else { fact }
+}
