@@ -12,7 +12,7 @@ data Version { document: Frozen<Document>, cursor: Cursor, reading: Int, edition
 pub type Bench {
   pub readonly document: Frozen<Document>,
   pub readonly report: Frozen<Report>,
-  // If the last edit was of the tree, this has the first decision that it changed in each
+  // If the last edit changed the tree, this has the first decision that it changed in each
   // situation.
   pub readonly changes: Frozen<List<Change?>>? = none,
   pub readonly cursor: Cursor = Cursor {},
@@ -33,7 +33,9 @@ pub type Bench {
   claim every method {
     if @revision == old @revision {
       @document == old @document and @changes == old @changes and @reading == old @reading
-    } else if @reading == old @reading and @document.situations == (old @document).situations {
+    } else if @reading == old @reading
+        and (@document.tree != (old @document).tree
+          or @document.situations == (old @document).situations) {
       @changes is some(changes) and every at, found in changes.value {
         found == change.first(
           (old @document).tree,
@@ -235,8 +237,11 @@ fn Bench.switch_to(edit self, take version: Version) {
   proved require is_between(@past, version.edition, @future)
 
   report = report_on(version.document.value)
-  is_comparable =
-    version.reading == @reading and version.document.situations == @document.situations
+
+  // Only a rename changes both the tree and the situations, and it keeps every turn in its place.
+  is_comparable = version.reading == @reading
+    and (version.document.tree != @document.tree
+      or version.document.situations == @document.situations)
   @changes = if is_comparable {
     Frozen.of(
       List.filled_by(

@@ -1,6 +1,7 @@
 import ./situation { Turn }
 import ./tree { Refusal }
 import ./node
+import ./renaming
 
 const escape = 5
 
@@ -35,6 +36,44 @@ test "an edit of a situation, or a reload, isn't compared" {
   bench.reload(document.parse(bench.document.text()))
   expect bench.changes is none and not bench.redo()
   expect bench.undo() and bench.changes is none
+}
+
+// The tree and the first situation have one spelling, and the second has another.
+const two_spellings = """
+  selector guard
+    sequence fight
+      if enemey
+      do shoot
+    do patrol
+  situation Old
+    +enemey => shoot
+  situation New
+    => patrol
+    +enemy => shoot
+  """
+
+test "a rename that changes both the tree and situations is compared, as are its undo and redo" {
+  var bench = Bench.new(document.parse(two_spellings))
+  bench.apply(:rename_fact(renaming.parse("enemey enemy")))
+  expect bench.count_of(:change) == 1 and bench.cursor == Cursor { situation: 1, turn: 1 }
+  expect bench.change_in(1)?.after.describe() == "start shoot"
+  expect bench.undo() and bench.change_in(1)?.after.describe() == "start patrol"
+  expect bench.redo() and bench.change_in(1)?.after.describe() == "start shoot"
+}
+
+test "a rename that changes only situations isn't compared" {
+  var bench = Bench.new(document.parse(two_spellings))
+  bench.apply(:rename_fact(renaming.parse("enemy enemey")))
+  expect bench.count_of(:departure) == 0 and bench.changes is none and bench.cursor == Cursor {}
+}
+
+test "a rename that's refused partway leaves the document and the history alone" {
+  opened = document.parse("{two_spellings}\n  => shoot +enemy +enemey")
+  var bench = Bench.new(opened)
+  expect bench.apply(
+    :rename_fact(renaming.parse("enemey enemy"))
+  ) fails renaming.Refusal.twice_in_expected(_, _, 2)
+  expect bench.document.value == opened and not bench.undo()
 }
 
 test "an edit that does nothing leaves the history and the last change alone" {

@@ -1,6 +1,7 @@
-// The edits that can be made to a document, each at the cursor.
+// The edits that can be made to a document. All but a fact's rename are made at the cursor.
 import ./document { Document }
 import ./node { Label, Node }
+import ./renaming { Rename }
 import ./situation { Situation, Turn }
 import ./tree { Direction }
 
@@ -22,6 +23,7 @@ pub type Edit =
   | add_turn(Side, Turn)
   | replace_turn(Turn)
   | remove_turn
+  | rename_fact(Rename)
 
 pub table NothingSelected | message: Str {
   no_situation            | "there's no situation yet"
@@ -80,6 +82,7 @@ pub fn apply(edit document: Document, edit cursor: Cursor, take action: Edit) {
       _ = turns.remove(cursor.turn)
       cursor.turn = nearest(cursor.turn, turns.size)
     }
+    :rename_fact(rename) => document = rename.of_document(document)
   }
 }
 

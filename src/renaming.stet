@@ -1,7 +1,7 @@
 // Renames a fact wherever a document has it: in conditions, effects, cues and expected facts.
 import ./document { Document }
 import ./node { Action, Condition, FactList, FactValue, Label, Malformed, Name, Node, parse_name }
-import ./situation { Cue, Turn }
+import ./situation { Cue, Situation, Turn }
 
 pub data Rename { from: Name, to: Name }
 
@@ -31,28 +31,29 @@ pub fn parse(line: Str) -> Rename {
   Rename { from: parse_name(from), to: parse_name(to) }
 }
 
-pub fn Rename.of_document(self, take document: Document) -> Document {
+// This works on a copy, so that a refusal never leaves a document half renamed.
+pub fn Rename.of_document(self, document: Document) -> Document {
   if not has_fact(document, @from) { fail Refusal.no_such_fact(@from) }
-  for at in 0..document.tree.rows.size {
-    before = document.tree.rows[at].node
-    renamed = @of_node(before) else fail Refusal.twice_in_effects(@to, before)
-    document.tree.reword(at, renamed)
+  var tree = copy document.tree
+  for at, row in document.tree.rows {
+    tree.reword(at, @of_node(row.node) else fail Refusal.twice_in_effects(@to, row.node))
   }
 
-  for edit each_situation in document.situations {
-    for at, edit turn in each_situation.turns {
-      turn = @of_turn(turn) else fail Refusal.twice_in_expected(@to, each_situation.title, at)
-    }
+  Document { tree, situations: document.situations.map(each_one => @of_situation(each_one)) }
+}
+
+fn Rename.of_situation(self, situation: Situation) -> Situation {
+  var turns = List<Turn>()
+  for at, turn in situation.turns {
+    turns.push(@of_turn(turn) else fail Refusal.twice_in_expected(@to, situation.title, at))
   }
 
-  document
+  Situation { title: situation.title, turns }
 }
 
 fn has_fact(document: Document, fact: Name) -> Bool {
   document.tree.rows.any(row => is_in_node(row.node, fact))
-    or document.situations.any(each_situation => {
-      each_situation.turns.any(turn => is_in_turn(turn, fact))
-    })
+    or document.situations.any(each_one => each_one.turns.any(turn => is_in_turn(turn, fact)))
 }
 
 fn is_in_node(node: Node, fact: Name) -> Bool {
