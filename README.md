@@ -36,7 +36,7 @@ that's too deep to indent any further shows its depth as a number.
 ## Keys
 | Where | Keys |
 |-|-|
-| Anywhere | Tab next pane, `↑` `↓` select, `←` `→` turn, `[` `]` situation, `f` next failure, `c` next change, `u` undo, `U` redo, `?` help, `q` quit |
+| Anywhere | Tab next pane, `↑` `↓` select, `←` `→` turn, `[` `]` situation, `f` next failure, `c` next change, `n` rename a fact, `u` undo, `U` redo, `?` help, `q` quit |
 | Tree | `K` `J` move up and down, `H` `L` move out of and into a branch (or Shift and an arrow), `r` reactive or not, `t` selector or sequence, `a` add after, `i` add inside, `e` edit, `d` delete |
 | Situations | `a` add, `y` copy, `e` rename, `d` delete |
 | Turns | `a` add after, `i` add before, `e` edit, `=` expect what it did and correct its expected facts, `d` delete |
@@ -124,6 +124,15 @@ above expected `-armed`, you'd see:
 
 `=` corrects the facts that a turn already expects, and adds none. A fact can be named only once in
 a list of effects or of expected facts.
+
+## Renaming a fact
+Press `n` in any pane, and type the fact's name and its new name, as in `armed weapon_out`. It's
+renamed in every condition, effect, cue and expected fact, as a single edit. Actions and titles with
+the same word stay as they are.
+
+To mend a misspelling, give a name that's already in use, and the two become one fact. That's
+refused if one action's effects, or one turn's expected facts, have both names. You're told which,
+so that you can take one of them out first.
 
 ## What's proved
 For every tree and situation:

@@ -4,6 +4,7 @@ import extra/tui
 import server/scenarios {
   HostProcess, becomes_true, main_host, read_file, run_command, start_command, write_file,
 }
+import ./fixtures { disarmed_file, weapon_out_file }
 
 const guard = "selector guard\n  do patrol\n  do nap\n\nsituation Night\n  => patrol\n"
 
@@ -81,6 +82,21 @@ test "each edit is saved at once, so a kill or a signal loses nothing" with scen
     process.signal(each(:kill, :term))
     _ = process.wait_for_exit(10s)
     expect read_file("guard.tree") == guard
+  })
+}
+
+test "a rename is saved at once, and one key undoes or redoes all of it" with scenarios {
+  with_files(() => {
+    write_file("guard.tree", disarmed_file)
+    process = launch("guard.tree")
+    for (keys, shown, gone, file) in [
+      ("narmed weapon_out\r", "if weapon_out", "-armed", weapon_out_file),
+      ("u", "if armed", "weapon", disarmed_file),
+      ("U", "if weapon_out", "-armed", weapon_out_file),
+    ] {
+      press(process, keys, shown)
+      expect not screen(process).contains(gone) and read_file("guard.tree") == file
+    }
   })
 }
 

@@ -2,6 +2,7 @@
 import ./bench { Bench }
 import ./editing { Edit }
 import ./node
+import ./renaming
 import ./situation { Situation }
 import ./tree
 
@@ -19,6 +20,11 @@ const turn_hint = """
   Expected facts can follow, as in: => draw +armed -noise
   """
 
+const rename_hint = """
+  The fact's name and its new name, as in: armed weapon_out
+  If the new name is already in use, the two become one fact.
+  """
+
 pub table Question | title: Str                      | hint: Str {
   node_after       | "Add a node after this one"     | node_hint
   node_inside      | "Add a node inside this branch" | node_hint
@@ -29,6 +35,7 @@ pub table Question | title: Str                      | hint: Str {
   turn_after       | "Add a turn after this one"     | turn_hint
   turn_before      | "Add a turn before this one"    | turn_hint
   turn_wording     | "Edit the turn"                 | turn_hint
+  fact_name        | "Rename a fact everywhere"      | rename_hint
 }
 
 // `problem` says why the last answer wasn't accepted.
@@ -40,7 +47,7 @@ pub fn Prompt.new(question: Question, bench: Bench) -> Prompt {
   selected = document.tree.rows[cursor.row].node
   answer: Text = match question {
     :node_inside if selected is not :branch(_) => fail tree.Refusal.no_parent
-    :node_after | :node_inside | :new_situation => ""
+    :node_after | :node_inside | :new_situation | :fact_name => ""
     :node_wording => selected.line()
     :copied_situation | :situation_title => editing.situation_at(document, cursor).title
     :turn_after | :turn_before => {
@@ -68,5 +75,6 @@ pub fn Prompt.as_edit(self, bench: Bench) -> Edit {
     :turn_after => :add_turn(:after, situation.parse_turn(@answer))
     :turn_before => :add_turn(:before, situation.parse_turn(@answer))
     :turn_wording => :replace_turn(situation.parse_turn(@answer))
+    :fact_name => :rename_fact(renaming.parse(@answer))
   }
 }

@@ -22,6 +22,7 @@ const move_keys: List<(Direction, Char, Key)> = [
 const help = """
   Anywhere    Tab next pane     ↑↓ select      ←→ turn      [ ] situation
               f next failure    c next change  u undo       U redo
+              n rename a fact, in the tree and in every situation
   File        Each edit is saved.    s save now    S overwrite    R reload
   Tree        K J move up, down    H L move out, in    (or Shift-arrows)
               r reactive or not    t selector or sequence
@@ -163,6 +164,7 @@ fn common_keys(edit app: App) {
   if is_typed(']') { app.bench.select_situation(cursor.situation + 1) }
   if is_typed('f') { app.select_next(:departure) }
   if is_typed('c') { app.select_next(:change) }
+  if is_typed('n') { app.ask(:fact_name) }
   if is_typed('u') { app.undo() }
   if is_typed('U') { app.redo() }
   if is_typed('s') { app.request = :save }

@@ -1,6 +1,6 @@
 import ./document { Document }
 import ./editing { Cursor }
-import ./fixtures { armed_guard, drawing_guard, watchful_guard }
+import ./fixtures { armed_guard, disarmed_file, drawing_guard, watchful_guard, weapon_out_file }
 
 const left = "\x1b[D"
 const right = "\x1b[C"
@@ -217,6 +217,7 @@ table Answer | keys: Str {
   condition  | "if fire\r"
   action     | "do flee for 2\r"
   turn       | "+fire => flee\r"
+  rename     | "fire customer\r"
 }
 
 test "whatever is pressed, on a screen of any size, the document can be saved" (
@@ -513,4 +514,54 @@ test "however many effects and expected facts a turn has, its cancel and its dep
   ] {
     expect screen.contains(part)
   }
+}
+
+test "n renames a fact from any pane, and the selection and the focus stay" {
+  (pane, hint) = each(("", "KJHL move"), ("\t", "y copy"), ("\t\t", "i add before"))
+  var desk = Desk.new(document.parse(disarmed_file))
+  _ = desk.press("{down.repeat(4)}{right.repeat(2)}{pane}")
+  expect desk.press("n").contains("Rename a fact") and desk.app.prompt?.answer == ""
+  screen = desk.press("armed weapon_out\r")
+  expect desk.app.prompt is none and desk.app.bench.document.text() == weapon_out_file
+  expect desk.app.bench.cursor == Cursor { row: 4, turn: 2 } and screen.contains(hint)
+  for part in ["1 of 1 pass", "if weapon_out", "+weapon_out", "Turns: -weapon_out => draw"] {
+    expect screen.contains(part)
+  }
+}
+
+test "a rename that can't be made is refused in the prompt, which Esc closes" {
+  (line, problem) = each(
+    ("", "expected two words"),
+    ("armed", "expected two words"),
+    ("armed weapon out", "expected two words"),
+    ("ghost spirit", "there's no fact named 'ghost'"),
+    ("draw pull", "there's no fact named 'draw'"),
+    ("armed not", "'not' can't be a name"),
+    ("armed gun(1)", "'gun(1)' can't be a name"),
+    ("armed rested", "'rested' would be named twice in 'do draw for 2 +armed -rested'"),
+    ("armed enemy", "'enemy' would be expected twice on turn 5 of 'Disarmed'"),
+  )
+  var desk = Desk.new(document.parse(disarmed_file))
+  expect desk.press("n{line}\r").contains(problem) and desk.app.prompt?.answer == line
+  expect not desk.press("\x1b").contains("Rename a fact")
+  expect desk.app.bench.document.text() == disarmed_file and desk.app.bench.revision == 0
+}
+
+test "a rename to the same name, or one that's canceled, leaves nothing to undo" {
+  keys = each("narmed armed\r", "narmed weapon_out\x1b")
+  var desk = Desk.new(document.parse(disarmed_file))
+  expect not desk.press(keys).contains("Rename a fact") and desk.app.bench.revision == 0
+  expect desk.press("u").contains("There's nothing to undo.")
+}
+
+test "the help gives n, which is only a letter in the help or in another prompt" {
+  expect words_after("?").contains("n rename a fact")
+  expect not words_after("?n").contains("Rename a fact")
+  expect words_after("an").contains("Add a node") and not words_after("an").contains("Rename a")
+}
+
+test "a refusal that quotes a long line leaves the answer and the reason in sight" {
+  many = List.filled_by(500, at => " +customer_{at}").join("")
+  screen = words_after("ncustomer_1 customer_2\r", document.parse("selector r\n  do a{many}"))
+  expect screen.contains("customer_1 customer_2") and screen.contains("would be named twice")
 }
