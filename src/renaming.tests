@@ -1,4 +1,6 @@
-import ./fixtures { disarmed_file, weapon_out_file }
+import random
+import ./character { Event }
+import ./fixtures { Deed, disarmed_file, weapon_out_file }
 import ./run
 
 fn renamed(text: Str, line: Str) -> Document { parse(line).of_document(document.parse(text)) }
@@ -90,4 +92,60 @@ test "an action or a title isn't a fact, and nor is a name that's nowhere" {
 
 test "renaming a fact to its own name changes nothing" {
   expect renamed(disarmed_file, " armed  armed ") == document.parse(disarmed_file)
+}
+
+// A model that works on the saved text. It's right for the names and titles that are generated.
+fn renamed_by_words(text: Str, from: Str, to: Str) -> Text {
+  lines = text.lines().map(line => {
+    words = line.split(' ').map(word => {
+      sign = if word.starts_with("+") or word.starts_with("-") { word[..1] } else { "" }
+      is_fact = not sign.is_empty() or line.trim().starts_with("if ")
+      if is_fact and word[sign.size..] == from { "{sign}{to}" } else { "{word}" }
+    })
+
+    words.join(" ") + "\n"
+  })
+
+  lines.join("")
+}
+
+// Returns two situations with these turns. One expects a random action, and the other random facts.
+fn with_guesses(turns: [Turn], edit rng: random.Rng) -> List<Situation> {
+  var of_action = copy turns, of_facts = copy turns
+  of_action[rng.below(turns.size)].expected = :action(Deed.all[rng.below(3)].name)
+  of_facts[rng.below(turns.size)].expected_facts =
+    node.parse_facts([["+fire", "-fire"][rng.below(2)], ["+rain", "-smoke"][rng.below(2)]])
+  [Situation { title: "a", turns: of_action }, Situation { title: "b", turns: of_facts }]
+}
+
+// Returns each situation's decisions, and the turn and the branch at which it fails.
+fn outcomes(opened: Document) -> List<(List<(Size?, List<Event>)>, (Size, Size)?)> {
+  run.report_on(opened).runs.map(
+    each_run => (
+      each_run.steps.map(step => (step.action, step.events)),
+      each_run.departure.map(departure => (departure.turn, departure.branch())),
+    )
+  )
+}
+
+test "on generated documents, a rename agrees with the model, and a new name changes no outcome" {
+  set_time_limit(120s)
+  var rng = random.new(3), merged = 0, refused = 0
+  fixtures.with_effects_and_cues((tree, turns) => {
+    before = Document { tree, situations: with_guesses(turns, edit rng) }
+
+    // flee is an action's name, so it's new to the facts.
+    to: Name = ["blaze", "flee", "rain", "smoke"][rng.below(4)]
+    modeled = renamed_by_words(before.text(), "fire", to)
+    after = Rename { from: "fire", to }.of_document(before) catch _ {
+      expect document.parse(modeled) fails document.BadLine { .. }
+      refused += 1
+      return
+    }
+
+    expect after.text() == modeled and document.parse(modeled) == after
+    if to is "blaze" | "flee" { expect outcomes(after) == outcomes(before) } else { merged += 1 }
+  })
+
+  expect merged > 100 and refused > 100
 }

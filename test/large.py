@@ -21,7 +21,7 @@ def wait_for(keyboard, text):
         output += os.read(keyboard, 65536)
 
 
-def check(name, tree, edited_tree, situations, keys):
+def check(name, tree, edited_tree, situations, keys, edited_situations=None):
     """Opens the document, types keys that make every situation fail, and checks what's saved."""
     with open(name, "w") as file:
         file.write(tree + situations)
@@ -49,7 +49,7 @@ def check(name, tree, edited_tree, situations, keys):
         program.kill()
 
     with open(name) as file:
-        assert file.read() == edited_tree + situations
+        assert file.read() == edited_tree + (edited_situations or situations)
 
 
 def situations_of(count, turns):
@@ -114,6 +114,19 @@ check(
     f"{root}  do sweep\n{chores}",
     situations_of(1, 100_000) + f"  => sweep {facts}\n",
     DOWN + b"J",
+)
+
+# A misspelling on 1,000 rows, on 100,000 turns and among 20,000 facts, which is renamed away.
+alarm = "  sequence alarm\n    if noise\n    do look\n"
+tree = f"{root}{alarm}  do sweep\n" + "  do nap -noyse\n" * 1000 + f"  do nap {facts} -noyse\n"
+turns = "\nsituation s\n" + "  +noyse => sweep +noyse\n" * 100_000
+check(
+    "rename.tree",
+    tree,
+    tree.replace("noyse", "noise"),
+    turns,
+    b"nnoyse noise\r",
+    turns.replace("noyse", "noise"),
 )
 
 print(f"most memory: {resource.getrusage(resource.RUSAGE_CHILDREN).ru_maxrss // 1024} MB")
