@@ -166,10 +166,11 @@ For every tree and situation:
 - **A row's interruptions are its cancels in all the situations,** and it's unvisited exactly when
   no turn marks it. The totals at the top and the count beside each situation are only tested.
 - **An edit of the tree, or an undo or a redo of one, is compared with the version just before it.**
-  An edit of a situation or a reload isn't compared. In each situation, the change that's reported
-  is on the first turn where the node that acts, its name, whether it starts or what's canceled
-  differs. Its branch and reason are found as for a failure, with the old action as the one
-  expected. The cursor goes to the first situation that changed, and to that turn.
+  So is a rename that changes the tree. An edit of situations alone, or a reload, isn't compared. In
+  each situation, the change that's reported is on the first turn where the node that acts, its
+  name, whether it starts or what's canceled differs. Its branch and reason are found as for a
+  failure, with the old action as the one expected. The cursor goes to the first situation that
+  changed, and to that turn.
 - **The editor's results are always those of its current document.** An edit that's refused leaves
   the document alone, and undo and redo bring back the version before and the version after.
 - **A reload that changes the document leaves every earlier version behind the file,** and such a
@@ -177,6 +178,9 @@ For every tree and situation:
   that conflict. Undoing a reload that changed nothing doesn't start one. That only `S` makes the
   request, that the other versions are saved at once, and that "saved" on the screen is true, are
   only tested.
+- **A rename gives every use of the fact its new name, and changes nothing else.** After a rename
+  to another name, no fact has the old one. It's refused exactly when the document has no such fact,
+  or a list of effects or of expected facts has both names. Reading the two words is only tested.
 - **Moving a node never loses or duplicates one.** Every edit leaves a tree with one root, in which
   only branches have children, and no two nodes have the id by which versions are compared. Which
   moves are allowed, where a node lands, and what the other edits do, are only tested.

@@ -2,6 +2,7 @@
 import ./change { Change }
 import ./document { Document }
 import ./editing { Cursor, Edit, nearest }
+import ./renaming
 import ./run { Report, report_on }
 
 // Ids mean the same nodes only in versions that come from one `reading` of the file. A reload that
@@ -110,6 +111,10 @@ pub fn Bench.apply(edit self, take action: Edit) {
   claim if fails { @document == old @document }
   claim if old action is :move_node(_) {
     editing.has_same_nodes(@document.value, (old @document).value)
+  }
+
+  claim if old action is :rename_fact(rename) and succeeds {
+    renaming.is_renamed(rename, (old @document).value, @document.value)
   }
 
   // An edit of the tree leaves the situations alone, and so it's compared.

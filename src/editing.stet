@@ -50,6 +50,9 @@ pub spec fn has_same_nodes(document: Document, other: Document) -> Bool {
 pub fn apply(edit document: Document, edit cursor: Cursor, take action: Edit) {
   claim if old action is :move_node(_) { has_same_nodes(document, old document) }
   claim if is_of_tree(old action) { document.situations == (old document).situations }
+  claim if old action is :rename_fact(rename) and succeeds {
+    renaming.is_renamed(rename, old document, document) and cursor == old cursor
+  }
 
   match take action {
     :move_node(direction) => cursor.row = document.tree.move(cursor.row, direction)

@@ -1,7 +1,10 @@
 // Renames a fact wherever a document has it: in conditions, effects, cues and expected facts.
+part renaming_spec
+
 import ./document { Document }
 import ./node { Action, Condition, FactList, FactValue, Label, Malformed, Name, Node, parse_name }
 import ./situation { Cue, Situation, Turn }
+import ./tree { Row, Tree }
 
 pub data Rename { from: Name, to: Name }
 
@@ -33,16 +36,25 @@ pub fn parse(line: Str) -> Rename {
 
 // This works on a copy, so that a refusal never leaves a document half renamed.
 pub fn Rename.of_document(self, document: Document) -> Document {
+  claim succeeds == can_be_made(self, document)
+  claim if succeeds { is_renamed(self, document, result) }
+  claim if succeeds and @from != @to { not names(result, @from) }
+
   if not has_fact(document, @from) { fail Refusal.no_such_fact(@from) }
   var tree = copy document.tree
   for at, row in document.tree.rows {
     tree.reword(at, @of_node(row.node) else fail Refusal.twice_in_effects(@to, row.node))
   }
 
-  Document { tree, situations: document.situations.map(each_one => @of_situation(each_one)) }
+  var situations = List<Situation>()
+  for each_one in document.situations { situations.push(@of_situation(each_one)) }
+  Document { tree, situations }
 }
 
 fn Rename.of_situation(self, situation: Situation) -> Situation {
+  claim fails == turns_list_both(self, situation.turns)
+  claim if succeeds { is_renamed_situation(self, situation, result) }
+
   var turns = List<Turn>()
   for at, turn in situation.turns {
     turns.push(@of_turn(turn) else fail Refusal.twice_in_expected(@to, situation.title, at))
@@ -52,6 +64,8 @@ fn Rename.of_situation(self, situation: Situation) -> Situation {
 }
 
 fn has_fact(document: Document, fact: Name) -> Bool {
+  claim result == names(document, fact)
+
   document.tree.rows.any(row => is_in_node(row.node, fact))
     or document.situations.any(each_one => each_one.turns.any(turn => is_in_turn(turn, fact)))
 }
@@ -87,6 +101,9 @@ fn Rename.of_turn(self, turn: Turn) -> Turn? {
 }
 
 fn Rename.of_list(self, values: FactList) -> FactList? {
+  claim (result is none) == lists_both(self, values)
+  claim if result is some(renamed) { is_renamed_list(self, values, renamed) }
+
   FactList.of(values.map(value => FactValue { ..value, fact: @of_fact(value.fact) }))
 }
 
