@@ -181,6 +181,8 @@ For every tree and situation:
 - **A rename gives every use of the fact its new name, and changes nothing else.** After a rename
   to another name, no fact has the old one. It's refused exactly when the document has no such fact,
   or a list of effects or of expected facts has both names. Reading the two words is only tested.
+- **Renaming a fact to a name that no fact has changes no decision.** Each situation passes, or
+  fails on the same turn at the same branch, as before.
 - **Moving a node never loses or duplicates one.** Every edit leaves a tree with one root, in which
   only branches have children, and no two nodes have the id by which versions are compared. Which
   moves are allowed, where a node lands, and what the other edits do, are only tested.

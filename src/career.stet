@@ -118,3 +118,25 @@ proof fn stays_settled(tree: Tree, steps: [Step], step: Size, first: Size, last:
     tree.end_of(step),
   )
 }
+
+// Twins that see alike, and start a turn in the same state, do the same and end it the same.
+pub proof fn twins_act_alike(tree: Tree, step: Step, twin: Tree, its_step: Step) {
+  spec one = decide.Scene { tree, world: step.world }
+  spec other = decide.Scene { tree: twin, world: its_step.world }
+
+  require follows_rules(tree, step) and follows_rules(twin, its_step)
+  require decide.see_alike(one, other) and its_step.before == step.before
+
+  claim its_step.action == step.action and its_step.after == step.after
+  claim every event: Event {
+    its_step.events.count_of(event) == step.events.count_of(event)
+  } by {
+    decide.twins_are_outranked_alike(one, other, step.before.progress, event.row)
+  }
+
+  decide.twins_decide_alike(one, other, step.before.progress)
+  if step.action is some(row) and finishes(tree, step, row) {
+    (next, its_next) = (step.after.progress.bookmark, its_step.after.progress.bookmark)
+    decide.twins_step_alike(tree, twin, row, next, its_next)
+  }
+}

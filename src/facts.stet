@@ -117,11 +117,11 @@ pub fn found_in(tree: Tree, turns: [Turn], steps: [Step]) -> List<List<FactValue
   found
 }
 
-spec fn has_cue_on(cues: [Cue], fact: Text) -> Bool {
+pub spec fn has_cue_on(cues: [Cue], fact: Text) -> Bool {
   any cue in cues { cue is :set(name) | :clear(name) and name == fact }
 }
 
-spec fn has_effect_on(tree: Tree, step: Step, fact: Text) -> Bool {
+pub spec fn has_effect_on(tree: Tree, step: Step, fact: Text) -> Bool {
   any effect in character.effects_due(tree, step) { effect.fact == fact }
 }
 

@@ -1,8 +1,13 @@
 // Renames a fact wherever a document has it: in conditions, effects, cues and expected facts.
-part renaming_spec
+part renaming_spec, renaming_lemmas
 
+import ./character { Event, Step }
+import ./decide
 import ./document { Document }
+import ./facts { Source }
+import ./fork
 import ./node { Action, Condition, FactList, FactValue, Label, Malformed, Name, Node, parse_name }
+import ./run { Run }
 import ./situation { Cue, Situation, Turn }
 import ./tree { Row, Tree }
 

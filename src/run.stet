@@ -80,6 +80,7 @@ pub fn run(tree: Tree, situation: Situation) -> Run {
   }
 
   // A situation fails at its first turn that isn't as expected, and passes if there's none.
+  claim if result.departure is some(departure) { departure.turn < situation.turns.size }
   claim every turn in 0..(result.departure?.turn else situation.turns.size) {
     is_as_expected(tree, result.steps[turn], situation.turns[turn].expected)
       and are_left(tree, result.steps[turn], situation.turns[turn].expected_facts)
@@ -139,14 +140,19 @@ fn first_difference(found: [FactValue], expected: [FactValue]) -> Size? {
 }
 
 // Whether a turn leaves each of these facts with its value.
-spec fn are_left(tree: Tree, step: Step, values: [FactValue]) -> Bool {
+pub spec fn are_left(tree: Tree, step: Step, values: [FactValue]) -> Bool {
   every value in values {
     character.leaves_true(tree, step, value.fact) == value.is_true
   }
 }
 
 // Whether this is the real value of the first expected fact that a turn doesn't leave as expected.
-spec fn is_first_wrong(tree: Tree, step: Step, expected: [FactValue], found: FactValue) -> Bool {
+pub spec fn is_first_wrong(
+  tree: Tree,
+  step: Step,
+  expected: [FactValue],
+  found: FactValue,
+) -> Bool {
   character.leaves_true(tree, step, found.fact) == found.is_true and any at, value in expected {
     value.fact == found.fact
       and value.is_true != found.is_true
@@ -154,11 +160,11 @@ spec fn is_first_wrong(tree: Tree, step: Step, expected: [FactValue], found: Fac
   }
 }
 
-spec fn is_expected(row: Row, expected: Expected) -> Bool {
+pub spec fn is_expected(row: Row, expected: Expected) -> Bool {
   expected is :action(name) and row.node is :action(action) and action.name == name
 }
 
-spec fn is_as_expected(tree: Tree, step: Step, expected: Expected) -> Bool {
+pub spec fn is_as_expected(tree: Tree, step: Step, expected: Expected) -> Bool {
   match (expected, step.action) {
     (:anything, _) | (:nothing, none) => true
     (:action(name), some(row)) =>
