@@ -27,7 +27,6 @@ pub proof fn new_name_changes_no_outcome(
 
   if was.departure is some(departure) { meets_the_same(rename, one, other, departure.turn) }
   if now.departure is some(departure) { meets_the_same(rename, one, other, departure.turn) }
-  prove now.departure?.turn == was.departure?.turn
   if was.departure is some(departure) and now.departure is some(its_departure) {
     turn = departure.turn
     if departure.mistake is :wrong_action(named)

@@ -80,7 +80,6 @@ proof fn same_afresh(one: Scene, twin: Scene, at: Size) {
   claim afresh(twin.tree, twin.world, at) == afresh(one.tree, one.world, at)
   decreases (one.tree.rows.size - at, 0)
 
-  twins_have_one_outline(one.tree, twin.tree)
   if one.tree.rows[at].node is :branch(branch) {
     same_afresh_from(one, twin, branch.mode, at + 1, one.tree.end_of(at))
   }
@@ -92,8 +91,8 @@ proof fn same_afresh_from(one: Scene, twin: Scene, mode: Mode, child: Size, end:
     == afresh_from(one.tree, one.world, mode, child, end)
   decreases (one.tree.rows.size - child, 1)
 
-  twins_have_one_outline(one.tree, twin.tree)
   if child < end {
+    // It's true of this child, and of those after it.
     same_afresh(one, twin, child)
     same_afresh_from(one, twin, mode, one.tree.end_of(child), end)
   }
@@ -104,7 +103,6 @@ proof fn same_recheck(one: Scene, twin: Scene, is_done: [Bool], at: Size) {
   claim holds(twin.tree, twin.world, is_done, at) == holds(one.tree, one.world, is_done, at)
   decreases (one.tree.rows.size - at, 0)
 
-  twins_have_one_outline(one.tree, twin.tree)
   if one.tree.rows[at].node is :branch(branch) {
     same_recheck_from(one, twin, is_done, branch.mode, at + 1, one.tree.end_of(at))
   }
@@ -123,8 +121,8 @@ proof fn same_recheck_from(
     == holds_from(one.tree, one.world, is_done, mode, child, end)
   decreases (one.tree.rows.size - child, 1)
 
-  twins_have_one_outline(one.tree, twin.tree)
   if child < end {
+    // It's true of this child, and of those after it.
     same_recheck(one, twin, is_done, child)
     same_recheck_from(one, twin, is_done, mode, one.tree.end_of(child), end)
   }
@@ -139,8 +137,6 @@ proof fn same_approach(one: Scene, twin: Scene, progress: Progress, parent: Size
 
   twins_have_one_outline(one.tree, twin.tree)
   same_recheck(one, twin, progress.is_done, child)
-  prove twin.tree.rows.map(_ => true) == one.tree.rows.map(_ => true)
-  same_recheck(one, twin, one.tree.rows.map(_ => true), child)
 }
 
 proof fn same_outcome(one: Scene, twin: Scene, progress: Progress, at: Size) {
@@ -149,7 +145,6 @@ proof fn same_outcome(one: Scene, twin: Scene, progress: Progress, at: Size) {
     == outcome_of(one.tree, one.world, progress, at)
   decreases (one.tree.rows.size - at, 0)
 
-  same_afresh(one, twin, at)
   same_outcome_from(one, twin, progress, at, at + 1)
 }
 
@@ -159,7 +154,6 @@ proof fn same_outcome_from(one: Scene, twin: Scene, progress: Progress, at: Size
     == outcome_from(one.tree, one.world, progress, at, child)
   decreases (one.tree.rows.size - child, 2)
 
-  twins_have_one_outline(one.tree, twin.tree)
   if child < one.tree.end_of(at) {
     same_outcome_of_child(one, twin, progress, at, child)
     same_outcome_from(one, twin, progress, at, one.tree.end_of(child))
@@ -179,7 +173,6 @@ proof fn same_outcome_of_child(
   decreases (one.tree.rows.size - child, 1)
 
   same_approach(one, twin, progress, parent, child)
-  same_recheck(one, twin, progress.is_done, child)
   same_outcome(one, twin, progress, child)
 }
 
@@ -218,8 +211,6 @@ proof fn same_forgetting(one: Scene, twin: Scene, progress: Progress, row: Size)
     prove every earlier in parent + 1..row {
       has_lapsed(twin.tree, twin.world, progress, parent, earlier)
         == has_lapsed(one.tree, one.world, progress, parent, earlier)
-    } by {
-      same_approach(one, twin, progress, parent, earlier)
     }
   }
 }
