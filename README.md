@@ -179,8 +179,9 @@ For every tree and situation:
   request, that the other versions are saved at once, and that "saved" on the screen is true, are
   only tested.
 - **A rename gives every use of the fact its new name, and changes nothing else.** After a rename
-  to another name, no fact has the old one. It's refused exactly when the document has no such fact,
-  or a list of effects or of expected facts has both names. Reading the two words is only tested.
+  to another name, no fact has the old one. Given two valid names, it's refused exactly when the
+  document has no such fact, or a list of effects or of expected facts has both. Reading and
+  checking the two words is only tested.
 - **Renaming a fact to a name that no fact has changes no decision.** Each situation passes, or
   fails on the same turn at the same branch, as before.
 - **Moving a node never loses or duplicates one.** Every edit leaves a tree with one root, in which
