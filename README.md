@@ -135,62 +135,69 @@ refused if one action's effects, or one turn's expected facts, have both names. 
 so that you can take one of them out first.
 
 ## What's proved
-For every tree and situation:
-- **Each turn follows the rules.** src/turn_spec.stet and src/character_spec.stet state them in
+These hold for every tree and situation. What's only tested is listed after them.
+
+Running:
+- **Each turn follows the rules,** which src/turn_spec.stet and src/character_spec.stet state in
   full: which action gets the turn, how each row is marked, when an action starts and ends, where
-  the next turn carries on, and which finished actions still count. Each situation starts afresh,
-  and each turn has just the facts that the last one left, as its own cues change them, and its own
-  blocked actions.
+  the next turn carries on, and which finished actions still count. Each situation starts afresh.
+  A turn has the facts that the last one left, changed by its own cues, and only its own `!` blocks
+  an action.
 - **A fact changes only by a cue, or by an effect of an action that has just finished.** Every
   finish has all of its effects, on that turn alone. In a tree with no effects, the cues alone give
   the facts, and nothing is undone.
-- **Actions never overlap, and none ends twice.** A running action is canceled, exactly once,
-  when a reactive branch above it has reason to leave it: a selector's earlier child would now act
-  or succeed, or a sequence's earlier step no longer succeeds. Otherwise it fails if it's blocked,
-  and keeps the turn if it isn't. Nothing else is canceled, and a blocked action never gets a turn.
-- **No reactive branch, at any depth, carries on when it has such a reason.** With nothing under
-  way, the turn goes to the first action in priority order.
+- **A reactive branch, at any depth, rechecks its higher priorities every turn.** It never carries
+  on if a selector's earlier child would now act or succeed, or a sequence's earlier step no longer
+  succeeds. With nothing under way, the turn goes to the first action in priority order.
+- **Actions never overlap, and none ends twice.** A running action is canceled, exactly once, when
+  such a recheck interrupts it, and nothing else is ever canceled. If it isn't interrupted, it keeps
+  the turn, or fails if it's blocked. A blocked action never gets a turn.
 - **A recheck counts an action only if it has finished since its step last started,** and since a
-  cue last undid an effect of it. Once a step has started, it doesn't start over until a cue or an
-  effect changes a fact, whatever is blocked.
-- **A situation fails exactly when one of its turns has a wrong action or a wrong fact.** The turn
-  that's named is the first such one. For a wrong action, the branch is the deepest that this turn
-  tried with the expected action below it. If there's no such action, it's the parent of the turn's
-  own action, or else the root. The reason that's given is true of that turn: it names the child at
-  which the branch stopped short of the expected action, the one that it went past, or the action
-  that was blocked or chosen. The words that it's put in are only tested.
-- **If the action is right, the first wrong fact on the line is reported,** with its real value and
-  the cue or action that last set or cleared it, which did give it that value. The branch is that
-  action's parent. For a cue or nothing, it's the parent of the turn's own action, or else the root.
-  The words, the marks on later turns and what `=` does are only tested.
+  cue last undid an effect of it. Once a step has started, no recheck starts it over until a cue or
+  an effect changes a fact, whatever is blocked.
+
+Findings:
+- **A situation fails exactly when a turn has a wrong action or a wrong fact,** and the first such
+  turn is named.
+- **For a wrong action, the branch that's named is the deepest that the turn tried on the way to the
+  expected one.** If the tree has no such action, or `(none)` was expected, it's the branch that
+  chose the turn's action, or else the root. The reason that's given is true of that turn.
+- **If the action is right, the first wrong fact on the line is named,** with its real value and the
+  cue or action that last set or cleared it. The branch is that action's parent. If no action did
+  it, it's the branch that chose the turn's action, or else the root.
 - **A row's interruptions are its cancels in all the situations,** and it's unvisited exactly when
-  no turn marks it. The totals at the top and the count beside each situation are only tested.
-- **An edit of the tree, or an undo or a redo of one, is compared with the version just before it.**
-  So is a rename that changes the tree. An edit of situations alone, or a reload, isn't compared. In
-  each situation, the change that's reported is on the first turn where the node that acts, its
-  name, whether it starts or what's canceled differs. Its branch and reason are found as for a
-  failure, with the old action as the one expected. The cursor goes to the first situation that
-  changed, and to that turn.
-- **The editor's results are always those of its current document.** An edit that's refused leaves
-  the document alone, and undo and redo bring back the version before and the version after.
-- **A reload that changes the document leaves every earlier version behind the file,** and such a
-  version is written only on a request to overwrite. No edit, undo, selection or failed save ends
-  that conflict. Undoing a reload that changed nothing doesn't start one. That only `S` makes the
-  request, that the other versions are saved at once, and that "saved" on the screen is true, are
-  only tested.
+  no turn marks it.
+- **A change to the tree is compared with the version just before it,** whether it comes from an
+  edit, a rename, an undo or a redo. A reload, or an edit of situations alone, isn't compared.
+- **The first decision that changed in each situation is found.** That's the first turn with a
+  difference in which node acts, its name, whether it starts, or what's canceled. Its branch and
+  reason are found as for a failure, with the old action as the one expected. The first situation
+  that changed is selected, at that turn.
+
+Editing:
+- **The results are always those of the current document.** An edit that's refused leaves the
+  document alone, and undo and redo bring back the version before and the version after.
+- **Moving a node never loses or duplicates one.** Every edit leaves a tree with one root, in which
+  only branches have children. No two nodes share the hidden id by which versions are compared.
+- **If you undo a reload that changed the document, your earlier version is saved only if you ask to
+  overwrite the file.** No edit, further undo, selection or failed save ends that conflict. Undoing
+  a reload that changed nothing doesn't start one.
 - **A rename gives every use of the fact its new name, and changes nothing else.** After a rename
-  to another name, no fact has the old one. Given two valid names, it's refused exactly when the
-  document has no such fact, or a list of effects or of expected facts has both. Reading and
-  checking the two words is only tested.
+  to another name, no fact has the old one. Given two different valid names, it's refused exactly
+  when the document has no such fact, or a list of effects or of expected facts has both.
 - **Renaming a fact to a name that no fact has changes no decision.** Each situation passes, or
   fails on the same turn at the same branch, as before.
-- **Moving a node never loses or duplicates one.** Every edit leaves a tree with one root, in which
-  only branches have children, and no two nodes have the id by which versions are compared. Which
-  moves are allowed, where a node lands, and what the other edits do, are only tested.
 
-The proofs are about calls that return. That the program doesn't panic or hang is only tested, on
-generated trees and keys, and on very large documents. That the stated rules are those of an
-ordinary behavior tree, with effects added, is tested against a textbook interpreter.
-
-Also only tested: reading and writing the text, the rest of saving (on a full disk, through a power
-cut and from two editors at once), the keys, where the screen opens, and all that's drawn.
+Only tested:
+- Reading and writing text, both in the file and in a prompt.
+- That each key does its job, such as that only `S` asks to overwrite, that `n` passes on your two
+  names and any refusal, and what `=` does.
+- Which moves are allowed, where a node lands, that its children go with it, and what adding,
+  rewording and deleting do.
+- The rest of saving: that edits are saved at once, that a file changed elsewhere is left alone, and
+  that "saved" on the screen is true. The tests include a full disk, a power cut and two editors.
+- Where the screen opens, and all that's drawn. That includes the wording of findings, the totals at
+  the top, the count beside each situation, and the marks on later turns that fail.
+- That the program doesn't crash or hang, on generated trees and keys and on very large documents.
+- That the rules are those of an ordinary behavior tree, with effects added. They're compared with
+  a textbook interpreter.
