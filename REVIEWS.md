@@ -38,3 +38,40 @@ None of these breaks a rule, but each could hurt a user. The worst is first.
 6. **A save breaks a hard link.** The other name keeps the old text. Symbolic links are followed.
 7. **Undo has no limit, and memory grows with it.** The 300 edits above took it from 19 MB to
    800 MB, at about 0.12 s each.
+
+## 2027-01-07, at c1ea97b
+**No bug found.** The code is the same as above, so this looked where that review didn't, again in
+the built program, on a terminal:
+- What's drawn. 500 random documents had up to 100 random steps each (moves, `r`, `t`, `d`, undo,
+  redo, `f`, `c`, Home, End, the page keys and resizes), against a new model, on screens of 110 to
+  150 columns and 22 to 45 rows. The branch that's named, the whole wording of each departure and
+  change, the turn's facts, each row's count and "unvisited", and the table of turns all agreed. The
+  selection stayed in sight in all three panes as they scrolled.
+- Odd paths: a folder, a missing folder, a dangling link, a loop of links, `..` after a link, a
+  named pipe, a name of 255 bytes, and one that isn't UTF-8. A file in UTF-16, or with a control
+  code in a name. The screen piped to `cat`, and the document piped in.
+- Ctrl-Z in a prompt, with the file changed and the terminal resized before the answer was accepted.
+  Titles with combining, invisible or right-to-left characters, passed through a prompt unchanged.
+- 50,000 situations, branches 6,000 deep, 200 nested reactive sequences that keep starting over, and
+  a prompt with 20,000 effects or 100,000 words. Each opened, and took each key, in under a second.
+
+A read-only file still hasn't been tried as a user other than root.
+
+### For the owner to decide
+These are besides the seven above. None breaks a rule, and the worst is first.
+
+1. **`S` overwrites a change that you were never told about.** Open a file, add a situation to it
+   elsewhere, and press `S` while the screen says "saved". The situation is gone, nothing says that
+   there was one, and `u` has nothing to undo. `s` with Caps Lock on would do it, and the move keys
+   are capitals.
+2. **A long title hides whether a branch is reactive.** At 80 columns, the root `reactive selector
+   village shopkeeper daily routine` shows as `? village shopkeeper daily routi…`. The word comes
+   last, so it's the first to be cut, and `r` then switches something that the row doesn't show.
+3. **A file that's moved while open is made again, without a word.** After `mv guard.tree new.tree`,
+   press `r`. The screen says "saved", and guard.tree is back with the edit, which new.tree lacks.
+4. **The wheel selects in a pane without focusing it.** With the focus on `fight` in TICKET.md's
+   tree, turn the wheel over Turns, and press `d`. The branch is deleted, and not the turn that was
+   just selected. `u` brings it back.
+5. **A short terminal cuts the findings, and they can't be scrolled.** With titles like the one in 2,
+   a move that fails a situation loses the change's branch and reason at 80 by 16. At 80 by 12, no
+   situation or turn is listed either. At 80 by 24 it all fitted.
