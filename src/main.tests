@@ -275,3 +275,67 @@ test "closing the terminal doesn't save over an undone reload" with scenarios {
     expect read_file("guard.tree") == theirs
   })
 }
+
+const with_theirs = "{disarmed_file}\nsituation Theirs\n  => patrol\n"
+const not_reactive = disarmed_file.replace("reactive selector", "selector")
+const changed_elsewhere = "Not saved: the file was changed elsewhere"
+
+fn with_disarmed_open(scene: fn(HostProcess)) {
+  with_files(() => {
+    write_file("guard.tree", disarmed_file)
+    scene(launch("guard.tree"))
+  })
+}
+
+// Types the keys, and checks the screen and the file once the program has had time for them all.
+fn check_file(process: HostProcess, keys: Str, says: Str, file: Str?) {
+  process.type_text(keys)
+  _ = tasks.sleep(1s)
+  expect read_file("guard.tree") == file and screen(process).contains(says)
+  expect screen(process).contains("  not saved") == screen(process).contains("Not saved")
+}
+
+test "S reports a change that I haven't been told of, and leaves it alone" with scenarios {
+  (key, says, file) = each(("R", "✓ Theirs", with_theirs), ("S", "  saved", disarmed_file))
+  with_disarmed_open(process => {
+    write_file("guard.tree", with_theirs)
+    check_file(process, "S", says: changed_elsewhere, file: with_theirs)
+    check_file(process, key, says, file)
+    expect screen(process).contains("✓ Disarmed")
+  })
+}
+
+test "one S ends a conflict that was reported, and not the next one" with scenarios {
+  with_disarmed_open(process => {
+    write_file("guard.tree", with_theirs)
+    check_file(process, "r", says: changed_elsewhere, file: with_theirs)
+    check_file(process, "S", says: "  saved", file: not_reactive)
+    write_file("guard.tree", with_theirs)
+    check_file(process, "S", says: changed_elsewhere, file: with_theirs)
+    check_file(process, "RuS", says: "  saved", file: not_reactive)
+  })
+}
+
+fn set_free_bytes(count: Size) { main_host().edit_disk(disk => disk.free_bytes = count) }
+
+test "an S that can't write the file keeps the conflict, and names S to try again" with scenarios {
+  (keys, file) = each(("r", not_reactive), ("Ru", disarmed_file))
+  with_disarmed_open(process => {
+    write_file("guard.tree", with_theirs)
+    check_file(process, keys, says: "S overwrites it", file: with_theirs)
+    set_free_bytes(0)
+    check_file(process, "S", says: "Press S to try again", file: with_theirs)
+    set_free_bytes(1 << 20)
+    check_file(process, "S", says: "  saved", file)
+  })
+}
+
+test "a save that only failed is no conflict for S to overwrite" with scenarios {
+  with_disarmed_open(process => {
+    set_free_bytes(0)
+    check_file(process, each("r", "rS"), says: "Press s to try again", file: disarmed_file)
+    set_free_bytes(1 << 20)
+    write_file("guard.tree", with_theirs)
+    check_file(process, "S", says: changed_elsewhere, file: with_theirs)
+  })
+}
