@@ -216,6 +216,34 @@ test "only S takes out of the file what a reload brought in, and 'saved' is true
   }
 }
 
+// Whether the screen tells of a conflict that S would end.
+fn Office.offers_s(self) -> Bool {
+  @app.file_state is :unsaved(reason) and "{reason}".words().has("S")
+}
+
+test "what's only in the file is lost only to an S that the screen offered" (seed: u64) {
+  var rng = random.new(seed), office = Office.new()
+  for _ in 0..60 {
+    Fs.free_bytes = 1 << 20
+    act = draw_act(edit rng) else {
+      office.teammate_adds()
+      continue
+    }
+
+    (unseen, is_asked_for) = (office.only_in_file(), act is :overwrite and office.offers_s())
+    is_full = rng.below(4) == 0
+    if is_full { Fs.free_bytes = 0 }
+    office.act(act)
+    if not is_asked_for {
+      expect unseen.all(title => titles(file()).has(title))
+    } else if office.app.file_state is :saved {
+      expect file() == office.shown()
+    } else {
+      expect is_full and office.offers_s()
+    }
+  }
+}
+
 // The rules for saving, as README.md and NOTES.md give them, on a plain list of versions.
 data Model {
   versions: List<ModelVersion>,
@@ -256,7 +284,8 @@ fn Model.act(edit self, act: Act, edited: Str) {
       if @hold is some(:until_redone_to(end)) and end == @at { @hold = none }
     }
     :reload => @reload()
-    :overwrite => (@hold, @file) = (none, @versions[@at].text)
+    // The model's disk never fails, so whatever isn't saved is a conflict that has been reported.
+    :overwrite => if not @is_saved { (@hold, @file) = (none, @versions[@at].text) }
     :save => {}
   }
 
