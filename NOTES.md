@@ -32,6 +32,8 @@
 15. After a rename to another name, no fact has the old one.
 16. Renaming a fact to a name that no fact has changes no decision, and each situation passes, or
     fails on the same turn at the same branch, as before.
+17. Only `S`, during a conflict that the screen has reported, overwrites a change that I haven't
+    reloaded.
 
 ## Other rules
 Running:
@@ -114,7 +116,7 @@ The file:
 - That holds even if someone has put my version back in the file: after `R`, undoing an earlier edit
   of mine takes `S`.
 - After `S`, redoing the reload is saved at once, and undoing it again takes `S` again.
-- An `S` that can't write the file doesn't end a conflict.
+- An `S` that can't write the file doesn't end a conflict, and the screen says to press `S` again.
 - A file with a mistake isn't opened, and its first bad line is named.
 - The exit code is 1 if the file can't be read or the edits can't be saved, and 130 after Ctrl-C.
   Failing situations don't affect it.

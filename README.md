@@ -42,8 +42,9 @@ that's too deep to indent any further shows its depth as a number.
 | Turns | `a` add after, `i` add before, `e` edit, `=` expect what it did and correct its expected facts, `d` delete |
 
 Every edit is saved at once. If the file was changed elsewhere, it's left alone until you press `R`
-to reload it or `S` to overwrite it. `s` tries a failed save again. If you quit with edits that
-can't be saved, the document is printed instead.
+to reload it or `S` to overwrite it. `S` overwrites only while the screen reports such a conflict,
+and at any other time it's the same as `s`, which tries a failed save again. If you quit with edits
+that can't be saved, the document is printed instead.
 
 Undoing a reload that changed the document is a conflict too: you see your earlier version, the
 screen says "not saved", and the file is left alone. That lasts through edits, undos and `s`, until

@@ -7,8 +7,26 @@ import ./prompt { Prompt, Question }
 import ./run
 import ./situation { Turn }
 
-// `unsaved` says why the document isn't saved, and what to do about it.
-pub type FileState = new | saved | unsaved(Text)
+// A reason to leave the file alone, unless the user is told of it and then presses S.
+pub table Conflict  | cause: Str {
+  changed_elsewhere | "the file was changed elsewhere"
+  undone_reload     | "you undid a reload of the file"
+}
+
+// Why the document isn't saved. A conflict has an error if S couldn't write the file.
+pub type Obstacle = failure(error: Text) | conflict(Conflict, error: Text?)
+
+pub Obstacle is Shown {
+  fn text(self) -> Text {
+    match self {
+      :failure(error) => "{error}. Press s to try again"
+      :conflict(conflict, none) => "{conflict.cause}. R reloads it, S overwrites it"
+      :conflict(conflict, some(error)) => "{error}. Press S to try again ({conflict.cause})"
+    }
+  }
+}
+
+pub type FileState = new | saved | unsaved(Obstacle)
 
 // What the user has asked to be done with the file. storage.stet does it.
 pub type Request = save | overwrite | reload
@@ -28,6 +46,11 @@ pub fn App.new(take file_name: Text, take document: Document) -> App {
   var bench = Bench.new(document)
   _ = bench.select_first(:departure, from: 0)
   App { file_name, bench }
+}
+
+// Returns the conflict that the screen is telling of.
+pub fn App.reported_conflict(self) -> Conflict? {
+  if @file_state is :unsaved(:conflict(conflict, _)) { conflict } else { none }
 }
 
 pub fn App.select_next(edit self, finding: Finding) {

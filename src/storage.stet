@@ -1,6 +1,6 @@
 // Keeps a document's file in step with the editor.
 import io
-import ./app { App, FileState }
+import ./app { App, Conflict }
 import ./bench { Bench }
 import ./document { Document }
 
@@ -13,8 +13,6 @@ pub type Storage {
 }
 
 pub data Unreadable { message: Text }
-
-type Conflict {}
 
 pub fn Storage.new(take path: Path) -> Storage { Storage { path } }
 
@@ -47,7 +45,7 @@ pub fn Storage.sync(edit self, edit app: App) {
 
   match app.request.take() {
     some(:reload) => @reload(edit app)
-    some(:overwrite) => @save(edit app, overwrites: true)
+    some(:overwrite) => @save(edit app, overruled: app.reported_conflict())
     some(:save) => @save(edit app)
     none => if app.bench.revision != @revision { @save(edit app) }
   }
@@ -64,27 +62,30 @@ pub fn Storage.finish(edit self, edit app: App) {
   @sync(edit app)
 }
 
-fn Storage.save(edit self, edit app: App, overwrites: Bool = false) {
+// `overruled` is the conflict that the user has answered with S.
+fn Storage.save(edit self, edit app: App, overruled: Conflict? = none) {
   claim (app.file_state is :saved) == (io.update returned _)
 
   @revision = app.bench.revision
-  if app.bench.is_behind_file() and not overwrites {
-    app.file_state = conflict("you undid a reload of the file")
+  if app.bench.is_behind_file() and overruled is none {
+    app.file_state = :unsaved(:conflict(:undone_reload, none))
     return
   }
 
   text = app.bench.document.text()
   io.update(@path, on_disk => {
-    if on_disk is some(theirs) and not overwrites and theirs != text.bytes {
-      if @contents?.value.bytes != theirs { fail Conflict {} }
+    if on_disk is some(theirs) and overruled is none and theirs != text.bytes {
+      if @contents?.value.bytes != theirs { fail Conflict.changed_elsewhere }
     }
 
     copy text.bytes
   }) catch e {
-    app.file_state = match e {
-      Conflict(_) => conflict("the file was changed elsewhere")
-      io.Error(problem) => :unsaved("{problem.unquoted()}. Press s to try again")
-    }
+    app.file_state = :unsaved(match e {
+      Conflict(found) => :conflict(found, none)
+      io.Error(problem) if overruled is some(conflict) =>
+        :conflict(conflict, "{problem.unquoted()}")
+      io.Error(problem) => :failure("{problem.unquoted()}")
+    })
 
     return
   }
@@ -93,8 +94,6 @@ fn Storage.save(edit self, edit app: App, overwrites: Bool = false) {
   app.bench.mark_saved()
   app.file_state = :saved
 }
-
-fn conflict(cause: Str) -> FileState { :unsaved("{cause}. R reloads it, S overwrites it") }
 
 fn Storage.reload(edit self, edit app: App) {
   found = @load() catch e {

@@ -23,7 +23,7 @@ const help = """
   Anywhere    Tab next pane     ↑↓ select      ←→ turn      [ ] situation
               f next failure    c next change  u undo       U redo
               n rename a fact, in the tree and in every situation
-  File        Each edit is saved.    s save now    S overwrite    R reload
+  File        Each edit is saved.  s save now  R reload  S save in a conflict
   Tree        K J move up, down    H L move out, in    (or Shift-arrows)
               r reactive or not    t selector or sequence
               a add after    i add inside    e edit    d delete

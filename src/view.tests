@@ -348,7 +348,7 @@ test "however much there is to say, every pane is shown, and so is each finding"
   (name, title) = ("a" + "x".repeat(name_size), "shop" + " title".repeat(title_size))
   text = "selector {title}\n  do {name}\n  do b\nsituation s\n  {cues}=> {name}"
   var desk = Desk.new(document.parse(text))
-  if is_unsaved { desk.app.file_state = :unsaved("the disk is full") }
+  if is_unsaved { desk.app.file_state = :unsaved(:failure("the disk is full")) }
   desk.session.resize((size.0, size.1))
   screen = desk.press("{down}J")
   for part in ["? shop", "do b", "do a", "✗ s", "turn 1, at 'shop", "✗Δ1"] {
