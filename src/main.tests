@@ -2,7 +2,8 @@
 import tasks
 import extra/tui
 import server/scenarios {
-  HostProcess, becomes_true, main_host, read_file, run_command, start_command, write_file,
+  HostProcess, becomes_true, main_host, read_file, remove_file, run_command, start_command,
+  write_file,
 }
 import ./fixtures { disarmed_file, weapon_out_file }
 
@@ -337,5 +338,72 @@ test "a save that only failed is no conflict for S to overwrite" with scenarios 
     set_free_bytes(1 << 20)
     write_file("guard.tree", with_theirs)
     check_file(process, "S", says: changed_elsewhere, file: with_theirs)
+  })
+}
+
+const file_is_gone = "Not saved: the file is gone. S makes it again."
+
+fn move_file(from: Str, to: Str) {
+  write_file(to, read_file(from) else panic("there's a file to move"))
+  remove_file(from)
+}
+
+test "a file that's moved or removed isn't made again by an edit, s or quitting" with scenarios {
+  is_moved = each(true, false)
+  with_disarmed_open(process => {
+    if is_moved { move_file("guard.tree", "new.tree") } else { remove_file("guard.tree") }
+    for key in ["r", "s"] { check_file(process, key, says: file_is_gone, file: none) }
+    process.type_text("q")
+    expect process.wait_for_exit(5s) == 1 and read_file("guard.tree") is none
+    expect process.terminal_output().replace("\r", "").contains(not_reactive)
+    expect not is_moved or read_file("new.tree") == disarmed_file
+  })
+}
+
+test "S makes a file again, once I've been told that it's gone" with scenarios {
+  (key, file) = each(("r", not_reactive), ("S", disarmed_file))
+  with_disarmed_open(process => {
+    move_file("guard.tree", "new.tree")
+    check_file(process, key, says: file_is_gone, file: none)
+    check_file(process, "S", says: "  saved", file)
+  })
+}
+
+test "if the file comes back as it was, the next edit or s is saved" with scenarios {
+  (key, file) = each(("s", not_reactive), ("t", not_reactive.replace("selector g", "sequence g")))
+  with_disarmed_open(process => {
+    move_file("guard.tree", "new.tree")
+    check_file(process, "r", says: file_is_gone, file: none)
+    move_file("new.tree", "guard.tree")
+    check_file(process, key, says: "  saved", file)
+  })
+}
+
+test "an undone reload is still a conflict when the file comes back" with scenarios {
+  with_disarmed_open(process => {
+    write_file("guard.tree", with_theirs)
+    check_file(process, "R", says: "  saved", file: with_theirs)
+    move_file("guard.tree", "new.tree")
+    check_file(process, "u", says: file_is_gone, file: none)
+    move_file("new.tree", "guard.tree")
+    check_file(process, "s", says: "you undid a reload", file: with_theirs)
+  })
+}
+
+test "being told that the file is gone doesn't let S overwrite another in its place"
+    with scenarios {
+  with_disarmed_open(process => {
+    remove_file("guard.tree")
+    check_file(process, "r", says: file_is_gone, file: none)
+    write_file("guard.tree", with_theirs)
+    check_file(process, "S", says: changed_elsewhere, file: with_theirs)
+    check_file(process, "S", says: "  saved", file: not_reactive)
+  })
+}
+
+test "s makes a file that hasn't yet existed" with scenarios {
+  with_files(() => {
+    press(launch("fresh.tree"), "s", "  saved")
+    expect read_file("fresh.tree") == "reactive selector character\n"
   })
 }

@@ -63,14 +63,30 @@ test "a reload that fails keeps the edits, and doesn't let them overwrite the fi
   expect state.file_state is :unsaved(_) and io.read_text("guard.tree") == "selector"
 }
 
-test "a reload of a file that's gone keeps the edits, which can then be saved" {
+test "a reload of a file that's gone keeps the edits, which S can then save" {
   var (storage, state) = edited()
   io.remove("guard.tree")
   state.request = :reload
   storage.sync(edit state)
   expect state.notice == "Can't reload: there's no such file."
   storage.sync(edit state)
+  expect state.file_state is :unsaved(_) and not io.exists("guard.tree")
+  state.request = :overwrite
+  storage.sync(edit state)
   expect state.file_state is :saved and io.read_text("guard.tree") == after
+}
+
+test "a file is gone if its folder is" {
+  io.make_folders("village")
+  io.save("village/guard.tree", before)
+  var storage = Storage.new("village/guard.tree")
+  var state = App.new("guard.tree", storage.load() else panic("it was just saved"))
+  io.rename("village", "town")
+  for (request, advice) in [(Request.save, "S makes it again"), (Request.overwrite, "Press S")] {
+    state.request = request
+    storage.sync(edit state)
+    expect state.file_state is :unsaved(reason) and "{reason}".contains(advice)
+  }
 }
 
 test "a reload ends a conflict, so that the file isn't rewritten at the end" {
