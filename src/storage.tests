@@ -137,7 +137,16 @@ fn Office.act(edit self, act: Act) {
 
 fn Office.teammate_adds(edit self) {
   @situations_added += 1
-  io.save("guard.tree", "{file()}\nsituation s{@situations_added}\n")
+  io.save("guard.tree", "{file_if_any() else before}\nsituation s{@situations_added}\n")
+}
+
+// Moves the file away, or back if it's away.
+fn move_file() {
+  if io.exists("guard.tree") {
+    io.rename("guard.tree", "new.tree")
+  } else {
+    io.rename("new.tree", "guard.tree")
+  }
 }
 
 fn Office.shown(self) -> Text { @app.bench.document.text() }
@@ -147,7 +156,11 @@ fn Office.only_in_file(self) -> List<Text> {
   titles(file()).filter(title => not shown.has(title))
 }
 
-fn file() -> Text { io.read_text("guard.tree") }
+fn file() -> Text { file_if_any() else "" }
+
+fn file_if_any() -> Text? {
+  io.read_text("guard.tree") catch io.Error { reason: :missing, .. } { return none }
+}
 
 fn titles(text: Str) -> List<Text> {
   document.parse(text).situations.map(found => "{found.title}")
@@ -260,14 +273,47 @@ test "what's only in the file is lost only to an S that the screen offered" (see
   }
 }
 
+test "a file that has existed is made again only by an S that the screen offered" (
+  seed: u64,
+  is_new: Bool,
+) {
+  var rng = random.new(seed), office = Office.new()
+  if is_new {
+    // It's made elsewhere, and all that I know of it is that my first edit met it.
+    office.storage = Storage.new("guard.tree")
+    office.act(:toggle)
+  }
+
+  for _ in 0..60 {
+    Fs.free_bytes = 1 << 20
+    act = draw_act(edit rng) else {
+      if rng.below(3) == 0 { office.teammate_adds() } else { move_file() }
+      continue
+    }
+
+    (was_gone, is_asked_for) = (file_if_any() is none, act is :overwrite and office.offers_s())
+    is_full = rng.below(4) == 0
+    if is_full { Fs.free_bytes = 0 }
+    office.act(act)
+    if was_gone {
+      expect io.exists("guard.tree") == (is_asked_for and not is_full)
+    }
+  }
+
+  was_gone = file_if_any() is none
+  office.storage.finish(edit office.app)
+  expect (file_if_any() is none) == was_gone
+}
+
 // The rules for saving, as README.md and NOTES.md give them, on a plain list of versions.
 data Model {
   versions: List<ModelVersion>,
   at: Size = 0,
   hold: Hold? = none,
-  file: Text,
+  file: Text?,
   last_synced: Text,
   is_saved: Bool = true,
+  says_gone: Bool = false,
 }
 
 data ModelVersion { text: Text, is_conflict_to_undo: Bool = false }
@@ -299,28 +345,35 @@ fn Model.act(edit self, act: Act, edited: Str) {
       @at += 1
       if @hold is some(:until_redone_to(end)) and end == @at { @hold = none }
     }
-    :reload => @reload()
+    :reload => @reload(@file else return)
     // The model's disk never fails, so whatever isn't saved is a conflict that has been reported.
-    :overwrite => if not @is_saved { (@hold, @file) = (none, @versions[@at].text) }
+    :overwrite => if not @is_saved and not (@says_gone and @is_changed_elsewhere()) {
+      (@hold, @file) = (none, @versions[@at].text)
+    }
     :save => {}
   }
 
   text = @versions[@at].text
-  @is_saved = @hold is none and (@file == @last_synced or @file == text)
+  @says_gone = @file is none
+  @is_saved = @hold is none and not @says_gone and not @is_changed_elsewhere()
   if @is_saved { (@file, @last_synced) = (text, text) }
 }
 
-fn Model.reload(edit self) {
-  is_changed = @file != @versions[@at].text
+fn Model.is_changed_elsewhere(self) -> Bool {
+  @file is some(file) and file != @last_synced and file != @versions[@at].text
+}
+
+fn Model.reload(edit self, file: Text) {
+  is_changed = file != @versions[@at].text
 
   // The screen has come to match the file in a conflict, but the versions before that still don't.
   if @hold is not none and not is_changed {
-    if @versions[..@at].find_last_where(version => version.text != @file) is some(differing) {
+    if @versions[..@at].find_last_where(version => version.text != file) is some(differing) {
       @versions[differing + 1].is_conflict_to_undo = true
     }
   }
 
-  @add(ModelVersion { text: @file, is_conflict_to_undo: is_changed })
+  @add(ModelVersion { text: file, is_conflict_to_undo: is_changed })
   @hold = none
 }
 
@@ -332,11 +385,18 @@ test "whatever I and a teammate do, just what the rules say is saved" (seed: u64
       office.act(act)
       model.act(act, edited: office.shown())
     } else {
-      if rng.below(2) == 0 { office.teammate_adds() } else { io.save("guard.tree", office.shown()) }
-      model.file = file()
+      match rng.below(3) {
+        0 => office.teammate_adds()
+        1 => io.save("guard.tree", office.shown())
+        else => move_file()
+      }
+
+      model.file = file_if_any()
     }
 
-    expect office.shown() == model.versions[model.at].text and file() == model.file
+    expect office.shown() == model.versions[model.at].text and file_if_any() == model.file
     expect (office.app.file_state is :saved) == model.is_saved
+    expect (office.app.file_state is :unsaved(reason) and "{reason}".contains("is gone"))
+      == model.says_gone
   }
 }
