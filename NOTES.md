@@ -1,10 +1,9 @@
 # Notes
 
 ## Open questions
-- What should a rename do if one action's effects, or one turn's expected facts, have both names, as
-  with `armd armed` on `do draw +armed +armd`? Both can't keep their places, since a list names a
-  fact only once, and the file wouldn't open again (rule 7). For now it's refused, and the action or
-  the turn is named. When the signs agree, it could drop one of the two instead.
+- While the screen says that the file was changed elsewhere, or that I undid a reload, should `S`
+  also overwrite a further change that came after that report? For now it does, since the screen
+  says "S overwrites it". It could report the conflict again instead, and wait for another `S`.
 
 ## What must always hold
 1. A character never has two actions running.
@@ -33,7 +32,7 @@
 16. Renaming a fact to a name that no fact has changes no decision, and each situation passes, or
     fails on the same turn at the same branch, as before.
 17. Only `S`, during a conflict that the screen has reported, overwrites a change that I haven't
-    reloaded.
+    reloaded, or makes a file again that has gone.
 
 ## Other rules
 Running:
@@ -94,6 +93,7 @@ Renaming a fact:
 - A rename that changes the tree is compared like any edit of the tree (rule 5), even if it changes
   situations too. So if making two facts one changes a decision, the screen goes to that turn. A
   rename that changes only situations isn't compared.
+- It's refused if one list of effects or of expected facts has both names, even when the signs agree.
 - A turn's cues may have both names. Both cues stay, and the later one wins.
 - A fact that the document doesn't have is refused, even if the new name is the same.
 
@@ -105,6 +105,13 @@ The file:
   edit. A fact named twice in one such list is a mistake, even with the same sign.
 - It has no comments. A save rewrites its spacing, and writes `=> (any)` on a turn with no `=>`.
 - A new file isn't made until the first edit, or `s`. An empty file opens as a blank tree.
+- A file that has gone is noticed by the next save, so quitting with everything saved prints nothing.
+  It has also gone if its folder has, which `S` doesn't make again, or if someone else made my new
+  file, I was told of that conflict, and it was then removed.
+- If the file is gone and I've also undone a reload, I'm told that it's gone. If it comes back, the
+  undone reload is still a conflict.
+- If the screen says that the file is gone, and a different one has taken its place, `S` reports
+  that it was changed elsewhere. It takes another `S` to overwrite it.
 - A file that was changed elsewhere to just what's being saved isn't a conflict. But the conflict
   of an undone reload lasts even if the file and the screen come to match, or the file is removed.
 - A reload can be undone, like an edit, and leaves nothing to redo. Edits made after it, and undos

@@ -46,6 +46,9 @@ to reload it or `S` to overwrite it. `S` overwrites only while the screen report
 and at any other time it's the same as `s`, which tries a failed save again. If you quit with edits
 that can't be saved, the document is printed instead.
 
+If the file has been moved or removed, a save is a conflict as well, and only `S` makes it again. If
+it comes back as it was, the next edit or `s` is saved.
+
 Undoing a reload that changed the document is a conflict too: you see your earlier version, the
 screen says "not saved", and the file is left alone. That lasts through edits, undos and `s`, until
 you press `R` or `S`, or redo back to the version that's in the file.

@@ -8,9 +8,10 @@ import ./run
 import ./situation { Turn }
 
 // A reason to leave the file alone, unless the user is told of it and then presses S.
-pub table Conflict  | cause: Str {
-  changed_elsewhere | "the file was changed elsewhere"
-  undone_reload     | "you undid a reload of the file"
+pub table Conflict  | cause: Str                       | advice: Str {
+  changed_elsewhere | "the file was changed elsewhere" | "R reloads it, S overwrites it"
+  undone_reload     | "you undid a reload of the file" | "R reloads it, S overwrites it"
+  gone              | "the file is gone"               | "S makes it again"
 }
 
 // Why the document isn't saved. A conflict has an error if S couldn't write the file.
@@ -20,7 +21,7 @@ pub Obstacle is Shown {
   fn text(self) -> Text {
     match self {
       :failure(error) => "{error}. Press s to try again"
-      :conflict(conflict, none) => "{conflict.cause}. R reloads it, S overwrites it"
+      :conflict(conflict, none) => "{conflict.cause}. {conflict.advice}"
       :conflict(conflict, some(error)) => "{error}. Press S to try again ({conflict.cause})"
     }
   }

@@ -67,15 +67,15 @@ fn Storage.save(edit self, edit app: App, overruled: Conflict? = none) {
   claim (app.file_state is :saved) == (io.update returned _)
 
   @revision = app.bench.revision
-  if app.bench.is_behind_file() and overruled is none {
-    app.file_state = :unsaved(:conflict(:undone_reload, none))
+  text = app.bench.document.text()
+  if overruled is none and @look_for_conflict(app, text) is some(found) {
+    app.file_state = :unsaved(:conflict(found, none))
     return
   }
 
-  text = app.bench.document.text()
   io.update(@path, on_disk => {
-    if on_disk is some(theirs) and overruled is none and theirs != text.bytes {
-      if @contents?.value.bytes != theirs { fail Conflict.changed_elsewhere }
+    if @conflict_with(on_disk, app, text) is some(found) and not covers(overruled, found) {
+      fail found
     }
 
     copy text.bytes
@@ -93,6 +93,34 @@ fn Storage.save(edit self, edit app: App, overruled: Conflict? = none) {
   @contents = Frozen.of(text)
   app.bench.mark_saved()
   app.file_state = :saved
+}
+
+// This only reads, so it finds a conflict even where nothing can be written, as when the file's
+// folder has gone too. A file that can't be read is left for the save to report.
+fn Storage.look_for_conflict(self, app: App, text: Str) -> Conflict? {
+  found = @conflict_with(io.read(@path), app, text) catch e {
+    if e.reason is :missing { @conflict_with(none, app, text) } else { none }
+  }
+
+  if app.bench.is_behind_file() and found is not some(:gone) { :undone_reload } else { found }
+}
+
+// Returns the conflict in saving `text` over what's on the disk, which is none for a missing file.
+fn Storage.conflict_with(self, on_disk: [u8]?, app: App, text: Str) -> Conflict? {
+  theirs = on_disk else {
+    // A file that someone else made may only have been met in a conflict.
+    has_existed = @contents is not none or app.reported_conflict() is not none
+    return if has_existed { :gone } else { none }
+  }
+
+  if theirs == text.bytes or @contents?.value.bytes == theirs { none } else { :changed_elsewhere }
+}
+
+// A user who was told that the file is gone hasn't agreed to overwrite another in its place.
+table covers(overruled: Conflict?, found: Conflict) -> Bool {
+  none        | _                  => false
+  some(:gone) | :changed_elsewhere => false
+  _           | _                  => true
 }
 
 fn Storage.reload(edit self, edit app: App) {
