@@ -565,3 +565,76 @@ test "a refusal that quotes a long line leaves the answer and the reason in sigh
   screen = words_after("ncustomer_1 customer_2\r", document.parse("selector r\n  do a{many}"))
   expect screen.contains("customer_1 customer_2") and screen.contains("would be named twice")
 }
+
+const misspelled_file = """
+  {disarmed_file}
+  situation Typo
+    => patrol
+    !patorl => patrol -armd
+
+  situation Cue
+    +enemey => patrol
+
+  situation Empty
+  """
+
+// Returns the titles of the situations that have the warning.
+fn warned_situations(screen: Str) -> List<Text> {
+  (above, _) = screen.cut_text("╭ Turns")
+  items = above.lines().filter_map(line => line.cut_text("││").1).filter(item => item.contains("⚠"))
+  items.map(item => "{item.words().list()[1]}")
+}
+
+// Returns the numbers of the turns that have the warning.
+fn warned_turns(screen: Str) -> List<Int> {
+  (_, some(below)) = screen.cut_text("╭ Turns") else panic("the table has a title")
+  rows = below.lines().filter_map(line => line.cut_text("││").1).filter(row => row.contains("⚠"))
+  rows.filter_map(row => row.cut_text("⚠").0.replace("✗", "").replace("Δ", "").trim().to_int())
+}
+
+// Returns the words below the panes, with single spaces between them.
+fn below_panes(screen: Str) -> Text {
+  screen.lines().filter(line => line.starts_with(" "))[1..].join(" ").words().list().join(" ")
+}
+
+test "a misspelled name, or having no turns, is a warning and no failure" {
+  var desk = Desk.new(document.parse(misspelled_file))
+  screen = desk.press("")
+  expect screen.contains("4 of 4 pass") and warned_situations(screen) == ["Typo", "Cue", "Empty"]
+  expect warned_turns(screen).is_empty() and desk.press("f").contains("No situation fails.")
+  expect warned_turns(desk.press("]")) == [2] and not desk.press("").contains("Not in the tree")
+  expect below_panes(desk.press(right)).contains("⚠ Not in the tree: action patorl, fact armd.")
+}
+
+test "mending a misspelling ends its warning, and undoing that brings it back" {
+  var desk = Desk.new(document.parse(misspelled_file))
+  mended = desk.press("nenemey enemy\r")
+  expect warned_situations(mended) == ["Typo", "Empty"]
+  expect mended.contains("✗ Cue") and mended.contains("turn 1, at")
+  undone = desk.press("u")
+  expect warned_situations(undone) == ["Typo", "Cue", "Empty"] and undone.contains("4 of 4 pass")
+}
+
+test "a fact is no action, and a warning hides no departure or change" {
+  second = "situation Second\n  +rested !shoot => patrol +rested\n  +patrol !enemy => patrol"
+  var desk = Desk.new(document.parse("{disarmed_file}{second}"))
+  screen = desk.press("]{right}")
+  expect screen.contains("2 of 2 pass") and warned_turns(screen) == [2]
+  expect below_panes(screen).contains("Not in the tree: fact patrol, action enemy.")
+
+  deleted = desk.press("{down}d")
+  expect warned_situations(deleted) == ["Disarmed", "Second"] and deleted.contains("✗Δ1⚠")
+  for part in [
+    "Departed on turn 1: expected draw",
+    "Changed on turn 1",
+    "fact enemy, fact armed.",
+  ] {
+    expect below_panes(deleted).contains(part)
+  }
+
+  expect warned_turns(desk.press("]")) == [1, 2]
+}
+
+test "the help explains the warning" {
+  expect words_after("?").contains("⚠ no turns, or a fact or blocked action that isn't in the tree")
+}
