@@ -1,6 +1,9 @@
+import random
 import ./document { Document }
 import ./editing { Cursor }
-import ./fixtures { armed_guard, disarmed_file, drawing_guard, watchful_guard, weapon_out_file }
+import ./fixtures {
+  Sketch, armed_guard, disarmed_file, drawing_guard, watchful_guard, weapon_out_file,
+}
 
 const left = "\x1b[D"
 const right = "\x1b[C"
@@ -637,4 +640,87 @@ test "a fact is no action, and a warning hides no departure or change" {
 
 test "the help explains the warning" {
   expect words_after("?").contains("⚠ no turns, or a fact or blocked action that isn't in the tree")
+}
+
+// Drawn trees have fire and rain as facts, and flee and sell as actions, or else lack them.
+const turn_words = ["fire", "rain", "flee", "sell"]
+
+// Returns a turn's line, which may use any of those words as either kind of name.
+fn draw_turn(edit rng: random.Rng) -> Text {
+  var line = ""
+  for _ in 0..rng.below(3) {
+    line.add("{["+", "-", "!"][rng.below(3)]}{turn_words[rng.below(4)]} ")
+  }
+
+  line.add("=> {turn_words[rng.below(4)]}")
+  if rng.below(3) == 0 {
+    line.add(" {["+", "-"][rng.below(2)]}{turn_words[rng.below(4)]}")
+  }
+
+  line
+}
+
+// Returns the names on a turn's line that no line of the tree has, going by their text alone.
+fn missing_names(outline: Str, turn: Str) -> List<Text> {
+  lines = outline.lines().map(line => "{line.trim()} ")
+  var missing = List<Text>()
+  for word in turn.words() {
+    name = word[1..]
+    if word.starts_with("!") and not lines.any(line => line.starts_with("do {name} ")) {
+      _ = missing.push_unique("action {name}")
+    }
+
+    uses = ["if {name} ", "if not {name} ", "+{name} ", "-{name} "]
+    if word[0] is '+' | '-' and not lines.any(line => uses.any(use => line.contains(use))) {
+      _ = missing.push_unique("fact {name}")
+    }
+  }
+
+  missing
+}
+
+test "just what has an unknown name or no turns is warned of, as the tree changes" (
+  sketch: Sketch,
+  seed: u64,
+) {
+  var rng = random.new(seed)
+  situations = List.filled_by(3, _ => List.filled_by(rng.below(3), _ => draw_turn(edit rng)))
+  var text = Document { tree: sketch.tree() }.text()
+  for at, turns in situations {
+    text.add("situation s{at}\n{turns.map(turn => "  {turn}\n").join("")}")
+  }
+
+  var desk = Desk.new(document.parse(text))
+  desk.session.resize((100, 30))
+  for keys in ["", "{to_end}d", "u"] {
+    _ = desk.press("{keys}[[")
+    outline = Document { tree: desk.app.bench.document.tree }.text()
+    for at, turns in situations {
+      missing = turns.map(turn => missing_names(outline, turn))
+      expect warned_situations(desk.press(left)).has("s{at}")
+        == (turns.is_empty() or missing.any(names => not names.is_empty()))
+
+      for turn, names in missing {
+        screen = desk.press("")
+        expect warned_turns(screen).has(turn + 1) == not names.is_empty()
+        expect below_panes(screen).contains("Not in the tree") == not names.is_empty()
+        expect names.is_empty() or below_panes(screen).contains("tree: {names.join(", ")}.")
+        _ = desk.press(right)
+      }
+
+      _ = desk.press("]")
+    }
+  }
+}
+
+test "however many facts a turn has, they give way to its unknown names" (
+  size: (Columns, Rows),
+  count: u8,
+) {
+  many = List.filled_by(count, at => " +customer_waiting_{at}").join("")
+  var desk = Desk.new(with_turns("selector r\n  do a{many}\n  do b", "{many} !patorl => a"))
+  desk.session.resize((size.0, size.1))
+  below = below_panes(desk.press("{down}J"))
+  expect below.contains("Turn 1: b started") and below.contains("Not in the tree: action patorl.")
+  expect below.count("'do b' has a higher priority.") == 2
 }
