@@ -33,6 +33,8 @@
     fails on the same turn at the same branch, as before.
 17. Only `S`, during a conflict that the screen has reported, overwrites a change that I haven't
     reloaded, or makes a file again that has gone.
+18. A situation has the warning exactly when it has an unknown name or no turns. A warning never
+    changes whether it passes.
 
 ## Other rules
 Running:
@@ -81,7 +83,8 @@ Findings:
   screen goes to the first situation in the list that changed. An edit of a situation or a reload
   isn't compared.
 - The text below the panes takes at most two fifths of the screen, or four rows on a very short
-  one. The list of facts is the first thing that's cut short.
+  one. The list of facts is the first thing that's cut short, and then a turn's unknown names.
+- An expected action that the tree doesn't have gets no warning, since it fails its situation.
 - In the table of turns, effects and expected facts that don't fit go on further lines, as do the
   effects of a turn with a cancel. The Expected column is wider in a situation that expects facts.
 - A row is unvisited if no turn of any situation reaches it. A recheck tries no action, so it doesn't

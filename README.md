@@ -129,6 +129,16 @@ above expected `-armed`, you'd see:
 `=` corrects the facts that a turn already expects, and adds none. A fact can be named only once in
 a list of effects or of expected facts.
 
+## Warnings
+`⚠` marks a turn that has an unknown name, which is often a misspelling. That's a blocked action
+that the tree doesn't have, or a cued or expected fact that none of its conditions or effects has.
+Select the turn `!patorl => patrol -armd`, and the text below the panes says:
+
+    ⚠ Not in the tree: action patorl, fact armd.
+
+Its situation has the mark too, as does any situation with no turns. It's only a warning, so you can
+write a situation before its branch. Nothing is refused, and it passes or fails like any other.
+
 ## Renaming a fact
 Press `n` in any pane, and type the fact's name and its new name, as in `armed weapon_out`. It's
 renamed in every condition, effect, cue and expected fact, as a single edit. Actions and titles with

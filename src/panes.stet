@@ -129,6 +129,7 @@ pub fn situation_list(edit bench: Bench) {
 fn situation_item(bench: Bench, at: Size) {
   outcome = bench.report.runs[at]
   var notes = List<Run>()
+  if bench.report.has_warning[at] { notes.push(styled(" ⚠", warning)) }
   if bench.change_in(at) is some(change) {
     notes.push(styled(" Δ turn {change.turn + 1}", changed))
   }
@@ -174,6 +175,7 @@ fn turn_cell(bench: Bench, at: Size, column: Size) {
       },
       if bench.turn_of(:change, situation) == at { styled("Δ", changed) } else { styled(" ") },
       styled("{at + 1}"),
+      styled(if bench.report.vocabulary.unknown_in(turn).is_empty() { "" } else { "⚠" }, warning),
     ])
     1 => ui.label(turn.cues.map(cue => cue.word()).join(" "))
     2 => action_with_facts(turn.expected.word(), turn.expected_facts)
@@ -198,8 +200,8 @@ fn did_cell(tree: Tree, step: Step) {
   if not effects.is_empty() { ui.text(effects.map(effect => effect.word()).join(" ")) }
 }
 
-// Says what happened on the selected turn, how its situation failed, and what the last edit
-// changed.
+// Says what happened on the selected turn, which of its names are unknown, how its situation
+// failed, and what the last edit changed.
 pub fn findings(bench: Bench) {
   (tree, at) = (bench.document.tree, bench.cursor.situation)
   situation = bench.document.situations.get(at) else return
@@ -209,8 +211,12 @@ pub fn findings(bench: Bench) {
     listed = if facts.is_empty() { "none" } else { facts.join(", ") }
     story = "Turn {bench.cursor.turn + 1}: {story_of(bench, step)}. Facts: {listed}."
 
-    // This gets the room that the others leave, so a long list of facts is what's cut short.
-    ui.column(height: :fill, () => ui.text(story))
+    // A column that fills gets the room that the others leave. So a long list of facts is cut short
+    // first, and then the unknown names.
+    ui.column(height: :fill, () => {
+      ui.column(height: :fill, () => ui.text(story))
+      unknown_names(bench, situation.turns[bench.cursor.turn])
+    })
   }
 
   if outcome.departure is some(departure) {
@@ -232,6 +238,12 @@ pub fn findings(bench: Bench) {
     place = if bench.count_of(:change) == 0 { "any situation" } else { "this situation" }
     ui.text("The last edit changed no decision in {place}.", style: muted)
   }
+}
+
+fn unknown_names(bench: Bench, turn: Turn) {
+  names = bench.report.vocabulary.unknown_in(turn).map(name => name.describe())
+  if names.is_empty() { return }
+  ui.styled_text([styled("⚠ Not in the tree: ", warning), styled("{names.join(", ")}.")])
 }
 
 // Returns a phrase such as "expected flee, but did serve".

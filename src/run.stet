@@ -7,6 +7,7 @@ import ./fork { Fork }
 import ./node { FactValue }
 import ./situation { Expected, Situation, Turn }
 import ./tree { Row, Tree }
+import ./vocabulary { Vocabulary }
 
 pub type Mistake = wrong_action(Fork) | wrong_fact(WrongFact)
 
@@ -20,8 +21,13 @@ pub data Run { steps: List<Step>, found: List<List<FactValue>>, departure: Depar
 // How a row fared over every turn of every situation.
 pub data Coverage { is_visited: Bool = false, interruptions: Int = 0 }
 
-// There's a run for each situation, and a coverage for each row.
-pub data Report { runs: List<Run>, coverage: List<Coverage> }
+// There's a run and a `has_warning` for each situation, and a coverage for each row.
+pub data Report {
+  runs: List<Run>,
+  coverage: List<Coverage>,
+  vocabulary: Vocabulary,
+  has_warning: List<Bool>,
+}
 
 pub fn report_on(document: Document) -> Report {
   claim result.runs.size == document.situations.size
@@ -52,7 +58,9 @@ pub fn report_on(document: Document) -> Report {
     }
   }
 
-  Report { runs, coverage }
+  vocabulary = Vocabulary.of_tree(document.tree)
+  has_warning = document.situations.map(each_situation => vocabulary.warns_of(each_situation))
+  Report { runs, coverage, vocabulary, has_warning }
 }
 
 spec fn visits(steps: [Step], row: Size) -> Bool {

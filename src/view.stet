@@ -39,6 +39,7 @@ const help = """
   ? tries its children until one succeeds    → performs them all in order
   On this turn:  ▶ acting    ✓ succeeded    ✗ failed    ⊘ canceled
   ⊘ 2  interrupted twice    Δ  first decision that the last edit changed
+  ⚠ no turns, or a fact or blocked action that isn't in the tree
   """
 
 // This runs again after every key, so it changes the state only inside a handler.

@@ -510,7 +510,7 @@ test "however many effects and expected facts a turn has, its cancel and its dep
   desk.session.resize((size.0, size.1))
   screen = desk.press("").words().list().join(" ")
   for part in [
-    "✗ 2 +fire",
+    "✗ 2⚠ +fire",
     "flee ⊘ draw",
     "Turn 2: draw canceled",
     "Departed on turn 2: expected +safe.",
