@@ -724,3 +724,31 @@ test "however many facts a turn has, they give way to its unknown names" (
   expect below.contains("Turn 1: b started") and below.contains("Not in the tree: action patorl.")
   expect below.count("'do b' has a higher priority.") == 2
 }
+
+// Returns the first row of the tree that has this text.
+fn tree_row_with(screen: Str, text: Str) -> Text {
+  rows = screen.lines().filter(line => line.starts_with("│")).map(line => line.cut_text("││").0)
+  rows.first_where(row => row.contains(text)) else panic("no row has {text}")
+}
+
+test "a long title gives way to whether its branch is reactive" {
+  text = disarmed_file
+    .replace("guard", "village shopkeeper daily routine")
+    .replace("fight", "fight off the intruder at the gate")
+  var desk = Desk.new(document.parse(text))
+  for (keys, title) in [("", "? village"), (down, "→ fight")] {
+    expect tree_row_with(desk.press(keys), title).contains("… reactive")
+    expect not tree_row_with(desk.press("r"), title).contains("reactive")
+    _ = desk.press("u")
+  }
+
+  screen = desk.press("J")
+  expect tree_row_with(screen, "? village").contains("… reactive ◀ departed Δ")
+  expect tree_row_with(screen, "→ fight").contains("… reactive unvisited")
+}
+
+test "where the word doesn't fit, a reactive branch has a sign, which the help explains" {
+  text = nest(10).replace("selector b9", "reactive selector b9")
+  expect words_after(to_end, document.parse(text)).contains("9 ? b9 ↻ unvisited")
+  expect words_after("?").contains("↻ reactive")
+}
