@@ -752,3 +752,35 @@ test "where the word doesn't fit, a reactive branch has a sign, which the help e
   expect words_after(to_end, document.parse(text)).contains("9 ? b9 ↻ unvisited")
   expect words_after("?").contains("↻ reactive")
 }
+
+// The keys that give the marks are typed on the branch's first child.
+table Marks        | keys: Str | expected: Str | shown: Str {
+  unmarked         | ""        | "a"           | ""
+  departed         | ""        | "b"           | "◀ departed"
+  changed          | "J"       | "b"           | "◀ changed"
+  departed_changed | "J"       | "a"           | "◀ departed Δ"
+  unvisited        | ""        | ""            | "unvisited"
+}
+
+type Depth = Int where 0 <= it <= 12
+
+test "whatever its title, depth and marks, a branch's row shows whether it's reactive" (
+  columns: Columns,
+  depth: Depth,
+  title_size: u8,
+  is_wide: Bool,
+  is_reactive: Bool,
+) {
+  marks = each(Marks.all)
+  title = "t" + (if is_wide { "店" } else { "x" }).repeat(title_size)
+  indent = "  ".repeat(depth)
+  var text = "{nest(depth)}{indent}{if is_reactive { "reactive " } else { "" }}selector {title}\n"
+  text.add("{indent}  do a\n{indent}  do b\n")
+  if marks is not :unvisited { text.add("situation s\n  => {marks.expected}") }
+
+  var desk = Desk.new(document.parse(text))
+  desk.session.resize((columns, 24))
+  row = tree_row_with(desk.press("\x1b[H{down.repeat(depth + 1)}{marks.keys}"), "? t")
+  expect row.contains(marks.shown)
+  expect (row.contains(" reactive") or row.contains(" ↻")) == is_reactive
+}
