@@ -85,6 +85,8 @@ Findings:
 - The text below the panes takes at most two fifths of the screen, or four rows on a very short
   one. The list of facts is the first thing that's cut short, and then a turn's unknown names.
 - An expected action that the tree doesn't have gets no warning, since it fails its situation.
+- At 80 columns or more, a branch's row always shows whether it's reactive. Its title is cut to as
+  few as four columns before the word gives way to `↻`.
 - In the table of turns, effects and expected facts that don't fit go on further lines, as do the
   effects of a turn with a cancel. The Expected column is wider in a situation that expects facts.
 - A row is unvisited if no turn of any situation reaches it. A recheck tries no action, so it doesn't

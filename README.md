@@ -31,7 +31,8 @@ select `escape`, and `K` to move it up:
 
 `?` is a selector and `→` a sequence. The tree's left margin shows the selected turn: `▶` acting,
 `✓` succeeded, `✗` failed and `⊘` canceled. At the right, `⊘ 2` counts interruptions. A row
-that's too deep to indent any further shows its depth as a number.
+that's too deep to indent any further shows its depth as a number. A long title is cut to leave room
+for "reactive", and `↻` stands for that word where it doesn't fit. `⚠` is a [warning](#warnings).
 
 ## Keys
 | Where | Keys |

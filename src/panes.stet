@@ -79,12 +79,29 @@ fn tree_row(bench: Bench, at: Size, columns: Size) {
   sign = if step?.row_that(:canceled) == at { styled("⊘", warning) } else { sign_of(mark) }
   style = Style { bold: mark is :acting, dim: step is not none and mark is :unvisited }
   indent = indent_of(row.depth, columns)
-  var runs: List<Run> = [sign, styled(" {indent}{outline_text(row.node)}", style)]
+  (margin, text) = (styled(" {indent}", style), styled(outline_text(row.node), style))
   if row.node is :branch(branch) and branch.is_reactive {
-    runs.push(styled(" reactive", Style { color: :magenta }))
+    reactive_line([sign, margin], text, notes_on_row(bench, at))
+  } else {
+    line_with_notes([sign, margin, text], notes_on_row(bench, at))
   }
+}
 
-  line_with_notes(runs, notes_on_row(bench, at))
+// A reactive branch's text is cut to as few columns as this, as in "? vil…", to fit the word.
+const shortest_branch_text = 6
+
+// The word, or else a sign, follows the text, and keeps its room as the notes do.
+fn reactive_line(margin: [Run], text: Run, take notes: List<Run>) {
+  ui.row(() => {
+    ui.with_size(height: :fixed(1), (columns, _) => ui.row(() => {
+      needed = tui.row_width(margin) + min(tui.display_width(text.text), shortest_branch_text)
+      mark = if needed + " reactive".size <= columns { " reactive" } else { " ↻" }
+      line(margin + [text], width: :at_most(max(columns - tui.display_width(mark), 0)))
+      line([styled(mark, Style { color: :magenta })], width: :fit)
+    }))
+
+    line(notes, width: :fit)
+  })
 }
 
 fn sign_of(mark: Mark) -> Run {

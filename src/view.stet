@@ -40,6 +40,7 @@ const help = """
   On this turn:  ▶ acting    ✓ succeeded    ✗ failed    ⊘ canceled
   ⊘ 2  interrupted twice    Δ  first decision that the last edit changed
   ⚠ no turns, or a fact or blocked action that isn't in the tree
+  ↻ reactive, on a row that has no room for the word
   """
 
 // This runs again after every key, so it changes the state only inside a handler.
