@@ -407,3 +407,18 @@ test "s makes a file that hasn't yet existed" with scenarios {
     expect read_file("fresh.tree") == "reactive selector character\n"
   })
 }
+
+// A terminal's report of the mouse, in which columns and rows count from 1.
+fn mouse(button: Int, column: Int, row: Int) -> Text { "\x1b[<{button};{column};{row}M" }
+
+const wheel_up = 64
+const wheel_down = 65
+
+test "after the wheel, the keys go to the pane that it was over" with scenarios {
+  with_disarmed_open(process => {
+    shorter = disarmed_file.replace("  => draw +armed\n", "")
+    check_file(process, "\x1b[B{mouse(wheel_down, 60, 13)}d", says: "  saved", file: shorter)
+    press(process, "{mouse(wheel_down, 10, 6)}e", "Edit the node")
+    expect screen(process).contains("│if enemy")
+  })
+}
