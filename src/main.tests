@@ -1,4 +1,5 @@
 // These tests run the real main on a simulated machine.
+import random
 import tasks
 import extra/tui
 import server/scenarios {
@@ -420,5 +421,56 @@ test "after the wheel, the keys go to the pane that it was over" with scenarios 
     check_file(process, "\x1b[B{mouse(wheel_down, 60, 13)}d", says: "  saved", file: shorter)
     press(process, "{mouse(wheel_down, 10, 6)}e", "Edit the node")
     expect screen(process).contains("│if enemy")
+  })
+}
+
+// Each pane has its own keys in the footer, while it has the focus.
+table Pane   | hint: Str {
+  tree       | "KJHL move"
+  situations | "y copy"
+  turns      | "i add before"
+}
+
+// Where the panes are at 80 by 24, with their borders.
+table pane_at(column: Int, row: Int) -> Pane? {
+  1..=38  | 2..=18 => :tree
+  39..=80 | 2..=8  => :situations
+  39..=80 | 9..=18 => :turns
+  _       | _      => none
+}
+
+test "wherever the wheel turns, and even if no selection moves, that pane gets the focus"
+    with scenarios {
+  file = each("guard.tree", "blank.tree")
+  with_files(() => {
+    write_file("guard.tree", disarmed_file)
+    process = launch(file)
+    var rng = random.new(1), focused = Pane.tree
+    for _ in 0..150 {
+      (column, row) = (1 + rng.below(80), 1 + rng.below(24))
+      report = mouse(if rng.below(2) == 0 { wheel_up } else { wheel_down }, column, row)
+
+      // The report may arrive in two pieces.
+      cut = rng.below(report.size)
+      for piece in [report[..cut], report[cut..]] {
+        process.type_text(piece)
+        _ = tasks.sleep(5ms)
+      }
+
+      _ = tasks.sleep(100ms)
+      focused = pane_at(column, row) else focused
+      expect screen(process).contains(focused.hint)
+    }
+  })
+}
+
+test "the wheel does nothing behind a prompt, and works again after Esc" with scenarios {
+  with_disarmed_open(process => {
+    notch = mouse(wheel_down, 60, 17)
+    press(process, "e{notch}s", "reactive selector guards")
+    check_file(process, "\x1b", says: Pane.tree.hint, file: disarmed_file)
+    expect screen(process).contains("Turn 1:")
+    check_file(process, notch, says: Pane.turns.hint, file: disarmed_file)
+    expect screen(process).contains("Turn 2:")
   })
 }
