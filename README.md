@@ -42,6 +42,8 @@ for "reactive", and `↻` stands for that word where it doesn't fit. `⚠` is a 
 | Situations | `a` add, `y` copy, `e` rename, `d` delete |
 | Turns | `a` add after, `i` add before, `e` edit, `=` expect what it did and correct its expected facts, `d` delete |
 
+A click or the mouse wheel selects in the pane that it's over, and gives that pane the keys.
+
 Every edit is saved at once. If the file was changed elsewhere, it's left alone until you press `R`
 to reload it or `S` to overwrite it. `S` overwrites only while the screen reports such a conflict,
 and at any other time it's the same as `s`, which tries a failed save again. If you quit with edits

@@ -11,6 +11,7 @@ import ./app { App }
 import ./document { Document }
 import ./storage { Storage }
 import ./view
+import ./wheel { Echoer, Echoes, EchoingScreen }
 
 // Edits a character's behavior tree, and reruns its saved situations after each change. With no
 // FILE it opens shopkeeper.tree, which starts as an example.
@@ -38,10 +39,12 @@ fn open(file: cli.File?) -> State {
 // Takes over the terminal, runs the view until it ends, and then puts the terminal back.
 fn run_on_screen(edit state: State) -> ui.Ending {
   (ending, received) = terminal.full_screen(time_to_stop, screen => with ScreenIo = screen.io() {
-    ui.run(edit state, (edit draft, edit provider) => with ui.View = edit provider {
-      view.show(edit draft.app)
-      draft.storage.sync(edit draft.app)
-    })
+    with Echoes = Echoer.new(), ScreenIo = EchoingScreen {} {
+      ui.run(edit state, (edit draft, edit provider) => with ui.View = edit provider {
+        view.show(edit draft.app)
+        draft.storage.sync(edit draft.app)
+      })
+    }
   })
 
   // If a signal stopped the program, it exits by that signal once main has returned.

@@ -420,7 +420,7 @@ test "after the wheel, the keys go to the pane that it was over" with scenarios 
     shorter = disarmed_file.replace("  => draw +armed\n", "")
     check_file(process, "\x1b[B{mouse(wheel_down, 60, 13)}d", says: "  saved", file: shorter)
     press(process, "{mouse(wheel_down, 10, 6)}e", "Edit the node")
-    expect screen(process).contains("│if enemy")
+    expect screen(process).contains("│ if enemy  ")
   })
 }
 
@@ -446,6 +446,9 @@ test "wherever the wheel turns, and even if no selection moves, that pane gets t
     write_file("guard.tree", disarmed_file)
     process = launch(file)
     var rng = random.new(1), focused = Pane.tree
+
+    // `screen` would play all of the output again after each notch, which is slow.
+    var shown = tui.Pane.new(80, 24, 0), played: Size = 0
     for _ in 0..150 {
       (column, row) = (1 + rng.below(80), 1 + rng.below(24))
       report = mouse(if rng.below(2) == 0 { wheel_up } else { wheel_down }, column, row)
@@ -459,7 +462,10 @@ test "wherever the wheel turns, and even if no selection moves, that pane gets t
 
       _ = tasks.sleep(100ms)
       focused = pane_at(column, row) else focused
-      expect screen(process).contains(focused.hint)
+      output = process.terminal_output()
+      _ = shown.push(output.bytes[played..])
+      played = output.size
+      expect shown.frame(0).text().contains(focused.hint)
     }
   })
 }

@@ -5,6 +5,7 @@ import ./app { App, FileState }
 import ./panes
 import ./tree { Direction }
 import ./node
+import ./wheel
 
 // The findings keep this much room, so that the panes above seldom change size.
 const findings_rows = 4
@@ -61,17 +62,20 @@ fn lay_out(edit app: App, rows: Size) {
   ui.row(height: :fill, () => {
     ui.panel("Tree", width: :percent(48), height: :fill, () => {
       panes.tree_list(edit app.bench)
+      wheel.focus_on_notch("tree")
       tree_keys(edit app)
     })
 
     ui.column(width: :fill, () => {
       ui.panel("Situations", height: :percent(45), () => {
         panes.situation_list(edit app.bench)
+        wheel.focus_on_notch("situations")
         situation_keys(edit app)
       })
 
       ui.panel(panes.turns_title(app.bench), height: :fill, () => {
         panes.turn_table(edit app.bench)
+        wheel.focus_on_notch("turns")
         turn_keys(edit app)
       })
     })
