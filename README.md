@@ -184,6 +184,8 @@ Findings:
   it, it's the branch that chose the turn's action, or else the root.
 - **A row's interruptions are its cancels in all the situations,** and it's unvisited exactly when
   no turn marks it.
+- **A situation has the warning exactly when it has an unknown name or no turns,** and a turn
+  exactly when it has an unknown name. Which names are then listed is only tested.
 - **A change to the tree is compared with the version just before it,** whether it comes from an
   edit, a rename, an undo or a redo. A reload, or an edit of situations alone, isn't compared.
 - **The first decision that changed in each situation is found.** That's the first turn with a
@@ -199,6 +201,10 @@ Editing:
 - **If you undo a reload that changed the document, your earlier version is saved only if you ask to
   overwrite the file.** No edit, further undo, selection or failed save ends that conflict. Undoing
   a reload that changed nothing doesn't start one.
+- **A save overrules a conflict only if you ask to overwrite the file while one is reported.** If it
+  then can't write the file, there's still a conflict. Any other save writes only if the file matches
+  the editor's record of it, or already has the new text, so it doesn't remake one that has gone.
+  That this record is what was last read or saved is only tested.
 - **A rename gives every use of the fact its new name, and changes nothing else.** After a rename
   to another name, no fact has the old one. Given two different valid names, it's refused exactly
   when the document has no such fact, or a list of effects or of expected facts has both.
@@ -208,13 +214,14 @@ Editing:
 Only tested:
 - Reading and writing text, both in the file and in a prompt.
 - That each key does its job, such as that only `S` asks to overwrite, that `n` passes on your two
-  names and any refusal, and what `=` does.
+  names and any refusal, and what `=` does. That the wheel gives a pane the keys.
 - Which moves are allowed, where a node lands, that its children go with it, and what adding,
   rewording and deleting do.
-- The rest of saving: that edits are saved at once, that a file changed elsewhere is left alone, and
-  that "saved" on the screen is true. The tests include a full disk, a power cut and two editors.
+- The rest of saving: that edits are saved at once, which conflict is reported, and that "saved" on
+  the screen is true. The tests include a full disk, a power cut and two editors.
 - Where the screen opens, and all that's drawn. That includes the wording of findings, the totals at
-  the top, the count beside each situation, and the marks on later turns that fail.
+  the top, the count beside each situation, the marks on later turns that fail, and that a row shows
+  its warning, or whether it's reactive.
 - That the program doesn't crash or hang, on generated trees and keys and on very large documents.
 - That the rules are those of an ordinary behavior tree, with effects added. They're compared with
   a textbook interpreter.

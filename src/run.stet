@@ -7,7 +7,7 @@ import ./fork { Fork }
 import ./node { FactValue }
 import ./situation { Expected, Situation, Turn }
 import ./tree { Row, Tree }
-import ./vocabulary { Vocabulary }
+import ./vocabulary { Vocabulary, needs_warning }
 
 pub type Mistake = wrong_action(Fork) | wrong_fact(WrongFact)
 
@@ -38,6 +38,13 @@ pub fn report_on(document: Document) -> Report {
   // A row is visited if any turn marks it, and has been interrupted once for each of its cancels.
   claim result.coverage.size == document.tree.rows.size
   claim every row, coverage in result.coverage { is_coverage_of(result.runs, [], row, coverage) }
+
+  // A situation has the warning exactly when it has an unknown name or no turns.
+  claim result.vocabulary.is_of(document.tree.rows)
+  claim result.has_warning.size == document.situations.size
+  claim every at, has_warning in result.has_warning {
+    has_warning == needs_warning(document.tree, document.situations[at])
+  }
 
   runs = document.situations.map(each_situation => run(document.tree, each_situation))
   var coverage = List.filled(document.tree.rows.size, Coverage {})

@@ -43,6 +43,15 @@ pub fn Storage.sync(edit self, edit app: App) {
     io.update returned _ or Bench.reload called
   }
 
+  // A conflict is overruled only by S, and only if it's the one that the screen is reporting.
+  claim before Storage.save(_, _, overruled) {
+    if overruled is some(conflict) {
+      (old app).request is some(:overwrite)
+        and (old app).file_state is :unsaved(:conflict(reported, _))
+        and reported == conflict
+    }
+  }
+
   match app.request.take() {
     some(:reload) => @reload(edit app)
     some(:overwrite) => @save(edit app, overruled: app.reported_conflict())
@@ -65,6 +74,7 @@ pub fn Storage.finish(edit self, edit app: App) {
 // `overruled` is the conflict that the user has answered with S.
 fn Storage.save(edit self, edit app: App, overruled: Conflict? = none) {
   claim (app.file_state is :saved) == (io.update returned _)
+  claim if overruled is not none { app.file_state is :saved | :unsaved(:conflict(_, _)) }
 
   @revision = app.bench.revision
   text = app.bench.document.text()
@@ -74,6 +84,11 @@ fn Storage.save(edit self, edit app: App, overruled: Conflict? = none) {
   }
 
   io.update(@path, on_disk => {
+    // Short of S, the file has to be as it was last seen here, unless it already has this text.
+    claim if succeeds and overruled is none {
+      on_disk == @contents?.value.bytes or on_disk == text.bytes
+    }
+
     if @conflict_with(on_disk, app, text) is some(found) and not covers(overruled, found) {
       fail found
     }
