@@ -129,4 +129,13 @@ check(
     turns.replace("noyse", "noise"),
 )
 
+# 20,000 unknown names on the selected turn, and a situation whose only one follows 100,000 turns.
+check(
+    "unknown.tree",
+    f"{root}  do sweep\n  do nap\n",
+    f"{root}  do nap\n  do sweep\n",
+    f"\nsituation s\n  {facts} => sweep\n" + situations_of(1, 100_000) + "  !swep => sweep\n",
+    DOWN + b"J",
+)
+
 print(f"most memory: {resource.getrusage(resource.RUSAGE_CHILDREN).ru_maxrss // 1024} MB")
