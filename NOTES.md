@@ -98,7 +98,7 @@ Renaming a fact:
 - A rename that changes the tree is compared like any edit of the tree (rule 5), even if it changes
   situations too. So if making two facts one changes a decision, the screen goes to that turn. A
   rename that changes only situations isn't compared.
-- It's refused if one list of effects or of expected facts has both names, even when the signs agree.
+- It's refused if one list of effects or of expected facts has both names, even if the signs agree.
 - A turn's cues may have both names. Both cues stay, and the later one wins.
 - A fact that the document doesn't have is refused, even if the new name is the same.
 
@@ -110,9 +110,9 @@ The file:
   edit. A fact named twice in one such list is a mistake, even with the same sign.
 - It has no comments. A save rewrites its spacing, and writes `=> (any)` on a turn with no `=>`.
 - A new file isn't made until the first edit, or `s`. An empty file opens as a blank tree.
-- A file that has gone is noticed by the next save, so quitting with everything saved prints nothing.
-  It has also gone if its folder has, which `S` doesn't make again, or if someone else made my new
-  file, I was told of that conflict, and it was then removed.
+- A file that has gone is noticed by the next save, so quitting with all saved prints nothing.
+  If its folder has gone too, `S` fails until the folder is back.
+- A new file counts as having existed once I'm told that someone else has made it.
 - If the file is gone and I've also undone a reload, I'm told that it's gone. If it comes back, the
   undone reload is still a conflict.
 - If the screen says that the file is gone, and a different one has taken its place, `S` reports
@@ -128,7 +128,8 @@ The file:
 - That holds even if someone has put my version back in the file: after `R`, undoing an earlier edit
   of mine takes `S`.
 - After `S`, redoing the reload is saved at once, and undoing it again takes `S` again.
-- An `S` that can't write the file doesn't end a conflict, and the screen says to press `S` again.
+- An `S` that can't write the file doesn't end a conflict, and the screen says to press `S` again. If
+  an edit or `s` then can't even read the file, that error is shown instead, and `S` is just `s`.
 - A file with a mistake isn't opened, and its first bad line is named.
 - The exit code is 1 if the file can't be read or the edits can't be saved, and 130 after Ctrl-C.
   Failing situations don't affect it.

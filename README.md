@@ -202,9 +202,9 @@ Editing:
   overwrite the file.** No edit, further undo, selection or failed save ends that conflict. Undoing
   a reload that changed nothing doesn't start one.
 - **A save overrules a conflict only if you ask to overwrite the file while one is reported.** If it
-  then can't write the file, there's still a conflict. Any other save writes only if the file matches
-  the editor's record of it, or already has the new text, so it doesn't remake one that has gone.
-  That this record is what was last read or saved is only tested.
+  then can't write the file, there's still a conflict. Any other save writes only if the file
+  matches the editor's record of it, or already has the new text, so it doesn't remake one that has
+  gone. That this record is what was last read or saved is only tested.
 - **A rename gives every use of the fact its new name, and changes nothing else.** After a rename
   to another name, no fact has the old one. Given two different valid names, it's refused exactly
   when the document has no such fact, or a list of effects or of expected facts has both.

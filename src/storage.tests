@@ -199,6 +199,17 @@ test "an S that fails doesn't end the conflict of an undone reload" {
   expect office.app.file_state is :unsaved(_) and file() == theirs
 }
 
+test "undoing what I typed and saved is no conflict, even if a teammate had typed it too" {
+  var office = Office.new()
+  office.teammate_adds()
+  office.act(:copy_theirs)
+  Fs.free_bytes = 0
+  office.act(:undo)
+  Fs.free_bytes = 1 << 20
+  office.act(:save)
+  expect office.app.file_state is :saved and file() == before
+}
+
 test "undoing a reload that only read other spacing isn't a conflict" {
   var office = Office.new()
   io.save("guard.tree", before.replace("do nap", "do   nap"))
@@ -252,6 +263,7 @@ fn Office.offers_s(self) -> Bool {
 
 test "what's only in the file is lost only to an S that the screen offered" (seed: u64) {
   var rng = random.new(seed), office = Office.new()
+  var typed_in = Set<Text>(), mine = Set<Text>()
   for _ in 0..60 {
     Fs.free_bytes = 1 << 20
     act = draw_act(edit rng) else {
@@ -263,8 +275,15 @@ test "what's only in the file is lost only to an S that the screen offered" (see
     is_full = rng.below(4) == 0
     if is_full { Fs.free_bytes = 0 }
     office.act(act)
+
+    // What I typed in and saved is mine to undo, even if saving that takes a second try.
+    if act is :copy_theirs { typed_in.extend(unseen.first_items(1)) }
+    if office.app.file_state is :saved {
+      mine.extend(titles(office.shown()).filter(title => typed_in.has(title)))
+    }
+
     if not is_asked_for {
-      expect unseen.all(title => titles(file()).has(title))
+      expect unseen.all(title => titles(file()).has(title) or mine.has(title))
     } else if office.app.file_state is :saved {
       expect file() == office.shown()
     } else {
