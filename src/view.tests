@@ -1,30 +1,13 @@
 import random
+import ./desk { Columns, Desk, Rows, screen_after, to_escape, words_after }
 import ./document { Document }
 import ./editing { Cursor }
 import ./fixtures {
   Sketch, armed_guard, disarmed_file, drawing_guard, watchful_guard, weapon_out_file,
 }
-
-const left = "\x1b[D"
-const right = "\x1b[C"
-const down = "\x1b[B"
-
-type Desk { app: App, session: ui.Session }
-
-fn Desk.new(take opened: Document = Document.example()) -> Desk {
-  Desk { app: App.new("shop.tree", opened), session: ui.Session.new((80, 24)) }
-}
-
-// Returns the text on the screen after these keys are typed.
-fn Desk.press(edit self, keys: Str) -> Text {
-  @session.send_keys(keys, uses_alt: false)
-  @session.render((edit provider) => with ui.View = edit provider { show(edit @app) }).text()
-}
-
-// Returns the screen's words with single spaces between them, however they were laid out.
-fn words_after(keys: Str, take opened: Document = Document.example()) -> Text {
-  var desk = Desk.new(opened)
-  desk.press(keys).words().list().join(" ")
+import ./screens {
+  Area, Focus, clear_line, down, end, esc, home, left, line_with, lines_in, right, shift_up,
+  squeezed, words_in,
 }
 
 test "the screen opens at the first failure, and names its turn and branch" {
@@ -75,7 +58,7 @@ test "interrupted actions and unvisited rows are marked" {
 }
 
 test "turns and situations are selected from any pane" {
-  pane = each("", "\t", "\t\t")
+  pane = each(Focus.all).tabs
   expect words_after("{pane}{left}").contains("Turn 2: serve started.")
   expect words_after("{pane}[").contains("Turn 1: sweep started. Facts: none.")
   expect words_after("{pane}[[f").contains("Turn 3: serve continued.")
@@ -92,10 +75,8 @@ test "a blank document is drawn, and a notice lasts until the next key" {
   expect not words_after("f]", Document.blank()).contains("No situation fails.")
 }
 
-const to_escape = down.repeat(5)
-
 test "raising the escape mends the fire, and points to the decision that changed" {
-  screen = words_after(to_escape + each("K", "\x1b[1;2A"))
+  screen = words_after(to_escape + each("K", shift_up))
   expect screen.contains("4 of 4 pass") and not screen.contains("departed")
   expect screen.contains("? shopkeeper reactive ◀ changed")
   expect screen.contains("✓ Fire while serving Δ turn 3")
@@ -106,7 +87,7 @@ test "raising the escape mends the fire, and points to the decision that changed
 }
 
 test "a root that isn't reactive is blamed for missing the fire" {
-  screen = words_after("{to_escape}K\x1b[Hr]")
+  screen = words_after("{to_escape}K{home}r]")
   expect screen.contains("At 'shopkeeper': it isn't reactive, so it didn't recheck 'escape'.")
 }
 
@@ -140,7 +121,7 @@ test "the help fits on the screen, and takes the keys while it's open" {
   var desk = Desk.new()
   screen = desk.press("?r")
   expect help.lines().all(line => screen.contains(line))
-  expect not desk.press("\x1b").contains("Help")
+  expect not desk.press(esc).contains("Help")
     and desk.app.bench.document.value == Document.example()
 }
 
@@ -150,11 +131,9 @@ test "the help and the prompts explain effects and expected facts" {
   expect words_after("\t\ta").contains("Expected facts can follow, as in: => draw +armed -noise")
 }
 
-const clear_line = "\x15"
-
 test "a tree and its situations are written from a blank document" {
   var desk = Desk.new(Document.blank())
-  _ = desk.press("asequence alarm\riif noise\rado look\re for 2\r\x1b[Hado patrol\r")
+  _ = desk.press("asequence alarm\riif noise\rado look\re for 2\r{home}ado patrol\r")
   _ = desk.press("\taNight\r\ta+noise => look\ri\r=a\rd")
   _ = desk.press("\t\ty again\re{clear_line}Dawn\r\t{right}e{clear_line}!patrol => (none)\r")
   expect desk.app.bench.document.text() == """
@@ -181,8 +160,8 @@ test "an answer that's refused can be corrected or dismissed" {
   var desk = Desk.new()
   expect desk.press("ado quit for\r").contains("expected 'do ACTION' or 'do ACTION for TURNS'")
   expect desk.press(" 2\r").contains("do quit for 2") and desk.app.prompt is none
-  expect desk.press("\x1b[He{clear_line}do nap\r").contains("the root has to stay a branch")
-  expect not desk.press("\x1b").contains("do nap") and not desk.session.has_quit()
+  expect desk.press("{home}e{clear_line}do nap\r").contains("the root has to stay a branch")
+  expect not desk.press(esc).contains("do nap") and not desk.session.has_quit()
 }
 
 test "effects are shown and saved as they're typed, even if only their order changes" {
@@ -235,7 +214,7 @@ test "whatever is pressed, on a screen of any size, the document can be saved" (
     events = desk.session.active_events()
     desk.session.send_event(events[Int(choice) % events.size])
     _ = desk.press("")
-    if desk.app.prompt is not none { _ = desk.press("{clear_line}{answer.keys}\x1b") }
+    if desk.app.prompt is not none { _ = desk.press("{clear_line}{answer.keys}{esc}") }
     text = desk.app.bench.document.text()
     expect document.parse(text).text() == text
   }
@@ -246,9 +225,9 @@ test "going to a failure or a change selects its branch, which may be out of sig
   text =
     "selector shop\n{padding}  sequence escape\n    if fire\n    do flee\nsituation a\n  => flee"
   var desk = Desk.new(document.parse(text))
-  expect not desk.press("\x1b[H").contains("◀ departed")
+  expect not desk.press(home).contains("◀ departed")
   expect desk.press("f").contains("◀ departed") and desk.app.bench.cursor.row == 41
-  expect not desk.press("{down}d\x1b[H").contains("◀ changed")
+  expect not desk.press("{down}d{home}").contains("◀ changed")
   expect desk.press("c").contains("◀ changed") and desk.app.bench.cursor.row == 41
 }
 
@@ -337,9 +316,6 @@ test "many facts don't crowd out the panes, or the departure" {
   expect screen.contains("At 'r': 'do a' has a higher priority.")
 }
 
-type Columns = Int where 80 <= it <= 200
-type Rows = Int where 24 <= it <= 60
-
 test "however much there is to say, every pane is shown, and so is each finding" (
   size: (Columns, Rows),
   facts: u8,
@@ -364,7 +340,7 @@ test "however much there is to say, every pane is shown, and so is each finding"
 
   // It's the facts that give way, and not the reasons.
   if name_size <= 20 and title_size <= 4 {
-    expect screen.words().list().join(" ").count("'do b' has a higher priority.") == 2
+    expect squeezed(screen).count("'do b' has a higher priority.") == 2
   }
 }
 
@@ -373,22 +349,20 @@ fn nest(levels: Size) -> Text {
   List.filled_by(levels, at => "{"  ".repeat(at)}selector b{at}\n").join("")
 }
 
-const to_end = "\x1b[F"
-
 test "a deep row can be read" {
-  expect words_after(to_end, document.parse(nest(20))).contains("? b19 unvisited")
+  expect words_after(end, document.parse(nest(20))).contains("? b19 unvisited")
 }
 
 test "a long name doesn't hide the turn on which an action was interrupted" {
   opened = document.parse(restless.replace("look", "look_behind_the_stables"))
   var desk = Desk.new(opened)
-  expect desk.press("[").lines().any(line => line.contains(" 2 +noise") and line.contains("⊘ p"))
+  expect line_with("2 +noise", :turns, desk.press("[")).contains("⊘ p")
 }
 
 test "at any depth, a row shows what it is and how deep" (columns: Columns, depth: u8) {
   var desk = Desk.new(document.parse(nest(Int(depth) + 1)))
   desk.session.resize((columns, 24))
-  screen = desk.press(to_end)
+  screen = desk.press(end)
   expect screen.contains("│  {"  ".repeat(depth)}? b{depth} ")
     or screen.contains(" {depth} ? b{depth} ")
 }
@@ -402,8 +376,7 @@ test "whatever the names, a turn shows what acted and that it interrupted anothe
     .replace("patrol", "patrol" + "x".repeat(sizes.1))
   var desk = Desk.new(document.parse(text))
   desk.session.resize((columns, 24))
-  row = desk.press("[").lines().first_where(line => line.contains(" 2 +noise"))
-    else panic("it's in sight")
+  row = line_with("2 +noise", :turns, desk.press("["))
   (_, some(cells)) = row.cut_text("+noise") else panic("it was just found")
   expect cells.count("look") == 2 and cells.contains("⊘ p")
 }
@@ -443,7 +416,7 @@ test "a wrong fact is marked and explained like a wrong action" {
   turns = "+enemy, , , => patrol -enemy -armed +fire, => (any) +fire, => (any) -fire"
   var desk = Desk.new(with_turns(drawing_guard, turns))
   desk.session.resize((80, 30))
-  screen = desk.press("").words().list().join(" ")
+  screen = squeezed(desk.press(""))
   expect screen.contains("0 of 1 pass") and screen.contains("turn 4, at 'ready'")
   expect screen.contains("? ready ◀ departed")
     and desk.app.bench.cursor == Cursor { row: 6, turn: 3 }
@@ -464,19 +437,9 @@ test "expecting what a turn did corrects the facts that it expects, and adds non
   expect desk.app.bench.document.text().ends_with("\n  {after}\n")
 }
 
-// Returns the words of each line in the table of turns.
-fn table_after(keys: Str, take opened: Document) -> List<Text> {
-  var desk = Desk.new(opened)
-  (_, some(below)) = desk.press(keys).cut_text("Did") else panic("the table has a heading")
-  cells = below.lines().filter_map(line => line.cut_text("││").1)
-  cells
-    .map(cell => cell.replace("│", "").replace("┃", "").words().list().join(" "))
-    .filter(line => line != "")
-}
-
 test "effects are shown in the tree, and on the turn when they take place" {
   opened = with_turns(drawing_guard, two_fights)
-  expect table_after("", opened) == [
+  expect lines_in(:turns, screen_after("", opened))[1..] == [
     "1 +enemy (any) draw",
     "2 (any) draw +armed",
     "3 (any) shoot -enemy",
@@ -490,13 +453,13 @@ test "effects are shown in the tree, and on the turn when they take place" {
 
 test "expected facts are shown, on further lines if they don't fit" {
   opened = with_turns(drawing_guard, "+enemy => draw -armed, => (any) +armed +enemy -fire")
-  expect table_after("", opened)
+  expect lines_in(:turns, screen_after("", opened))[1..]
     == ["1 +enemy draw -armed draw", "2 (any) +armed draw +armed", "+enemy -fire"]
 }
 
 test "a turn shows both its effects and its cancel" {
   opened = with_turns(drawing_guard.replace("do flee", "do flee +safe -fire"), "+enemy, +fire")
-  expect table_after("", opened)
+  expect lines_in(:turns, screen_after("", opened))[1..]
     == ["1 +enemy (any) draw", "2 +fire (any) flee ⊘ draw", "+safe -fire"]
 }
 
@@ -508,7 +471,7 @@ test "however many effects and expected facts a turn has, its cancel and its dep
   outline = drawing_guard.replace("do flee", "do flee{many}")
   var desk = Desk.new(with_turns(outline, "+enemy, +fire => flee{many} +safe, "))
   desk.session.resize((size.0, size.1))
-  screen = desk.press("").words().list().join(" ")
+  screen = squeezed(desk.press(""))
   for part in [
     "✗ 2⚠ +fire",
     "flee ⊘ draw",
@@ -520,13 +483,13 @@ test "however many effects and expected facts a turn has, its cancel and its dep
 }
 
 test "n renames a fact from any pane, and the selection and the focus stay" {
-  (pane, hint) = each(("", "KJHL move"), ("\t", "y copy"), ("\t\t", "i add before"))
+  focus = each(Focus.all)
   var desk = Desk.new(document.parse(disarmed_file))
-  _ = desk.press("{down.repeat(4)}{right.repeat(2)}{pane}")
+  _ = desk.press("{down.repeat(4)}{right.repeat(2)}{focus.tabs}")
   expect desk.press("n").contains("Rename a fact") and desk.app.prompt?.answer == ""
   screen = desk.press("armed weapon_out\r")
   expect desk.app.prompt is none and desk.app.bench.document.text() == weapon_out_file
-  expect desk.app.bench.cursor == Cursor { row: 4, turn: 2 } and screen.contains(hint)
+  expect desk.app.bench.cursor == Cursor { row: 4, turn: 2 } and screen.contains(focus.hint)
   for part in ["1 of 1 pass", "if weapon_out", "+weapon_out", "Turns: -weapon_out => draw"] {
     expect screen.contains(part)
   }
@@ -546,12 +509,12 @@ test "a rename that can't be made is refused in the prompt, which Esc closes" {
   )
   var desk = Desk.new(document.parse(disarmed_file))
   expect desk.press("n{line}\r").contains(problem) and desk.app.prompt?.answer == line
-  expect not desk.press("\x1b").contains("Rename a fact")
+  expect not desk.press(esc).contains("Rename a fact")
   expect desk.app.bench.document.text() == disarmed_file and desk.app.bench.revision == 0
 }
 
 test "a rename to the same name, or one that's canceled, leaves nothing to undo" {
-  keys = each("narmed armed\r", "narmed weapon_out\x1b")
+  keys = each("narmed armed\r", "narmed weapon_out{esc}")
   var desk = Desk.new(document.parse(disarmed_file))
   expect not desk.press(keys).contains("Rename a fact") and desk.app.bench.revision == 0
   expect desk.press("u").contains("There's nothing to undo.")
@@ -581,61 +544,51 @@ const misspelled_file = """
   situation Empty
   """
 
-// Returns the titles of the situations that have the warning.
-fn warned_situations(screen: Str) -> List<Text> {
-  (above, _) = screen.cut_text("╭ Turns")
-  items = above.lines().filter_map(line => line.cut_text("││").1).filter(item => item.contains("⚠"))
-  items.map(item => "{item.words().list()[1]}")
-}
-
-// Returns the numbers of the turns that have the warning.
-fn warned_turns(screen: Str) -> List<Int> {
-  (_, some(below)) = screen.cut_text("╭ Turns") else panic("the table has a title")
-  rows = below.lines().filter_map(line => line.cut_text("││").1).filter(row => row.contains("⚠"))
-  rows.filter_map(row => row.cut_text("⚠").0.replace("✗", "").replace("Δ", "").trim().to_int())
-}
-
-// Returns the words below the panes, with single spaces between them.
-fn below_panes(screen: Str) -> Text {
-  screen.lines().filter(line => line.starts_with(" "))[1..].join(" ").words().list().join(" ")
+// Returns the titles of the situations that have the warning, or the numbers of the turns that do.
+fn warned(area: Area, screen: Str) -> List<Text> {
+  lines_in(area, screen).filter_map(line => {
+    (before, some(_)) = line.cut_text("⚠") else return none
+    squeezed(before.replace("✓", "").replace("✗", "").replace("Δ", ""))
+  })
 }
 
 test "a misspelled name, or having no turns, is a warning and no failure" {
   var desk = Desk.new(document.parse(misspelled_file))
   screen = desk.press("")
-  expect screen.contains("4 of 4 pass") and warned_situations(screen) == ["Typo", "Cue", "Empty"]
-  expect warned_turns(screen).is_empty() and desk.press("f").contains("No situation fails.")
-  expect warned_turns(desk.press("]")) == [2] and not desk.press("").contains("Not in the tree")
-  expect below_panes(desk.press(right)).contains("⚠ Not in the tree: action patorl, fact armd.")
+  expect screen.contains("4 of 4 pass") and warned(:situations, screen) == ["Typo", "Cue", "Empty"]
+  expect warned(:turns, screen).is_empty() and desk.press("f").contains("No situation fails.")
+  expect warned(:turns, desk.press("]")) == ["2"] and not desk.press("").contains("Not in the tree")
+  expect words_in(:below_panes, desk.press(right))
+    .contains("⚠ Not in the tree: action patorl, fact armd.")
 }
 
 test "mending a misspelling ends its warning, and undoing that brings it back" {
   var desk = Desk.new(document.parse(misspelled_file))
   mended = desk.press("nenemey enemy\r")
-  expect warned_situations(mended) == ["Typo", "Empty"]
+  expect warned(:situations, mended) == ["Typo", "Empty"]
   expect mended.contains("✗ Cue") and mended.contains("turn 1, at")
   undone = desk.press("u")
-  expect warned_situations(undone) == ["Typo", "Cue", "Empty"] and undone.contains("4 of 4 pass")
+  expect warned(:situations, undone) == ["Typo", "Cue", "Empty"] and undone.contains("4 of 4 pass")
 }
 
 test "a fact is no action, and a warning hides no departure or change" {
   second = "situation Second\n  +rested !shoot => patrol +rested\n  +patrol !enemy => patrol"
   var desk = Desk.new(document.parse("{disarmed_file}{second}"))
   screen = desk.press("]{right}")
-  expect screen.contains("2 of 2 pass") and warned_turns(screen) == [2]
-  expect below_panes(screen).contains("Not in the tree: fact patrol, action enemy.")
+  expect screen.contains("2 of 2 pass") and warned(:turns, screen) == ["2"]
+  expect words_in(:below_panes, screen).contains("Not in the tree: fact patrol, action enemy.")
 
   deleted = desk.press("{down}d")
-  expect warned_situations(deleted) == ["Disarmed", "Second"] and deleted.contains("✗Δ1⚠")
+  expect warned(:situations, deleted) == ["Disarmed", "Second"] and deleted.contains("✗Δ1⚠")
   for part in [
     "Departed on turn 1: expected draw",
     "Changed on turn 1",
     "fact enemy, fact armed.",
   ] {
-    expect below_panes(deleted).contains(part)
+    expect words_in(:below_panes, deleted).contains(part)
   }
 
-  expect warned_turns(desk.press("]")) == [1, 2]
+  expect warned(:turns, desk.press("]")) == ["1", "2"]
 }
 
 test "the help explains the warning" {
@@ -692,19 +645,20 @@ test "just what has an unknown name or no turns is warned of, as the tree change
 
   var desk = Desk.new(document.parse(text))
   desk.session.resize((100, 30))
-  for keys in ["", "{to_end}d", "u"] {
+  for keys in ["", "{end}d", "u"] {
     _ = desk.press("{keys}[[")
     outline = Document { tree: desk.app.bench.document.tree }.text()
     for at, turns in situations {
       missing = turns.map(turn => missing_names(outline, turn))
-      expect warned_situations(desk.press(left)).has("s{at}")
+      expect warned(:situations, desk.press(left)).has("s{at}")
         == (turns.is_empty() or missing.any(names => not names.is_empty()))
 
       for turn, names in missing {
         screen = desk.press("")
-        expect warned_turns(screen).has(turn + 1) == not names.is_empty()
-        expect below_panes(screen).contains("Not in the tree") == not names.is_empty()
-        expect names.is_empty() or below_panes(screen).contains("tree: {names.join(", ")}.")
+        expect warned(:turns, screen).has("{turn + 1}") == not names.is_empty()
+        expect words_in(:below_panes, screen).contains("Not in the tree") == not names.is_empty()
+        expect names.is_empty()
+          or words_in(:below_panes, screen).contains("tree: {names.join(", ")}.")
         _ = desk.press(right)
       }
 
@@ -720,15 +674,9 @@ test "however many facts a turn has, they give way to its unknown names" (
   many = List.filled_by(count, at => " +customer_waiting_{at}").join("")
   var desk = Desk.new(with_turns("selector r\n  do a{many}\n  do b", "{many} !patorl => a"))
   desk.session.resize((size.0, size.1))
-  below = below_panes(desk.press("{down}J"))
+  below = words_in(:below_panes, desk.press("{down}J"))
   expect below.contains("Turn 1: b started") and below.contains("Not in the tree: action patorl.")
   expect below.count("'do b' has a higher priority.") == 2
-}
-
-// Returns the first row of the tree that has this text.
-fn tree_row_with(screen: Str, text: Str) -> Text {
-  rows = screen.lines().filter(line => line.starts_with("│")).map(line => line.cut_text("││").0)
-  rows.first_where(row => row.contains(text)) else panic("no row has {text}")
 }
 
 test "a long title gives way to whether its branch is reactive" {
@@ -737,19 +685,19 @@ test "a long title gives way to whether its branch is reactive" {
     .replace("fight", "fight off the intruder at the gate")
   var desk = Desk.new(document.parse(text))
   for (keys, title) in [("", "? village"), (down, "→ fight")] {
-    expect tree_row_with(desk.press(keys), title).contains("… reactive")
-    expect not tree_row_with(desk.press("r"), title).contains("reactive")
+    expect line_with(title, :tree, desk.press(keys)).contains("… reactive")
+    expect not line_with(title, :tree, desk.press("r")).contains("reactive")
     _ = desk.press("u")
   }
 
   screen = desk.press("J")
-  expect tree_row_with(screen, "? village").contains("… reactive ◀ departed Δ")
-  expect tree_row_with(screen, "→ fight").contains("… reactive unvisited")
+  expect line_with("? village", :tree, screen).contains("… reactive ◀ departed Δ")
+  expect line_with("→ fight", :tree, screen).contains("… reactive unvisited")
 }
 
 test "where the word doesn't fit, a reactive branch has a sign, which the help explains" {
   text = nest(10).replace("selector b9", "reactive selector b9")
-  expect words_after(to_end, document.parse(text)).contains("9 ? b9 ↻ unvisited")
+  expect words_after(end, document.parse(text)).contains("9 ? b9 ↻ unvisited")
   expect words_after("?").contains("↻ reactive")
 }
 
@@ -780,7 +728,7 @@ test "whatever its title, depth and marks, a branch's row shows whether it's rea
 
   var desk = Desk.new(document.parse(text))
   desk.session.resize((columns, 24))
-  row = tree_row_with(desk.press("\x1b[H{down.repeat(depth + 1)}{marks.keys}"), "? t")
+  row = line_with("? t", :tree, desk.press("{home}{down.repeat(depth + 1)}{marks.keys}"))
   expect row.contains(marks.shown)
   expect (row.contains(" reactive") or row.contains(" ↻")) == is_reactive
 }
