@@ -1,6 +1,7 @@
-// Trees and worlds for the tests of several modules.
+// Trees, worlds and documents for the tests of several modules.
 import random
 import ./decide { World }
+import ./document { Document }
 import ./node { Action, Branch, Condition, FactValue, Mode, Name, Node }
 import ./situation { Cue, Turn }
 import ./tree { Tree }
@@ -99,6 +100,34 @@ pub const weapon_out_file = """
     => shoot +weapon_out -enemy
 
   """
+
+// A document with one situation that interrupts an action twice, and one that blocks it.
+pub const restless = """
+  reactive selector guard
+    sequence alarm
+      if noise
+      do look
+    do patrol for 9
+  situation Twice
+    => patrol
+    +noise => look
+    -noise => patrol
+    +noise => look
+  situation Stuck
+    => patrol
+    !patrol => patrol
+    => look
+  """
+
+// Opens a tree with one situation, whose turns are separated by commas.
+pub fn with_turns(outline: Str, turns: Str) -> Document {
+  lines =
+    turns.split(',').map(turn => "  {if turn.is_blank() { "=> (any)" } else { turn.trim() }}\n")
+  document.parse("{outline}\nsituation s\n{lines.join("")}")
+}
+
+// Turns for the drawing guard.
+pub const two_fights = "+enemy, , , , +enemy"
 
 // Generated trees and worlds use few names, so that they often meet.
 pub type Fact = fire | rain
