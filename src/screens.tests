@@ -7,7 +7,16 @@ pub const home = "\x1b[H"
 pub const end = "\x1b[F"
 pub const shift_up = "\x1b[1;2A"
 pub const esc = "\x1b"
+pub const ctrl_c = "\x03"
 pub const clear_line = "\x15"
+
+pub table Mouse | code: Int {
+  wheel_up      | 64
+  wheel_down    | 65
+}
+
+// A terminal's report of the mouse, in which columns and rows count from 1.
+pub fn Mouse.at(self, column: Int, row: Int) -> Text { "\x1b[<{@code};{column};{row}M" }
 
 // The footer shows a pane's own keys while it has the focus. `tabs` gives it the focus from Tree.
 pub table Focus | tabs: Str | hint: Str {
