@@ -1,6 +1,5 @@
 import random
 import system { FakeDisk }
-import ./app { Request }
 import ./situation { Situation }
 
 with Fs, Disk, FileInfo, FileControl = FakeDisk.new()
@@ -8,115 +7,20 @@ with Fs, Disk, FileInfo, FileControl = FakeDisk.new()
 const before = "selector guard\n  do nap\n"
 const after = "reactive {before}"
 
-// Opens a file, and makes an edit that hasn't been saved yet.
-fn edited() -> (Storage, App) {
-  io.save("guard.tree", before)
-  var storage = Storage.new("guard.tree")
-  var state = App.new("guard.tree", storage.load() else panic("it was just saved"))
-  state.toggle_reactive()
-  (storage, state)
-}
-
-test "a full disk leaves the old file, and the save is tried again at the end" {
-  var (storage, state) = edited()
-  Fs.free_bytes = 0
-  storage.sync(edit state)
-  expect state.file_state is :unsaved(_) and io.read_text("guard.tree") == before
-  Fs.free_bytes = 1 << 20
-  storage.finish(edit state)
-  expect state.file_state is :saved and io.read_text("guard.tree") == after
-}
-
-test "a power cut leaves the old file or the new one, and the new one if it said so" {
-  var (storage, state) = edited()
-  Disk.power_loss_after = each(0..12)
-  storage.sync(edit state)
-  Disk.restart(each(0..10))
-  text = io.read_text("guard.tree")
-  expect text == after or (text == before and state.file_state is :unsaved(_))
-}
-
-test "a file that someone else has made meanwhile isn't overwritten" {
-  var storage = Storage.new("guard.tree"), state = App.new("guard.tree", Document.blank())
-  expect storage.load() is none
-  io.save("guard.tree", before)
-  state.toggle_reactive()
-  storage.sync(edit state)
-  expect state.file_state is :unsaved(_) and io.read_text("guard.tree") == before
-}
-
-test "a file that can't be read isn't taken for a missing one" {
-  io.save("guard.tree", [0xff, 0xfe])
-  var storage = Storage.new("guard.tree")
-  expect storage.load() fails Unreadable { .. }
-}
-
-test "a reload that fails keeps the edits, and doesn't let them overwrite the file" {
-  var (storage, state) = edited()
-  io.save("guard.tree", "selector")
-  for request in [Request.reload, :save] {
-    state.request = request
-    storage.sync(edit state)
-  }
-
-  expect state.bench.document.text() == after
-  expect state.file_state is :unsaved(_) and io.read_text("guard.tree") == "selector"
-}
-
-test "a reload of a file that's gone keeps the edits, which S can then save" {
-  var (storage, state) = edited()
-  io.remove("guard.tree")
-  state.request = :reload
-  storage.sync(edit state)
-  expect state.notice == "Can't reload: there's no such file."
-  storage.sync(edit state)
-  expect state.file_state is :unsaved(_) and not io.exists("guard.tree")
-  state.request = :overwrite
-  storage.sync(edit state)
-  expect state.file_state is :saved and io.read_text("guard.tree") == after
-}
-
-test "a file is gone if its folder is" {
-  io.make_folders("village")
-  io.save("village/guard.tree", before)
-  var storage = Storage.new("village/guard.tree")
-  var state = App.new("guard.tree", storage.load() else panic("it was just saved"))
-  io.rename("village", "town")
-  for (request, advice) in [(Request.save, "S makes it again"), (Request.overwrite, "Press S")] {
-    state.request = request
-    storage.sync(edit state)
-    expect state.file_state is :unsaved(reason) and "{reason}".contains(advice)
-  }
-}
-
-test "a reload ends a conflict, so that the file isn't rewritten at the end" {
-  var (storage, state) = edited()
-  io.save("guard.tree", "selector  sentry")
-  storage.sync(edit state)
-  state.request = :reload
-  storage.sync(edit state)
-  storage.finish(edit state)
-  expect state.file_state is :saved and io.read_text("guard.tree") == "selector  sentry"
-}
-
-test "the same edit from elsewhere isn't a conflict" {
-  var (storage, state) = edited()
-  io.save("guard.tree", after)
-  storage.sync(edit state)
-  expect state.file_state is :saved
-}
-
 // An editor that has a file open, which a teammate changes too.
 type Office { storage: Storage, app: App, situations_added: Int = 0 }
 
 // With `copy_theirs`, I type in a situation that the file has and the screen doesn't.
 type Act = toggle | copy_theirs | undo | redo | reload | save | overwrite
 
-fn Office.new() -> Office {
-  io.save("guard.tree", before)
-  var storage = Storage.new("guard.tree")
-  opened = storage.load() else panic("it was just saved")
-  Office { storage, app: App { ..App.new("guard.tree", opened), file_state: :saved } }
+// Opens a file that has this text, or else one that's not yet made.
+fn Office.new(text: Str? = before, take path: Path = "guard.tree") -> Office {
+  if text is some(contents) { io.save(path, contents) }
+  var storage = Storage.new(path)
+  opened = storage.load()
+  expect (opened is none) == (text is none)
+  file_state: app.FileState = if opened is none { :new } else { :saved }
+  Office { storage, app: App { ..App.new("guard.tree", opened else Document.blank()), file_state } }
 }
 
 fn Office.act(edit self, act: Act) {
@@ -132,8 +36,12 @@ fn Office.act(edit self, act: Act) {
     :overwrite => @app.request = :overwrite
   }
 
-  @storage.sync(edit @app)
+  @sync()
 }
+
+fn Office.sync(edit self) { @storage.sync(edit @app) }
+
+fn Office.quit(edit self) { @storage.finish(edit @app) }
 
 fn Office.teammate_adds(edit self) {
   @situations_added += 1
@@ -151,6 +59,11 @@ fn move_file() {
 
 fn Office.shown(self) -> Text { @app.bench.document.text() }
 
+// Whether the screen tells of a conflict that S would end.
+fn Office.offers_s(self) -> Bool {
+  @app.file_state is :unsaved(reason) and "{reason}".words().has("S")
+}
+
 fn Office.only_in_file(self) -> List<Text> {
   shown = titles(@shown())
   titles(file()).filter(title => not shown.has(title))
@@ -165,6 +78,93 @@ fn file_if_any() -> Text? {
 fn titles(text: Str) -> List<Text> {
   document.parse(text).situations.map(found => "{found.title}")
 }
+
+// A disk that fails
+
+test "a full disk leaves the old file, and the save is tried again at the end" {
+  var office = Office.new()
+  Fs.free_bytes = 0
+  office.act(:toggle)
+  expect office.app.file_state is :unsaved(_) and file() == before
+  Fs.free_bytes = 1 << 20
+  office.quit()
+  expect office.app.file_state is :saved and file() == after
+}
+
+test "a power cut leaves the old file or the new one, and the new one if it said so" {
+  var office = Office.new()
+  Disk.power_loss_after = each(0..12)
+  office.act(:toggle)
+  Disk.restart(each(0..10))
+  expect file() == after or (file() == before and office.app.file_state is :unsaved(_))
+}
+
+test "a file that can't be read isn't taken for a missing one" {
+  io.save("guard.tree", [0xff, 0xfe])
+  var storage = Storage.new("guard.tree")
+  expect storage.load() fails Unreadable { .. }
+}
+
+// A change made elsewhere
+
+test "a file that someone else has made meanwhile isn't overwritten" {
+  var office = Office.new(text: none)
+  io.save("guard.tree", before)
+  office.act(:toggle)
+  expect office.app.file_state is :unsaved(_) and file() == before
+}
+
+test "the same edit from elsewhere isn't a conflict" {
+  var office = Office.new()
+  io.save("guard.tree", after)
+  office.act(:toggle)
+  expect office.app.file_state is :saved
+  office.act(:toggle)
+  expect file() == before
+}
+
+test "a reload ends a conflict, so that the file isn't rewritten at the end" {
+  var office = Office.new()
+  io.save("guard.tree", "selector  sentry")
+  for act in [Act.toggle, :reload] { office.act(act) }
+  office.quit()
+  expect office.app.file_state is :saved and file() == "selector  sentry"
+}
+
+test "a reload that fails keeps the edits, and doesn't let them overwrite the file" {
+  var office = Office.new()
+  office.app.toggle_reactive()
+  io.save("guard.tree", "selector")
+  for act in [Act.reload, :save] { office.act(act) }
+  expect office.shown() == after
+  expect office.app.file_state is :unsaved(_) and file() == "selector"
+}
+
+// A file that has gone
+
+test "a reload of a file that's gone keeps the edits, which S can then save" {
+  var office = Office.new()
+  office.app.toggle_reactive()
+  io.remove("guard.tree")
+  office.act(:reload)
+  expect office.app.notice == "Can't reload: there's no such file."
+  office.sync()
+  expect office.app.file_state is :unsaved(_) and not io.exists("guard.tree")
+  office.act(:overwrite)
+  expect office.app.file_state is :saved and file() == after
+}
+
+test "a file is gone if its folder is" {
+  io.make_folders("village")
+  var office = Office.new(path: "village/guard.tree")
+  io.rename("village", "town")
+  for (act, advice) in [(Act.save, "S makes it again"), (Act.overwrite, "Press S")] {
+    office.act(act)
+    expect office.app.file_state is :unsaved(reason) and "{reason}".contains(advice)
+  }
+}
+
+// An undone reload
 
 // Reloads a teammate's situation, and undoes that.
 fn with_reload_undone() -> Office {
@@ -195,7 +195,7 @@ test "an S that fails doesn't end the conflict of an undone reload" {
   office.act(:overwrite)
   Fs.free_bytes = 1 << 20
   office.act(each(:save, :toggle))
-  office.storage.finish(edit office.app)
+  office.quit()
   expect office.app.file_state is :unsaved(_) and file() == theirs
 }
 
@@ -217,6 +217,8 @@ test "undoing a reload that only read other spacing isn't a conflict" {
   expect office.app.file_state is :saved
 }
 
+// Drawn acts
+
 // Draws one of my acts, or none for something that happens outside. A conflict takes a reload and
 // then an undo, so those come up most.
 fn draw_act(edit rng: random.Rng) -> Act? {
@@ -228,101 +230,109 @@ fn draw_act(edit rng: random.Rng) -> Act? {
   }
 }
 
-test "only S takes out of the file what a reload brought in, and 'saved' is true" (seed: u64) {
-  var rng = random.new(seed), office = Office.new(), last_synced = file()
-  var brought_in = Set<Text>(), typed_in = Set<Text>()
+type Outside = teammate_adds | teammate_saves_mine | file_moves
+
+// One of my acts, with how things stood just before it.
+data Drawn { act: Act, file: Text?, only_in_file: List<Text>, is_offered_s: Bool, is_full: Bool }
+
+// Draws 60 things to happen, and calls `check` after each that's an act of mine. The others come
+// from `outside`. If `full_one_in` is given, the disk is full for that share of my acts.
+fn Office.play(
+  edit self,
+  seed: u64,
+  outside: [Outside],
+  full_one_in: Int?,
+  check: fn(Office, Drawn),
+) {
+  var rng = random.new(seed)
   for _ in 0..60 {
     Fs.free_bytes = 1 << 20
     act = draw_act(edit rng) else {
-      office.teammate_adds()
+      match outside[rng.below(outside.size)] {
+        :teammate_adds => @teammate_adds()
+        :teammate_saves_mine => io.save("guard.tree", @shown())
+        :file_moves => move_file()
+      }
+
       continue
     }
 
-    (had, unseen) = (titles(file()), office.only_in_file())
-    if rng.below(8) == 0 { Fs.free_bytes = 0 }
-    office.act(act)
-    match act {
-      :reload => brought_in.extend(unseen)
-      :copy_theirs => typed_in.extend(unseen.first_items(1))
+    drawn = Drawn {
+      act,
+      file: file_if_any(),
+      only_in_file: @only_in_file(),
+      is_offered_s: act is :overwrite and @offers_s(),
+      is_full: full_one_in is some(odds) and rng.below(odds) == 0,
+    }
+
+    if drawn.is_full { Fs.free_bytes = 0 }
+    @act(act)
+    check(self, drawn)
+  }
+}
+
+test "only S takes out of the file what a reload brought in, and 'saved' is true" (seed: u64) {
+  var office = Office.new(), last_synced = file()
+  var brought_in = Set<Text>(), typed_in = Set<Text>()
+  office.play(seed, [:teammate_adds], full_one_in: 8, (now, drawn) => {
+    match drawn.act {
+      :reload => brought_in.extend(drawn.only_in_file)
+      :copy_theirs => typed_in.extend(drawn.only_in_file.first_items(1))
       // What I typed and then saved with S is mine to undo.
       :overwrite => brought_in.retain(title => not typed_in.has(title))
       else => {}
     }
 
+    had = titles(drawn.file else "")
     lost = had.filter(title => brought_in.has(title) and not titles(file()).has(title))
-    expect lost.is_empty() or act is :overwrite
-    if file() == office.shown() { last_synced = file() }
-    expect office.app.file_state is not :saved or office.shown() == last_synced
-  }
-}
-
-// Whether the screen tells of a conflict that S would end.
-fn Office.offers_s(self) -> Bool {
-  @app.file_state is :unsaved(reason) and "{reason}".words().has("S")
+    expect lost.is_empty() or drawn.act is :overwrite
+    if file() == now.shown() { last_synced = file() }
+    expect now.app.file_state is not :saved or now.shown() == last_synced
+  })
 }
 
 test "what's only in the file is lost only to an S that the screen offered" (seed: u64) {
-  var rng = random.new(seed), office = Office.new()
-  var typed_in = Set<Text>(), mine = Set<Text>()
-  for _ in 0..60 {
-    Fs.free_bytes = 1 << 20
-    act = draw_act(edit rng) else {
-      office.teammate_adds()
-      continue
-    }
-
-    (unseen, is_asked_for) = (office.only_in_file(), act is :overwrite and office.offers_s())
-    is_full = rng.below(4) == 0
-    if is_full { Fs.free_bytes = 0 }
-    office.act(act)
-
+  var office = Office.new(), typed_in = Set<Text>(), mine = Set<Text>()
+  office.play(seed, [:teammate_adds], full_one_in: 4, (now, drawn) => {
     // What I typed in and saved is mine to undo, even if saving that takes a second try.
-    if act is :copy_theirs { typed_in.extend(unseen.first_items(1)) }
-    if office.app.file_state is :saved {
-      mine.extend(titles(office.shown()).filter(title => typed_in.has(title)))
+    if drawn.act is :copy_theirs { typed_in.extend(drawn.only_in_file.first_items(1)) }
+    if now.app.file_state is :saved {
+      mine.extend(titles(now.shown()).filter(title => typed_in.has(title)))
     }
 
-    if not is_asked_for {
-      expect unseen.all(title => titles(file()).has(title) or mine.has(title))
-    } else if office.app.file_state is :saved {
-      expect file() == office.shown()
+    if not drawn.is_offered_s {
+      expect drawn.only_in_file.all(title => titles(file()).has(title) or mine.has(title))
+    } else if now.app.file_state is :saved {
+      expect file() == now.shown()
     } else {
-      expect is_full and office.offers_s()
+      expect drawn.is_full and now.offers_s()
     }
-  }
+  })
 }
 
 test "a file that has existed is made again only by an S that the screen offered" (
   seed: u64,
   is_new: Bool,
 ) {
-  var rng = random.new(seed), office = Office.new()
+  var office = if is_new { Office.new(text: none) } else { Office.new() }
   if is_new {
     // It's made elsewhere, and all that I know of it is that my first edit met it.
-    office.storage = Storage.new("guard.tree")
+    io.save("guard.tree", before)
     office.act(:toggle)
   }
 
-  for _ in 0..60 {
-    Fs.free_bytes = 1 << 20
-    act = draw_act(edit rng) else {
-      if rng.below(3) == 0 { office.teammate_adds() } else { move_file() }
-      continue
+  office.play(seed, [:teammate_adds, :file_moves, :file_moves], full_one_in: 4, (_, drawn) => {
+    if drawn.file is none {
+      expect io.exists("guard.tree") == (drawn.is_offered_s and not drawn.is_full)
     }
-
-    (was_gone, is_asked_for) = (file_if_any() is none, act is :overwrite and office.offers_s())
-    is_full = rng.below(4) == 0
-    if is_full { Fs.free_bytes = 0 }
-    office.act(act)
-    if was_gone {
-      expect io.exists("guard.tree") == (is_asked_for and not is_full)
-    }
-  }
+  })
 
   was_gone = file_if_any() is none
-  office.storage.finish(edit office.app)
+  office.quit()
   expect (file_if_any() is none) == was_gone
 }
+
+// A model
 
 // The rules for saving, as README.md and NOTES.md give them, on a plain list of versions.
 data Model {
@@ -397,25 +407,14 @@ fn Model.reload(edit self, file: Text) {
 }
 
 test "whatever I and a teammate do, just what the rules say is saved" (seed: u64) {
-  var rng = random.new(seed), office = Office.new()
+  var office = Office.new()
   var model = Model { versions: [ModelVersion { text: before }], file: before, last_synced: before }
-  for _ in 0..60 {
-    if draw_act(edit rng) is some(act) {
-      office.act(act)
-      model.act(act, edited: office.shown())
-    } else {
-      match rng.below(3) {
-        0 => office.teammate_adds()
-        1 => io.save("guard.tree", office.shown())
-        else => move_file()
-      }
-
-      model.file = file_if_any()
-    }
-
-    expect office.shown() == model.versions[model.at].text and file_if_any() == model.file
-    expect (office.app.file_state is :saved) == model.is_saved
-    expect (office.app.file_state is :unsaved(reason) and "{reason}".contains("is gone"))
+  office.play(seed, Outside.all, full_one_in: none, (now, drawn) => {
+    model.file = drawn.file
+    model.act(drawn.act, edited: now.shown())
+    expect now.shown() == model.versions[model.at].text and file_if_any() == model.file
+    expect (now.app.file_state is :saved) == model.is_saved
+    expect (now.app.file_state is :unsaved(reason) and "{reason}".contains("is gone"))
       == model.says_gone
-  }
+  })
 }
