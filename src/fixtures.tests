@@ -3,6 +3,7 @@ import random
 import ./decide { World }
 import ./document { Document }
 import ./node { Action, Branch, Condition, FactValue, Mode, Name, Node }
+import ./run
 import ./situation { Cue, Turn }
 import ./tree { Tree }
 
@@ -124,6 +125,14 @@ pub fn with_turns(outline: Str, turns: Str) -> Document {
   lines =
     turns.split(',').map(turn => "  {if turn.is_blank() { "=> (any)" } else { turn.trim() }}\n")
   document.parse("{outline}\nsituation s\n{lines.join("")}")
+}
+
+// Says of each situation that it passes, or where it departs. Turns count from 1, as on the screen.
+pub fn departures(opened: Document) -> List<Text> {
+  run.report_on(opened).runs.map(each_run => match each_run.departure {
+    some(departure) => "Turn {departure.turn + 1}. {departure.explain(opened.tree)}"
+    none => "passes"
+  })
 }
 
 // Turns for the drawing guard.

@@ -1,6 +1,6 @@
 import random
 import ./character { Event }
-import ./fixtures { Deed, disarmed_file, weapon_out_file }
+import ./fixtures { Deed, departures, disarmed_file, weapon_out_file }
 import ./run
 
 fn renamed(text: Str, line: Str) -> Document { parse(line).of_document(document.parse(text)) }
@@ -8,13 +8,6 @@ fn renamed(text: Str, line: Str) -> Document { parse(line).of_document(document.
 fn refusal(text: Str, line: Str) -> Text {
   _ = renamed(text, line) catch e { return "{e}" }
   "accepted"
-}
-
-fn departures(opened: Document) -> List<Text> {
-  run.report_on(opened).runs.map(each_run => match each_run.departure {
-    some(departure) => "Turn {departure.turn + 1}. {departure.explain(opened.tree)}"
-    none => "passes"
-  })
 }
 
 test "a fact is renamed in conditions, effects, cues and expected facts" {

@@ -1,20 +1,15 @@
-import ./fixtures { armed_guard, drawing_guard, tree_of, watchful_guard }
+import ./fixtures { armed_guard, departures, drawing_guard, tree_of, watchful_guard }
 
-fn departures(document: Document) -> List<Text> {
-  report_on(document).runs.map(each_run => match each_run.departure {
-    some(departure) => "{departure.turn}: {departure.explain(document.tree)}"
-    none => "passes"
-  })
-}
+// Departures and coverage
 
 test "the example's shopkeeper goes on serving in a fire" {
   expect departures(Document.example())
-    == ["passes", "passes", "2: At 'shopkeeper': 'customer' has a higher priority.", "passes"]
+    == ["passes", "passes", "Turn 3. At 'shopkeeper': 'customer' has a higher priority.", "passes"]
 }
 
 test "only the first of several departures is named, and the run goes on to its end" {
   text = "selector a\n  do b\nsituation c\n  => b\n  => (any)\n  => (none)\n  => d"
-  expect departures(document.parse(text)) == ["2: At 'a': it chose 'do b'."]
+  expect departures(document.parse(text)) == ["Turn 3. At 'a': it chose 'do b'."]
   expect report_on(document.parse(text)).runs[0].steps.size == 4
 }
 
@@ -47,6 +42,8 @@ test "coverage shows the rows that no situation reaches, and the actions that ar
 
   expect notes == ["do serve for 3: 1", "do shout: unvisited", "do sweep for 2: 2"]
 }
+
+// Rechecks
 
 // Returns each turn's action, and any that it canceled. A turn is given by its cues.
 fn story(outline: Str, turns: [Str]) -> Text {
@@ -139,6 +136,8 @@ test "what an inner sequence's recheck skipped doesn't count for the outer one" 
   expect story(outline, ["", "+armed", "-armed", ""]) == "draw, aim, draw, aim"
 }
 
+// Effects
+
 // Returns the facts that each turn was decided on.
 fn facts_by_turn(outline: Str, lines: [Str]) -> List<Text> {
   (tree, turns) = (tree_of(outline), lines.map(line => situation.parse_turn(line)))
@@ -228,6 +227,8 @@ test "steps that reverse each other's facts keep taking turns" {
     == "draw, draw, holster, draw, draw, holster"
 }
 
+// Expected facts
+
 fn verdict(lines: [Str], outline: Str = drawing_guard) -> Text {
   departures(document.parse("{outline}\nsituation s\n  {lines.join("\n  ")}"))[0]
 }
@@ -252,7 +253,7 @@ test "expecting a fact doesn't change it" {
 
 test "the first wrong fact is reported with what last set or cleared it, unless the action is wrong" {
   expect verdict(["+enemy => draw +armed"])
-    == "0: At 'ready': armed is false, and nothing has set or cleared it."
+    == "Turn 1. At 'ready': armed is false, and nothing has set or cleared it."
 
   (last, reason) = each(
     ("=> patrol -enemy -armed +fire", "At 'ready': armed is true, set by draw on turn 2."),
@@ -260,17 +261,17 @@ test "the first wrong fact is reported with what last set or cleared it, unless 
     ("-armed => patrol +armed", "At 'guard': armed is false, cleared by the cue on turn 4."),
     ("=> shoot -armed", "At 'fight': 'if enemy' failed."),
   )
-  expect verdict(["+enemy", quiet, quiet, last, "=> flee +fire"]) == "3: {reason}"
+  expect verdict(["+enemy", quiet, quiet, last, "=> flee +fire"]) == "Turn 4. {reason}"
 }
 
 test "a cue or an effect that leaves a fact as it was still counts as the last" {
   expect verdict(["+enemy", quiet, "+armed", "=> patrol -armed"])
-    == "3: At 'guard': armed is true, set by the cue on turn 3."
+    == "Turn 4. At 'guard': armed is true, set by the cue on turn 3."
   expect verdict(["+enemy", "+armed => draw -armed"])
-    == "1: At 'ready': armed is true, set by draw on turn 2."
+    == "Turn 2. At 'ready': armed is true, set by draw on turn 2."
 }
 
 test "a block isn't a fact's cue, and the root is named if no action was chosen" {
   expect verdict(["!a => (none) +a"], "selector r\n  selector inner\n    do a +a")
-    == "0: At 'r': a is false, and nothing has set or cleared it."
+    == "Turn 1. At 'r': a is false, and nothing has set or cleared it."
 }
