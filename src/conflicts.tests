@@ -48,6 +48,16 @@ test "one S ends a conflict that was reported, and not the next one" with scenar
   })
 }
 
+test "S also overwrites a change that came after the report" with scenarios {
+  (keys, file) = each(("r", not_reactive), ("Ru", disarmed_file))
+  with_guard_open(process => {
+    write_file("guard.tree", with_theirs)
+    check_after(process, keys, file: with_theirs, says: "S overwrites it", shown: file)
+    write_file("guard.tree", with_later)
+    check_after(process, "S", file)
+  })
+}
+
 test "of two editors that save at once, one wins, and the other prints its work" with scenarios {
   with_files(() => {
     editors = [(launch("guard.tree"), "do eat"), (launch("guard.tree"), "do sing")]
@@ -174,6 +184,15 @@ test "a file that's moved or removed isn't made again by an edit, s or quitting"
     expect process.wait_for_exit(5s) == 1 and read_file("guard.tree") is none
     expect has_printed(process, not_reactive)
     expect not is_moved or read_file("new.tree") == disarmed_file
+  })
+}
+
+test "quitting with all saved prints nothing, and doesn't make the file again" with scenarios {
+  with_guard_open(process => {
+    remove_file("guard.tree")
+    process.type_text("q")
+    expect process.wait_for_exit(5s) == 0 and read_file("guard.tree") is none
+    expect not has_printed(process, "selector guard") and not has_printed(process, "bench:")
   })
 }
 

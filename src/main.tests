@@ -6,7 +6,7 @@ import server/scenarios {
   HostProcess, becomes_true, read_file, run_command, start_command, write_file,
 }
 import ./fixtures { disarmed_file, weapon_out_file }
-import ./screens { ctrl_c, down, home, lines_in }
+import ./screens { ctrl_c, down, esc, home, lines_in, right, words_in }
 
 // Keys that move `fight` below `do patrol`, and what that makes of a document.
 pub const lower_fight = "{home}{down}J"
@@ -176,5 +176,26 @@ test "a reload reads the file without rewriting it, and can be undone" with scen
     expect read_file("guard.tree") == "selector  sentry"
     press(process, "S", "  saved")
     expect read_file("guard.tree") == patrol_first
+  })
+}
+
+test "a reload selects the root and the first turn, and leaves no change and no redo"
+    with scenarios {
+  with_guard_open(process => {
+    press(process, "{down.repeat(3)}{right.repeat(2)}", "Turn 3:")
+    theirs = "{disarmed_file}\nsituation Theirs\n  => patrol\n  => enemy\n"
+    write_file("guard.tree", theirs)
+    check_after(process, "R", file: theirs, says: "1 of 2 pass")
+    expect screen(process).contains("Turns: +enemy => draw -armed")
+    press(process, "e", "│ reactive selector guard ")
+    check_after(process, esc, file: theirs, says: "Turn 1: draw started.")
+    press(process, "c", "There's no changed decision to show.")
+    press(process, "U", "There's nothing to redo.")
+    check_after(process, "f", file: theirs)
+    expect not screen(process).contains("⚠")
+    expect words_in(:below_panes, screen(process)).contains(
+      "Departed on turn 2: expected enemy (which isn't in the tree), but did patrol. "
+        + "At 'guard': it chose 'do patrol'."
+    )
   })
 }

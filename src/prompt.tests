@@ -31,6 +31,16 @@ test "a tree and its situations are written from a blank document" {
   expect desk.press("\t\td").contains("1 of 1 pass")
 }
 
+test "Enter edits what's selected in the pane that has the focus" {
+  (focus, title, answer) = each(
+    (Focus.tree, "Edit the node", "reactive selector guard"),
+    (Focus.situations, "Rename the situation", "Disarmed"),
+    (Focus.turns, "Edit the turn", "+enemy => draw -armed"),
+  )
+  screen = words_after("{focus.tabs}\r", document.parse(disarmed_file))
+  expect screen.contains(title) and screen.contains("│ {answer} │")
+}
+
 test "effects are shown and saved as they're typed, even if only their order changes" {
   var desk = Desk.new(Document.blank())
   for line in ["do draw +armed -calm", "do draw -calm +armed"] {

@@ -6,11 +6,15 @@ pub const down = "\x1b[B"
 pub const home = "\x1b[H"
 pub const end = "\x1b[F"
 pub const shift_up = "\x1b[1;2A"
+pub const shift_down = "\x1b[1;2B"
+pub const shift_right = "\x1b[1;2C"
+pub const shift_left = "\x1b[1;2D"
 pub const esc = "\x1b"
 pub const ctrl_c = "\x03"
 pub const clear_line = "\x15"
 
 pub table Mouse | code: Int {
+  click         | 0
   wheel_up      | 64
   wheel_down    | 65
 }

@@ -1,7 +1,9 @@
 import ./desk { Desk, to_escape, words_after }
 import ./document { Document }
-import ./fixtures { drawing_guard, restless, with_turns }
-import ./screens { Focus, clear_line, down, esc, left }
+import ./fixtures { disarmed_file, drawing_guard, restless, with_turns }
+import ./screens {
+  Focus, Mouse, clear_line, down, end, esc, left, lines_in, shift_down, shift_left, shift_right,
+}
 
 // Selecting
 
@@ -15,6 +17,15 @@ test "turns and situations are selected from any pane" {
 test "the arrows move in the pane that has the focus" {
   expect words_after("\t{down}").contains("Turn 1: sweep started.")
   expect words_after("\t\t{down}").contains("Turn 4: serve canceled")
+}
+
+test "a click selects a turn, and gives its pane the keys" {
+  var desk = Desk.new(document.parse(disarmed_file))
+  row = desk.press("").lines().find_where(line => line.contains("3 -armed"))
+    else panic("turn 3 is in sight")
+  expect desk.press(Mouse.click.at(50, row + 1)).contains("Turn 3: draw started. Facts: enemy.")
+  _ = desk.press("d")
+  expect desk.app.bench.document.text() == disarmed_file.replace("  -armed => draw\n", "")
 }
 
 // Editing with one key
@@ -35,6 +46,28 @@ test "each key of the tree edits it" {
   expect desk.app.bench.document.value == Document.example()
   _ = desk.press("U")
   expect desk.app.bench.document.text().contains(text)
+}
+
+test "Shift and an arrow move a node into a branch, and out again" {
+  var desk = Desk.new(document.parse(disarmed_file))
+  expect desk.press(end + shift_right)
+    .contains("The last edit changed no decision in any situation.")
+  expect desk.app.bench.document.text() == disarmed_file.replace("  do patrol", "    do patrol")
+  _ = desk.press(shift_left)
+  expect desk.app.bench.document.text() == disarmed_file
+  expect desk.press(shift_down).contains("Can't do that: it's already last in its branch.")
+}
+
+test "deleting the only situation empties its panes and the findings, and can be undone" {
+  var desk = Desk.new(document.parse(disarmed_file))
+  screen = desk.press("\td")
+  expect lines_in(:situations, screen) == ["None yet. Press a here to add one."]
+  for part in ["0 of 0 pass", " 8 unvisited", "╭ Turns ─"] { expect screen.contains(part) }
+
+  // The footer's two lines are all that's there.
+  expect lines_in(:below_panes, screen).size == 2
+  _ = desk.press("u")
+  expect desk.app.bench.document.text() == disarmed_file
 }
 
 test "expecting what a turn did keeps its cues" {
@@ -76,6 +109,12 @@ test "the help fits on the screen, and takes the keys while it's open" {
   expect help.lines().all(line => screen.contains(line))
   expect not desk.press(esc).contains("Help")
     and desk.app.bench.document.value == Document.example()
+}
+
+test "? or q closes the help, and the program goes on" {
+  var desk = Desk.new(document.parse(disarmed_file))
+  expect desk.press("?").contains("Help")
+  expect not desk.press(each("?", "q")).contains("Help") and not desk.session.has_quit()
 }
 
 test "the help and the prompts explain effects and expected facts" {
