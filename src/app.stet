@@ -1,18 +1,12 @@
 // The state of the interface. This module knows nothing about the screen.
 import ./bench { Bench, Finding }
+import ./conflict { Conflict }
 import ./document { Document }
 import ./editing { Edit }
 import ./node { Branch }
 import ./prompt { Prompt, Question }
 import ./run
 import ./situation { Turn }
-
-// A reason to leave the file alone, unless the user is told of it and then presses S.
-pub table Conflict  | cause: Str                       | advice: Str {
-  changed_elsewhere | "the file was changed elsewhere" | "R reloads it, S overwrites it"
-  undone_reload     | "you undid a reload of the file" | "R reloads it, S overwrites it"
-  gone              | "the file is gone"               | "S makes it again"
-}
 
 // Why the document isn't saved. A conflict has an error if S couldn't write the file.
 pub type Obstacle = failure(error: Text) | conflict(Conflict, error: Text?)

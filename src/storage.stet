@@ -1,13 +1,19 @@
 // Keeps a document's file in step with the editor.
 import io
-import ./app { App, Conflict }
+import ./app { App }
 import ./bench { Bench }
+import ./conflict { Conflict, FileStatus }
 import ./document { Document }
+
+// What the editor last knew of its file.
+type Seen =
+  | no_file
+  | made_elsewhere      // It has only been met in a conflict.
+  | text(Frozen<Text>)  // This is what it held when it was last read or written here.
 
 pub type Storage {
   path: Path,
-  // What the file held when it was last read or written here.
-  contents: Frozen<Text>? = none,
+  seen: Seen = :no_file,
   // The last revision that was read, or that a save was tried for.
   revision: Int = 0,
 }
@@ -27,7 +33,7 @@ pub fn Storage.load(edit self) -> Document? {
     fail Unreadable { message: "{@path.display()}:{e.number}: {e.message}" }
   }
 
-  @contents = Frozen.of(text)
+  @seen = :text(Frozen.of(text))
   found
 }
 
@@ -45,10 +51,10 @@ pub fn Storage.sync(edit self, edit app: App) {
 
   // A conflict is overruled only by S, and only if it's the one that the screen is reporting.
   claim before Storage.save(_, _, overruled) {
-    if overruled is some(conflict) {
+    if overruled is some(answered) {
       (old app).request is some(:overwrite)
         and (old app).file_state is :unsaved(:conflict(reported, _))
-        and reported == conflict
+        and reported == answered
     }
   }
 
@@ -78,64 +84,63 @@ fn Storage.save(edit self, edit app: App, overruled: Conflict? = none) {
 
   @revision = app.bench.revision
   text = app.bench.document.text()
-  if overruled is none and @look_for_conflict(app, text) is some(found) {
-    app.file_state = :unsaved(:conflict(found, none))
-    return
-  }
-
-  io.update(@path, on_disk => {
-    // Short of S, the file has to be as it was last seen here, unless it already has this text.
-    claim if succeeds and overruled is none {
-      on_disk == @contents?.value.bytes or on_disk == text.bytes
-    }
-
-    if @conflict_with(on_disk, app, text) is some(found) and not covers(overruled, found) {
-      fail found
-    }
-
-    copy text.bytes
-  }) catch e {
+  @write(text, overruled, app.bench.is_behind_file()) catch e {
+    if e is Conflict(_) and @seen is :no_file { @seen = :made_elsewhere }
     app.file_state = :unsaved(match e {
       Conflict(found) => :conflict(found, none)
-      io.Error(problem) if overruled is some(conflict) =>
-        :conflict(conflict, "{problem.unquoted()}")
+      io.Error(problem) if overruled is some(answered) =>
+        :conflict(answered, "{problem.unquoted()}")
       io.Error(problem) => :failure("{problem.unquoted()}")
     })
 
     return
   }
 
-  @contents = Frozen.of(text)
+  @seen = :text(Frozen.of(text))
   app.bench.mark_saved()
   app.file_state = :saved
 }
 
-// This only reads, so it finds a conflict even where nothing can be written, as when the file's
-// folder has gone too. A file that can't be read is left for the save to report.
-fn Storage.look_for_conflict(self, app: App, text: Str) -> Conflict? {
-  found = @conflict_with(io.read(@path), app, text) catch e {
-    if e.reason is :missing { @conflict_with(none, app, text) } else { none }
+// Replaces the file, or fails with the conflict that stands in the way.
+fn Storage.write(self, text: Str, overruled: Conflict?, is_behind_file: Bool) {
+  // Reading first finds a conflict even where nothing can be written, as when the folder has gone.
+  if overruled is none
+      and conflict.of_save(overruled, @read_status(text), is_behind_file) is some(found) {
+    fail found
   }
 
-  if app.bench.is_behind_file() and found is not some(:gone) { :undone_reload } else { found }
+  // The file may have changed since, so the same question is asked as it's written.
+  io.update(@path, on_disk => {
+    // Short of S, the file has to be as it was last seen here, unless it already has this text.
+    claim if succeeds and overruled is none {
+      on_disk == text.bytes
+        or (@seen is :text(last) and on_disk == last.value.bytes)
+        or (@seen is :no_file and on_disk is none)
+    }
+
+    if conflict.of_save(overruled, @status_of(on_disk, text), is_behind_file) is some(found) {
+      fail found
+    }
+
+    copy text.bytes
+  })
 }
 
-// Returns the conflict in saving `text` over what's on the disk, which is none for a missing file.
-fn Storage.conflict_with(self, on_disk: [u8]?, app: App, text: Str) -> Conflict? {
-  theirs = on_disk else {
-    // A file that someone else made may only have been met in a conflict.
-    has_existed = @contents is not none or app.reported_conflict() is not none
-    return if has_existed { :gone } else { none }
+fn Storage.read_status(self, text: Str) -> FileStatus {
+  @status_of(io.read(@path), text) catch e {
+    if e.reason is :missing { @status_of(none, text) } else { :unreadable }
   }
-
-  if theirs == text.bytes or @contents?.value.bytes == theirs { none } else { :changed_elsewhere }
 }
 
-// A user who was told that the file is gone hasn't agreed to overwrite another in its place.
-table covers(overruled: Conflict?, found: Conflict) -> Bool {
-  none        | _                  => false
-  some(:gone) | :changed_elsewhere => false
-  _           | _                  => true
+// `on_disk` is none if there's no file, and `text` is what's to be saved.
+fn Storage.status_of(self, on_disk: [u8]?, text: Str) -> FileStatus {
+  match (on_disk, @seen) {
+    (none, :no_file) => :as_expected
+    (none, _) => :missing
+    (some(bytes), _) if bytes == text.bytes => :as_expected
+    (some(bytes), :text(last)) if bytes == last.value.bytes => :as_expected
+    (some(_), _) => :different
+  }
 }
 
 fn Storage.reload(edit self, edit app: App) {

@@ -164,6 +164,19 @@ test "a file is gone if its folder is" {
   }
 }
 
+test "a file that someone else made has existed, even if a save then couldn't read it" {
+  var office = Office.new(text: none)
+  io.save("guard.tree", before)
+  office.act(:toggle)
+  io.remove("guard.tree")
+  io.make_folders("guard.tree")
+  office.act(:save)
+  expect office.app.file_state is :unsaved(:failure(_))
+  io.remove("guard.tree")
+  office.act(:save)
+  expect office.app.reported_conflict() is some(:gone) and not io.exists("guard.tree")
+}
+
 // An undone reload
 
 // Reloads a teammate's situation, and undoes that.
