@@ -80,8 +80,8 @@ pub fn App.submit(edit self) {
 
 // Makes the selected turn expect what it did, and corrects the facts that it already expects.
 pub fn App.accept_turn(edit self) {
-  (document, cursor) = (@bench.document, @bench.cursor)
-  turn = editing.turn_at(document.value, cursor) catch e {
+  (document, cursor) = (@bench.document(), @bench.cursor())
+  turn = editing.turn_at(document, cursor) catch e {
     @notice = "Can't do that: {e}."
     return
   }
@@ -113,7 +113,7 @@ pub fn App.toggle_mode(edit self) {
 }
 
 fn App.alter_branch(edit self, altered: fn(Branch) -> Branch) {
-  if @bench.document.tree.rows[@bench.cursor.row].node is :branch(branch) {
+  if @bench.document().tree.rows[@bench.cursor().row].node is :branch(branch) {
     @apply(:reword_node(:branch(altered(branch))))
   } else {
     @notice = "Select a branch first."

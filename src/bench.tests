@@ -16,14 +16,14 @@ test "a move reruns the situations, and selects the first decision that it chang
   expect Bench.new(Document.example()).count_of(:departure) == 1
   bench = with_escape_raised()
   expect bench.count_of(:departure) == 0 and bench.count_of(:change) == 1
-  expect bench.cursor == Cursor { row: 1, situation: 2, turn: 2 }
+  expect bench.cursor() == Cursor { row: 1, situation: 2, turn: 2 }
 }
 
 test "undo and redo are compared like any other move" {
   var bench = with_escape_raised()
   expect bench.undo() and not bench.undo()
-  expect bench.document.value == Document.example() and bench.count_of(:departure) == 1
-  expect bench.cursor == Cursor { row: escape, situation: 2, turn: 2 }
+  expect bench.document() == Document.example() and bench.count_of(:departure) == 1
+  expect bench.cursor() == Cursor { row: escape, situation: 2, turn: 2 }
   expect bench.redo() and not bench.redo()
   expect bench.count_of(:departure) == 0 and bench.count_of(:change) == 1
 }
@@ -33,7 +33,7 @@ test "an edit of a situation, or a reload, isn't compared" {
   bench.apply(:add_turn(:after, Turn {}))
   expect bench.changes is none
   expect bench.undo()
-  bench.reload(document.parse(bench.document.text()))
+  bench.reload(document.parse(bench.document().text()))
   expect bench.changes is none and not bench.redo()
   expect bench.undo() and bench.changes is none
 }
@@ -55,7 +55,7 @@ const two_spellings = """
 test "a rename that changes both the tree and situations is compared, as are its undo and redo" {
   var bench = Bench.new(document.parse(two_spellings))
   bench.apply(:rename_fact(renaming.parse("enemey enemy")))
-  expect bench.count_of(:change) == 1 and bench.cursor == Cursor { situation: 1, turn: 1 }
+  expect bench.count_of(:change) == 1 and bench.cursor() == Cursor { situation: 1, turn: 1 }
   expect bench.change_in(1)?.after.describe() == "start shoot"
   expect bench.undo() and bench.change_in(1)?.after.describe() == "start patrol"
   expect bench.redo() and bench.change_in(1)?.after.describe() == "start shoot"
@@ -64,7 +64,7 @@ test "a rename that changes both the tree and situations is compared, as are its
 test "a rename that changes only situations isn't compared" {
   var bench = Bench.new(document.parse(two_spellings))
   bench.apply(:rename_fact(renaming.parse("enemy enemey")))
-  expect bench.count_of(:departure) == 0 and bench.changes is none and bench.cursor == Cursor {}
+  expect bench.count_of(:departure) == 0 and bench.changes is none and bench.cursor() == Cursor {}
 }
 
 test "a rename that's refused partway leaves the document and the history alone" {
@@ -73,7 +73,7 @@ test "a rename that's refused partway leaves the document and the history alone"
   expect bench.apply(
     :rename_fact(renaming.parse("enemey enemy"))
   ) fails renaming.Refusal.twice_in_expected(_, _, 2)
-  expect bench.document.value == opened and not bench.undo()
+  expect bench.document() == opened and not bench.undo()
 }
 
 test "an edit that does nothing leaves the history and the last change alone" {
@@ -86,8 +86,8 @@ test "an edit that does nothing leaves the history and the last change alone" {
 test "failures are visited in turn" {
   var bench = Bench.new(Document.example())
   bench.apply(:replace_turn(Turn { expected: :nothing }))
-  expect bench.select_next(:departure) and bench.cursor == Cursor { situation: 2, turn: 2 }
-  expect bench.select_next(:departure) and bench.cursor == Cursor {}
+  expect bench.select_next(:departure) and bench.cursor() == Cursor { situation: 2, turn: 2 }
+  expect bench.select_next(:departure) and bench.cursor() == Cursor {}
   expect not bench.select_next(:change)
 }
 
@@ -95,14 +95,14 @@ test "a situation opens at its departure, or else at its change" {
   var bench = with_escape_raised()
   bench.select_situation(0)
   bench.select_situation(2)
-  expect bench.cursor.turn == 2 and bench.turn_of(:departure, 2) is none
+  expect bench.cursor().turn == 2 and bench.turn_of(:departure, 2) is none
 
   bench.select_turn(0)
   bench.apply(:replace_turn(situation.parse_turn("+customer => (none)")))
   bench.apply(:move_node(:down))
   bench.select_situation(0)
   bench.select_situation(2)
-  expect bench.cursor.turn == 0 and bench.turn_of(:change, 2) == 2
+  expect bench.cursor().turn == 0 and bench.turn_of(:change, 2) == 2
 }
 
 type Gesture = change(Edit) | undo | redo | row(i8) | situation(i8) | turn(i8) | next(Finding)
@@ -122,12 +122,13 @@ test "the cursor stays inside the document, which can be saved, and all can be u
       :next(finding) => _ = bench.select_next(finding)
     }
 
-    (cursor, situations) = (bench.cursor, bench.document.situations)
-    expect cursor.row < bench.document.tree.rows.size and cursor.situation < max(situations.size, 1)
+    (cursor, situations) = (bench.cursor(), bench.document().situations)
+    expect cursor.row < bench.document().tree.rows.size
+      and cursor.situation < max(situations.size, 1)
     expect cursor.turn < max(situations.get(cursor.situation)?.turns.size else 0, 1)
-    expect document.parse(bench.document.text()).text() == bench.document.text()
+    expect document.parse(bench.document().text()).text() == bench.document().text()
   }
 
   while bench.undo() {}
-  expect bench.document.value == Document.example()
+  expect bench.document() == Document.example()
 }

@@ -23,9 +23,9 @@ test "the screen opens at the first failure, and names its turn and branch" {
 test "the screen opens at a failure on the very first turn, and f goes on from there" {
   text = "selector r\n  do a\nsituation one\n  => b\nsituation two\n  => a\n  => b"
   var desk = Desk.new(document.parse(text))
-  expect desk.press("").contains("Departed on turn 1") and desk.app.bench.cursor.situation == 0
-  expect desk.press("f").contains("Turn 2: a started") and desk.app.bench.cursor.situation == 1
-  expect desk.press("f").contains("Turn 1: a started") and desk.app.bench.cursor.situation == 0
+  expect desk.press("").contains("Departed on turn 1") and desk.app.bench.cursor().situation == 0
+  expect desk.press("f").contains("Turn 2: a started") and desk.app.bench.cursor().situation == 1
+  expect desk.press("f").contains("Turn 1: a started") and desk.app.bench.cursor().situation == 0
 }
 
 test "whichever of three situations fail, and on whichever turn, it opens at the first" {
@@ -41,7 +41,7 @@ test "whichever of three situations fail, and on whichever turn, it opens at the
 
   var desk = Desk.new(document.parse(text))
   _ = desk.press("")
-  expect desk.app.bench.cursor == match failures.find_where(failure => failure < 2) {
+  expect desk.app.bench.cursor() == match failures.find_where(failure => failure < 2) {
     some(situation) => Cursor { row: 1, situation, turn: failures[situation] }
     none => Cursor {}
   }
@@ -53,9 +53,9 @@ test "going to a failure or a change selects its branch, which may be out of sig
     "selector shop\n{padding}  sequence escape\n    if fire\n    do flee\nsituation a\n  => flee"
   var desk = Desk.new(document.parse(text))
   expect not desk.press(home).contains("◀ departed")
-  expect desk.press("f").contains("◀ departed") and desk.app.bench.cursor.row == 41
+  expect desk.press("f").contains("◀ departed") and desk.app.bench.cursor().row == 41
   expect not desk.press("{down}d{home}").contains("◀ changed")
-  expect desk.press("c").contains("◀ changed") and desk.app.bench.cursor.row == 41
+  expect desk.press("c").contains("◀ changed") and desk.app.bench.cursor().row == 41
 }
 
 // Departures
@@ -91,7 +91,7 @@ test "a wrong fact is marked and explained like a wrong action" {
   screen = squeezed(desk.press(""))
   expect screen.contains("0 of 1 pass") and screen.contains("turn 4, at 'ready'")
   expect screen.contains("? ready ◀ departed")
-    and desk.app.bench.cursor == Cursor { row: 6, turn: 3 }
+    and desk.app.bench.cursor() == Cursor { row: 6, turn: 3 }
   expect screen.contains("✗ 4") and screen.contains("✗ 5") and screen.contains("│ 6")
   expect screen.contains(
     "Departed on turn 4: expected -armed. At 'ready': armed is true, set by draw on turn 2."
@@ -161,7 +161,7 @@ test "an edit of an action's effects is compared, by decisions and not by facts"
   screen = desk.press("ue{clear_line}do shoot +proud -enemy\r")
   expect screen.contains("The last edit changed no decision in any situation.")
   expect screen.contains("Turn 4: patrol started, patrol finished. Facts: armed, proud.")
-  expect desk.app.bench.document.text().contains("\n    do shoot +proud -enemy\n")
+  expect desk.app.bench.document().text().contains("\n    do shoot +proud -enemy\n")
 }
 
 // Too much to say

@@ -64,7 +64,7 @@ fn main() -> u8 {
 
   state.storage.finish(edit state.app)
   if state.app.file_state is :unsaved(_) {
-    Console.print(state.app.bench.document.text())
+    Console.print(state.app.bench.document().text())
     return io.report(1, "bench: your edits couldn't be saved, so the document is printed above")
   }
 

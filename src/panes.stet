@@ -56,13 +56,13 @@ pub fn summary(bench: Bench) {
 }
 
 fn selected_step(bench: Bench) -> read Step? {
-  (try bench.report.runs.get(bench.cursor.situation)).steps.get(bench.cursor.turn)
+  (try bench.report.runs.get(bench.cursor().situation)).steps.get(bench.cursor().turn)
 }
 
 pub fn tree_list(edit bench: Bench) {
-  rows = bench.document.tree.rows.size
+  rows = bench.document().tree.rows.size
   ui.with_size((columns, _) => {
-    bench.select_row(ui.list("tree", rows, bench.cursor.row, at => tree_row(bench, at, columns)))
+    bench.select_row(ui.list("tree", rows, bench.cursor().row, at => tree_row(bench, at, columns)))
   })
 }
 
@@ -73,7 +73,7 @@ fn indent_of(depth: Size, columns: Size) -> Text {
 }
 
 fn tree_row(bench: Bench, at: Size, columns: Size) {
-  row = bench.document.tree.rows[at]
+  row = bench.document().tree.rows[at]
   step = selected_step(bench)
   mark = step?.marks[at] else :unvisited
   sign = if step?.row_that(:canceled) == at { styled("⊘", warning) } else { sign_of(mark) }
@@ -121,11 +121,11 @@ fn outline_text(node: Node) -> Text {
 fn notes_on_row(bench: Bench, at: Size) -> List<Run> {
   var notes = List<Run>()
   if not bench.report.runs.is_empty() {
-    if bench.branch_of(:departure, bench.cursor.situation) == at {
+    if bench.branch_of(:departure, bench.cursor().situation) == at {
       notes.push(styled(" ◀ departed", bad))
     }
 
-    if bench.branch_of(:change, bench.cursor.situation) == at {
+    if bench.branch_of(:change, bench.cursor().situation) == at {
       notes.push(styled(if notes.is_empty() { " ◀ changed" } else { " Δ" }, changed))
     }
   }
@@ -137,9 +137,9 @@ fn notes_on_row(bench: Bench, at: Size) -> List<Run> {
 }
 
 pub fn situation_list(edit bench: Bench) {
-  count = bench.document.situations.size
+  count = bench.document().situations.size
   if count == 0 { ui.label("None yet. Press a here to add one.", style: muted) }
-  selected = ui.list("situations", count, bench.cursor.situation, at => situation_item(bench, at))
+  selected = ui.list("situations", count, bench.cursor().situation, at => situation_item(bench, at))
   bench.select_situation(selected)
 }
 
@@ -154,25 +154,25 @@ fn situation_item(bench: Bench, at: Size) {
   interruptions = outcome.steps.count(step => step.row_that(:canceled) is not none)
   if interruptions > 0 { notes.push(styled(" ⊘ {interruptions}", warning)) }
   sign = if outcome.departure is none { styled("✓ ", good) } else { styled("✗ ", bad) }
-  line_with_notes([sign, styled(bench.document.situations[at].title)], notes)
+  line_with_notes([sign, styled(bench.document().situations[at].title)], notes)
   if outcome.departure is some(departure) {
-    branch = bench.document.tree.rows[departure.branch()].node.title()
+    branch = bench.document().tree.rows[departure.branch()].node.title()
     ui.label("  turn {departure.turn + 1}, at '{branch}'", style: Style { color: :red })
   }
 }
 
 // The table's columns may be too narrow for the selected turn, so its title has the whole line.
 pub fn turns_title(bench: Bench) -> Text {
-  turn = editing.turn_at(bench.document.value, bench.cursor) catch _ { return "Turns" }
+  turn = editing.turn_at(bench.document(), bench.cursor()) catch _ { return "Turns" }
   "Turns: {turn.line()}"
 }
 
 pub fn turn_table(edit bench: Bench) {
-  count = bench.document.situations.get(bench.cursor.situation)?.turns.size else 0
-  expects_facts = bench.document.situations.get(bench.cursor.situation) is some(shown)
+  count = bench.document().situations.get(bench.cursor().situation)?.turns.size else 0
+  expects_facts = bench.document().situations.get(bench.cursor().situation) is some(shown)
     and shown.turns.any(turn => not turn.expected_facts.is_empty())
   columns = turn_columns(expects_facts)
-  selected = ui.table_list("turns", columns, count, bench.cursor.turn, (at, column) => {
+  selected = ui.table_list("turns", columns, count, bench.cursor().turn, (at, column) => {
     turn_cell(bench, at, column)
   })
 
@@ -180,12 +180,12 @@ pub fn turn_table(edit bench: Bench) {
 }
 
 fn turn_cell(bench: Bench, at: Size, column: Size) {
-  (tree, situation) = (bench.document.tree, bench.cursor.situation)
-  turn = bench.document.situations[situation].turns[at]
+  (tree, situation) = (bench.document().tree, bench.cursor().situation)
+  turn = bench.document().situations[situation].turns[at]
   outcome = bench.report.runs[situation]
   match column {
     0 => line([
-      if outcome.departs_on(tree, bench.document.situations[situation], at) {
+      if outcome.departs_on(tree, bench.document().situations[situation], at) {
         styled("✗", bad)
       } else {
         styled(" ")
@@ -220,19 +220,19 @@ fn did_cell(tree: Tree, step: Step) {
 // Says what happened on the selected turn, which of its names are unknown, how its situation
 // failed, and what the last edit changed.
 pub fn findings(bench: Bench) {
-  (tree, at) = (bench.document.tree, bench.cursor.situation)
-  situation = bench.document.situations.get(at) else return
+  (tree, at) = (bench.document().tree, bench.cursor().situation)
+  situation = bench.document().situations.get(at) else return
   outcome = bench.report.runs[at]
   if selected_step(bench) is some(step) {
-    facts = decided_on(tree, situation.turns, outcome.steps, bench.cursor.turn).keys().sorted()
+    facts = decided_on(tree, situation.turns, outcome.steps, bench.cursor().turn).keys().sorted()
     listed = if facts.is_empty() { "none" } else { facts.join(", ") }
-    story = "Turn {bench.cursor.turn + 1}: {story_of(bench, step)}. Facts: {listed}."
+    story = "Turn {bench.cursor().turn + 1}: {story_of(bench, step)}. Facts: {listed}."
 
     // A column that fills gets the room that the others leave. So a long list of facts is cut short
     // first, and then the unknown names.
     ui.column(height: :fill, () => {
       ui.column(height: :fill, () => ui.text(story))
-      unknown_names(bench, situation.turns[bench.cursor.turn])
+      unknown_names(bench, situation.turns[bench.cursor().turn])
     })
   }
 
@@ -277,7 +277,7 @@ fn complaint(tree: Tree, turn: Turn, step: Step, departure: Departure) -> Text {
 }
 
 fn story_of(bench: Bench, step: Step) -> Text {
-  tree = bench.document.tree
+  tree = bench.document().tree
   var parts = step.events.map(event => "{tree.action_at(event.row).name} {event.transition.name}")
   if step.action is none { parts.push("nothing to do") }
   if step.action is some(row) and parts.is_empty() {

@@ -43,7 +43,7 @@ pub data Prompt { question: Question, answer: Text, problem: Text = "" }
 
 // Fails if what the question is about isn't there, so that nobody types an answer for nothing.
 pub fn Prompt.new(question: Question, bench: Bench) -> Prompt {
-  (document, cursor) = (bench.document.value, bench.cursor)
+  (document, cursor) = (bench.document(), bench.cursor())
   selected = document.tree.rows[cursor.row].node
   answer: Text = match question {
     :node_inside if selected is not :branch(_) => fail tree.Refusal.no_parent
@@ -63,12 +63,12 @@ pub fn Prompt.new(question: Question, bench: Bench) -> Prompt {
 pub fn Prompt.as_edit(self, bench: Bench) -> Edit {
   match @question {
     // The root can't have a sibling, so what's added there goes inside it.
-    :node_after if bench.cursor.row > 0 => :add_node_after(node.parse(@answer))
+    :node_after if bench.cursor().row > 0 => :add_node_after(node.parse(@answer))
     :node_after | :node_inside => :add_node_inside(node.parse(@answer))
     :node_wording => :reword_node(node.parse(@answer))
     :new_situation => :add_situation(Situation { title: node.parse_label(@answer) })
     :copied_situation => {
-      turns = editing.situation_at(bench.document.value, bench.cursor).turns
+      turns = editing.situation_at(bench.document(), bench.cursor()).turns
       :add_situation(Situation { title: node.parse_label(@answer), turns })
     }
     :situation_title => :retitle_situation(node.parse_label(@answer))

@@ -11,7 +11,7 @@ test "a tree and its situations are written from a blank document" {
   _ = desk.press("asequence alarm\riif noise\rado look\re for 2\r{home}ado patrol\r")
   _ = desk.press("\taNight\r\ta+noise => look\ri\r=a\rd")
   _ = desk.press("\t\ty again\re{clear_line}Dawn\r\t{right}e{clear_line}!patrol => (none)\r")
-  expect desk.app.bench.document.text() == """
+  expect desk.app.bench.document().text() == """
     reactive selector character
       sequence alarm
         if noise
@@ -44,9 +44,9 @@ test "Enter edits what's selected in the pane that has the focus" {
 test "effects are shown and saved as they're typed, even if only their order changes" {
   var desk = Desk.new(Document.blank())
   for line in ["do draw +armed -calm", "do draw -calm +armed"] {
-    key = if desk.app.bench.cursor.row == 0 { "a" } else { "e" }
+    key = if desk.app.bench.cursor().row == 0 { "a" } else { "e" }
     expect desk.press("{key}{clear_line}{line}\r").contains(line)
-    expect desk.app.bench.document.text() == "reactive selector character\n  {line}\n"
+    expect desk.app.bench.document().text() == "reactive selector character\n  {line}\n"
   }
 }
 
@@ -70,7 +70,7 @@ test "a mistake in effects or expected facts is refused" {
   var desk = Desk.new()
   pane = if line.starts_with("do") { "" } else { "\t\t" }
   expect desk.press("{pane}a{line}\r").contains(problem)
-  expect desk.app.bench.document.value == Document.example()
+  expect desk.app.bench.document() == Document.example()
 }
 
 test "nothing is asked about what isn't there" {
@@ -87,8 +87,8 @@ test "n renames a fact from any pane, and the selection and the focus stay" {
   _ = desk.press("{down.repeat(4)}{right.repeat(2)}{focus.tabs}")
   expect desk.press("n").contains("Rename a fact") and desk.app.prompt?.answer == ""
   screen = desk.press("armed weapon_out\r")
-  expect desk.app.prompt is none and desk.app.bench.document.text() == weapon_out_file
-  expect desk.app.bench.cursor == Cursor { row: 4, turn: 2 } and screen.contains(focus.hint)
+  expect desk.app.prompt is none and desk.app.bench.document().text() == weapon_out_file
+  expect desk.app.bench.cursor() == Cursor { row: 4, turn: 2 } and screen.contains(focus.hint)
   for part in ["1 of 1 pass", "if weapon_out", "+weapon_out", "Turns: -weapon_out => draw"] {
     expect screen.contains(part)
   }
@@ -109,13 +109,13 @@ test "a rename that can't be made is refused in the prompt, which Esc closes" {
   var desk = Desk.new(document.parse(disarmed_file))
   expect desk.press("n{line}\r").contains(problem) and desk.app.prompt?.answer == line
   expect not desk.press(esc).contains("Rename a fact")
-  expect desk.app.bench.document.text() == disarmed_file and desk.app.bench.revision == 0
+  expect desk.app.bench.document().text() == disarmed_file and desk.app.bench.history.revision == 0
 }
 
 test "a rename to the same name, or one that's canceled, leaves nothing to undo" {
   keys = each("narmed armed\r", "narmed weapon_out{esc}")
   var desk = Desk.new(document.parse(disarmed_file))
-  expect not desk.press(keys).contains("Rename a fact") and desk.app.bench.revision == 0
+  expect not desk.press(keys).contains("Rename a fact") and desk.app.bench.history.revision == 0
   expect desk.press("u").contains("There's nothing to undo.")
 }
 

@@ -41,11 +41,11 @@ pub fn Storage.load(edit self) -> Document? {
 pub fn Storage.sync(edit self, edit app: App) {
   // Only S writes a version that's behind the file. The conflict lasts until that works, or R does.
   claim never uses files except [files.read, io.update]
-  claim if (old app).bench.is_behind_file() and (old app).request is not some(:overwrite) {
+  claim if (old app).bench.history.is_behind_file() and (old app).request is not some(:overwrite) {
     io.update never called
   }
 
-  claim if (old app).bench.is_behind_file() and not app.bench.is_behind_file() {
+  claim if (old app).bench.history.is_behind_file() and not app.bench.history.is_behind_file() {
     io.update returned _ or Bench.reload called
   }
 
@@ -62,14 +62,14 @@ pub fn Storage.sync(edit self, edit app: App) {
     some(:reload) => @reload(edit app)
     some(:overwrite) => @save(edit app, overruled: app.reported_conflict())
     some(:save) => @save(edit app)
-    none => if app.bench.revision != @revision { @save(edit app) }
+    none => if app.bench.history.revision != @revision { @save(edit app) }
   }
 }
 
 // Makes a last try at anything that's unsaved.
 pub fn Storage.finish(edit self, edit app: App) {
   claim never uses files except [files.read, io.update]
-  claim if (old app).bench.is_behind_file() and (old app).request is not some(:overwrite) {
+  claim if (old app).bench.history.is_behind_file() and (old app).request is not some(:overwrite) {
     io.update never called
   }
 
@@ -82,9 +82,9 @@ fn Storage.save(edit self, edit app: App, overruled: Conflict? = none) {
   claim (app.file_state is :saved) == (io.update returned _)
   claim if overruled is not none { app.file_state is :saved | :unsaved(:conflict(_, _)) }
 
-  @revision = app.bench.revision
-  text = app.bench.document.text()
-  @write(text, overruled, app.bench.is_behind_file()) catch e {
+  @revision = app.bench.history.revision
+  text = app.bench.document().text()
+  @write(text, overruled, app.bench.history.is_behind_file()) catch e {
     if e is Conflict(_) and @seen is :no_file { @seen = :made_elsewhere }
     app.file_state = :unsaved(match e {
       Conflict(found) => :conflict(found, none)
@@ -155,6 +155,6 @@ fn Storage.reload(edit self, edit app: App) {
   }
 
   app.bench.reload(reloaded)
-  @revision = app.bench.revision
+  @revision = app.bench.history.revision
   app.file_state = :saved
 }

@@ -57,7 +57,7 @@ fn move_file() {
   }
 }
 
-fn Office.shown(self) -> Text { @app.bench.document.text() }
+fn Office.shown(self) -> Text { @app.bench.document().text() }
 
 // Whether the screen tells of a conflict that S would end.
 fn Office.offers_s(self) -> Bool {

@@ -163,7 +163,7 @@ fn is_edit_key() -> Bool { is_typed('e') or ui.is_pressed(:enter) }
 fn is_typed(key: Char) -> Bool { ui.is_pressed(:char(key)) }
 
 fn common_keys(edit app: App) {
-  cursor = app.bench.cursor
+  cursor = app.bench.cursor()
   if ui.is_pressed(:left) { app.bench.select_turn(cursor.turn - 1) }
   if ui.is_pressed(:right) { app.bench.select_turn(cursor.turn + 1) }
   if is_typed('[') { app.bench.select_situation(cursor.situation - 1) }

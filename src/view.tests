@@ -25,7 +25,7 @@ test "a click selects a turn, and gives its pane the keys" {
     else panic("turn 3 is in sight")
   expect desk.press(Mouse.click.at(50, row + 1)).contains("Turn 3: draw started. Facts: enemy.")
   _ = desk.press("d")
-  expect desk.app.bench.document.text() == disarmed_file.replace("  -armed => draw\n", "")
+  expect desk.app.bench.document().text() == disarmed_file.replace("  -armed => draw\n", "")
 }
 
 // Editing with one key
@@ -41,20 +41,20 @@ test "each key of the tree edits it" {
   )
   var desk = Desk.new()
   _ = desk.press(to_escape + keys)
-  expect desk.app.bench.document.text().contains(text)
+  expect desk.app.bench.document().text().contains(text)
   _ = desk.press("u")
-  expect desk.app.bench.document.value == Document.example()
+  expect desk.app.bench.document() == Document.example()
   _ = desk.press("U")
-  expect desk.app.bench.document.text().contains(text)
+  expect desk.app.bench.document().text().contains(text)
 }
 
 test "Shift and an arrow move a node into a branch, and out again" {
   var desk = Desk.new(document.parse(disarmed_file))
   expect desk.press(end + shift_right)
     .contains("The last edit changed no decision in any situation.")
-  expect desk.app.bench.document.text() == disarmed_file.replace("  do patrol", "    do patrol")
+  expect desk.app.bench.document().text() == disarmed_file.replace("  do patrol", "    do patrol")
   _ = desk.press(shift_left)
-  expect desk.app.bench.document.text() == disarmed_file
+  expect desk.app.bench.document().text() == disarmed_file
   expect desk.press(shift_down).contains("Can't do that: it's already last in its branch.")
 }
 
@@ -67,7 +67,7 @@ test "deleting the only situation empties its panes and the findings, and can be
   // The footer's two lines are all that's there.
   expect lines_in(:below_panes, screen).size == 2
   _ = desk.press("u")
-  expect desk.app.bench.document.text() == disarmed_file
+  expect desk.app.bench.document().text() == disarmed_file
 }
 
 test "expecting what a turn did keeps its cues" {
@@ -82,7 +82,7 @@ test "expecting what a turn did corrects the facts that it expects, and adds non
   )
   var desk = Desk.new(with_turns(drawing_guard, "+enemy, , , {before}"))
   expect desk.press("\t\t=").contains("1 of 1 pass")
-  expect desk.app.bench.document.text().ends_with("\n  {after}\n")
+  expect desk.app.bench.document().text().ends_with("\n  {after}\n")
 }
 
 // Notices
@@ -107,8 +107,7 @@ test "the help fits on the screen, and takes the keys while it's open" {
   var desk = Desk.new()
   screen = desk.press("?r")
   expect help.lines().all(line => screen.contains(line))
-  expect not desk.press(esc).contains("Help")
-    and desk.app.bench.document.value == Document.example()
+  expect not desk.press(esc).contains("Help") and desk.app.bench.document() == Document.example()
 }
 
 test "? or q closes the help, and the program goes on" {
@@ -156,7 +155,7 @@ test "whatever is pressed, on a screen of any size, the document can be saved" (
     desk.session.send_event(events[Int(choice) % events.size])
     _ = desk.press("")
     if desk.app.prompt is not none { _ = desk.press("{clear_line}{answer.keys}{esc}") }
-    text = desk.app.bench.document.text()
+    text = desk.app.bench.document().text()
     expect document.parse(text).text() == text
   }
 }

@@ -128,7 +128,7 @@ test "just what has an unknown name or no turns is warned of, as the tree change
   desk.session.resize((100, 30))
   for keys in ["", "{end}d", "u"] {
     _ = desk.press("{keys}[[")
-    outline = Document { tree: desk.app.bench.document.tree }.text()
+    outline = Document { tree: desk.app.bench.document().tree }.text()
     for at, turns in situations {
       missing = turns.map(turn => missing_names(outline, turn))
       expect warned(:situations, desk.press(left)).has("s{at}")
