@@ -1,10 +1,11 @@
 // The state of the interface. This module knows nothing about the screen.
-import ./bench { Bench, Finding }
+import ./bench { Bench }
 import ./conflict { Conflict }
 import ./document { Document }
 import ./editing { Edit }
 import ./node { Branch }
 import ./prompt { Prompt, Question }
+import ./results { Finding }
 import ./run
 import ./situation { Turn }
 
@@ -86,7 +87,7 @@ pub fn App.accept_turn(edit self) {
     return
   }
 
-  outcome = @bench.report.runs[cursor.situation]
+  outcome = @bench.results.report.runs[cursor.situation]
   expected = run.what_happened(document.tree, outcome.steps[cursor.turn])
 
   // allow(slow-guard): it looks at one turn's facts, once for a key.

@@ -1,47 +1,40 @@
-// The document that's being edited, with its history and the results of running it.
+// The document that's being edited. This keeps its history, its results and its cursor together.
 import ./change { Change }
 import ./document { Document }
 import ./editing { Cursor, Edit, nearest }
-import ./history { History }
+import ./history { History, Version }
 import ./renaming
-import ./run { Report, report_on }
+import ./results { Finding, Results }
+import ./run { report_on }
 
-// The screen copies this for each key, so its large parts are Frozen.
-pub type Bench {
-  pub readonly history: History,
-  pub readonly report: Frozen<Report>,
-  // If the last edit changed the tree, this has the first decision that it changed in each
-  // situation.
-  pub readonly changes: Frozen<List<Change?>>? = none,
-}
+pub type Bench { pub readonly history: History, pub readonly results: Results }
   // The results are never those of an earlier version.
-  claim @report.value == report_on(@history.present().document.value)
-  claim if @changes is some(changes) { changes.value.size == @report.runs.size }
+  claim @results.report.value == report_on(@history.present().document.value)
 
   // Whichever method switches to another version, that's compared with the one just before it.
   claim every method {
     (was, now) = ((old @history).present(), @history.present())
     if @history.revision == (old @history).revision {
-      @changes == old @changes
+      @results.changes == (old @results).changes
     } else if now.reading == was.reading
         and (now.document.tree != was.document.tree
           or now.document.situations == was.document.situations) {
-      @changes is some(changes) and every at, found in changes.value {
+      @results.changes is some(changes) and every at, found in changes.value {
         found == change.first(
           was.document.tree,
-          (old @report).runs[at].steps,
+          (old @results).report.runs[at].steps,
           now.document.tree,
-          @report.runs[at].steps,
+          @results.report.runs[at].steps,
         )
       }
     } else {
-      @changes is none
+      @results.changes is none
     }
   }
 
   // The cursor then goes to the first situation that changed, and to the turn on which it did.
   claim every method {
-    if @history.revision != (old @history).revision and @changes is some(changes) {
+    if @history.revision != (old @history).revision and @results.changes is some(changes) {
       shows_first(changes.value, @history.present().cursor)
     }
   }
@@ -68,8 +61,8 @@ spec fn shows_first(changes: [Change?], cursor: Cursor) -> Bool {
 }
 
 pub fn Bench.new(take document: Document) -> Bench {
-  report = report_on(document)
-  Bench { history: History.new(document), report: Frozen.of(report) }
+  first_results = Results.new(document)
+  Bench { history: History.new(document), results: first_results }
 }
 
 pub fn Bench.document(self) -> read Document { @history.present().document.value }
@@ -95,15 +88,15 @@ pub fn Bench.apply(edit self, take action: Edit) {
 
   // An edit of the tree leaves the situations alone, and so it's compared.
   claim if editing.is_of_tree(old action) and @document() != (old self).document() {
-    @changes is not none
+    @results.changes is not none
   }
 
   var edited = copy @document(), cursor = @cursor()
   editing.apply(edit edited, edit cursor, action)
   if edited == @document() { return }
-  var next = copy @history
-  next.add_edit(edited, cursor)
-  @switch_to(next)
+  was = copy @history.present()
+  @history.add_edit(edited, cursor)
+  rerun(edit @history, edit @results, was)
 }
 
 // Switches to a document that was read again from its file. This can be undone too.
@@ -115,9 +108,9 @@ pub fn Bench.reload(edit self, take document: Document) {
     every version in @history.versions[..@history.at] { version.edition < @history.file_edition }
   }
 
-  var next = copy @history
-  next.add_reload(document)
-  @switch_to(next)
+  was = copy @history.present()
+  @history.add_reload(document)
+  rerun(edit @history, edit @results, was)
 }
 
 // Call this once the document has been written to its file.
@@ -138,9 +131,9 @@ pub fn Bench.undo(edit self) -> Bool {
     @history.is_behind_file() == (old @history).is_behind_file()
   }
 
-  var next = copy @history
-  if not next.undo() { return false }
-  @switch_to(next)
+  was = copy @history.present()
+  if not @history.undo() { return false }
+  rerun(edit @history, edit @results, was)
   true
 }
 
@@ -149,104 +142,36 @@ pub fn Bench.redo(edit self) -> Bool {
   claim result == ((old @history).at + 1 < (old @history).versions.size)
   claim if result { history.has_moved(old @history, @history, 1) }
 
-  var next = copy @history
-  if not next.redo() { return false }
-  @switch_to(next)
+  was = copy @history.present()
+  if not @history.redo() { return false }
+  rerun(edit @history, edit @results, was)
   true
 }
 
-// Reruns every situation, and moves the cursor to the first decision that changed.
-fn Bench.switch_to(edit self, take next: History) {
-  proved require next.revision > @history.revision and next.file_edition >= @history.file_edition
-
-  (was, now) = (@history.present(), next.present())
-  report = report_on(now.document.value)
-
-  // Only a rename changes both the tree and the situations, and it keeps every turn in its place.
-  is_comparable = now.reading == was.reading
-    and (now.document.tree != was.document.tree
-      or now.document.situations == was.document.situations)
-  @changes = if is_comparable {
-    Frozen.of(
-      List.filled_by(
-        report.runs.size,
-        at => change.first(
-          was.document.tree,
-          @report.runs[at].steps,
-          now.document.tree,
-          report.runs[at].steps,
-        ),
-      )
-    )
-  } else {
-    none
+// Reruns every situation once the history has left `was`, and moves the cursor to the first
+// decision that changed. It leaves the selected row alone, so that a node can be moved several
+// times in a row.
+fn rerun(edit history: History, edit results: Results, was: Version) {
+  results = results.rerun(was, history.present())
+  if results.find(:change, from: 0) is some((situation, turn)) {
+    history.select(Cursor { ..history.present().cursor, situation, turn })
   }
-
-  @history = next
-  @report = Frozen.of(report)
-  _ = @seek(:change, from: 0)
-}
-
-pub type Finding = departure | change
-
-// Returns the turn at which this situation departed, or at which the last edit changed it.
-pub fn Bench.turn_of(self, finding: Finding, situation: Size) -> Size? {
-  match finding {
-    :departure => @report.runs[situation].departure?.turn
-    :change => @change_in(situation)?.turn
-  }
-}
-
-pub fn Bench.branch_of(self, finding: Finding, situation: Size) -> Size? {
-  match finding {
-    :departure => @report.runs[situation].departure?.branch()
-    :change => @change_in(situation)?.fork.branch
-  }
-}
-
-pub fn Bench.change_in(self, situation: Size) -> Change? { (try @changes).value[situation] }
-
-pub fn Bench.count_of(self, finding: Finding) -> Size {
-  var count: Size = 0
-  for situation in 0..@report.runs.size {
-    if @turn_of(finding, situation) is not none { count += 1 }
-  }
-
-  count
 }
 
 // Selects the turn and the branch of this situation's finding, or of the next one's if that turn is
 // already selected. Returns false if no situation has one.
 pub fn Bench.select_next(edit self, finding: Finding) -> Bool {
-  if @report.runs.is_empty() { return false }
-  is_selected = @turn_of(finding, @cursor().situation) == @cursor().turn
+  if @results.report.runs.is_empty() { return false }
+  is_selected = @results.turn_of(finding, @cursor().situation) == @cursor().turn
   @select_first(finding, from: @cursor().situation + if is_selected { 1 } else { 0 })
 }
 
 // The same for the first finding from this situation on, whatever is selected.
 pub fn Bench.select_first(edit self, finding: Finding, from: Size) -> Bool {
-  if not @seek(finding, from) { return false }
-  row = @branch_of(finding, @cursor().situation) else panic("it has just been found")
-  @history.select(Cursor { ..@cursor(), row })
+  (situation, turn) = @results.find(finding, from) else return false
+  row = @results.branch_of(finding, situation) else panic("it has just been found")
+  @history.select(Cursor { row, situation, turn })
   true
-}
-
-// Leaves the selected row alone, so that a node can be moved several times in a row.
-fn Bench.seek(edit self, finding: Finding, from: Size) -> Bool {
-  claim if finding is :change and from == 0 and @changes is some(changes) {
-    shows_first(changes.value, @cursor())
-  }
-
-  count = @report.runs.size
-  for offset in 0..count {
-    situation = (from + offset) % count
-    if @turn_of(finding, situation) is some(turn) {
-      @history.select(Cursor { ..@cursor(), situation, turn })
-      return true
-    }
-  }
-
-  false
 }
 
 // These three stop at the ends of their lists.
@@ -256,9 +181,9 @@ pub fn Bench.select_row(edit self, row: Int) {
 
 // A situation opens at its most interesting turn.
 pub fn Bench.select_situation(edit self, wanted: Int) {
-  situation = nearest(wanted, @report.runs.size)
+  situation = nearest(wanted, @results.report.runs.size)
   if situation == @cursor().situation { return }
-  turn = @turn_of(:departure, situation) else @turn_of(:change, situation) else 0
+  turn = @results.turn_of(:departure, situation) else @results.turn_of(:change, situation) else 0
   @history.select(Cursor { ..@cursor(), situation, turn })
 }
 

@@ -13,29 +13,29 @@ fn with_escape_raised() -> Bench {
 }
 
 test "a move reruns the situations, and selects the first decision that it changed" {
-  expect Bench.new(Document.example()).count_of(:departure) == 1
+  expect Bench.new(Document.example()).results.count_of(:departure) == 1
   bench = with_escape_raised()
-  expect bench.count_of(:departure) == 0 and bench.count_of(:change) == 1
+  expect bench.results.count_of(:departure) == 0 and bench.results.count_of(:change) == 1
   expect bench.cursor() == Cursor { row: 1, situation: 2, turn: 2 }
 }
 
 test "undo and redo are compared like any other move" {
   var bench = with_escape_raised()
   expect bench.undo() and not bench.undo()
-  expect bench.document() == Document.example() and bench.count_of(:departure) == 1
+  expect bench.document() == Document.example() and bench.results.count_of(:departure) == 1
   expect bench.cursor() == Cursor { row: escape, situation: 2, turn: 2 }
   expect bench.redo() and not bench.redo()
-  expect bench.count_of(:departure) == 0 and bench.count_of(:change) == 1
+  expect bench.results.count_of(:departure) == 0 and bench.results.count_of(:change) == 1
 }
 
 test "an edit of a situation, or a reload, isn't compared" {
   var bench = with_escape_raised()
   bench.apply(:add_turn(:after, Turn {}))
-  expect bench.changes is none
+  expect bench.results.changes is none
   expect bench.undo()
   bench.reload(document.parse(bench.document().text()))
-  expect bench.changes is none and not bench.redo()
-  expect bench.undo() and bench.changes is none
+  expect bench.results.changes is none and not bench.redo()
+  expect bench.undo() and bench.results.changes is none
 }
 
 // The tree and the first situation have one spelling, and the second has another.
@@ -55,16 +55,18 @@ const two_spellings = """
 test "a rename that changes both the tree and situations is compared, as are its undo and redo" {
   var bench = Bench.new(document.parse(two_spellings))
   bench.apply(:rename_fact(renaming.parse("enemey enemy")))
-  expect bench.count_of(:change) == 1 and bench.cursor() == Cursor { situation: 1, turn: 1 }
-  expect bench.change_in(1)?.after.describe() == "start shoot"
-  expect bench.undo() and bench.change_in(1)?.after.describe() == "start patrol"
-  expect bench.redo() and bench.change_in(1)?.after.describe() == "start shoot"
+  expect bench.results.count_of(:change) == 1 and bench.cursor() == Cursor { situation: 1, turn: 1 }
+  expect bench.results.change_in(1)?.after.describe() == "start shoot"
+  expect bench.undo() and bench.results.change_in(1)?.after.describe() == "start patrol"
+  expect bench.redo() and bench.results.change_in(1)?.after.describe() == "start shoot"
 }
 
 test "a rename that changes only situations isn't compared" {
   var bench = Bench.new(document.parse(two_spellings))
   bench.apply(:rename_fact(renaming.parse("enemy enemey")))
-  expect bench.count_of(:departure) == 0 and bench.changes is none and bench.cursor() == Cursor {}
+  expect bench.results.count_of(:departure) == 0
+    and bench.results.changes is none
+    and bench.cursor() == Cursor {}
 }
 
 test "a rename that's refused partway leaves the document and the history alone" {
@@ -80,7 +82,7 @@ test "an edit that does nothing leaves the history and the last change alone" {
   var bench = with_escape_raised()
   expect bench.apply(:move_node(:up)) fails Refusal.is_first
   bench.apply(:reword_node(node.parse("sequence escape")))
-  expect bench.count_of(:change) == 1 and bench.undo() and not bench.undo()
+  expect bench.results.count_of(:change) == 1 and bench.undo() and not bench.undo()
 }
 
 test "failures are visited in turn" {
@@ -95,14 +97,14 @@ test "a situation opens at its departure, or else at its change" {
   var bench = with_escape_raised()
   bench.select_situation(0)
   bench.select_situation(2)
-  expect bench.cursor().turn == 2 and bench.turn_of(:departure, 2) is none
+  expect bench.cursor().turn == 2 and bench.results.turn_of(:departure, 2) is none
 
   bench.select_turn(0)
   bench.apply(:replace_turn(situation.parse_turn("+customer => (none)")))
   bench.apply(:move_node(:down))
   bench.select_situation(0)
   bench.select_situation(2)
-  expect bench.cursor().turn == 0 and bench.turn_of(:change, 2) == 2
+  expect bench.cursor().turn == 0 and bench.results.turn_of(:change, 2) == 2
 }
 
 type Gesture = change(Edit) | undo | redo | row(i8) | situation(i8) | turn(i8) | next(Finding)

@@ -43,10 +43,10 @@ fn line_with_notes(take runs: List<Run>, take notes: List<Run>) {
 }
 
 pub fn summary(bench: Bench) {
-  total = bench.report.runs.size
-  failing = bench.count_of(:departure)
-  unvisited = bench.report.coverage.count(coverage => not coverage.is_visited)
-  interruptions = bench.report.coverage.sum(coverage => coverage.interruptions)
+  total = bench.results.report.runs.size
+  failing = bench.results.count_of(:departure)
+  unvisited = bench.results.report.coverage.count(coverage => not coverage.is_visited)
+  interruptions = bench.results.report.coverage.sum(coverage => coverage.interruptions)
   runs: List<Run> = [
     styled("{total - failing} of {total} pass", if failing == 0 { good } else { bad }),
     styled("  ⊘ {interruptions} interrupted", if interruptions == 0 { muted } else { warning }),
@@ -56,7 +56,7 @@ pub fn summary(bench: Bench) {
 }
 
 fn selected_step(bench: Bench) -> read Step? {
-  (try bench.report.runs.get(bench.cursor().situation)).steps.get(bench.cursor().turn)
+  (try bench.results.report.runs.get(bench.cursor().situation)).steps.get(bench.cursor().turn)
 }
 
 pub fn tree_list(edit bench: Bench) {
@@ -120,17 +120,17 @@ fn outline_text(node: Node) -> Text {
 
 fn notes_on_row(bench: Bench, at: Size) -> List<Run> {
   var notes = List<Run>()
-  if not bench.report.runs.is_empty() {
-    if bench.branch_of(:departure, bench.cursor().situation) == at {
+  if not bench.results.report.runs.is_empty() {
+    if bench.results.branch_of(:departure, bench.cursor().situation) == at {
       notes.push(styled(" ◀ departed", bad))
     }
 
-    if bench.branch_of(:change, bench.cursor().situation) == at {
+    if bench.results.branch_of(:change, bench.cursor().situation) == at {
       notes.push(styled(if notes.is_empty() { " ◀ changed" } else { " Δ" }, changed))
     }
   }
 
-  coverage = bench.report.coverage[at]
+  coverage = bench.results.report.coverage[at]
   if not coverage.is_visited { notes.push(styled(" unvisited", warning)) }
   if coverage.interruptions > 0 { notes.push(styled(" ⊘ {coverage.interruptions}", warning)) }
   notes
@@ -144,10 +144,10 @@ pub fn situation_list(edit bench: Bench) {
 }
 
 fn situation_item(bench: Bench, at: Size) {
-  outcome = bench.report.runs[at]
+  outcome = bench.results.report.runs[at]
   var notes = List<Run>()
-  if bench.report.has_warning[at] { notes.push(styled(" ⚠", warning)) }
-  if bench.change_in(at) is some(change) {
+  if bench.results.report.has_warning[at] { notes.push(styled(" ⚠", warning)) }
+  if bench.results.change_in(at) is some(change) {
     notes.push(styled(" Δ turn {change.turn + 1}", changed))
   }
 
@@ -182,7 +182,7 @@ pub fn turn_table(edit bench: Bench) {
 fn turn_cell(bench: Bench, at: Size, column: Size) {
   (tree, situation) = (bench.document().tree, bench.cursor().situation)
   turn = bench.document().situations[situation].turns[at]
-  outcome = bench.report.runs[situation]
+  outcome = bench.results.report.runs[situation]
   match column {
     0 => line([
       if outcome.departs_on(tree, bench.document().situations[situation], at) {
@@ -190,9 +190,16 @@ fn turn_cell(bench: Bench, at: Size, column: Size) {
       } else {
         styled(" ")
       },
-      if bench.turn_of(:change, situation) == at { styled("Δ", changed) } else { styled(" ") },
+      if bench.results.turn_of(:change, situation) == at {
+        styled("Δ", changed)
+      } else {
+        styled(" ")
+      },
       styled("{at + 1}"),
-      styled(if bench.report.vocabulary.unknown_in(turn).is_empty() { "" } else { "⚠" }, warning),
+      styled(
+        if bench.results.report.vocabulary.unknown_in(turn).is_empty() { "" } else { "⚠" },
+        warning,
+      ),
     ])
     1 => ui.label(turn.cues.map(cue => cue.word()).join(" "))
     2 => action_with_facts(turn.expected.word(), turn.expected_facts)
@@ -222,7 +229,7 @@ fn did_cell(tree: Tree, step: Step) {
 pub fn findings(bench: Bench) {
   (tree, at) = (bench.document().tree, bench.cursor().situation)
   situation = bench.document().situations.get(at) else return
-  outcome = bench.report.runs[at]
+  outcome = bench.results.report.runs[at]
   if selected_step(bench) is some(step) {
     facts = decided_on(tree, situation.turns, outcome.steps, bench.cursor().turn).keys().sorted()
     listed = if facts.is_empty() { "none" } else { facts.join(", ") }
@@ -245,20 +252,20 @@ pub fn findings(bench: Bench) {
     ])
   }
 
-  if bench.change_in(at) is some(change) {
+  if bench.results.change_in(at) is some(change) {
     ui.styled_text([
       styled("Changed on turn {change.turn + 1}: ", changed),
       styled("was {change.before.describe()}; now {change.after.describe()}. "),
       styled(change.fork.explain(tree)),
     ])
-  } else if bench.changes is not none {
-    place = if bench.count_of(:change) == 0 { "any situation" } else { "this situation" }
+  } else if bench.results.changes is not none {
+    place = if bench.results.count_of(:change) == 0 { "any situation" } else { "this situation" }
     ui.text("The last edit changed no decision in {place}.", style: muted)
   }
 }
 
 fn unknown_names(bench: Bench, turn: Turn) {
-  names = bench.report.vocabulary.unknown_in(turn).map(name => name.describe())
+  names = bench.results.report.vocabulary.unknown_in(turn).map(name => name.describe())
   if names.is_empty() { return }
   ui.styled_text([styled("⚠ Not in the tree: ", warning), styled("{names.join(", ")}.")])
 }
