@@ -88,7 +88,7 @@ pub fn App.accept_turn(edit self) {
   }
 
   outcome = @bench.results.report.runs[cursor.situation]
-  expected = run.what_happened(document.tree, outcome.steps[cursor.turn])
+  expected = run.what_happened(document.tree, outcome.records[cursor.turn])
 
   // allow(slow-guard): it looks at one turn's facts, once for a key.
   @apply(:replace_turn(Turn { ..turn, expected, expected_facts: outcome.found[cursor.turn] }))

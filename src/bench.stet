@@ -22,9 +22,9 @@ pub type Bench { pub readonly history: History, pub readonly results: Results }
       @results.changes is some(changes) and every at, found in changes.value {
         found == change.first(
           was.document.tree,
-          (old @results).report.runs[at].steps,
+          (old @results).report.runs[at].records,
           now.document.tree,
-          @results.report.runs[at].steps,
+          @results.report.runs[at].records,
         )
       }
     } else {

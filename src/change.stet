@@ -1,5 +1,5 @@
 // Compares two runs of one situation, from before and after an edit of the tree.
-import ./character { Step }
+import ./character { TurnRecord }
 import ./fork { Fork }
 import ./node { Name }
 import ./tree { Id, Row, Tree }
@@ -22,15 +22,15 @@ spec fn is_deed_at(tree: Tree, row: Size?, deed: Deed?) -> Bool {
     and found.name == action.name
 }
 
-fn choice_at(tree: Tree, step: Step) -> Choice {
-  claim is_deed_at(tree, step.action, result.action)
-  claim result.is_start == any event in step.events { event.transition is :started }
-  claim is_deed_at(tree, step.row_that(:canceled), result.canceled)
+fn choice_at(tree: Tree, record: TurnRecord) -> Choice {
+  claim is_deed_at(tree, record.action, result.action)
+  claim result.is_start == any event in record.events { event.transition is :started }
+  claim is_deed_at(tree, record.row_that(:canceled), result.canceled)
 
   Choice {
-    action: step.action.map(row => deed_at(tree, row)),
-    is_start: step.row_that(:started) is not none,
-    canceled: step.row_that(:canceled).map(row => deed_at(tree, row)),
+    action: record.action.map(row => deed_at(tree, row)),
+    is_start: record.row_that(:started) is not none,
+    canceled: record.row_that(:canceled).map(row => deed_at(tree, row)),
   }
 }
 
@@ -38,32 +38,37 @@ fn deed_at(tree: Tree, row: Size) -> Deed {
   Deed { id: tree.rows[row].id, name: tree.action_at(row).name }
 }
 
-pub fn first(old_tree: Tree, old_steps: [Step], tree: Tree, steps: [Step]) -> Change? {
-  require old_steps.size == steps.size
+pub fn first(
+  old_tree: Tree,
+  old_records: [TurnRecord],
+  tree: Tree,
+  records: [TurnRecord],
+) -> Change? {
+  require old_records.size == records.size
 
   // The turn that's named did change, and none before it did. If none is named, none changed.
   claim if result is some(change) {
-    change.before == choice_at(old_tree, old_steps[change.turn])
-      and change.after == choice_at(tree, steps[change.turn])
+    change.before == choice_at(old_tree, old_records[change.turn])
+      and change.after == choice_at(tree, records[change.turn])
       and change.before != change.after
   }
 
-  claim every turn in 0..(result?.turn else steps.size) {
-    choice_at(old_tree, old_steps[turn]) == choice_at(tree, steps[turn])
+  claim every turn in 0..(result?.turn else records.size) {
+    choice_at(old_tree, old_records[turn]) == choice_at(tree, records[turn])
   }
 
   // It names the branch at which the new turn left the way to the old one's action, and why.
-  claim if result is some(change) and character.follows_rules(tree, steps[change.turn]) {
+  claim if result is some(change) and character.follows_rules(tree, records[change.turn]) {
     wanted = tree.rows.map(row => row.node is :action(_) and change.before.action?.id == row.id)
-    fork.is_fork(tree, steps[change.turn], wanted, change.fork.branch)
-      and fork.is_reason(tree, steps[change.turn], wanted, change.fork)
+    fork.is_fork(tree, records[change.turn], wanted, change.fork.branch)
+      and fork.is_reason(tree, records[change.turn], wanted, change.fork)
   }
 
-  for turn, step in steps {
-    before = choice_at(old_tree, old_steps[turn])
-    after = choice_at(tree, step)
+  for turn, record in records {
+    before = choice_at(old_tree, old_records[turn])
+    after = choice_at(tree, record)
     if before != after {
-      fork = fork.find(tree, step, row => row.id == before.action?.id and row.node is :action(_))
+      fork = fork.find(tree, record, row => row.id == before.action?.id and row.node is :action(_))
       return Change { turn, before, after, fork }
     }
   }

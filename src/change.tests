@@ -9,7 +9,7 @@ fn changes_by(rearrange: fn(edit Tree)) -> List<Text> {
   rearrange(edit edited)
   example.situations.map(situation => {
     (old_run, new_run) = (run.run(example.tree, situation), run.run(edited, situation))
-    change = first(example.tree, old_run.steps, edited, new_run.steps) else return ""
+    change = first(example.tree, old_run.records, edited, new_run.records) else return ""
     "{change.turn}: {change.before.describe()} / {change.after.describe()}. "
       + change.fork.explain(edited)
   })

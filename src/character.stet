@@ -12,7 +12,7 @@ pub data Event { row: Size, transition: Transition }
 
 // What happened on one turn. `resumed_at` is where the turn before it left off, or else the earlier
 // step that started over.
-pub data Step {
+pub data TurnRecord {
   resumed_at: Size?,
   marks: List<Mark>,
   action: Size?,
@@ -83,7 +83,7 @@ pub fn Character.undo(edit self, tree: Tree, undone: Set<FactValue>) {
   )
 }
 
-pub fn Character.take_turn(edit self, tree: Tree, world: World) -> Step {
+pub fn Character.take_turn(edit self, tree: Tree, world: World) -> TurnRecord {
   proved require @tree == tree
   claim @tree == tree
   claim @history == old @history + result.events
@@ -142,7 +142,7 @@ pub fn Character.take_turn(edit self, tree: Tree, world: World) -> Step {
   }
 
   self = Character { running, progress, history: proof_only(@history + events), tree: @tree }
-  Step {
+  TurnRecord {
     resumed_at: decision.resumed_at,
     marks: decision.marks,
     action: decision.action,
@@ -154,7 +154,7 @@ pub fn Character.take_turn(edit self, tree: Tree, world: World) -> Step {
 }
 
 // Returns the row of the action that this happened to on this turn, if there's one.
-pub fn Step.row_that(self, transition: Transition) -> Size? {
+pub fn TurnRecord.row_that(self, transition: Transition) -> Size? {
   claim match result {
     some(row) => @events.has(Event { row, transition })
     none => every event in @events { event.transition != transition }
@@ -164,7 +164,7 @@ pub fn Step.row_that(self, transition: Transition) -> Size? {
 }
 
 // Returns the effects that take place at the end of this turn.
-pub fn Step.effects(self, tree: Tree) -> [FactValue] {
+pub fn TurnRecord.effects(self, tree: Tree) -> [FactValue] {
   claim if follows_rules(tree, self) { result == effects_due(tree, self) }
 
   prove if follows_rules(tree, self) and @action is some(action) and finishes(tree, self, action) {
@@ -176,7 +176,7 @@ pub fn Step.effects(self, tree: Tree) -> [FactValue] {
 }
 
 // Moves the world on to the end of this turn.
-pub fn Step.apply(self, tree: Tree, edit world: World) {
+pub fn TurnRecord.apply(self, tree: Tree, edit world: World) {
   claim if follows_rules(tree, self) {
     every fact: Text {
       world.facts.has(fact)

@@ -199,8 +199,8 @@ fn expect_agreement(tree: Tree, worlds: [World]) {
   for world in worlds {
     var trace = Trace {}
     _ = model.tick(world, edit trace)
-    step = character.take_turn(tree, world)
-    expect step.action == trace.action and step.events == trace.endings + trace.events
+    record = character.take_turn(tree, world)
+    expect record.action == trace.action and record.events == trace.endings + trace.events
   }
 }
 
@@ -224,8 +224,8 @@ fn Model.undo(edit self, before: Set<Text>, after: Set<Text>) {
   for edit child in @children { child.undo(before, after) }
 }
 
-fn steps_of(tree: Tree, turns: [Turn]) -> List<Step> {
-  run.run(tree, situation.Situation { title: "s", turns }).steps
+fn records_of(tree: Tree, turns: [Turn]) -> List<TurnRecord> {
+  run.run(tree, situation.Situation { title: "s", turns }).records
 }
 
 // Returns the facts after a turn, going by its events.
@@ -244,15 +244,15 @@ test "with effects and cues, a run agrees with the textbook model, and so do its
   with_effects_and_cues((tree, turns) => {
     var first_row: Size = 0, world = World {}
     var model = model_of(tree, edit first_row)
-    steps = steps_of(tree, turns)
-    for at, step in steps {
+    records = records_of(tree, turns)
+    for at, record in records {
       before = copy world.facts
       turns[at].apply(edit world)
       model.undo(before, world.facts)
       var trace = Trace {}
       _ = model.tick(world, edit trace)
-      expect step.action == trace.action and step.events == trace.endings + trace.events
-      expect facts.decided_on(tree, turns, steps, at) == world.facts
+      expect record.action == trace.action and record.events == trace.endings + trace.events
+      expect facts.decided_on(tree, turns, records, at) == world.facts
       world.facts = facts_after(tree, world.facts, trace.events)
     }
   })
@@ -293,13 +293,13 @@ test "no reactive sequence carries on by an action that didn't finish" {
   with_bushy_trees((tree, worlds) => {
     var character = Character.new(tree), finished = List<Size>()
     for world in worlds {
-      step = character.take_turn(tree, world)
-      action = step.action else continue
-      for earlier in earlier_steps(tree, step.resumed_at, action) {
+      record = character.take_turn(tree, world)
+      action = record.action else continue
+      for earlier in earlier_steps(tree, record.resumed_at, action) {
         expect succeeds_with(tree, world, finished, earlier)
       }
 
-      if step.row_that(:finished) is some(row) { finished.push(row) }
+      if record.row_that(:finished) is some(row) { finished.push(row) }
     }
   })
 }
@@ -326,7 +326,7 @@ test "no reactive sequence carries on by an action whose effect a cue has undone
   var undoings = 0
   with_effects_and_cues((tree, turns) => {
     var world = World {}, standing = List<Size>()
-    for at, step in steps_of(tree, turns) {
+    for at, record in records_of(tree, turns) {
       (before, count) = (copy world.facts, standing.size)
       turns[at].apply(edit world)
       standing.retain(row => tree.action_at(row).effects.all(effect => {
@@ -334,13 +334,13 @@ test "no reactive sequence carries on by an action whose effect a cue has undone
       }))
 
       undoings += count - standing.size
-      action = step.action else continue
-      for earlier in earlier_steps(tree, step.resumed_at, action) {
+      action = record.action else continue
+      for earlier in earlier_steps(tree, record.resumed_at, action) {
         expect succeeds_with(tree, world, standing, earlier)
       }
 
-      if step.row_that(:finished) is some(row) { standing.push(row) }
-      world.facts = facts_after(tree, world.facts, step.events)
+      if record.row_that(:finished) is some(row) { standing.push(row) }
+      world.facts = facts_after(tree, world.facts, record.events)
     }
   })
 

@@ -9,32 +9,32 @@ pub spec fn is_idle(tree: Tree, state: State) -> Bool {
     and every is_done in state.progress.is_done { not is_done }
 }
 
-// Whether every part of a step is what the rules give, for its world and the state before it.
-pub spec fn follows_rules(tree: Tree, step: Step) -> Bool {
-  (world, progress) = (step.world, step.before.progress)
-  step.action == decide.action_of(tree, world, progress)
-    and decide.resumes_at(tree, world, progress, step.resumed_at)
-    and step.marks.size == tree.rows.size
-    and (every row, mark in step.marks { mark == decide.mark_at(tree, world, progress, row) })
+// Whether every part of a record is what the rules give, for its world and the state before it.
+pub spec fn follows_rules(tree: Tree, record: TurnRecord) -> Bool {
+  (world, progress) = (record.world, record.before.progress)
+  record.action == decide.action_of(tree, world, progress)
+    and decide.resumes_at(tree, world, progress, record.resumed_at)
+    and record.marks.size == tree.rows.size
+    and (every row, mark in record.marks { mark == decide.mark_at(tree, world, progress, row) })
     and (every event: Event {
-      step.events.count_of(event) == if is_due(tree, step, event) { 1 } else { 0 }
+      record.events.count_of(event) == if is_due(tree, record, event) { 1 } else { 0 }
     })
-    and keeps_place(tree, step)
-    and keeps_done(tree, step)
+    and keeps_place(tree, record)
+    and keeps_done(tree, record)
 }
 
 // Whether an event has to happen. This goes by the tree and the world, and not by any mark.
-spec fn is_due(tree: Tree, step: Step, event: Event) -> Bool {
+spec fn is_due(tree: Tree, record: TurnRecord, event: Event) -> Bool {
   row = event.row
   is_blocked =
-    tree.rows.get(row)?.node is some(:action(action)) and step.world.blocked.has(action.name)
-  was_running = step.before.running?.row == row
-  is_outranked = decide.is_outranked(tree, step.world, step.before.progress, row)
+    tree.rows.get(row)?.node is some(:action(action)) and record.world.blocked.has(action.name)
+  was_running = record.before.running?.row == row
+  is_outranked = decide.is_outranked(tree, record.world, record.before.progress, row)
   match event.transition {
     :canceled => was_running and is_outranked
     :failed => was_running and not is_outranked and is_blocked
-    :started => step.action == row and not was_running
-    :finished => finishes(tree, step, row)
+    :started => record.action == row and not was_running
+    :finished => finishes(tree, record, row)
   }
 }
 
@@ -44,33 +44,33 @@ spec fn turns_left_of(tree: Tree, running: Running?, row: Size) -> Int {
   if tree.rows.get(row)?.node is some(:action(action)) { action.turns } else { 0 }
 }
 
-spec fn finishes(tree: Tree, step: Step, row: Size) -> Bool {
-  step.action == row and turns_left_of(tree, step.before.running, row) == 1
+spec fn finishes(tree: Tree, record: TurnRecord, row: Size) -> Bool {
+  record.action == row and turns_left_of(tree, record.before.running, row) == 1
 }
 
 // The next turn goes on with the action, or with the step after it, or else starts from the root.
-spec fn keeps_place(tree: Tree, step: Step) -> Bool {
-  (running, bookmark) = (step.after.running, step.after.progress.bookmark)
-  match step.action {
+spec fn keeps_place(tree: Tree, record: TurnRecord) -> Bool {
+  (running, bookmark) = (record.after.running, record.after.progress.bookmark)
+  match record.action {
     none => running is none and bookmark is none
-    some(row) if finishes(tree, step, row) =>
+    some(row) if finishes(tree, record, row) =>
       running is none and decide.is_next_step(tree, row, bookmark)
     some(row) => bookmark == row
       and running is some(current)
       and current.row == row
-      and current.turns_left == turns_left_of(tree, step.before.running, row) - 1
+      and current.turns_left == turns_left_of(tree, record.before.running, row) - 1
   }
 }
 
 // An action counts as done from when it finishes until it's forgotten.
-spec fn keeps_done(tree: Tree, step: Step) -> Bool {
-  (before, after) = (step.before.progress, step.after.progress)
+spec fn keeps_done(tree: Tree, record: TurnRecord) -> Bool {
+  (before, after) = (record.before.progress, record.after.progress)
   before.is_done.size == tree.rows.size
     and after.is_done.size == tree.rows.size
     and every row, is_done in after.is_done {
       is_done
-        == (finishes(tree, step, row)
-          or (before.is_done[row] and not decide.forgets(tree, step.world, before, row)))
+        == (finishes(tree, record, row)
+          or (before.is_done[row] and not decide.forgets(tree, record.world, before, row)))
     }
 }
 
@@ -79,8 +79,12 @@ pub spec fn effects_at(tree: Tree, row: Size) -> [FactValue] {
 }
 
 // A turn has all the effects of an action that finishes on it, and no others.
-pub spec fn effects_due(tree: Tree, step: Step) -> [FactValue] {
-  if step.action is some(row) and finishes(tree, step, row) { effects_at(tree, row) } else { [] }
+pub spec fn effects_due(tree: Tree, record: TurnRecord) -> [FactValue] {
+  if record.action is some(row) and finishes(tree, record, row) {
+    effects_at(tree, row)
+  } else {
+    []
+  }
 }
 
 // Whether a fact is true after these effects.
@@ -90,46 +94,46 @@ pub spec fn is_true_with(effects: [FactValue], fact: Text, was_true: Bool) -> Bo
 }
 
 // Whether a fact is true at the end of this turn.
-pub spec fn leaves_true(tree: Tree, step: Step, fact: Text) -> Bool {
-  is_true_with(effects_due(tree, step), fact, step.world.facts.has(fact))
+pub spec fn leaves_true(tree: Tree, record: TurnRecord, fact: Text) -> Bool {
+  is_true_with(effects_due(tree, record), fact, record.world.facts.has(fact))
 }
 
 // Whether the cues between two turns change a fact from the value that this row's action gives it.
-pub spec fn is_undone(tree: Tree, previous: Step, step: Step, row: Size) -> Bool {
+pub spec fn is_undone(tree: Tree, previous: TurnRecord, record: TurnRecord, row: Size) -> Bool {
   any effect in effects_at(tree, row) {
     leaves_true(tree, previous, effect.fact) == effect.is_true
-      and step.world.facts.has(effect.fact) != effect.is_true
+      and record.world.facts.has(effect.fact) != effect.is_true
   }
 }
 
 // A turn takes up where the last left off, except that what its cues undo no longer counts as done.
-pub spec fn carries_on(tree: Tree, previous: Step, step: Step) -> Bool {
-  (left, found) = (previous.after, step.before)
+pub spec fn carries_on(tree: Tree, previous: TurnRecord, record: TurnRecord) -> Bool {
+  (left, found) = (previous.after, record.before)
   found.running == left.running
     and found.progress.bookmark == left.progress.bookmark
     and found.progress.is_done.size == left.progress.is_done.size
     and every row, is_done in found.progress.is_done {
-      is_done == (left.progress.is_done[row] and not is_undone(tree, previous, step, row))
+      is_done == (left.progress.is_done[row] and not is_undone(tree, previous, record, row))
     }
 }
 
 // Whether these are the turns of one character, from its first.
-pub spec fn is_career(tree: Tree, steps: [Step]) -> Bool {
-  every turn, step in steps {
-    follows_rules(tree, step)
+pub spec fn is_career(tree: Tree, records: [TurnRecord]) -> Bool {
+  every turn, record in records {
+    follows_rules(tree, record)
       and if turn == 0 {
-        is_idle(tree, step.before)
+        is_idle(tree, record.before)
       } else {
-        carries_on(tree, steps[turn - 1], step)
+        carries_on(tree, records[turn - 1], record)
       }
   }
 }
 
 // So `row_that` misses no cancel, although it only looks for the first.
-pub proof fn cancels_at_most_one(tree: Tree, step: Step) {
-  require follows_rules(tree, step)
+pub proof fn cancels_at_most_one(tree: Tree, record: TurnRecord) {
+  require follows_rules(tree, record)
   claim every row: Size {
-    step.events.count_of(Event { row, transition: :canceled })
-      == if step.row_that(:canceled) == row { 1 } else { 0 }
+    record.events.count_of(Event { row, transition: :canceled })
+      == if record.row_that(:canceled) == row { 1 } else { 0 }
   }
 }

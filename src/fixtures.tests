@@ -143,7 +143,7 @@ pub type Fact = fire | rain
 pub type Deed = flee | sell | sweep
 pub type Length = Int where 1 <= it <= 3
 
-// A step in drawing a tree. `open` and `close` are like brackets around a branch's children, and
+// A part of a tree's drawing. `open` and `close` are like brackets around a branch's children, and
 // `affect` gives the last row an effect, if that's an action.
 pub type Stroke =
   | open(Mode, Bool)

@@ -19,8 +19,8 @@ const shop = """
 fn why_not(wanted: Str, turns: [Str], outline: Str = shop, blocked: Str = "") -> Text {
   tree = tree_of(outline)
   var character = Character.new(tree)
-  steps = turns.map(facts => character.take_turn(tree, world_of(facts, blocked)))
-  find(tree, steps[steps.size - 1], row => row.node.is_action_named(wanted)).explain(tree)
+  records = turns.map(facts => character.take_turn(tree, world_of(facts, blocked)))
+  find(tree, records[records.size - 1], row => row.node.is_action_named(wanted)).explain(tree)
 }
 
 test "each cause names its branch" {
@@ -94,9 +94,9 @@ test "of two that are as deep, the first is followed" {
 fn expect_sound_forks(tree: Tree, worlds: [World], deed: Deed) {
   var character = Character.new(tree)
   for world in worlds {
-    step = character.take_turn(tree, world)
-    fork = find(tree, step, row => row.node.is_action_named(deed.name))
-    expect tree.rows[fork.branch].node is :branch(_) and step.marks[fork.branch] != :unvisited
+    record = character.take_turn(tree, world)
+    fork = find(tree, record, row => row.node.is_action_named(deed.name))
+    expect tree.rows[fork.branch].node is :branch(_) and record.marks[fork.branch] != :unvisited
     below = tree.rows[fork.branch..tree.end_of(fork.branch)]
     expect below.any(row => row.node.is_action_named(deed.name))
       == tree.rows.any(row => row.node.is_action_named(deed.name))
@@ -110,7 +110,7 @@ fn expect_sound_forks(tree: Tree, worlds: [World], deed: Deed) {
       :found_nothing => continue
     }
 
-    expect tree.parent_of(child) == fork.branch and (mark is none or mark == step.marks[child])
+    expect tree.parent_of(child) == fork.branch and (mark is none or mark == record.marks[child])
   }
 }
 

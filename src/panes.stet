@@ -2,7 +2,7 @@
 import extra/term_ui as ui
 import extra/tui { Run, Style }
 import ./bench { Bench }
-import ./character { Step }
+import ./character { TurnRecord }
 import ./decide { Mark }
 import ./facts { decided_on }
 import ./node { FactValue, Node, with_facts }
@@ -55,8 +55,8 @@ pub fn summary(bench: Bench) {
   line(runs, width: :fit)
 }
 
-fn selected_step(bench: Bench) -> read Step? {
-  (try bench.results.report.runs.get(bench.cursor().situation)).steps.get(bench.cursor().turn)
+fn selected_record(bench: Bench) -> read TurnRecord? {
+  (try bench.results.report.runs.get(bench.cursor().situation)).records.get(bench.cursor().turn)
 }
 
 pub fn tree_list(edit bench: Bench) {
@@ -74,10 +74,10 @@ fn indent_of(depth: Size, columns: Size) -> Text {
 
 fn tree_row(bench: Bench, at: Size, columns: Size) {
   row = bench.document().tree.rows[at]
-  step = selected_step(bench)
-  mark = step?.marks[at] else :unvisited
-  sign = if step?.row_that(:canceled) == at { styled("⊘", warning) } else { sign_of(mark) }
-  style = Style { bold: mark is :acting, dim: step is not none and mark is :unvisited }
+  record = selected_record(bench)
+  mark = record?.marks[at] else :unvisited
+  sign = if record?.row_that(:canceled) == at { styled("⊘", warning) } else { sign_of(mark) }
+  style = Style { bold: mark is :acting, dim: record is not none and mark is :unvisited }
   indent = indent_of(row.depth, columns)
   (margin, text) = (styled(" {indent}", style), styled(outline_text(row.node), style))
   if row.node is :branch(branch) and branch.is_reactive {
@@ -151,7 +151,7 @@ fn situation_item(bench: Bench, at: Size) {
     notes.push(styled(" Δ turn {change.turn + 1}", changed))
   }
 
-  interruptions = outcome.steps.count(step => step.row_that(:canceled) is not none)
+  interruptions = outcome.records.count(record => record.row_that(:canceled) is not none)
   if interruptions > 0 { notes.push(styled(" ⊘ {interruptions}", warning)) }
   sign = if outcome.departure is none { styled("✓ ", good) } else { styled("✗ ", bad) }
   line_with_notes([sign, styled(bench.document().situations[at].title)], notes)
@@ -203,7 +203,7 @@ fn turn_cell(bench: Bench, at: Size, column: Size) {
     ])
     1 => ui.label(turn.cues.map(cue => cue.word()).join(" "))
     2 => action_with_facts(turn.expected.word(), turn.expected_facts)
-    else => did_cell(tree, outcome.steps[at])
+    else => did_cell(tree, outcome.records[at])
   }
 }
 
@@ -213,9 +213,9 @@ fn action_with_facts(action: Str, values: [FactValue]) {
 }
 
 // However long the action's name is, a cancel keeps a third of the room, and any effects go below.
-fn did_cell(tree: Tree, step: Step) {
-  (did, effects) = (run.what_happened(tree, step).word(), step.effects(tree))
-  canceled = step.row_that(:canceled) else return action_with_facts(did, effects)
+fn did_cell(tree: Tree, record: TurnRecord) {
+  (did, effects) = (run.what_happened(tree, record).word(), record.effects(tree))
+  canceled = record.row_that(:canceled) else return action_with_facts(did, effects)
   ui.with_size(height: :fixed(1), (columns, _) => ui.row(gap: 1, () => {
     ui.label(did, width: :at_most(columns * 2 / 3))
     ui.label("⊘ {tree.action_at(canceled).name}", style: warning, width: :fill)
@@ -230,10 +230,10 @@ pub fn findings(bench: Bench) {
   (tree, at) = (bench.document().tree, bench.cursor().situation)
   situation = bench.document().situations.get(at) else return
   outcome = bench.results.report.runs[at]
-  if selected_step(bench) is some(step) {
-    facts = decided_on(tree, situation.turns, outcome.steps, bench.cursor().turn).keys().sorted()
+  if selected_record(bench) is some(record) {
+    facts = decided_on(tree, situation.turns, outcome.records, bench.cursor().turn).keys().sorted()
     listed = if facts.is_empty() { "none" } else { facts.join(", ") }
-    story = "Turn {bench.cursor().turn + 1}: {story_of(bench, step)}. Facts: {listed}."
+    story = "Turn {bench.cursor().turn + 1}: {story_of(bench, record)}. Facts: {listed}."
 
     // A column that fills gets the room that the others leave. So a long list of facts is cut short
     // first, and then the unknown names.
@@ -247,7 +247,7 @@ pub fn findings(bench: Bench) {
     turn = departure.turn
     ui.styled_text([
       styled("Departed on turn {turn + 1}: ", bad),
-      styled("{complaint(tree, situation.turns[turn], outcome.steps[turn], departure)}. "),
+      styled("{complaint(tree, situation.turns[turn], outcome.records[turn], departure)}. "),
       styled(departure.explain(tree)),
     ])
   }
@@ -271,7 +271,7 @@ fn unknown_names(bench: Bench, turn: Turn) {
 }
 
 // Returns a phrase such as "expected flee, but did serve".
-fn complaint(tree: Tree, turn: Turn, step: Step, departure: Departure) -> Text {
+fn complaint(tree: Tree, turn: Turn, record: TurnRecord, departure: Departure) -> Text {
   if departure.mistake is :wrong_fact(wrong) {
     wanted = FactValue { ..wrong.found, is_true: not wrong.found.is_true }
     return "expected {wanted.word()}"
@@ -280,17 +280,17 @@ fn complaint(tree: Tree, turn: Turn, step: Step, departure: Departure) -> Text {
   is_missing =
     turn.expected is :action(name) and not tree.rows.any(row => row.node.is_action_named(name))
   remark = if is_missing { " (which isn't in the tree)" } else { "" }
-  "expected {turn.expected.word()}{remark}, but did {run.what_happened(tree, step).word()}"
+  "expected {turn.expected.word()}{remark}, but did {run.what_happened(tree, record).word()}"
 }
 
-fn story_of(bench: Bench, step: Step) -> Text {
+fn story_of(bench: Bench, record: TurnRecord) -> Text {
   tree = bench.document().tree
-  var parts = step.events.map(event => "{tree.action_at(event.row).name} {event.transition.name}")
-  if step.action is none { parts.push("nothing to do") }
-  if step.action is some(row) and parts.is_empty() {
+  var parts = record.events.map(event => "{tree.action_at(event.row).name} {event.transition.name}")
+  if record.action is none { parts.push("nothing to do") }
+  if record.action is some(row) and parts.is_empty() {
     parts.push("{tree.action_at(row).name} continued")
   }
 
   // An action's finish is the last thing to happen on its turn.
-  with_facts(parts.join(", "), step.effects(tree))
+  with_facts(parts.join(", "), record.effects(tree))
 }

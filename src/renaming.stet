@@ -1,7 +1,7 @@
 // Renames a fact wherever a document has it: in conditions, effects, cues and expected facts.
 part renaming_spec, renaming_lemmas
 
-import ./character { Event, Step }
+import ./character { Event, TurnRecord }
 import ./decide
 import ./document { Document }
 import ./facts { Source }

@@ -115,7 +115,7 @@ fn with_guesses(turns: [Turn], edit rng: random.Rng) -> List<Situation> {
 fn outcomes(opened: Document) -> List<(List<(Size?, List<Event>)>, (Size, Size)?)> {
   run.report_on(opened).runs.map(
     each_run => (
-      each_run.steps.map(step => (step.action, step.events)),
+      each_run.records.map(record => (record.action, record.events)),
       each_run.departure.map(departure => (departure.turn, departure.branch())),
     )
   )

@@ -14,15 +14,15 @@ pub proof fn new_name_changes_no_outcome(
   require at < before.situations.size
   require identical(was, run.run(before.tree, before.situations[at]))
   require identical(now, run.run(after.tree, after.situations[at]))
-  claim every turn, step in was.steps { is_same_decision(step, now.steps[turn]) }
+  claim every turn, record in was.records { is_same_decision(record, now.records[turn]) }
   claim now.departure?.turn == was.departure?.turn
   claim now.departure?.branch() == was.departure?.branch()
 
-  spec one = Play { tree: before.tree, turns: before.situations[at].turns, steps: was.steps }
-  spec other = Play { tree: after.tree, turns: after.situations[at].turns, steps: now.steps }
+  spec one = Play { tree: before.tree, turns: before.situations[at].turns, records: was.records }
+  spec other = Play { tree: after.tree, turns: after.situations[at].turns, records: now.records }
   prove is_replay(rename, one, other)
-  prove every turn in 0..one.steps.size { keeps_pace(rename, one, other, turn) } by {
-    stays_in_step(rename, one, other, turn)
+  prove every turn in 0..one.records.size { keeps_pace(rename, one, other, turn) } by {
+    plays_keep_pace(rename, one, other, turn)
   }
 
   if was.departure is some(departure) { meets_the_same(rename, one, other, departure.turn) }
@@ -43,23 +43,24 @@ pub proof fn new_name_changes_no_outcome(
 }
 
 // The same row acts, and the same ones start, finish, fail or are canceled.
-spec fn is_same_decision(step: Step, other: Step) -> Bool {
-  other.action == step.action
-    and every event: Event { other.events.count_of(event) == step.events.count_of(event) }
+spec fn is_same_decision(record: TurnRecord, other: TurnRecord) -> Bool {
+  other.action == record.action and every event: Event {
+    other.events.count_of(event) == record.events.count_of(event)
+  }
 }
 
-spec data Play { tree: Tree, turns: List<Turn>, steps: List<Step> }
+spec data Play { tree: Tree, turns: List<Turn>, records: List<TurnRecord> }
 
 spec fn Play.scene(self, turn: Size) -> decide.Scene {
-  require turn < @steps.size
+  require turn < @records.size
 
-  decide.Scene { tree: @tree, world: @steps[turn].world }
+  decide.Scene { tree: @tree, world: @records[turn].world }
 }
 
 // Whether these are one situation's plays, before and after a rename to a name that it didn't use.
 spec fn is_replay(rename: Rename, was: Play, now: Play) -> Bool {
-  facts.is_play_of(was.tree, was.turns, was.steps)
-    and facts.is_play_of(now.tree, now.turns, now.steps)
+  facts.is_play_of(was.tree, was.turns, was.records)
+    and facts.is_play_of(now.tree, now.turns, now.records)
     and not tree_names(was.tree, rename.to)
     and not turns_name(was.turns, rename.to)
     and is_renamed_tree(rename, was.tree, now.tree)
@@ -69,31 +70,31 @@ spec fn is_replay(rename: Rename, was: Play, now: Play) -> Bool {
 
 // Whether both plays go the same way on this turn, and leave the same facts but for the name.
 spec fn keeps_pace(rename: Rename, was: Play, now: Play, turn: Size) -> Bool {
-  require turn < min(was.steps.size, now.steps.size)
+  require turn < min(was.records.size, now.records.size)
 
-  (step, its_step) = (was.steps[turn], now.steps[turn])
+  (record, its_record) = (was.records[turn], now.records[turn])
   decide.see_alike(was.scene(turn), now.scene(turn))
-    and its_step.before == step.before
-    and its_step.after == step.after
-    and is_same_decision(step, its_step)
+    and its_record.before == record.before
+    and its_record.after == record.after
+    and is_same_decision(record, its_record)
     and every fact: Text {
       if fact != rename.to {
-        character.leaves_true(now.tree, its_step, new_name(rename, fact))
-          == character.leaves_true(was.tree, step, fact)
+        character.leaves_true(now.tree, its_record, new_name(rename, fact))
+          == character.leaves_true(was.tree, record, fact)
       }
     }
 }
 
-proof fn stays_in_step(rename: Rename, was: Play, now: Play, turn: Size) {
-  require is_replay(rename, was, now) and turn < was.steps.size
+proof fn plays_keep_pace(rename: Rename, was: Play, now: Play, turn: Size) {
+  require is_replay(rename, was, now) and turn < was.records.size
   claim keeps_pace(rename, was, now, turn)
   decreases turn
 
-  (step, its_step) = (was.steps[turn], now.steps[turn])
-  if turn > 0 { stays_in_step(rename, was, now, turn - 1) }
+  (record, its_record) = (was.records[turn], now.records[turn])
+  if turn > 0 { plays_keep_pace(rename, was, now, turn - 1) }
   prove every fact: Text {
     if fact != rename.to {
-      its_step.world.facts.has(new_name(rename, fact)) == step.world.facts.has(fact)
+      its_record.world.facts.has(new_name(rename, fact)) == record.world.facts.has(fact)
     }
   } by {
     cues_agree(
@@ -101,24 +102,24 @@ proof fn stays_in_step(rename: Rename, was: Play, now: Play, turn: Size) {
       was.turns[turn].cues,
       now.turns[turn].cues,
       fact,
-      facts.was_left_true(was.tree, was.steps, turn, fact),
+      facts.was_left_true(was.tree, was.records, turn, fact),
     )
   }
 
   prove decide.see_alike(was.scene(turn), now.scene(turn))
   if turn > 0 {
     prove every row in 0..was.tree.rows.size {
-      character.is_undone(now.tree, now.steps[turn - 1], its_step, row)
-        == character.is_undone(was.tree, was.steps[turn - 1], step, row)
+      character.is_undone(now.tree, now.records[turn - 1], its_record, row)
+        == character.is_undone(was.tree, was.records[turn - 1], record, row)
     }
   }
 
-  prove its_step.before == step.before
-  character.twins_act_alike(was.tree, step, now.tree, its_step)
+  prove its_record.before == record.before
+  character.twins_act_alike(was.tree, record, now.tree, its_record)
   prove is_renamed_list(
     rename,
-    character.effects_due(was.tree, step),
-    character.effects_due(now.tree, its_step),
+    character.effects_due(was.tree, record),
+    character.effects_due(now.tree, its_record),
   )
 }
 
@@ -135,19 +136,19 @@ proof fn cues_agree(rename: Rename, before: [Cue], after: [Cue], fact: Text, was
 
 // Whether a turn's action is right in both plays or in neither, and likewise its expected facts.
 spec fn is_judged_alike(was: Play, now: Play, turn: Size) -> Bool {
-  require turn < min(min(was.steps.size, now.steps.size), min(was.turns.size, now.turns.size))
+  require turn < min(min(was.records.size, now.records.size), min(was.turns.size, now.turns.size))
 
-  run.is_as_expected(now.tree, now.steps[turn], now.turns[turn].expected)
-      == run.is_as_expected(was.tree, was.steps[turn], was.turns[turn].expected)
-    and run.are_left(now.tree, now.steps[turn], now.turns[turn].expected_facts)
-      == run.are_left(was.tree, was.steps[turn], was.turns[turn].expected_facts)
+  run.is_as_expected(now.tree, now.records[turn], now.turns[turn].expected)
+      == run.is_as_expected(was.tree, was.records[turn], was.turns[turn].expected)
+    and run.are_left(now.tree, now.records[turn], now.turns[turn].expected_facts)
+      == run.are_left(was.tree, was.records[turn], was.turns[turn].expected_facts)
 }
 
 proof fn meets_the_same(rename: Rename, was: Play, now: Play, turn: Size) {
-  require is_replay(rename, was, now) and turn < was.steps.size
+  require is_replay(rename, was, now) and turn < was.records.size
   claim is_judged_alike(was, now, turn)
 
-  stays_in_step(rename, was, now, turn)
+  plays_keep_pace(rename, was, now, turn)
 }
 
 proof fn same_fork(
@@ -158,19 +159,19 @@ proof fn same_fork(
   branch: Size,
   its_branch: Size,
 ) {
-  require is_replay(rename, was, now) and turn < was.steps.size
+  require is_replay(rename, was, now) and turn < was.records.size
 
   spec wanted = was.tree.rows.map(row => run.is_expected(row, was.turns[turn].expected))
   spec its_wanted = now.tree.rows.map(row => run.is_expected(row, now.turns[turn].expected))
 
-  require fork.is_fork(was.tree, was.steps[turn], wanted, branch)
-  require fork.is_fork(now.tree, now.steps[turn], its_wanted, its_branch)
+  require fork.is_fork(was.tree, was.records[turn], wanted, branch)
+  require fork.is_fork(now.tree, now.records[turn], its_wanted, its_branch)
 
   claim its_branch == branch
 
-  stays_in_step(rename, was, now, turn)
+  plays_keep_pace(rename, was, now, turn)
   decide.twins_have_one_outline(was.tree, now.tree)
-  decide.twins_decide_alike(was.scene(turn), now.scene(turn), was.steps[turn].before.progress)
+  decide.twins_decide_alike(was.scene(turn), now.scene(turn), was.records[turn].before.progress)
   prove its_wanted == wanted
 }
 
@@ -182,12 +183,12 @@ proof fn same_wrong_fact(
   found: FactValue,
   its_found: FactValue,
 ) {
-  require is_replay(rename, was, now) and turn < was.steps.size
-  require run.is_first_wrong(was.tree, was.steps[turn], was.turns[turn].expected_facts, found)
-  require run.is_first_wrong(now.tree, now.steps[turn], now.turns[turn].expected_facts, its_found)
+  require is_replay(rename, was, now) and turn < was.records.size
+  require run.is_first_wrong(was.tree, was.records[turn], was.turns[turn].expected_facts, found)
+  require run.is_first_wrong(now.tree, now.records[turn], now.turns[turn].expected_facts, its_found)
   claim found.fact != rename.to and its_found.fact == new_name(rename, found.fact)
 
-  stays_in_step(rename, was, now, turn)
+  plays_keep_pace(rename, was, now, turn)
 }
 
 proof fn same_source(
@@ -199,9 +200,16 @@ proof fn same_source(
   source: Source,
   its_source: Source,
 ) {
-  require is_replay(rename, was, now) and turn < was.steps.size and fact != rename.to
-  require facts.is_source(was.tree, was.turns, was.steps, turn, fact, source)
-  require facts.is_source(now.tree, now.turns, now.steps, turn, new_name(rename, fact), its_source)
+  require is_replay(rename, was, now) and turn < was.records.size and fact != rename.to
+  require facts.is_source(was.tree, was.turns, was.records, turn, fact, source)
+  require facts.is_source(
+    now.tree,
+    now.turns,
+    now.records,
+    turn,
+    new_name(rename, fact),
+    its_source,
+  )
   claim its_source == source
 
   prove every at in 0..=turn { has_same_causes(rename, was, now, at, fact) } by {
@@ -211,18 +219,18 @@ proof fn same_source(
 
 // Whether a cue or an action sets or clears this fact on this turn in both plays, or in neither.
 spec fn has_same_causes(rename: Rename, was: Play, now: Play, turn: Size, fact: Text) -> Bool {
-  require turn < min(min(was.steps.size, now.steps.size), min(was.turns.size, now.turns.size))
+  require turn < min(min(was.records.size, now.records.size), min(was.turns.size, now.turns.size))
 
-  now.steps[turn].action == was.steps[turn].action
+  now.records[turn].action == was.records[turn].action
     and facts.has_cue_on(now.turns[turn].cues, new_name(rename, fact))
       == facts.has_cue_on(was.turns[turn].cues, fact)
-    and facts.has_effect_on(now.tree, now.steps[turn], new_name(rename, fact))
-      == facts.has_effect_on(was.tree, was.steps[turn], fact)
+    and facts.has_effect_on(now.tree, now.records[turn], new_name(rename, fact))
+      == facts.has_effect_on(was.tree, was.records[turn], fact)
 }
 
 proof fn same_causes(rename: Rename, was: Play, now: Play, turn: Size, fact: Text) {
-  require is_replay(rename, was, now) and turn < was.steps.size and fact != rename.to
+  require is_replay(rename, was, now) and turn < was.records.size and fact != rename.to
   claim has_same_causes(rename, was, now, turn, fact)
 
-  stays_in_step(rename, was, now, turn)
+  plays_keep_pace(rename, was, now, turn)
 }

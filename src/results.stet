@@ -31,9 +31,9 @@ pub fn Results.rerun(self, was: Version, now: Version) -> Results {
     report.runs.size,
     at => change.first(
       was.document.tree,
-      @report.runs[at].steps,
+      @report.runs[at].records,
       now.document.tree,
-      report.runs[at].steps,
+      report.runs[at].records,
     ),
   )
   Results { report, changes: Frozen.of(changes) }

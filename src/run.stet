@@ -1,5 +1,5 @@
 // Runs situations on a tree, and checks them against what's expected.
-import ./character { Character, Event, Step }
+import ./character { Character, Event, TurnRecord }
 import ./decide { World }
 import ./document { Document }
 import ./facts { WrongFact, is_play_of }
@@ -16,7 +16,7 @@ pub data Departure { turn: Size, mistake: Mistake }
 
 // A situation passes if it has no departure. `found` has each turn's expected facts, with the
 // values that they really had.
-pub data Run { steps: List<Step>, found: List<List<FactValue>>, departure: Departure? }
+pub data Run { records: List<TurnRecord>, found: List<List<FactValue>>, departure: Departure? }
 
 // How a row fared over every turn of every situation.
 pub data Coverage { is_visited: Bool = false, interruptions: Int = 0 }
@@ -51,17 +51,17 @@ pub fn report_on(document: Document) -> Report {
   for at, each_run in runs {
     invariant every row, so_far in coverage { is_coverage_of(runs[..at], [], row, so_far) }
 
-    for turn, step in each_run.steps {
+    for turn, record in each_run.records {
       invariant every row, so_far in coverage {
-        is_coverage_of(runs[..at], each_run.steps[..turn], row, so_far)
+        is_coverage_of(runs[..at], each_run.records[..turn], row, so_far)
       }
 
-      proof character.cancels_at_most_one(document.tree, step)
-      for row, mark in step.marks {
+      proof character.cancels_at_most_one(document.tree, record)
+      for row, mark in record.marks {
         if mark is not :unvisited { coverage[row].is_visited = true }
       }
 
-      if step.row_that(:canceled) is some(row) { coverage[row].interruptions += 1 }
+      if record.row_that(:canceled) is some(row) { coverage[row].interruptions += 1 }
     }
   }
 
@@ -70,76 +70,80 @@ pub fn report_on(document: Document) -> Report {
   Report { runs, coverage, vocabulary, has_warning }
 }
 
-spec fn visits(steps: [Step], row: Size) -> Bool {
-  any step in steps { step.marks.get(row) is some(mark) and mark is not :unvisited }
+spec fn visits(records: [TurnRecord], row: Size) -> Bool {
+  any record in records {
+    record.marks.get(row) is some(mark) and mark is not :unvisited
+  }
 }
 
-spec fn cancels_of(steps: [Step], row: Size) -> Int {
-  steps.sum(step => step.events.count_of(Event { row, transition: :canceled }))
+spec fn cancels_of(records: [TurnRecord], row: Size) -> Int {
+  records.sum(record => record.events.count_of(Event { row, transition: :canceled }))
 }
 
-// Whether this is how a row fared in these runs, and then in these steps of another.
-spec fn is_coverage_of(runs: [Run], steps: [Step], row: Size, coverage: Coverage) -> Bool {
+// Whether this is how a row fared in these runs, and then in these turns of another.
+spec fn is_coverage_of(runs: [Run], records: [TurnRecord], row: Size, coverage: Coverage) -> Bool {
   coverage.is_visited
-      == (visits(steps, row) or any each_run in runs { visits(each_run.steps, row) })
+      == (visits(records, row) or any each_run in runs { visits(each_run.records, row) })
     and coverage.interruptions
-      == runs.sum(each_run => cancels_of(each_run.steps, row)) + cancels_of(steps, row)
+      == runs.sum(each_run => cancels_of(each_run.records, row)) + cancels_of(records, row)
 }
 
 pub fn run(tree: Tree, situation: Situation) -> Run {
-  claim is_play_of(tree, situation.turns, result.steps)
+  claim is_play_of(tree, situation.turns, result.records)
 
-  claim result.steps.size == situation.turns.size and result.found.size == situation.turns.size
+  claim result.records.size == situation.turns.size and result.found.size == situation.turns.size
   claim every turn, found in result.found {
-    facts.is_found_on(tree, situation.turns[turn], result.steps[turn], found)
+    facts.is_found_on(tree, situation.turns[turn], result.records[turn], found)
   }
 
   // A situation fails at its first turn that isn't as expected, and passes if there's none.
   claim if result.departure is some(departure) { departure.turn < situation.turns.size }
   claim every turn in 0..(result.departure?.turn else situation.turns.size) {
-    is_as_expected(tree, result.steps[turn], situation.turns[turn].expected)
-      and are_left(tree, result.steps[turn], situation.turns[turn].expected_facts)
+    is_as_expected(tree, result.records[turn], situation.turns[turn].expected)
+      and are_left(tree, result.records[turn], situation.turns[turn].expected_facts)
   }
 
   // A wrong action is reported in place of any wrong fact.
   claim if result.departure is some(Departure { turn, mistake }) {
-    is_as_expected(tree, result.steps[turn], situation.turns[turn].expected)
+    is_as_expected(tree, result.records[turn], situation.turns[turn].expected)
       == (mistake is :wrong_fact(_))
   }
 
   // It names the branch at which that turn left the way to the expected action, and why.
   claim if result.departure is some(Departure { turn, mistake: :wrong_action(named) }) {
     wanted = tree.rows.map(row => is_expected(row, situation.turns[turn].expected))
-    fork.is_fork(tree, result.steps[turn], wanted, named.branch)
-      and fork.is_reason(tree, result.steps[turn], wanted, named)
+    fork.is_fork(tree, result.records[turn], wanted, named.branch)
+      and fork.is_reason(tree, result.records[turn], wanted, named)
   }
 
   // Or it names the first wrong fact, with its value, what last set or cleared it, and the branch.
   claim if result.departure is some(Departure { turn, mistake: :wrong_fact(wrong) }) {
-    is_first_wrong(tree, result.steps[turn], situation.turns[turn].expected_facts, wrong.found)
-      and facts.is_source(tree, situation.turns, result.steps, turn, wrong.found.fact, wrong.source)
+    is_first_wrong(tree, result.records[turn], situation.turns[turn].expected_facts, wrong.found)
+      and facts.is_source(
+        tree, situation.turns, result.records, turn, wrong.found.fact, wrong.source,
+      )
       and facts.value_from(tree, situation.turns, wrong.found.fact, wrong.source)
         == wrong.found.is_true
-      and facts.is_blamed(tree, result.steps[turn], wrong.source, wrong.branch)
+      and facts.is_blamed(tree, result.records[turn], wrong.source, wrong.branch)
   }
 
-  steps = play(tree, situation.turns)
-  found = facts.found_in(tree, situation.turns, steps)
-  for turn, step in steps {
+  records = play(tree, situation.turns)
+  found = facts.found_in(tree, situation.turns, records)
+  for turn, record in records {
     expected = situation.turns[turn].expected
-    if not meets(tree, step, expected) {
+    if not meets(tree, record, expected) {
       fork =
-        fork.find(tree, step, row => expected is :action(name) and row.node.is_action_named(name))
-      return Run { steps, found, departure: Departure { turn, mistake: :wrong_action(fork) } }
+        fork.find(tree, record, row => expected is :action(name) and row.node.is_action_named(name))
+      return Run { records, found, departure: Departure { turn, mistake: :wrong_action(fork) } }
     }
 
     if first_difference(found[turn], situation.turns[turn].expected_facts) is some(at) {
-      wrong = facts.trace_back(tree, situation.turns, steps, turn, found[turn][at])
-      return Run { steps, found, departure: Departure { turn, mistake: :wrong_fact(wrong) } }
+      wrong = facts.trace_back(tree, situation.turns, records, turn, found[turn][at])
+      return Run { records, found, departure: Departure { turn, mistake: :wrong_fact(wrong) } }
     }
   }
 
-  Run { steps, found, departure: none }
+  Run { records, found, departure: none }
 }
 
 fn first_difference(found: [FactValue], expected: [FactValue]) -> Size? {
@@ -155,23 +159,23 @@ fn first_difference(found: [FactValue], expected: [FactValue]) -> Size? {
 }
 
 // Whether a turn leaves each of these facts with its value.
-pub spec fn are_left(tree: Tree, step: Step, values: [FactValue]) -> Bool {
+pub spec fn are_left(tree: Tree, record: TurnRecord, values: [FactValue]) -> Bool {
   every value in values {
-    character.leaves_true(tree, step, value.fact) == value.is_true
+    character.leaves_true(tree, record, value.fact) == value.is_true
   }
 }
 
 // Whether this is the real value of the first expected fact that a turn doesn't leave as expected.
 pub spec fn is_first_wrong(
   tree: Tree,
-  step: Step,
+  record: TurnRecord,
   expected: [FactValue],
   found: FactValue,
 ) -> Bool {
-  character.leaves_true(tree, step, found.fact) == found.is_true and any at, value in expected {
+  character.leaves_true(tree, record, found.fact) == found.is_true and any at, value in expected {
     value.fact == found.fact
       and value.is_true != found.is_true
-      and are_left(tree, step, expected[..at])
+      and are_left(tree, record, expected[..at])
   }
 }
 
@@ -179,8 +183,8 @@ pub spec fn is_expected(row: Row, expected: Expected) -> Bool {
   expected is :action(name) and row.node is :action(action) and action.name == name
 }
 
-pub spec fn is_as_expected(tree: Tree, step: Step, expected: Expected) -> Bool {
-  match (expected, step.action) {
+pub spec fn is_as_expected(tree: Tree, record: TurnRecord, expected: Expected) -> Bool {
+  match (expected, record.action) {
     (:anything, _) | (:nothing, none) => true
     (:action(name), some(row)) =>
       tree.rows.get(row)?.node is some(:action(done)) and done.name == name
@@ -189,45 +193,45 @@ pub spec fn is_as_expected(tree: Tree, step: Step, expected: Expected) -> Bool {
 }
 
 // Each situation has a character of its own, which starts with nothing to do and no facts.
-fn play(tree: Tree, turns: [Turn]) -> List<Step> {
+fn play(tree: Tree, turns: [Turn]) -> List<TurnRecord> {
   claim is_play_of(tree, turns, result)
 
-  var actor = Character.new(tree), world = World {}, steps = List<Step>()
+  var actor = Character.new(tree), world = World {}, records = List<TurnRecord>()
   for at, turn in turns {
-    invariant actor.tree == tree and is_play_of(tree, turns[..at], steps)
+    invariant actor.tree == tree and is_play_of(tree, turns[..at], records)
     invariant every fact: Text {
-      world.facts.has(fact) == facts.was_left_true(tree, steps, at, fact)
+      world.facts.has(fact) == facts.was_left_true(tree, records, at, fact)
     }
 
     invariant if at == 0 {
       character.is_idle(tree, actor.state())
     } else {
-      actor.state() == steps[at - 1].after
+      actor.state() == records[at - 1].after
     }
 
     actor.undo(tree, turn.undoes(world))
     turn.apply(edit world)
-    step = actor.take_turn(tree, world)
-    step.apply(tree, edit world)
-    steps.push(step)
+    record = actor.take_turn(tree, world)
+    record.apply(tree, edit world)
+    records.push(record)
   }
 
-  steps
+  records
 }
 
-fn meets(tree: Tree, step: Step, expected: Expected) -> Bool {
-  expected is :anything or expected == what_happened(tree, step)
+fn meets(tree: Tree, record: TurnRecord, expected: Expected) -> Bool {
+  expected is :anything or expected == what_happened(tree, record)
 }
 
 // Returns the exact expectation that this turn meets.
-pub fn what_happened(tree: Tree, step: Step) -> Expected {
-  if step.action is some(row) { :action(tree.action_at(row).name) } else { :nothing }
+pub fn what_happened(tree: Tree, record: TurnRecord) -> Expected {
+  if record.action is some(row) { :action(tree.action_at(row).name) } else { :nothing }
 }
 
 // Whether this turn has a wrong action or a wrong fact, even if it isn't the first that does.
 pub fn Run.departs_on(self, tree: Tree, situation: Situation, at: Size) -> Bool {
   turn = situation.turns[at]
-  not meets(tree, @steps[at], turn.expected) or @found[at] != turn.expected_facts
+  not meets(tree, @records[at], turn.expected) or @found[at] != turn.expected_facts
 }
 
 pub fn Departure.branch(self) -> Size {

@@ -10,7 +10,7 @@ test "the example's shopkeeper goes on serving in a fire" {
 test "only the first of several departures is named, and the run goes on to its end" {
   text = "selector a\n  do b\nsituation c\n  => b\n  => (any)\n  => (none)\n  => d"
   expect departures(document.parse(text)) == ["Turn 3. At 'a': it chose 'do b'."]
-  expect report_on(document.parse(text)).runs[0].steps.size == 4
+  expect report_on(document.parse(text)).runs[0].records.size == 4
 }
 
 test "doing nothing can be expected, and a situation with no turns passes" {
@@ -48,10 +48,10 @@ test "coverage shows the rows that no situation reaches, and the actions that ar
 // Returns each turn's action, and any that it canceled. A turn is given by its cues.
 fn story(outline: Str, turns: [Str]) -> Text {
   tree = tree_of(outline)
-  steps = play(tree, turns.map(cues => situation.parse_turn(cues)))
-  words = steps.map(step => {
-    canceled = step.row_that(:canceled).map(row => " ({tree.action_at(row).name} canceled)")
-    what_happened(tree, step).word() + (canceled else "")
+  records = play(tree, turns.map(cues => situation.parse_turn(cues)))
+  words = records.map(record => {
+    canceled = record.row_that(:canceled).map(row => " ({tree.action_at(row).name} canceled)")
+    what_happened(tree, record).word() + (canceled else "")
   })
 
   words.join(", ")
@@ -141,10 +141,10 @@ test "what an inner sequence's recheck skipped doesn't count for the outer one" 
 // Returns the facts that each turn was decided on.
 fn facts_by_turn(outline: Str, lines: [Str]) -> List<Text> {
   (tree, turns) = (tree_of(outline), lines.map(line => situation.parse_turn(line)))
-  steps = play(tree, turns)
+  records = play(tree, turns)
   List.filled_by(
     turns.size,
-    turn => facts.decided_on(tree, turns, steps, turn).keys().sorted().join(" "),
+    turn => facts.decided_on(tree, turns, records, turn).keys().sorted().join(" "),
   )
 }
 

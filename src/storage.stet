@@ -1,4 +1,4 @@
-// Keeps a document's file in step with the editor.
+// Loads a document from its file, and saves each edit to it.
 import io
 import ./app { App }
 import ./bench { Bench }
