@@ -28,8 +28,8 @@ pub proof fn counts_only_since_start(
   }
 }
 
-// Once a cue has undone an effect of an action, no recheck counts it until it has finished again.
-pub proof fn counts_only_since_undone(
+// Once a cue has reversed an effect of an action, no recheck counts it until it has finished again.
+pub proof fn counts_only_since_reversed(
   tree: Tree,
   records: [TurnRecord],
   row: Size,
@@ -37,7 +37,7 @@ pub proof fn counts_only_since_undone(
   last: Size,
 ) {
   require is_career(tree, records) and 0 < first <= last < records.size and row < tree.rows.size
-  require is_undone(tree, records[first - 1], records[first], row)
+  require is_reversed(tree, records[first - 1], records[first], row)
   claim if records[last].before.progress.is_done[row] {
     any turn in first..last {
       records[turn].events.has(Event { row, transition: :finished })
@@ -47,7 +47,7 @@ pub proof fn counts_only_since_undone(
   decreases last
 
   if first < last {
-    counts_only_since_undone(tree, records, row, first, last - 1)
+    counts_only_since_reversed(tree, records, row, first, last - 1)
   }
 }
 

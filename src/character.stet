@@ -65,21 +65,21 @@ pub fn Character.new(tree: Tree) -> Character {
 }
 
 // An action that has any of these effects stops counting as done.
-pub fn Character.undo(edit self, tree: Tree, undone: Set<FactValue>) {
+pub fn Character.forget_reversed(edit self, tree: Tree, reversed: Set<FactValue>) {
   proved require @tree == tree
   claim @tree == tree and @history == old @history
   claim @running == old @running and @progress.bookmark == (old @progress).bookmark
   claim every row, is_done in @progress.is_done {
     is_done
       == ((old @progress).is_done[row]
-        and every effect in effects_at(tree, row) { not undone.has(effect) })
+        and every effect in effects_at(tree, row) { not reversed.has(effect) })
   }
 
-  if undone.is_empty() { return }
+  if reversed.is_empty() { return }
   @progress.is_done = List.filled_by(
     tree.rows.size,
     row => @progress.is_done[row]
-      and not tree.action_at(row).effects.any(effect => undone.has(effect)),
+      and not tree.action_at(row).effects.any(effect => reversed.has(effect)),
   )
 }
 

@@ -213,7 +213,7 @@ test "it agrees with the textbook model on bushy trees too" {
 }
 
 // `before` and `after` are the facts on either side of a turn's cues.
-fn Model.undo(edit self, before: Set<Text>, after: Set<Text>) {
+fn Model.forget_reversed(edit self, before: Set<Text>, after: Set<Text>) {
   if copy @node is :action(action) {
     for effect in action.effects {
       is_changed = before.has(effect.fact) != after.has(effect.fact)
@@ -221,7 +221,7 @@ fn Model.undo(edit self, before: Set<Text>, after: Set<Text>) {
     }
   }
 
-  for edit child in @children { child.undo(before, after) }
+  for edit child in @children { child.forget_reversed(before, after) }
 }
 
 fn records_of(tree: Tree, turns: [Turn]) -> List<TurnRecord> {
@@ -248,7 +248,7 @@ test "with effects and cues, a run agrees with the textbook model, and so do its
     for at, record in records {
       before = copy world.facts
       turns[at].apply(edit world)
-      model.undo(before, world.facts)
+      model.forget_reversed(before, world.facts)
       var trace = Trace {}
       _ = model.tick(world, edit trace)
       expect record.action == trace.action and record.events == trace.endings + trace.events
@@ -322,8 +322,8 @@ test "while the facts stay the same, no step starts over twice" {
   expect restarts >= 1000  // Or else the trees would show little.
 }
 
-test "no reactive sequence carries on by an action whose effect a cue has undone" {
-  var undoings = 0
+test "no reactive sequence carries on by an action whose effect a cue has reversed" {
+  var reversals = 0
   with_effects_and_cues((tree, turns) => {
     var world = World {}, standing = List<Size>()
     for at, record in records_of(tree, turns) {
@@ -333,7 +333,7 @@ test "no reactive sequence carries on by an action whose effect a cue has undone
         world.facts.has(effect.fact) == effect.is_true or before.has(effect.fact) != effect.is_true
       }))
 
-      undoings += count - standing.size
+      reversals += count - standing.size
       action = record.action else continue
       for earlier in earlier_steps(tree, record.resumed_at, action) {
         expect succeeds_with(tree, world, standing, earlier)
@@ -344,5 +344,5 @@ test "no reactive sequence carries on by an action whose effect a cue has undone
     }
   })
 
-  expect undoings >= 1000  // Or else the trees would show little.
+  expect reversals >= 1000  // Or else the trees would show little.
 }

@@ -99,21 +99,22 @@ pub spec fn leaves_true(tree: Tree, record: TurnRecord, fact: Text) -> Bool {
 }
 
 // Whether the cues between two turns change a fact from the value that this row's action gives it.
-pub spec fn is_undone(tree: Tree, previous: TurnRecord, record: TurnRecord, row: Size) -> Bool {
+pub spec fn is_reversed(tree: Tree, previous: TurnRecord, record: TurnRecord, row: Size) -> Bool {
   any effect in effects_at(tree, row) {
     leaves_true(tree, previous, effect.fact) == effect.is_true
       and record.world.facts.has(effect.fact) != effect.is_true
   }
 }
 
-// A turn takes up where the last left off, except that what its cues undo no longer counts as done.
+// A turn takes up where the last left off, except that what its cues reverse no longer counts as
+// done.
 pub spec fn carries_on(tree: Tree, previous: TurnRecord, record: TurnRecord) -> Bool {
   (left, found) = (previous.after, record.before)
   found.running == left.running
     and found.progress.bookmark == left.progress.bookmark
     and found.progress.is_done.size == left.progress.is_done.size
     and every row, is_done in found.progress.is_done {
-      is_done == (left.progress.is_done[row] and not is_undone(tree, previous, record, row))
+      is_done == (left.progress.is_done[row] and not is_reversed(tree, previous, record, row))
     }
 }
 

@@ -45,7 +45,7 @@ pub fn Rename.of_document(self, document: Document) -> Document {
   claim if succeeds { is_renamed(self, document, result) }
   claim if succeeds and @from != @to { not names(result, @from) }
 
-  if not has_fact(document, @from) { fail Refusal.no_such_fact(@from) }
+  if not is_in_document(document, @from) { fail Refusal.no_such_fact(@from) }
   var tree = copy document.tree
   for at, row in document.tree.rows {
     tree.reword(at, @of_node(row.node) else fail Refusal.twice_in_effects(@to, row.node))
@@ -68,7 +68,7 @@ fn Rename.of_situation(self, situation: Situation) -> Situation {
   Situation { title: situation.title, turns }
 }
 
-fn has_fact(document: Document, fact: Name) -> Bool {
+fn is_in_document(document: Document, fact: Name) -> Bool {
   claim result == names(document, fact)
 
   document.tree.rows.any(row => is_in_node(row.node, fact))

@@ -109,8 +109,8 @@ proof fn plays_keep_pace(rename: Rename, was: Play, now: Play, turn: Size) {
   prove decide.see_alike(was.scene(turn), now.scene(turn))
   if turn > 0 {
     prove every row in 0..was.tree.rows.size {
-      character.is_undone(now.tree, now.records[turn - 1], its_record, row)
-        == character.is_undone(was.tree, was.records[turn - 1], record, row)
+      character.is_reversed(now.tree, now.records[turn - 1], its_record, row)
+        == character.is_reversed(was.tree, was.records[turn - 1], record, row)
     }
   }
 

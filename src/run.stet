@@ -209,7 +209,7 @@ fn play(tree: Tree, turns: [Turn]) -> List<TurnRecord> {
       actor.state() == records[at - 1].after
     }
 
-    actor.undo(tree, turn.undoes(world))
+    actor.forget_reversed(tree, turn.reversed_effects(world))
     turn.apply(edit world)
     record = actor.take_turn(tree, world)
     record.apply(tree, edit world)

@@ -191,22 +191,22 @@ const leaving = """
     do wave
   """
 
-test "one action's effect doesn't undo another's, and nor does a cue that changes nothing" {
+test "one action's effect doesn't reverse another's, and nor does a cue that changes nothing" {
   expect story(leaving, ["", "", "", "", each("", "-ajar")]) == "open, walk, walk, close, wave"
 }
 
-test "an action whose effect is undone is repeated, even with no condition on it" {
+test "an action whose effect is reversed is repeated, even with no condition on it" {
   expect story(leaving, ["", "", "-ajar", "", ""]) == "open, walk, open (walk canceled), walk, walk"
   expect story(leaving, ["", "", "", "", "+ajar"]) == "open, walk, walk, close, close"
 }
 
-test "a cue undoes every effect that gives the old value, whichever came last" {
+test "a cue reverses every effect that gives the old value, whichever came last" {
   outline = leaving.replace("close -ajar", "prop +ajar +propped")
   expect story(outline, [each("", "+ajar"), "", "", "", "-ajar"]) == "open, walk, walk, prop, open"
   expect story(outline, ["", "", "", "", "-propped"]) == "open, walk, walk, prop, prop"
 }
 
-test "an undone action only matters to a recheck, and putting its fact back doesn't mend it" {
+test "a reversed effect only matters to a recheck, and putting its fact back doesn't mend it" {
   turns: List<Str> = ["", "-ajar", "+ajar", ""]
   expect story(leaving.replace("reactive ", ""), turns) == "open, walk, walk, close"
 
@@ -221,7 +221,7 @@ test "a step that would fail with all its actions done fails, whatever their eff
   expect story(outline, ["", "", "-armed", ""]) == "draw, aim, (none) (aim canceled), draw"
 }
 
-test "steps that reverse each other's facts keep taking turns" {
+test "steps that change each other's facts keep taking turns" {
   outline = drawing_guard.replace("do shoot", "do holster -armed\n    do shoot")
   expect story(outline, ["+enemy", "", "", "", "", ""])
     == "draw, draw, holster, draw, draw, holster"

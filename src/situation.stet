@@ -35,27 +35,27 @@ pub spec fn blocks(cues: [Cue], action: Text) -> Bool {
   any cue in cues { cue is :block(name) and name == action }
 }
 
-// Returns the effects that this turn undoes, which give the old value of a fact that its cues,
+// Returns the effects that this turn reverses, which give the old value of a fact that its cues,
 // taken together, change. The world is as the last turn left it.
-pub fn Turn.undoes(self, world: World) -> Set<FactValue> {
+pub fn Turn.reversed_effects(self, world: World) -> Set<FactValue> {
   claim every effect: FactValue { result.has(effect) == is_reversed_by(@cues, world, effect) }
 
-  var undone = Set<FactValue>()
+  var reversed = Set<FactValue>()
   for at, cue in @cues {
     invariant every effect: FactValue {
-      undone.has(effect) == is_reversed_by(@cues[..at], world, effect)
+      reversed.has(effect) == is_reversed_by(@cues[..at], world, effect)
     }
 
     (:set(fact) | :clear(fact)) = cue else continue
     old_value = FactValue { fact, is_true: world.facts.has(fact) }
     if (cue is :set(_)) == old_value.is_true {
-      _ = undone.swap_remove(old_value)
+      _ = reversed.swap_remove(old_value)
     } else {
-      _ = undone.add(old_value)
+      _ = reversed.add(old_value)
     }
   }
 
-  undone
+  reversed
 }
 
 // Moves the world on to this turn.

@@ -49,8 +49,9 @@ test "facts last until they're cleared, and a block lasts one turn" {
   expect world == World { facts: Set.of(["fire"]) }
 }
 
-test "a turn undoes the old value of each fact that its cues, taken together, change" {
+test "a turn reverses the old value of each fact that its cues, taken together, change" {
   world = World { facts: Set.of(["fire", "rain", "wind"]) }
-  undone = parse_turn("-fire -rain +rain +wind +snow +fog -fog -hail !fire").undoes(world)
-  expect undone.keys().map(effect => effect.word()).sorted() == ["+fire", "-snow"]
+  reversed =
+    parse_turn("-fire -rain +rain +wind +snow +fog -fog -hail !fire").reversed_effects(world)
+  expect reversed.keys().map(effect => effect.word()).sorted() == ["+fire", "-snow"]
 }

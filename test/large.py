@@ -93,15 +93,15 @@ check(
     DOWN + b"J",
 )
 
-# 1,000 steps with effects, a cue that keeps undoing one, and facts expected on all 10,000 turns.
+# 1,000 steps with effects, a cue that keeps reversing one, and facts expected on all 10,000 turns.
 steps = "".join(f"    do sweep +f{n} -dusty\n" for n in range(1000))
 chores = f"  reactive sequence chores\n{steps}    do sweep for 100\n"
-undoings = "  => sweep +f0\n" * 1000 + "  -f999 => sweep +f999\n  => sweep +f0 -dusty\n" * 4500
+reversals = "  => sweep +f0\n" * 1000 + "  -f999 => sweep +f999\n  => sweep +f0 -dusty\n" * 4500
 check(
     "effects.tree",
     f"{root}{chores}  do nap\n",
     f"{root}  do nap\n{chores}",
-    f"\nsituation s\n{undoings}",
+    f"\nsituation s\n{reversals}",
     DOWN + b"J",
 )
 
