@@ -1,4 +1,6 @@
 // The document that's being edited. This keeps its history, its results and its cursor together.
+part bench_spec
+
 import ./change { Change }
 import ./document { Document }
 import ./editing { Cursor, Edit, nearest }
@@ -53,12 +55,6 @@ pub type Bench { pub readonly history: History, pub readonly results: Results }
       @history.file_edition >= (old @history).file_edition
     }
   }
-
-spec fn shows_first(changes: [Change?], cursor: Cursor) -> Bool {
-  if changes.find_where(found => found is not none) is some(first) {
-    cursor.situation == first and changes[first]?.turn == cursor.turn
-  }
-}
 
 pub fn Bench.new(take document: Document) -> Bench {
   first_results = Results.new(document)

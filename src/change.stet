@@ -1,4 +1,6 @@
 // Compares two runs of one situation, from before and after an edit of the tree.
+part change_spec
+
 import ./character { TurnRecord }
 import ./fork { Fork }
 import ./node { Name }
@@ -12,15 +14,6 @@ pub data Choice { action: Deed?, is_start: Bool, canceled: Deed? }
 
 // `turn` counts from 0, and `fork` is in the new tree.
 pub data Change { turn: Size, before: Choice, after: Choice, fork: Fork }
-
-// Whether both are none, or the deed has the id and the name of the action in this row.
-spec fn is_deed_at(tree: Tree, row: Size?, deed: Deed?) -> Bool {
-  at = row else return deed is none
-  tree.rows.get(at) is some(Row { id, node: :action(action), .. })
-    and deed is some(found)
-    and found.id == id
-    and found.name == action.name
-}
 
 fn choice_at(tree: Tree, record: TurnRecord) -> Choice {
   claim is_deed_at(tree, record.action, result.action)

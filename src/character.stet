@@ -1,5 +1,5 @@
 // A character that follows a tree from turn to turn. Only this module starts and ends actions.
-part character_spec, career
+part character_spec, character_lemmas
 
 import ./decide { Mark, Progress, World }
 import ./node { FactValue, Turns }
@@ -43,20 +43,6 @@ pub type Character {
   claim every row, is_done in @progress.is_done {
     if is_done { @history.has(Event { row, transition: :finished }) }
   }
-
-// Starts and endings alternate, and each ending is of the action that has just started. So no two
-// actions overlap, and none is ended twice.
-pub spec fn is_one_at_a_time(events: [Event]) -> Bool {
-  every at, event in events {
-    if at % 2 == 0 {
-      event.transition is :started
-    } else {
-      event.transition is not :started and event.row == events[at - 1].row
-    }
-  }
-}
-
-pub spec fn Character.state(self) -> State { State { running: @running, progress: @progress } }
 
 pub fn Character.new(tree: Tree) -> Character {
   claim result.tree == tree and is_idle(tree, result.state())

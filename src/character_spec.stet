@@ -1,6 +1,20 @@
 // The terms in which character.stet's claims are stated, kept apart from its code.
 part of character
 
+// Starts and endings alternate, and each ending is of the action that has just started. So no two
+// actions overlap, and none is ended twice.
+pub spec fn is_one_at_a_time(events: [Event]) -> Bool {
+  every at, event in events {
+    if at % 2 == 0 {
+      event.transition is :started
+    } else {
+      event.transition is not :started and event.row == events[at - 1].row
+    }
+  }
+}
+
+pub spec fn Character.state(self) -> State { State { running: @running, progress: @progress } }
+
 // Nothing is running, unfinished or done.
 pub spec fn is_idle(tree: Tree, state: State) -> Bool {
   state.running is none
@@ -127,14 +141,5 @@ pub spec fn is_career(tree: Tree, records: [TurnRecord]) -> Bool {
       } else {
         carries_on(tree, records[turn - 1], record)
       }
-  }
-}
-
-// So `row_that` misses no cancel, although it only looks for the first.
-pub proof fn cancels_at_most_one(tree: Tree, record: TurnRecord) {
-  require follows_rules(tree, record)
-  claim every row: Size {
-    record.events.count_of(Event { row, transition: :canceled })
-      == if record.row_that(:canceled) == row { 1 } else { 0 }
   }
 }

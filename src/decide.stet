@@ -1,5 +1,6 @@
 // One turn's walk through a tree, which ends at the action that takes the turn.
-part decide_spec, turn_spec, turn_lemmas, priority_lemmas, restart_lemmas, twin_lemmas
+part decide_spec, turn_spec, walk_spec
+part turn_lemmas, priority_lemmas, restart_lemmas, twin_lemmas
 
 import ./node { Action, Branch, Condition, Mode }
 import ./tree { Tree }

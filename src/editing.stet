@@ -1,4 +1,6 @@
 // The edits that can be made to a document. All but a fact's rename are made at the cursor.
+part editing_spec
+
 import ./document { Document }
 import ./node { Label, Node }
 import ./renaming { Rename }
@@ -32,18 +34,6 @@ pub table NothingSelected | message: Str {
 
 pub NothingSelected is Shown {
   fn text(self) -> Text { @message }
-}
-
-pub spec fn is_of_tree(action: Edit) -> Bool {
-  action is :move_node(_)
-    | :add_node_after(_)
-    | :add_node_inside(_)
-    | :reword_node(_)
-    | :remove_node
-}
-
-pub spec fn has_same_nodes(document: Document, other: Document) -> Bool {
-  is_permutation(tree.contents(document.tree.rows), tree.contents(other.tree.rows))
 }
 
 // Leaves the cursor on what was edited, or next to what was removed.

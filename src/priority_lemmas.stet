@@ -44,6 +44,40 @@ spec fn is_open_action(tree: Tree, world: World, row: Size) -> Bool {
     and not world.blocked.has(action.name)
 }
 
+// A subtree that succeeds with no action passes any recheck. So one that has failed a recheck can
+// only act or fail when it starts over.
+proof fn holds_if_succeeds_afresh(tree: Tree, world: World, is_done: [Bool], at: Size) {
+  require at < tree.rows.size
+  claim if afresh(tree, world, at) is :succeeded { holds(tree, world, is_done, at) }
+  decreases (tree.rows.size - at, 0)
+
+  if tree.rows[at].node is :branch(branch) {
+    holds_from_if_succeeds_afresh(tree, world, is_done, branch.mode, at + 1, tree.end_of(at))
+  }
+}
+
+proof fn holds_from_if_succeeds_afresh(
+  tree: Tree,
+  world: World,
+  is_done: [Bool],
+  mode: Mode,
+  child: Size,
+  end: Size,
+) {
+  require end <= tree.rows.size and child <= tree.rows.size
+  claim if afresh_from(tree, world, mode, child, end) is :succeeded {
+    holds_from(tree, world, is_done, mode, child, end)
+  }
+
+  decreases (tree.rows.size - child, 1)
+
+  if child < end {
+    // It's true of this child, and of those after it.
+    holds_if_succeeds_afresh(tree, world, is_done, child)
+    holds_from_if_succeeds_afresh(tree, world, is_done, mode, tree.end_of(child), end)
+  }
+}
+
 // A subtree that isn't under way does what it would do from its start.
 proof fn outcome_is_fresh(tree: Tree, world: World, progress: Progress, at: Size) {
   require at < tree.rows.size

@@ -1,4 +1,6 @@
 // A saved situation: the facts that change on each turn, and what's expected of it.
+part situation_spec
+
 import ./decide { World }
 import ./node { FactList, FactValue, Label, Malformed, Name, parse_name }
 
@@ -15,25 +17,6 @@ pub data Turn {
 }
 
 pub data Situation { title: Label, turns: List<Turn> = [] }
-
-// Whether a fact is true after these cues. The last one that sets or clears it decides.
-pub spec fn is_true_after(cues: [Cue], fact: Text, was_true: Bool) -> Bool {
-  match cues.last() {
-    none => was_true
-    some(:set(name)) if name == fact => true
-    some(:clear(name)) if name == fact => false
-    else => is_true_after(cues[..cues.size - 1], fact, was_true)
-  }
-}
-
-spec fn is_reversed_by(cues: [Cue], world: World, value: FactValue) -> Bool {
-  world.facts.has(value.fact) == value.is_true
-    and is_true_after(cues, value.fact, value.is_true) != value.is_true
-}
-
-pub spec fn blocks(cues: [Cue], action: Text) -> Bool {
-  any cue in cues { cue is :block(name) and name == action }
-}
 
 // Returns the effects that this turn reverses, which give the old value of a fact that its cues,
 // taken together, change. The world is as the last turn left it.

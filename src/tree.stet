@@ -1,5 +1,7 @@
 // A behavior tree, kept as an outline: each node is a row, followed by the rows below it. So a
 // subtree is a range of rows, and an earlier row has the higher priority.
+part tree_spec
+
 import ./node { Action, Branch, Node }
 
 // Follows a node as it's moved or reworded, so that two versions of a tree can be compared.
@@ -34,14 +36,6 @@ pub Refusal is Shown {
 // `up` and `down` swap with a sibling. `inward` goes to the end of the sibling above, and `outward`
 // to just after the parent.
 pub type Direction = up | down | inward | outward
-
-// The first row is the only root, and every other row's parent is a branch.
-spec fn is_outline(rows: [Row]) -> Bool {
-  rows.size > 0
-    and rows[0].depth == 0
-    and rows[0].node is :branch(_)
-    and every at in 1..rows.size { 1 <= rows[at].depth <= deepest_after(rows[at - 1]) }
-}
 
 fn deepest_after(row: Row) -> Int {
   if row.node is :branch(_) { row.depth + 1 } else { row.depth }
@@ -164,9 +158,6 @@ fn Tree.move_outward(edit self, at: Size) -> Size {
   @rows = swapped(shifted(@rows, at, end, -1), at, end, parent_end)
   at + parent_end - end
 }
-
-// The nodes of an outline, without their depths.
-pub spec fn contents(rows: [Row]) -> [(Id, Node)] { rows.map(row => (row.id, row.node)) }
 
 // Returns the rows with start..middle and middle..end in the other order.
 fn swapped(rows: [Row], start: Size, middle: Size, end: Size) -> List<Row> {

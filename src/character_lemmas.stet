@@ -146,3 +146,12 @@ pub proof fn twins_act_alike(tree: Tree, record: TurnRecord, twin: Tree, its_rec
     decide.twins_step_alike(tree, twin, row, next, its_next)
   }
 }
+
+// So `row_that` misses no cancel, although it only looks for the first.
+pub proof fn cancels_at_most_one(tree: Tree, record: TurnRecord) {
+  require follows_rules(tree, record)
+  claim every row: Size {
+    record.events.count_of(Event { row, transition: :canceled })
+      == if record.row_that(:canceled) == row { 1 } else { 0 }
+  }
+}

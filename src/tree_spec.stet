@@ -1,0 +1,13 @@
+// The terms in which tree.stet's claims are stated, kept apart from its code.
+part of tree
+
+// The first row is the only root, and every other row's parent is a branch.
+spec fn is_outline(rows: [Row]) -> Bool {
+  rows.size > 0
+    and rows[0].depth == 0
+    and rows[0].node is :branch(_)
+    and every at in 1..rows.size { 1 <= rows[at].depth <= deepest_after(rows[at - 1]) }
+}
+
+// The nodes of an outline, without their depths.
+pub spec fn contents(rows: [Row]) -> [(Id, Node)] { rows.map(row => (row.id, row.node)) }

@@ -1,0 +1,37 @@
+// The terms in which vocabulary.stet's claims are stated, kept apart from its code.
+part of vocabulary
+
+spec fn lists(values: [FactValue], fact: Text) -> Bool {
+  any value in values { value.fact == fact }
+}
+
+spec fn has_fact(rows: [Row], fact: Text) -> Bool {
+  any row in rows {
+    (row.node is :condition(condition) and condition.fact == fact)
+      or (row.node is :action(action) and lists(action.effects, fact))
+  }
+}
+
+spec fn has_action(rows: [Row], name: Text) -> Bool {
+  any row in rows { row.node is :action(action) and action.name == name }
+}
+
+// Whether any of these cues or expected facts has a name that the tree doesn't.
+spec fn has_unknown(tree: Tree, cues: [Cue], expected: [FactValue]) -> Bool {
+  (any value in expected { not has_fact(tree.rows, value.fact) }) or any cue in cues {
+    match cue {
+      :set(fact) | :clear(fact) => not has_fact(tree.rows, fact)
+      :block(action) => not has_action(tree.rows, action)
+    }
+  }
+}
+
+pub spec fn needs_warning(tree: Tree, situation: Situation) -> Bool {
+  situation.turns.size == 0
+    or any turn in situation.turns { has_unknown(tree, turn.cues, turn.expected_facts) }
+}
+
+pub spec fn Vocabulary.is_of(self, rows: [Row]) -> Bool {
+  (every name: Text { @facts.has(name) == has_fact(rows, name) })
+    and every name: Text { @actions.has(name) == has_action(rows, name) }
+}
