@@ -3,7 +3,7 @@ part decide_spec, turn_spec, walk_spec
 part turn_lemmas, priority_lemmas, restart_lemmas, twin_lemmas
 
 import ./node { Action, Branch, Condition, Mode }
-import ./tree { Tree }
+import ./tree { Tree, is_child }
 
 // What's so on one turn. A blocked action fails if it's tried.
 pub data World { facts: Set<Text> = Set(), blocked: Set<Text> = Set() }

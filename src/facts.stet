@@ -3,8 +3,8 @@ part facts_spec, facts_lemmas
 
 import ./character { TurnRecord }
 import ./decide { World }
-import ./node { FactValue }
-import ./situation { Cue, Turn }
+import ./node { FactValue, is_listed }
+import ./situation { Cue, Turn, has_cue_on }
 import ./tree { Tree }
 
 // What last set or cleared a fact. Turns count from 0.

@@ -38,12 +38,8 @@ pub spec fn is_found_on(tree: Tree, turn: Turn, record: TurnRecord, found: [Fact
   }
 }
 
-pub spec fn has_cue_on(cues: [Cue], fact: Text) -> Bool {
-  any cue in cues { cue is :set(name) | :clear(name) and name == fact }
-}
-
 pub spec fn has_effect_on(tree: Tree, record: TurnRecord, fact: Text) -> Bool {
-  any effect in character.effects_due(tree, record) { effect.fact == fact }
+  is_listed(character.effects_due(tree, record), fact)
 }
 
 // Whether no cue or effect of these turns sets or clears a fact.

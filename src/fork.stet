@@ -4,7 +4,7 @@ part fork_spec, fork_lemmas
 import ./character { TurnRecord }
 import ./decide { Mark }
 import ./node { Branch }
-import ./tree { Row, Tree }
+import ./tree { Row, Tree, is_child }
 
 // Each of these but the last holds a child of the branch.
 pub type Cause =

@@ -60,10 +60,6 @@ pub spec fn is_reason(tree: Tree, record: TurnRecord, wanted: [Bool], fork: Fork
   }
 }
 
-spec fn is_child(tree: Tree, at: Size, child: Size) -> Bool {
-  child < tree.rows.size and tree.parent_of(child) == at
-}
-
 // Whether this child got this mark, and a wanted row is after it in the branch, or else is in it
 // although it was only rechecked.
 spec fn stops_short(

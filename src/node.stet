@@ -1,4 +1,6 @@
 // What one node of a behavior tree says, and how that's written as a line of text.
+part node_spec
+
 import unicode
 
 // The name of a fact or an action. Parentheses are kept for words such as "(none)".

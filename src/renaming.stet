@@ -6,10 +6,12 @@ import ./decide
 import ./document { Document }
 import ./facts { Source }
 import ./fork
-import ./node { Action, Condition, FactList, FactValue, Label, Malformed, Name, Node, parse_name }
+import ./node {
+  Action, Condition, FactList, FactValue, Label, Malformed, Name, Node, is_listed, parse_name,
+}
 import ./run { Run }
-import ./situation { Cue, Situation, Turn }
-import ./tree { Row, Tree }
+import ./situation { Cue, Situation, Turn, has_cue_on }
+import ./tree { Row, Tree, has_fact }
 
 pub data Rename { from: Name, to: Name }
 

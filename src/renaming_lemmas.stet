@@ -61,7 +61,7 @@ spec fn Play.scene(self, turn: Size) -> decide.Scene {
 spec fn is_replay(rename: Rename, was: Play, now: Play) -> Bool {
   facts.is_play_of(was.tree, was.turns, was.records)
     and facts.is_play_of(now.tree, now.turns, now.records)
-    and not tree_names(was.tree, rename.to)
+    and not has_fact(was.tree.rows, rename.to)
     and not turns_name(was.turns, rename.to)
     and is_renamed_tree(rename, was.tree, now.tree)
     and now.turns.size == was.turns.size
@@ -222,8 +222,8 @@ spec fn has_same_causes(rename: Rename, was: Play, now: Play, turn: Size, fact: 
   require turn < min(min(was.records.size, now.records.size), min(was.turns.size, now.turns.size))
 
   now.records[turn].action == was.records[turn].action
-    and facts.has_cue_on(now.turns[turn].cues, new_name(rename, fact))
-      == facts.has_cue_on(was.turns[turn].cues, fact)
+    and has_cue_on(now.turns[turn].cues, new_name(rename, fact))
+      == has_cue_on(was.turns[turn].cues, fact)
     and facts.has_effect_on(now.tree, now.records[turn], new_name(rename, fact))
       == facts.has_effect_on(was.tree, was.records[turn], fact)
 }

@@ -1,27 +1,15 @@
 // The terms in which renaming.stet's claims are stated, kept apart from its code.
 part of renaming
 
-spec fn is_listed(values: [FactValue], fact: Text) -> Bool {
-  any value in values { value.fact == fact }
-}
-
-spec fn tree_names(tree: Tree, fact: Text) -> Bool {
-  any row in tree.rows {
-    (row.node is :condition(condition) and condition.fact == fact)
-      or (row.node is :action(action) and is_listed(action.effects, fact))
-  }
-}
-
 spec fn turns_name(turns: [Turn], fact: Text) -> Bool {
   any turn in turns {
-    is_listed(turn.expected_facts, fact)
-      or any cue in turn.cues { cue is :set(name) | :clear(name) and name == fact }
+    is_listed(turn.expected_facts, fact) or has_cue_on(turn.cues, fact)
   }
 }
 
 // Whether any condition, effect, cue or expected fact has this name.
 pub spec fn names(document: Document, fact: Text) -> Bool {
-  tree_names(document.tree, fact)
+  has_fact(document.tree.rows, fact)
     or any each_one in document.situations { turns_name(each_one.turns, fact) }
 }
 

@@ -19,3 +19,8 @@ spec fn is_reversed_by(cues: [Cue], world: World, value: FactValue) -> Bool {
 pub spec fn blocks(cues: [Cue], action: Text) -> Bool {
   any cue in cues { cue is :block(name) and name == action }
 }
+
+// Whether any of these cues sets or clears this fact.
+pub spec fn has_cue_on(cues: [Cue], fact: Text) -> Bool {
+  any cue in cues { cue is :set(name) | :clear(name) and name == fact }
+}

@@ -1,8 +1,8 @@
 // A behavior tree, kept as an outline: each node is a row, followed by the rows below it. So a
 // subtree is a range of rows, and an earlier row has the higher priority.
-part tree_spec
+part tree_spec, tree_lemmas
 
-import ./node { Action, Branch, Node }
+import ./node { Action, Branch, Node, is_listed }
 
 // Follows a node as it's moved or reworded, so that two versions of a tree can be compared.
 pub type Id = distinct Int

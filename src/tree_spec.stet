@@ -11,3 +11,21 @@ spec fn is_outline(rows: [Row]) -> Bool {
 
 // The nodes of an outline, without their depths.
 pub spec fn contents(rows: [Row]) -> [(Id, Node)] { rows.map(row => (row.id, row.node)) }
+
+pub spec fn is_child(tree: Tree, parent: Size, child: Int) -> Bool {
+  parent < child < tree.rows.size
+    and child < tree.end_of(parent)
+    and tree.rows[child].depth == tree.rows[parent].depth + 1
+}
+
+// Whether any condition or effect names this fact.
+pub spec fn has_fact(rows: [Row], fact: Text) -> Bool {
+  any row in rows {
+    (row.node is :condition(condition) and condition.fact == fact)
+      or (row.node is :action(action) and is_listed(action.effects, fact))
+  }
+}
+
+pub spec fn has_action(rows: [Row], name: Text) -> Bool {
+  any row in rows { row.node is :action(action) and action.name == name }
+}

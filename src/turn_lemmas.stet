@@ -1,14 +1,6 @@
 // What ties decide.stet's walk to the rule in turn_spec.stet. No caller needs to read this.
 part of decide
 
-proof fn child_knows_parent(tree: Tree, parent: Size, child: Size) {
-  about is_child(tree, parent, child)
-
-  require is_child(tree, parent, child)
-
-  claim tree.parent_of(child) == parent
-}
-
 // If a branch's children in start..end aren't reached, what's below them fares as they do.
 proof fn nothing_is_reached(
   tree: Tree,

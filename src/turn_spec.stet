@@ -11,12 +11,6 @@ spec fn is_reactive(tree: Tree, at: Size) -> Bool {
   tree.rows[at].node is :branch(Branch { is_reactive: true, .. })
 }
 
-spec fn is_child(tree: Tree, parent: Size, child: Int) -> Bool {
-  parent < child < tree.rows.size
-    and child < tree.end_of(parent)
-    and tree.rows[child].depth == tree.rows[parent].depth + 1
-}
-
 // Whether the last turn left off at a later child of the same branch, or below one.
 spec fn was_passed(tree: Tree, progress: Progress, parent: Size, child: Size) -> Bool {
   require parent < tree.rows.size and child < tree.rows.size

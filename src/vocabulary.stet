@@ -1,9 +1,9 @@
 // The names that a tree has. A turn that uses another is probably misspelled, and gets a warning.
 part vocabulary_spec
 
-import ./node { FactValue, Name }
+import ./node { FactValue, Name, is_listed }
 import ./situation { Cue, Situation, Turn }
-import ./tree { Row, Tree }
+import ./tree { Row, Tree, has_action, has_fact }
 
 pub type Vocabulary { facts: Set<Text> = Set(), actions: Set<Text> = Set() }
 
@@ -25,7 +25,7 @@ pub fn Vocabulary.of_tree(tree: Tree) -> Vocabulary {
         for index, effect in action.effects {
           invariant every fact: Text {
             known.facts.has(fact)
-              == (has_fact(tree.rows[..at], fact) or lists(action.effects[..index], fact))
+              == (has_fact(tree.rows[..at], fact) or is_listed(action.effects[..index], fact))
           }
 
           _ = known.facts.add(effect.fact)

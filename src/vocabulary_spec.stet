@@ -1,21 +1,6 @@
 // The terms in which vocabulary.stet's claims are stated, kept apart from its code.
 part of vocabulary
 
-spec fn lists(values: [FactValue], fact: Text) -> Bool {
-  any value in values { value.fact == fact }
-}
-
-spec fn has_fact(rows: [Row], fact: Text) -> Bool {
-  any row in rows {
-    (row.node is :condition(condition) and condition.fact == fact)
-      or (row.node is :action(action) and lists(action.effects, fact))
-  }
-}
-
-spec fn has_action(rows: [Row], name: Text) -> Bool {
-  any row in rows { row.node is :action(action) and action.name == name }
-}
-
 // Whether any of these cues or expected facts has a name that the tree doesn't.
 spec fn has_unknown(tree: Tree, cues: [Cue], expected: [FactValue]) -> Bool {
   (any value in expected { not has_fact(tree.rows, value.fact) }) or any cue in cues {
