@@ -1,15 +1,15 @@
-// Draws the tree, the situations, the turns and the findings. The keys are in view.stet.
+// Draws the tree, the situations, the turns and the findings. The keys are in view.stet, and the
+// findings' sentences in wording.stet.
 import extra/term_ui as ui
 import extra/tui { Run, Style }
 import ./bench { Bench }
 import ./character { TurnRecord }
 import ./decide { Mark }
-import ./facts { decided_on }
-import ./node { FactValue, Node, with_facts }
-import ./run { Departure }
-import ./situation { Turn }
-import ./tree { Tree }
 import ./editing
+import ./node { FactValue, Node, with_facts }
+import ./run
+import ./tree { Tree }
+import ./wording { Remark }
 
 const plain = Style {}
 const muted = Style { dim: true }
@@ -224,73 +224,22 @@ fn did_cell(tree: Tree, record: TurnRecord) {
   if not effects.is_empty() { ui.text(effects.map(effect => effect.word()).join(" ")) }
 }
 
-// Says what happened on the selected turn, which of its names are unknown, how its situation
-// failed, and what the last edit changed.
 pub fn findings(bench: Bench) {
-  (tree, at) = (bench.document().tree, bench.cursor().situation)
-  situation = bench.document().situations.get(at) else return
-  outcome = bench.results.report.runs[at]
-  if selected_record(bench) is some(record) {
-    facts = decided_on(tree, situation.turns, outcome.records, bench.cursor().turn).keys().sorted()
-    listed = if facts.is_empty() { "none" } else { facts.join(", ") }
-    story = "Turn {bench.cursor().turn + 1}: {story_of(bench, record)}. Facts: {listed}."
-
+  if wording.of_turn(bench) is some(story) {
     // A column that fills gets the room that the others leave. So a long list of facts is cut short
     // first, and then the unknown names.
     ui.column(height: :fill, () => {
       ui.column(height: :fill, () => ui.text(story))
-      unknown_names(bench, situation.turns[bench.cursor().turn])
+      remark(wording.of_unknown_names(bench), warning)
     })
   }
 
-  if outcome.departure is some(departure) {
-    turn = departure.turn
-    ui.styled_text([
-      styled("Departed on turn {turn + 1}: ", bad),
-      styled("{complaint(tree, situation.turns[turn], outcome.records[turn], departure)}. "),
-      styled(departure.explain(tree)),
-    ])
-  }
-
-  if bench.results.change_in(at) is some(change) {
-    ui.styled_text([
-      styled("Changed on turn {change.turn + 1}: ", changed),
-      styled("was {change.before.describe()}; now {change.after.describe()}. "),
-      styled(change.fork.explain(tree)),
-    ])
-  } else if bench.results.changes is not none {
-    place = if bench.results.count_of(:change) == 0 { "any situation" } else { "this situation" }
-    ui.text("The last edit changed no decision in {place}.", style: muted)
-  }
+  remark(wording.of_departure(bench), bad)
+  remark(wording.of_change(bench), changed)
+  if wording.of_no_change(bench) is some(sentence) { ui.text(sentence, style: muted) }
 }
 
-fn unknown_names(bench: Bench, turn: Turn) {
-  names = bench.results.report.vocabulary.unknown_in(turn).map(name => name.describe())
-  if names.is_empty() { return }
-  ui.styled_text([styled("⚠ Not in the tree: ", warning), styled("{names.join(", ")}.")])
-}
-
-// Returns a phrase such as "expected flee, but did serve".
-fn complaint(tree: Tree, turn: Turn, record: TurnRecord, departure: Departure) -> Text {
-  if departure.mistake is :wrong_fact(wrong) {
-    wanted = FactValue { ..wrong.found, is_true: not wrong.found.is_true }
-    return "expected {wanted.word()}"
-  }
-
-  is_missing =
-    turn.expected is :action(name) and not tree.rows.any(row => row.node.is_action_named(name))
-  remark = if is_missing { " (which isn't in the tree)" } else { "" }
-  "expected {turn.expected.word()}{remark}, but did {run.what_happened(tree, record).word()}"
-}
-
-fn story_of(bench: Bench, record: TurnRecord) -> Text {
-  tree = bench.document().tree
-  var parts = record.events.map(event => "{tree.action_at(event.row).name} {event.transition.name}")
-  if record.action is none { parts.push("nothing to do") }
-  if record.action is some(row) and parts.is_empty() {
-    parts.push("{tree.action_at(row).name} continued")
-  }
-
-  // An action's finish is the last thing to happen on its turn.
-  with_facts(parts.join(", "), record.effects(tree))
+fn remark(take found: Remark?, style: Style) {
+  Remark { heading, body } = take found else return
+  ui.styled_text([styled(heading, style), styled(body)])
 }

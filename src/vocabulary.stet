@@ -37,6 +37,8 @@ pub fn Vocabulary.of_tree(tree: Tree) -> Vocabulary {
   known
 }
 
+pub fn Vocabulary.knows_action(self, name: Str) -> Bool { @actions.has(name) }
+
 // Returns them in the order of the turn's line. An expected action isn't among them, since one
 // that's missing fails its situation.
 pub fn Vocabulary.unknown_in(self, turn: Turn) -> Set<Unknown> {
@@ -54,7 +56,7 @@ pub fn Vocabulary.unknown_in(self, turn: Turn) -> Set<Unknown> {
 
     match cue {
       :set(fact) | :clear(fact) => if not @facts.has(fact) { _ = unknown.add(:fact(fact)) }
-      :block(action) => if not @actions.has(action) { _ = unknown.add(:action(action)) }
+      :block(action) => if not @knows_action(action) { _ = unknown.add(:action(action)) }
     }
   }
 
