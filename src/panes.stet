@@ -18,15 +18,8 @@ const bad = Style { color: :red, bold: true }
 const changed = Style { color: :cyan, bold: true }
 const warning = Style { color: :yellow }
 
-// The Expected column takes more of the room if it has facts to show.
-fn turn_columns(expects_facts: Bool) -> [ui.TableColumn; 4] {
-  [
-    ui.TableColumn { title: "", width: :fit },
-    ui.TableColumn { title: "Facts", width: :weighted(5) },
-    ui.TableColumn { title: "Expected", width: :weighted(if expects_facts { 7 } else { 4 }) },
-    ui.TableColumn { title: "Did", width: :weighted(7) },
-  ]
-}
+// A pane's name is also that of its list, by which it's given the focus.
+pub type Pane = tree | situations | turns
 
 fn styled(take text: Text, style: Style = plain) -> Run { Run { text, style } }
 
@@ -35,9 +28,9 @@ fn line(take runs: List<Run>, width: ui.Length = :auto) {
 }
 
 // The notes keep their room at the right when the rest is too long.
-fn line_with_notes(take runs: List<Run>, take notes: List<Run>) {
+fn with_notes(take notes: List<Run>, rest: fn()) {
   ui.row(() => {
-    line(runs, width: :fill)
+    rest()
     line(notes, width: :fit)
   })
 }
@@ -62,7 +55,9 @@ fn selected_record(bench: Bench) -> read TurnRecord? {
 pub fn tree_list(edit bench: Bench) {
   rows = bench.document().tree.rows.size
   ui.with_size((columns, _) => {
-    bench.select_row(ui.list("tree", rows, bench.cursor().row, at => tree_row(bench, at, columns)))
+    bench.select_row(
+      ui.list(Pane.tree.name, rows, bench.cursor().row, at => tree_row(bench, at, columns))
+    )
   })
 }
 
@@ -80,28 +75,26 @@ fn tree_row(bench: Bench, at: Size, columns: Size) {
   style = Style { bold: mark is :acting, dim: record is not none and mark is :unvisited }
   indent = indent_of(row.depth, columns)
   (margin, text) = (styled(" {indent}", style), styled(outline_text(row.node), style))
-  if row.node is :branch(branch) and branch.is_reactive {
-    reactive_line([sign, margin], text, notes_on_row(bench, at))
-  } else {
-    line_with_notes([sign, margin, text], notes_on_row(bench, at))
-  }
+  with_notes(notes_on_row(bench, at), () => {
+    if row.node is :branch(branch) and branch.is_reactive {
+      marked_reactive([sign, margin], text)
+    } else {
+      line([sign, margin, text], width: :fill)
+    }
+  })
 }
 
 // A reactive branch's text is cut to as few columns as this, as in "? vil…", to fit the word.
 const shortest_branch_text = 6
 
-// The word, or else a sign, follows the text, and keeps its room as the notes do.
-fn reactive_line(margin: [Run], text: Run, take notes: List<Run>) {
-  ui.row(() => {
-    ui.with_size(height: :fixed(1), (columns, _) => ui.row(() => {
-      needed = tui.row_width(margin) + min(tui.display_width(text.text), shortest_branch_text)
-      mark = if needed + " reactive".size <= columns { " reactive" } else { " ↻" }
-      line(margin + [text], width: :at_most(max(columns - tui.display_width(mark), 0)))
-      line([styled(mark, Style { color: :magenta })], width: :fit)
-    }))
-
-    line(notes, width: :fit)
-  })
+// The word, or else a sign, follows the text, which is cut to leave room for it.
+fn marked_reactive(margin: [Run], text: Run) {
+  ui.with_size(height: :fixed(1), (columns, _) => ui.row(() => {
+    needed = tui.row_width(margin) + min(tui.display_width(text.text), shortest_branch_text)
+    mark = if needed + " reactive".size <= columns { " reactive" } else { " ↻" }
+    line(margin + [text], width: :at_most(max(columns - tui.display_width(mark), 0)))
+    line([styled(mark, Style { color: :magenta })], width: :fit)
+  }))
 }
 
 fn sign_of(mark: Mark) -> Run {
@@ -139,7 +132,8 @@ fn notes_on_row(bench: Bench, at: Size) -> List<Run> {
 pub fn situation_list(edit bench: Bench) {
   count = bench.document().situations.size
   if count == 0 { ui.label("None yet. Press a here to add one.", style: muted) }
-  selected = ui.list("situations", count, bench.cursor().situation, at => situation_item(bench, at))
+  selected =
+    ui.list(Pane.situations.name, count, bench.cursor().situation, at => situation_item(bench, at))
   bench.select_situation(selected)
 }
 
@@ -154,7 +148,7 @@ fn situation_item(bench: Bench, at: Size) {
   interruptions = outcome.records.count(record => record.row_that(:canceled) is not none)
   if interruptions > 0 { notes.push(styled(" ⊘ {interruptions}", warning)) }
   sign = if outcome.departure is none { styled("✓ ", good) } else { styled("✗ ", bad) }
-  line_with_notes([sign, styled(bench.document().situations[at].title)], notes)
+  with_notes(notes, () => line([sign, styled(bench.document().situations[at].title)], width: :fill))
   if outcome.departure is some(departure) {
     branch = bench.document().tree.rows[departure.branch()].node.title()
     ui.label("  turn {departure.turn + 1}, at '{branch}'", style: Style { color: :red })
@@ -167,44 +161,62 @@ pub fn turns_title(bench: Bench) -> Text {
   "Turns: {turn.line()}"
 }
 
+table TurnColumn | title: Str {
+  number         | ""
+  cues           | "Facts"
+  expected       | "Expected"
+  did            | "Did"
+}
+
+// The Expected column takes more of the room if it has facts to show.
+fn TurnColumn.width(self, expects_facts: Bool) -> ui.Length {
+  match self {
+    :number => :fit
+    :cues => :weighted(5)
+    :expected => :weighted(if expects_facts { 7 } else { 4 })
+    :did => :weighted(7)
+  }
+}
+
 pub fn turn_table(edit bench: Bench) {
   count = bench.document().situations.get(bench.cursor().situation)?.turns.size else 0
   expects_facts = bench.document().situations.get(bench.cursor().situation) is some(shown)
     and shown.turns.any(turn => not turn.expected_facts.is_empty())
-  columns = turn_columns(expects_facts)
-  selected = ui.table_list("turns", columns, count, bench.cursor().turn, (at, column) => {
-    turn_cell(bench, at, column)
+  columns = TurnColumn.all.map(column => ui.TableColumn {
+    title: column.title,
+    width: column.width(expects_facts),
+  })
+
+  selected = ui.table_list(Pane.turns.name, columns, count, bench.cursor().turn, (at, column) => {
+    turn_cell(bench, at, TurnColumn.all[column])
   })
 
   bench.select_turn(selected)
 }
 
-fn turn_cell(bench: Bench, at: Size, column: Size) {
-  (tree, situation) = (bench.document().tree, bench.cursor().situation)
+fn turn_cell(bench: Bench, at: Size, column: TurnColumn) {
+  situation = bench.cursor().situation
   turn = bench.document().situations[situation].turns[at]
-  outcome = bench.results.report.runs[situation]
   match column {
-    0 => line([
-      if outcome.departs_on(tree, bench.document().situations[situation], at) {
-        styled("✗", bad)
-      } else {
-        styled(" ")
-      },
-      if bench.results.turn_of(:change, situation) == at {
-        styled("Δ", changed)
-      } else {
-        styled(" ")
-      },
-      styled("{at + 1}"),
-      styled(
-        if bench.results.report.vocabulary.unknown_in(turn).is_empty() { "" } else { "⚠" },
-        warning,
-      ),
-    ])
-    1 => ui.label(turn.cues.map(cue => cue.word()).join(" "))
-    2 => action_with_facts(turn.expected.word(), turn.expected_facts)
-    else => did_cell(tree, outcome.records[at])
+    :number => number_cell(bench, situation, at)
+    :cues => ui.label(turn.cues.map(cue => cue.word()).join(" "))
+    :expected => action_with_facts(turn.expected.word(), turn.expected_facts)
+    :did => did_cell(bench.document().tree, bench.results.report.runs[situation].records[at])
   }
+}
+
+// A turn's number has its marks on either side.
+fn number_cell(bench: Bench, situation: Size, at: Size) {
+  (report, shown) = (bench.results.report, bench.document().situations[situation])
+  departs = report.runs[situation].departs_on(bench.document().tree, shown, at)
+  is_changed = bench.results.turn_of(:change, situation) == at
+  has_unknown_name = not report.vocabulary.unknown_in(shown.turns[at]).is_empty()
+  line([
+    if departs { styled("✗", bad) } else { styled(" ") },
+    if is_changed { styled("Δ", changed) } else { styled(" ") },
+    styled("{at + 1}"),
+    styled(if has_unknown_name { "⚠" } else { "" }, warning),
+  ])
 }
 
 // Facts that don't fit beside the action go on further lines.

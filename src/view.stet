@@ -2,9 +2,9 @@
 import extra/term_ui as ui
 import extra/tui { Key, Style }
 import ./app { App, FileState }
-import ./panes
-import ./tree { Direction }
 import ./node
+import ./panes { Pane }
+import ./tree { Direction }
 import ./wheel
 
 // The findings keep this much room, so that the panes above seldom change size.
@@ -62,20 +62,20 @@ fn lay_out(edit app: App, rows: Size) {
   ui.row(height: :fill, () => {
     ui.panel("Tree", width: :percent(48), height: :fill, () => {
       panes.tree_list(edit app.bench)
-      wheel.focus_on_notch("tree")
+      wheel.focus_on_notch(Pane.tree.name)
       tree_keys(edit app)
     })
 
     ui.column(width: :fill, () => {
       ui.panel("Situations", height: :percent(45), () => {
         panes.situation_list(edit app.bench)
-        wheel.focus_on_notch("situations")
+        wheel.focus_on_notch(Pane.situations.name)
         situation_keys(edit app)
       })
 
       ui.panel(panes.turns_title(app.bench), height: :fill, () => {
         panes.turn_table(edit app.bench)
-        wheel.focus_on_notch("turns")
+        wheel.focus_on_notch(Pane.turns.name)
         turn_keys(edit app)
       })
     })
@@ -111,17 +111,19 @@ table file_status(state: FileState) -> Str {
 fn footer(app: App) {
   if not app.notice.is_empty() {
     ui.label(" {app.notice}", style: Style { color: :yellow })
-  } else if ui.has_focus("tree") {
-    hints("KJHL move|r reactive|t type|a add|i add inside|e edit|d delete")
-  } else if ui.has_focus("situations") {
-    hints("a add|y copy|e rename|d delete")
-  } else if ui.has_focus("turns") {
-    hints("a add|i add before|e edit|= expect what it did|d delete")
+  } else if Pane.all.first_where(pane => ui.has_focus(pane.name)) is some(focused) {
+    hints(hints_for(focused))
   } else {
     ui.label("")
   }
 
   hints("Tab pane|←→ turn|[] situation|f failure|c change|u undo|? help|q quit")
+}
+
+table hints_for(pane: Pane) -> Str {
+  :tree       => "KJHL move|r reactive|t type|a add|i add inside|e edit|d delete"
+  :situations => "a add|y copy|e rename|d delete"
+  :turns      => "a add|i add before|e edit|= expect what it did|d delete"
 }
 
 // Draws a row of keys, each followed by what it does.
