@@ -57,8 +57,7 @@ pub type Bench { pub readonly history: History, pub readonly results: Results }
   }
 
 pub fn Bench.new(take document: Document) -> Bench {
-  first_results = Results.new(document)
-  Bench { history: History.new(document), results: first_results }
+  Bench { results: Results.new(document), history: History.new(document) }
 }
 
 pub fn Bench.document(self) -> read Document { @history.present().document.value }

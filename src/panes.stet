@@ -68,6 +68,10 @@ fn indent_of(depth: Size, columns: Size) -> Text {
 }
 
 fn tree_row(bench: Bench, at: Size, columns: Size) {
+  with_notes(notes_on_row(bench, at), () => node_line(bench, at, columns))
+}
+
+fn node_line(bench: Bench, at: Size, columns: Size) {
   row = bench.document().tree.rows[at]
   record = selected_record(bench)
   mark = record?.marks[at] else :unvisited
@@ -75,13 +79,11 @@ fn tree_row(bench: Bench, at: Size, columns: Size) {
   style = Style { bold: mark is :acting, dim: record is not none and mark is :unvisited }
   indent = indent_of(row.depth, columns)
   (margin, text) = (styled(" {indent}", style), styled(outline_text(row.node), style))
-  with_notes(notes_on_row(bench, at), () => {
-    if row.node is :branch(branch) and branch.is_reactive {
-      marked_reactive([sign, margin], text)
-    } else {
-      line([sign, margin, text], width: :fill)
-    }
-  })
+  if row.node is :branch(branch) and branch.is_reactive {
+    marked_reactive([sign, margin], text)
+  } else {
+    line([sign, margin, text], width: :fill)
+  }
 }
 
 // A reactive branch's text is cut to as few columns as this, as in "? vil…", to fit the word.
