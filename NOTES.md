@@ -56,7 +56,8 @@ Effects:
   changing each other's facts can take turns forever, with no cue.
 
 Findings:
-- The screen opens at the first failing situation in the list, with its turn and its branch selected.
+- The screen opens at the first failing situation in the list, with its turn and its branch
+  selected.
 - Another situation opens at the turn where it departed, or else where the last edit changed it.
 - An expectation is met by any action of that name, whether it starts or continues. If several have
   that name, and the ways to them are left at branches that are as deep, the first is named.
@@ -108,8 +109,8 @@ Saving:
   change that came after that report.
 - If the screen says that the file is gone, and a different one has taken its place, `S` reports
   that it was changed elsewhere. It takes another `S` to overwrite it.
-- An `S` that can't write the file doesn't end a conflict, and the screen says to press `S` again. If
-  an edit or `s` then can't even read the file, that error is shown instead, and `S` is just `s`.
+- An `S` that can't write the file doesn't end a conflict, and the screen says to press `S` again.
+  If an edit or `s` then can't even read the file, that error is shown instead, and `S` is just `s`.
 - A file that was changed elsewhere to just what's being saved isn't a conflict. But the conflict
   of an undone reload lasts even if the file and the screen come to match, or the file is removed.
 - A reload can be undone, like an edit, and leaves nothing to redo. Edits made after it, and undos

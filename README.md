@@ -8,8 +8,8 @@ It works with three things:
 - A **behavior tree** is an outline of a character's priorities. Its leaves are *actions*, such as
   fleeing, and *conditions*, which ask whether a *fact* is true, such as that there's a fire. Its
   *branches* group them. A *selector* is a branch that tries its children until one succeeds, and a
-  *sequence* performs its children, or *steps*, in order. A *reactive* branch also goes back to check
-  its earlier children, so it can interrupt an action, which is then canceled.
+  *sequence* performs its children, or *steps*, in order. A *reactive* branch also goes back to
+  check its earlier children, so it can interrupt an action, which is then canceled.
 - A **turn** is one tick of the game. The character does at most one action on it, which is the
   first that the tree reaches. An action may take several turns.
 - A **situation** is a saved test of the tree. It's a list of turns, each of which says which facts
@@ -216,9 +216,11 @@ When a situation runs:
 - **A reactive branch, at any depth, rechecks its higher priorities every turn.** With nothing under
   way, the turn goes to the first action in priority order.
 - **A recheck counts an action only if it has finished** since its step last started, and since a
-  cue last reversed an effect of it. A step that has started doesn't start over until a fact changes.
-- **A fact changes only by a cue, or by an effect of an action that has just finished.** Every finish
-  has all of its effects, on that turn alone. In a tree with no effects, only the cues change facts.
+  cue last reversed an effect of it. A step that has started doesn't start over until a fact
+  changes.
+- **A fact changes only by a cue, or by an effect of an action that has just finished.** Every
+  finish has all of its effects, on that turn alone. In a tree with no effects, only the cues change
+  facts.
 
 In what it finds:
 - **A situation fails exactly when a turn has a wrong action or a wrong fact.** The turn, the branch
@@ -227,16 +229,17 @@ In what it finds:
   its branch and reason, and selects the first of those. A reload, or an edit of situations alone,
   isn't compared.
 - **Each row's count of interruptions is right, and so is whether it's unvisited.**
-- **A situation has the warning exactly when it has an unknown name or no turns,** and a turn exactly
-  when it has an unknown name.
+- **A situation has the warning exactly when it has an unknown name or no turns,** and a turn
+  exactly when it has an unknown name.
 
 When you edit:
 - **The results are always those of the current document.** A refused edit changes nothing, and undo
   and redo bring back the version before and the version after.
 - **Moving a node never loses or duplicates one.** A tree always has one root, only branches have
   children, and no two of its nodes can be taken for each other in a comparison.
-- **A rename changes every use of the fact, and nothing else.** Given two different valid names, it's
-  refused exactly when there's no such fact, or a list of effects or of expected facts has both.
+- **A rename changes every use of the fact, and nothing else.** Given two different valid names,
+  it's refused exactly when there's no such fact, or a list of effects or of expected facts has
+  both.
 - **Renaming a fact to an unused name changes no decision.** Each situation passes, or fails on the
   same turn at the same branch, as before.
 
