@@ -100,11 +100,12 @@ The file:
 
 Saving:
 - A new file isn't made until the first edit, or `s`. It counts as having existed once I'm told that
-  someone else has made it.
+  someone else has made it, even if a save then fails with an error.
 - A file that has gone is noticed by the next save, so quitting with all saved prints nothing.
   If its folder has gone too, `S` fails until the folder is back.
 - If the file is gone and I've also undone a reload, I'm told that it's gone. If it comes back, the
-  undone reload is still a conflict.
+  undone reload is still a conflict. If it's back unchanged, one `S` overwrites it, though the
+  screen has only said that it's gone.
 - While the screen reports a change made elsewhere, or an undone reload, `S` also overwrites a
   change that came after that report.
 - If the screen says that the file is gone, and a different one has taken its place, `S` reports

@@ -226,6 +226,18 @@ test "an undone reload is still a conflict when the file comes back" with scenar
   })
 }
 
+test "one S overwrites a file that went during an undone reload, and came back unchanged"
+    with scenarios {
+  with_guard_open(process => {
+    write_file("guard.tree", with_theirs)
+    check_after(process, "R", file: with_theirs)
+    move_file("guard.tree", "new.tree")
+    check_after(process, "u", file: none, says: file_is_gone, shown: disarmed_file)
+    move_file("new.tree", "guard.tree")
+    check_after(process, "S", file: disarmed_file)
+  })
+}
+
 test "being told that the file is gone doesn't let S overwrite another in its place"
     with scenarios {
   with_guard_open(process => {
