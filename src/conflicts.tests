@@ -1,5 +1,6 @@
 // What the real main does when its file is changed, reloaded or taken away.
-import server/scenarios { main_host, read_file, remove_file, write_file }
+import tasks
+import server/scenarios { HostProcess, main_host, read_file, remove_file, write_file }
 import ./fixtures { disarmed_file }
 import ./main {
   check_after, has_printed, launch, lower_fight, lowered, patrol_first, press, screen, with_files,
@@ -278,5 +279,57 @@ test "a save that only failed is no conflict for S to overwrite" with scenarios 
     set_free_bytes(1 << 20)
     write_file("guard.tree", with_theirs)
     check_after(process, "S", file: with_theirs, says: changed_elsewhere, shown: not_reactive)
+  })
+}
+
+// A long session
+
+const patrol = "selector guard\n  do patrol\n"
+const reactive_patrol = "reactive {patrol}"
+const patrol_with_theirs = "{reactive_patrol}\nsituation Theirs\n  => patrol\n"
+
+fn after_499_edits(scene: fn(HostProcess)) {
+  with_files(() => {
+    write_file("guard.tree", patrol)
+    process = launch("guard.tree")
+    for count in 1..=499 {
+      process.type_text("r")
+      _ = tasks.sleep(1s)
+      expect read_file("guard.tree") == if count % 2 == 1 { reactive_patrol } else { patrol }
+    }
+
+    expect screen(process).contains("  saved")
+    scene(process)
+  })
+}
+
+test "after many edits, a change made elsewhere is still left alone until S" with scenarios {
+  after_499_edits(process => {
+    write_file("guard.tree", patrol_with_theirs)
+    for key in ["r", "s"] {
+      check_after(process, key, file: patrol_with_theirs, says: changed_elsewhere, shown: patrol)
+    }
+
+    check_after(process, "S", file: patrol)
+  })
+}
+
+test "after many edits, another doesn't make a file again that has gone" with scenarios {
+  after_499_edits(process => {
+    remove_file("guard.tree")
+    check_after(process, "r", file: none, says: file_is_gone, shown: patrol)
+  })
+}
+
+test "after many edits, S still reports a change that I haven't been told of" with scenarios {
+  after_499_edits(process => {
+    write_file("guard.tree", patrol_with_theirs)
+    check_after(
+      process,
+      "S",
+      file: patrol_with_theirs,
+      says: changed_elsewhere,
+      shown: reactive_patrol,
+    )
   })
 }
