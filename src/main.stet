@@ -22,6 +22,9 @@ Options is cli.Cli { file as "FILE" }
 // How long the program has to finish after a signal such as SIGTERM.
 const time_to_stop = 5s
 
+// Nothing else writes a file, so these two's claims cover every save.
+claim never uses files except [files.read, Storage.sync, Storage.finish]
+
 type State { app: App, storage: Storage }
 
 fn open(file: cli.File?) -> State {

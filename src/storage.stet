@@ -1,4 +1,6 @@
 // Loads a document from its file, and saves each edit to it.
+part storage_spec
+
 import io
 import ./app { App }
 import ./bench { Bench }
@@ -39,23 +41,28 @@ pub fn Storage.load(edit self) -> Document? {
 
 // Saves a new edit, and does what the user has asked for. A second call does nothing.
 pub fn Storage.sync(edit self, edit app: App) {
-  // Only S writes a version that's behind the file. The conflict lasts until that works, or R does.
+  // The file is written in one way, and at most once.
   claim never uses files except [files.read, io.update]
-  claim if (old app).bench.history.is_behind_file() and (old app).request is not some(:overwrite) {
-    io.update never called
+  claim never uses io.update except [Storage.write]
+  claim io.update.calls.size <= 1
+
+  // Nobody else's work is lost, unless the user has answered a reported conflict with S. This is
+  // about what the file held, so it doesn't rest on what any step between here and there is told.
+  spec answered = answered_conflict(old app)
+  claim if answered is none {
+    has_spared_file(old @seen, (old app).bench.document().text())
   }
 
+  // Only S writes a version that's behind the file. The conflict lasts until that works, or R does.
+  claim if (old app).bench.history.is_behind_file() and answered is none { io.update never called }
   claim if (old app).bench.history.is_behind_file() and not app.bench.history.is_behind_file() {
     io.update returned _ or Bench.reload called
   }
 
-  // A conflict is overruled only by S, and only if it's the one that the screen is reporting.
-  claim before Storage.save(_, _, overruled) {
-    if overruled is some(answered) {
-      (old app).request is some(:overwrite)
-        and (old app).file_state is :unsaved(:conflict(reported, _))
-        and reported == answered
-    }
+  // A conflict is overruled only by S, and only if it's the one that the screen is reporting. The
+  // claim in `write` takes that and `seen` on trust.
+  claim before Storage.write(storage, _, overruled, _) {
+    (overruled is none or overruled == answered) and storage.seen == old @seen
   }
 
   match app.request.take() {
@@ -68,10 +75,13 @@ pub fn Storage.sync(edit self, edit app: App) {
 
 // Makes a last try at anything that's unsaved.
 pub fn Storage.finish(edit self, edit app: App) {
-  claim never uses files except [files.read, io.update]
-  claim if (old app).bench.history.is_behind_file() and (old app).request is not some(:overwrite) {
-    io.update never called
+  // It overwrites no conflict, since it only saves by a sync in which none has been answered.
+  claim never uses files except [files.read, Storage.sync]
+  claim before Storage.sync(storage, synced) {
+    answered_conflict(synced) is none and storage.seen == old @seen
   }
+
+  claim if (old app).bench.history.is_behind_file() { io.update never called }
 
   if app.file_state is :unsaved(_) { app.request = :save }
   @sync(edit app)
@@ -103,6 +113,11 @@ fn Storage.save(edit self, edit app: App, overruled: Conflict? = none) {
 
 // Replaces the file, or fails with the conflict that stands in the way.
 fn Storage.write(self, text: Str, overruled: Conflict?, is_behind_file: Bool) {
+  // The last look at the file is the one that's taken as it's written.
+  claim if succeeds {
+    after Storage.read_status returned _ { Storage.status_of called }
+  }
+
   // Reading first finds a conflict even where nothing can be written, as when the folder has gone.
   if overruled is none
       and conflict.of_save(overruled, @read_status(text), is_behind_file) is some(found) {
@@ -112,11 +127,7 @@ fn Storage.write(self, text: Str, overruled: Conflict?, is_behind_file: Bool) {
   // The file may have changed since, so the same question is asked as it's written.
   io.update(@path, on_disk => {
     // Short of S, the file has to be as it was last seen here, unless it already has this text.
-    claim if succeeds and overruled is none {
-      on_disk == text.bytes
-        or (@seen is :text(last) and on_disk == last.value.bytes)
-        or (@seen is :no_file and on_disk is none)
-    }
+    claim if succeeds and overruled is none { is_safe_to_replace(on_disk, @seen, text) }
 
     if conflict.of_save(overruled, @status_of(on_disk, text), is_behind_file) is some(found) {
       fail found
