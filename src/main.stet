@@ -25,6 +25,10 @@ const time_to_stop = 5s
 // Nothing else writes a file, so these two's claims cover every save.
 claim never uses files except [files.read, Storage.sync, Storage.finish]
 
+// Nor does anything else change what the editor knows of its file, once that's open.
+claim never uses Storage.new except [open]
+claim never uses Storage.load except [open, Storage.sync]
+
 type State { app: App, storage: Storage }
 
 fn open(file: cli.File?) -> State {

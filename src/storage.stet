@@ -26,6 +26,12 @@ pub fn Storage.new(take path: Path) -> Storage { Storage { path } }
 
 // Returns none if there's no such file.
 pub fn Storage.load(edit self) -> Document? {
+  claim if succeeds and result is some(found) {
+    is_as_read(@seen, found)
+  } else {
+    @seen == old @seen
+  }
+
   text = io.read_text(@path) catch e {
     if e.reason is :missing { return none }
     fail Unreadable { message: "{e.unquoted()}" }
@@ -64,6 +70,19 @@ pub fn Storage.sync(edit self, edit app: App) {
   claim before Storage.write(storage, _, overruled, _) {
     (overruled is none or overruled == answered) and storage.seen == old @seen
   }
+
+  // A text counts as seen once it's been saved from the screen or reloaded to it, and only then.
+  claim if io.update returned _ {
+    @seen is :text(last) and last.value == app.bench.document().text()
+  }
+
+  claim not Bench.reload called or is_as_read(@seen, app.bench.document())
+  claim if not (io.update returned _ or Bench.reload called) {
+    @seen == old @seen or (old @seen is :no_file and @seen is :made_elsewhere)
+  }
+
+  // A file that's been met in a conflict has existed.
+  claim if Storage.write failed Conflict(_) { @seen is not :no_file }
 
   match app.request.take() {
     some(:reload) => @reload(edit app)
@@ -128,6 +147,7 @@ fn Storage.write(self, text: Str, overruled: Conflict?, is_behind_file: Bool) {
   io.update(@path, on_disk => {
     // Short of S, the file has to be as it was last seen here, unless it already has this text.
     claim if succeeds and overruled is none { is_safe_to_replace(on_disk, @seen, text) }
+    claim if succeeds { result == text.bytes }
 
     if conflict.of_save(overruled, @status_of(on_disk, text), is_behind_file) is some(found) {
       fail found

@@ -24,3 +24,11 @@ spec fn has_spared_file(seen: Seen, text: Str) -> Bool {
     or (last Storage.status_of(_, on_disk, _) returned _
       and is_safe_to_replace(on_disk, seen, text))
 }
+
+// Whether `seen` is the text that was last read, and that's the text of this document.
+spec fn is_as_read(seen: Seen, found: Document) -> Bool {
+  seen is :text(held)
+    and last io.read_text returned text
+    and held.value == text
+    and document.parse(text) returned found
+}
