@@ -65,10 +65,10 @@ pub fn Storage.sync(edit self, edit app: App) {
     io.update returned _ or Bench.reload called
   }
 
-  // A conflict is overruled only by S, and only if it's the one that the screen is reporting. The
-  // claim in `write` takes that and `seen` on trust.
+  // S overrules the conflict that the screen is reporting, and nothing else overrules any. The
+  // claims in `write` rest on being told that, and on `seen`.
   claim before Storage.write(storage, _, overruled, _) {
-    (overruled is none or overruled == answered) and storage.seen == old @seen
+    overruled == answered and storage.seen == old @seen
   }
 
   // A text counts as seen once it's been saved from the screen or reloaded to it, and only then.
