@@ -244,9 +244,12 @@ When you edit:
   same turn at the same branch, as before.
 
 When it saves:
-- **A conflict is overwritten only if you ask for that while it's reported.** If the file then can't
-  be written, it's still a conflict. Any other save writes only if the file is as the program
-  remembers it, or already has the new text, so it doesn't make a file again that has gone.
+- **A conflict is overwritten only if you ask for that while one is reported.** If the file then
+  can't be written, it's still a conflict. Any other save, including the last try on quitting,
+  writes only if the file is as you last opened, reloaded or saved it, or already has the new text.
+  So it overwrites no change that you haven't reloaded, and doesn't make a file again that has gone.
+  This goes by what the save finds in the file, so it can't cover a change that another program
+  makes in the instant before the file is replaced.
 - **If you undo a reload that changed the document, that's a conflict** which no edit, further undo,
   selection or failed save can end. Undoing a reload that changed nothing doesn't start one.
 
@@ -256,9 +259,9 @@ When it saves:
   any refusal, and `=` expects what the turn did. The wheel gives a pane the keys.
 - The right moves are allowed, and a node lands in the right place with its children. Adding,
   rewording and deleting do what they say.
-- Edits are saved at once, the right conflict is reported, and "saved" on the screen is true. What
-  the program remembers of the file is what it last read or saved. These tests include a full disk,
-  a power cut and two editors.
+- The file that you name is the one that's shown and saved to. Edits are saved at once, the right
+  conflict is reported, and "saved" on the screen is true. These tests include a full disk, a power
+  cut and two editors.
 - The screen opens in the right place, and all that it draws is right. That includes the wording of
   findings, which unknown names are listed, the totals at the top, the count beside each situation,
   the marks on later turns that fail, and that a row shows its warning, or whether it's reactive.
